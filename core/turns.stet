@@ -1,0 +1,31 @@
+// Share tags, which are times on a virtual clock that moves only as requests are served by share.
+// Each such request moves its client's tag on by a step that's inversely proportional to its share.
+import ./profile { Count }
+
+// The step of a share of 1. Everyday shares divide it exactly, and any other is off by less than
+// six parts in a million.
+const whole_step = 720_720 * 1_000_000_000
+
+pub type ShareClock {
+  // The highest tag that has been served.
+  now: i128,
+}
+
+// One client's place on the ShareClock.
+pub type Turns { step: Int, next: i128 } where step >= 1
+
+pub fn ShareClock.new() -> ShareClock { ShareClock { now: 0 } }
+
+pub fn Turns.new(share: Count) -> Turns { Turns { step: whole_step / share, next: 0 } }
+
+// Returns the tag of the client's next request. Turns that it didn't use are gone.
+pub fn ShareClock.stamp(self, edit turns: Turns) -> i128 {
+  turns.next = max(turns.next, @now)
+  turns.next
+}
+
+// Counts a request that was served by share.
+pub fn ShareClock.serve(edit self, edit turns: Turns, tag: i128) {
+  turns.next += turns.step
+  @now = max(@now, tag)
+}
