@@ -3,14 +3,21 @@
 
 pub module
 
+import ./core/pace { Time }
 import ./core/profile as terms
 import ./core/scheduler { Scheduler }
 
 // A whole number from 1 to 2^32 - 1. Check a number from outside with `Count.of(n)`.
 pub type Count = terms.Count
 
+// Make one with `Rate.per_second(n)`, `Rate.per_minute(n)` or `Rate.per_hour(n)`.
+pub type Rate = terms.Rate
+
 // What a client is entitled to.
 pub type Profile = terms.Profile
+
+// Why a request was served: `:floor` or `:share`.
+pub type Reason = terms.Reason
 
 pub type Problem = unknown_client
 
@@ -22,7 +29,7 @@ Problem is Shown {
   }
 }
 
-pub data Served<Client: Owned, Request: Owned> { client: Client, request: Request }
+pub data Served<Client: Owned, Request: Owned> { client: Client, request: Request, reason: Reason }
 
 pub type Next<Client: Owned, Request: Owned> = serve(Served<Client, Request>) | empty
 
@@ -36,7 +43,8 @@ pub type Queue<Client: Key + Copy + Owned, Request: Owned> {
   pub readonly size: Size,
 }
 
-type Line<Client: Owned, Request: Owned> { client: Client, waiting: Deque<Request> }
+type Line<Client: Owned, Request: Owned> { client: Client, waiting: Deque<Waiting<Request>> }
+type Waiting<Request: Owned> { request: Request, arrival: Time }
 
 pub fn Queue.new() -> Queue<Client, Request> {
   Queue { slots: Map(), lines: [], scheduler: Scheduler.new(), size: 0 }
@@ -52,23 +60,29 @@ pub fn Queue.set_client(edit self, take client: Client, profile: Profile) {
 }
 
 // Adds a request at the back of its client's line.
-pub fn Queue.push(edit self, client: Client, take request: Request) fails Problem {
+pub fn Queue.push(edit self, client: Client, take request: Request, now: MonotonicTime)
+    fails Problem {
   slot = @slots.get(client) else fail :unknown_client
-  @lines[slot].waiting.push_back(request)
+  @scheduler.advance(time_of(now))
+  arrival = @scheduler.now
+  @lines[slot].waiting.push_back(Waiting { request, arrival })
   @size += 1
-  if @lines[slot].waiting.size == 1 { @scheduler.offer(slot) }
+  if @lines[slot].waiting.size == 1 { @scheduler.offer(slot, arrival) }
 }
 
 // Removes and returns the request that should be served now. Call it when the server has room.
-pub fn Queue.pull(edit self) -> Next<Client, Request> {
+pub fn Queue.pull(edit self, now: MonotonicTime) -> Next<Client, Request> {
+  @scheduler.advance(time_of(now))
   match @scheduler.decide() {
-    :serve(slot) => {
+    :serve(slot, reason) => {
       edit line = @lines[slot]
-      request = line.waiting.pop_front() else panic("only a client with a request is chosen")
+      front = line.waiting.pop_front() else panic("only a client with a request is chosen")
       @size -= 1
-      if not line.waiting.is_empty() { @scheduler.offer(slot) }
-      :serve(Served { client: line.client, request })
+      if line.waiting.first() is some(next) { @scheduler.offer(slot, next.arrival) }
+      :serve(Served { client: line.client, request: take front.request, reason })
     }
     :empty => :empty
   }
 }
+
+fn time_of(time: MonotonicTime) -> Time { (time - MonotonicTime.distant_past()).micros() }

@@ -1,28 +1,46 @@
 // What one client has been given, and the tags that follow from that.
-import ./profile { Profile }
+import ./pace { Pace, Time }
+import ./profile { Profile, Reason }
 import ./turns { ShareClock, Turns }
 
 // A request gets its tags when it reaches the front of its client's line.
-pub data Tags { share: i128 }
+pub data Tags {
+  // When it's due, if its client has a floor.
+  floor: i128?,
+  // Its turn on the ShareClock.
+  share: i128,
+}
 
 pub type Account {
   pub readonly profile: Profile,
   // The tags of the client's oldest request, if it has one waiting.
   pub readonly front: Tags?,
+  floor: Pace?,
   turns: Turns,
 }
 
 pub fn Account.new(profile: Profile) -> Account {
-  Account { profile, front: none, turns: Turns.new(profile.share) }
+  Account {
+    profile,
+    front: none,
+    floor: profile.floor.map(rate => Pace.new(rate)),
+    turns: Turns.new(profile.share),
+  }
 }
 
 // Tags the request that has reached the front.
-pub fn Account.stamp(edit self, edit clock: ShareClock) {
-  @front = Tags { share: clock.stamp(edit @turns) }
+pub fn Account.stamp(edit self, edit clock: ShareClock, arrival: Time) {
+  // A floor can't be saved up while the client has nothing waiting.
+  if edit @floor is some(floor) { floor.forfeit(arrival) }
+  @front = Tags { floor: @floor.map(floor => floor.tag()), share: clock.stamp(edit @turns) }
 }
 
-// Charges the client for the request at the front.
-pub fn Account.serve(edit self, edit clock: ShareClock) {
+// Charges the client for the request at the front. The paper charges every request to the floor,
+// and then refunds those that were served by share, which comes to the same.
+pub fn Account.serve(edit self, edit clock: ShareClock, reason: Reason) {
   tags = @front.take() else panic("only a client with a request is served")
-  clock.serve(edit @turns, tags.share)
+  match reason {
+    :floor => if edit @floor is some(floor) { floor.charge(1) }
+    :share => clock.serve(edit @turns, tags.share)
+  }
 }

@@ -2,7 +2,22 @@
 
 pub type Count = Int where 1 <= it <= 0xffff_ffff
 
+pub type Rate { pub readonly per_day: Int } where 1 <= per_day <= 0xffff_ffff * 86_400
+
+pub Rate is Equal
+
+pub fn Rate.per_second(requests: Count) -> Rate { Rate { per_day: requests * 86_400 } }
+
+pub fn Rate.per_minute(requests: Count) -> Rate { Rate { per_day: requests * 1_440 } }
+
+pub fn Rate.per_hour(requests: Count) -> Rate { Rate { per_day: requests * 24 } }
+
 pub data Profile {
-  // The client's weight when the server is divided. Only the ratios between shares matter.
+  // The rate that the client is guaranteed while it has requests waiting.
+  floor: Rate? = none,
+  // The client's weight in dividing what the floors leave. Only the ratios between shares matter.
   share: Count = 1,
 }
+
+// Why a request was served: it was due under its client's floor, or it was chosen by share.
+pub type Reason = floor | share

@@ -1,42 +1,65 @@
 // Decides which client goes next. It knows each client by a slot number, and sees only the request
 // at the front of its line.
 import ./account { Account }
-import ./profile { Profile }
+import ./pace { Time }
+import ./profile { Profile, Reason }
 import ./ranking { Ranking }
 import ./turns { ShareClock }
 
-pub type Decision = serve(Size) | empty
+pub type Decision = serve(Size, Reason) | empty
 
 pub type Scheduler {
+  // The latest time that it has been told.
+  pub readonly now: Time,
   pub readonly accounts: List<Account>,
   share_clock: ShareClock,
+  by_floor: Ranking,
   by_share: Ranking,
 }
 
 pub fn Scheduler.new() -> Scheduler {
-  Scheduler { accounts: [], share_clock: ShareClock.new(), by_share: Ranking.new() }
+  Scheduler {
+    now: 0,
+    accounts: [],
+    share_clock: ShareClock.new(),
+    by_floor: Ranking.new(),
+    by_share: Ranking.new(),
+  }
 }
+
+// Time never goes back, since callers who read the clock in one order may call in another.
+pub fn Scheduler.advance(edit self, now: Time) { @now = max(@now, now) }
 
 // Adds a client, whose slot is the number of clients before it.
 pub fn Scheduler.add(edit self, profile: Profile) {
   @accounts.push(Account.new(profile))
+  @by_floor.add_slot()
   @by_share.add_slot()
 }
 
 // Takes the request that has reached the front of a client's line.
-pub fn Scheduler.offer(edit self, slot: Size) {
+pub fn Scheduler.offer(edit self, slot: Size, arrival: Time) {
   require slot < @accounts.size
 
-  @accounts[slot].stamp(edit @share_clock)
+  @accounts[slot].stamp(edit @share_clock, arrival)
   @rank(slot)
 }
 
 // Chooses a client, and charges it for its request. The caller then offers its next one.
 pub fn Scheduler.decide(edit self) -> Decision {
-  first = @by_share.first() else return :empty
-  @accounts[first.slot].serve(edit @share_clock)
-  @rank(first.slot)
-  :serve(first.slot)
+  (slot, reason) = @choose() else return :empty
+  @accounts[slot].serve(edit @share_clock, reason)
+  @rank(slot)
+  :serve(slot, reason)
 }
 
-fn Scheduler.rank(edit self, slot: Size) { @by_share.set(slot, @accounts[slot].front?.share) }
+fn Scheduler.choose(self) -> (Size, Reason)? {
+  if @by_floor.first() is some(first) and first.key <= @now { return (first.slot, :floor) }
+  ((try @by_share.first()).slot, :share)
+}
+
+fn Scheduler.rank(edit self, slot: Size) {
+  front = @accounts[slot].front
+  @by_floor.set(slot, front?.floor)
+  @by_share.set(slot, front?.share)
+}

@@ -1,12 +1,12 @@
 // A queue on a simulated server. Clients are numbered from 0, and so are each one's requests.
 import mclock { Profile, Queue, Served }
 
-pub data Rig { queue: Queue<Int, Int>, sent: List<Int> }
+pub data Rig { queue: Queue<Int, Int>, sent: List<Int>, now: MonotonicTime }
 
 pub fn Rig.new(profiles: [Profile]) -> Rig {
   var queue = Queue<Int, Int>.new()
   for client, profile in profiles { queue.set_client(client, profile) }
-  Rig { queue, sent: List.filled(profiles.size, 0) }
+  Rig { queue, sent: List.filled(profiles.size, 0), now: Clock.monotonic() }
 }
 
 // Starts with more requests from each client than a test will serve.
@@ -18,20 +18,21 @@ pub fn Rig.busy(profiles: [Profile]) -> Rig {
 
 pub fn Rig.send(edit self, client: Int, count: Int) {
   for _ in 0..count {
-    @queue.push(client, @sent[client])
+    @queue.push(client, @sent[client], @now)
     @sent[client] += 1
   }
 }
 
 pub fn Rig.pull(edit self) -> Served<Int, Int>? {
-  if @queue.pull() is :serve(served) { served } else { none }
+  if @queue.pull(@now) is :serve(served) { served } else { none }
 }
 
-// Pulls `count` times, and returns the number of requests that each client got.
-pub fn Rig.serve(edit self, count: Int) -> List<Int> {
+// Pulls `count` times, with `pause` after each, and returns how many requests each client got.
+pub fn Rig.serve(edit self, count: Int, pause: Duration = 1ms) -> List<Int> {
   var got = List.filled(@sent.size, 0)
   for _ in 0..count {
     if @pull() is some(served) { got[served.client] += 1 }
+    @now += pause
   }
 
   got

@@ -2,20 +2,22 @@ import mclock { Profile, Queue, Served }
 import ./rig { Rig }
 
 test "a client's requests come out once each, in order" {
+  now = Clock.monotonic()
   var queue = Queue<Text, Text>.new()
   queue.set_client("ann", Profile {})
-  queue.push("ann", "first")
-  queue.push("ann", "second")
+  queue.push("ann", "first", now)
+  queue.push("ann", "second", now)
   expect queue.size == 2
-  expect queue.pull() == :serve(Served { client: "ann", request: "first" })
-  expect queue.pull() == :serve(Served { client: "ann", request: "second" })
-  expect queue.pull() == :empty and queue.size == 0
+  expect queue.pull(now) == :serve(Served { client: "ann", request: "first", reason: :share })
+  expect queue.pull(now) == :serve(Served { client: "ann", request: "second", reason: :share })
+  expect queue.pull(now) == :empty and queue.size == 0
 }
 
 test "a request from an unknown client is refused" {
+  now = Clock.monotonic()
   var queue = Queue<Text, Text>.new()
-  expect queue.push("ann", "first") fails :unknown_client
-  expect queue.pull() == :empty and queue.size == 0
+  expect queue.push("ann", "first", now) fails :unknown_client
+  expect queue.pull(now) == :empty and queue.size == 0
 }
 
 test "busy clients are served in proportion to their shares" {

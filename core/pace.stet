@@ -1,0 +1,29 @@
+// Exact arithmetic on rates, from which the floor and ceiling tags come.
+//
+// Service is measured in parts, and a request has as many parts as a day has microseconds. So a
+// rate in requests a day is also one in parts a microsecond, and no rounding error can build up.
+import ./profile { Rate }
+
+pub const parts_per_request = 86_400_000_000
+
+// Microseconds since `MonotonicTime.distant_past()`.
+pub type Time = Int where 0 <= it <= 1 << 60
+
+// Earlier than any Time, by more than any burst.
+const long_ago: i128 = -(1 << 100)
+
+// Spaces requests out at a rate. By a given time, `rate.per_day * time` parts have been earned, and
+// the next request's turn comes when that reaches `spent`.
+pub type Pace { pub readonly rate: Rate, pub readonly spent: i128 }
+
+pub fn Pace.new(rate: Rate) -> Pace { Pace { rate, spent: long_ago } }
+
+// Returns the first microsecond at which it's the next request's turn.
+pub fn Pace.tag(self) -> i128 { -(-@spent).floor_div(@rate.per_day) }
+
+pub fn Pace.charge(edit self, requests: u32) { @spent += i128(requests) * parts_per_request }
+
+// Gives up the turns that went unused before `time`.
+pub fn Pace.forfeit(edit self, time: Time) { @spent = max(@spent, @earned(time)) }
+
+fn Pace.earned(self, time: Time) -> i128 { i128(@rate.per_day) * time }

@@ -1,0 +1,67 @@
+import mclock { Profile, Rate }
+import ./rig { Rig }
+
+// A client with this share leaves next to nothing for one with a share of 1.
+const greedy = Profile { share: 1_000_000 }
+
+test "a client gets its floor, however small its share" {
+  var rig = Rig.busy([greedy, Profile { floor: Rate.per_second(100) }])
+  expect rig.serve(1_000) == [899, 101]  // One of those is its first turn by share.
+  expect rig.serve(1_000) == [900, 100]
+}
+
+test "a client gets its floor and also its share of the rest" {
+  var rig = Rig.busy([Profile { floor: Rate.per_second(400) }, Profile { share: 2 }])
+  expect rig.serve(1_000) == [600, 400]
+}
+
+test "a request that's due goes before an older one with a better share" {
+  var rig = Rig.new([greedy, Profile { floor: Rate.per_minute(1) }])
+  rig.send(0, 10)
+  rig.now += 1s
+  rig.send(1, 1)
+  expect rig.pull() is some(served) and served.client == 1 and served.reason == :floor
+}
+
+test "service by share doesn't use up the floor" {
+  var rig = Rig.new([greedy, Profile { floor: Rate.per_second(10) }])
+  rig.send(1, 2_000)
+  expect rig.serve(1_000) == [0, 1_000]  // That's as much as 100 seconds of its floor.
+  rig.send(0, 2_000)
+  expect rig.serve(1_000) == [990, 10]
+}
+
+test "a floor isn't saved up while a client is idle" {
+  var rig = Rig.new([greedy, Profile { floor: Rate.per_second(10) }])
+  rig.send(1, 1)
+  expect rig.serve(1) == [0, 1]
+  rig.now += 1h
+  rig.send(0, 2_000)
+  rig.send(1, 2_000)
+  expect rig.serve(1_000) == [989, 11]
+}
+
+test "what a stall kept from a waiting client is made up first" {
+  var rig = Rig.busy([greedy, Profile { floor: Rate.per_second(10) }])
+  rig.now += 5s
+  expect rig.serve(51, pause: 0s) == [0, 51]
+  expect rig.pull()?.reason == :share
+}
+
+test "a server that's too slow for the floors is divided in proportion to them" {
+  var rig = Rig.busy([
+    greedy,
+    Profile { floor: Rate.per_second(1_000) },
+    Profile { floor: Rate.per_second(3_000) },
+  ])
+  expect rig.serve(1_000) == [0, 250, 750]
+}
+
+test "an earlier time counts as the latest one so far" {
+  var rig = Rig.new([Profile { floor: Rate.per_second(1) }])
+  rig.send(0, 1)
+  rig.now -= 1h
+  rig.send(0, 1)
+  expect rig.pull()?.reason == :floor
+  expect rig.pull()?.reason == :share
+}
