@@ -13,25 +13,34 @@ pub type Count = terms.Count
 // Make one with `Rate.per_second(n)`, `Rate.per_minute(n)` or `Rate.per_hour(n)`.
 pub type Rate = terms.Rate
 
+// A maximum rate, and the number of requests by which a client may exceed it.
+pub type Ceiling = terms.Ceiling
+
 // What a client is entitled to.
 pub type Profile = terms.Profile
 
 // Why a request was served: `:floor` or `:share`.
 pub type Reason = terms.Reason
 
-pub type Problem = unknown_client
+pub type Problem = unknown_client | floor_above_ceiling
 
 Problem is Shown {
   fn text(self) -> Text {
     match self {
       :unknown_client => "the queue has no such client"
+      :floor_above_ceiling => "a client's floor can't be above its ceiling"
     }
   }
 }
 
 pub data Served<Client: Owned, Request: Owned> { client: Client, request: Request, reason: Reason }
 
-pub type Next<Client: Owned, Request: Owned> = serve(Served<Client, Request>) | empty
+// `wait` means that every client with a request is at its ceiling. Pull again after that long, or
+// after the next push if that's sooner.
+pub type Next<Client: Owned, Request: Owned> =
+  | serve(Served<Client, Request>)
+  | wait(Duration)
+  | empty
 
 // `Client` is whatever names a client, such as a Text or an Int.
 pub type Queue<Client: Key + Copy + Owned, Request: Owned> {
@@ -51,9 +60,10 @@ pub fn Queue.new() -> Queue<Client, Request> {
 }
 
 // Adds a client.
-pub fn Queue.set_client(edit self, take client: Client, profile: Profile) {
+pub fn Queue.set_client(edit self, take client: Client, profile: Profile) fails Problem {
   require not @slots.has(client)
 
+  if profile.has_floor_above_ceiling() { fail :floor_above_ceiling }
   @slots[client] = @lines.size
   @lines.push(Line { client, waiting: Deque() })
   @scheduler.add(profile)
@@ -81,6 +91,7 @@ pub fn Queue.pull(edit self, now: MonotonicTime) -> Next<Client, Request> {
       if line.waiting.first() is some(next) { @scheduler.offer(slot, next.arrival) }
       :serve(Served { client: line.client, request: take front.request, reason })
     }
+    :wait_until(tag) => :wait(Int(tag - time_of(now)) * 1us)
     :empty => :empty
   }
 }

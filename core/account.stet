@@ -1,4 +1,5 @@
 // What one client has been given, and the tags that follow from that.
+import ./limiter { Limiter }
 import ./pace { Pace, Time }
 import ./profile { Profile, Reason }
 import ./turns { ShareClock, Turns }
@@ -7,6 +8,8 @@ import ./turns { ShareClock, Turns }
 pub data Tags {
   // When it's due, if its client has a floor.
   floor: i128?,
+  // When it may be served at all. That's 0 if its client has no ceiling.
+  ceiling: i128,
   // Its turn on the ShareClock.
   share: i128,
 }
@@ -16,6 +19,7 @@ pub type Account {
   // The tags of the client's oldest request, if it has one waiting.
   pub readonly front: Tags?,
   floor: Pace?,
+  limiter: Limiter?,
   turns: Turns,
 }
 
@@ -24,6 +28,7 @@ pub fn Account.new(profile: Profile) -> Account {
     profile,
     front: none,
     floor: profile.floor.map(rate => Pace.new(rate)),
+    limiter: profile.ceiling.map(ceiling => Limiter.new(ceiling)),
     turns: Turns.new(profile.share),
   }
 }
@@ -32,13 +37,18 @@ pub fn Account.new(profile: Profile) -> Account {
 pub fn Account.stamp(edit self, edit clock: ShareClock, arrival: Time) {
   // A floor can't be saved up while the client has nothing waiting.
   if edit @floor is some(floor) { floor.forfeit(arrival) }
-  @front = Tags { floor: @floor.map(floor => floor.tag()), share: clock.stamp(edit @turns) }
+  @front = Tags {
+    floor: @floor.map(floor => floor.tag()),
+    ceiling: @limiter?.tag() else 0,
+    share: clock.stamp(edit @turns),
+  }
 }
 
 // Charges the client for the request at the front. The paper charges every request to the floor,
 // and then refunds those that were served by share, which comes to the same.
-pub fn Account.serve(edit self, edit clock: ShareClock, reason: Reason) {
+pub fn Account.serve(edit self, edit clock: ShareClock, reason: Reason, now: Time) {
   tags = @front.take() else panic("only a client with a request is served")
+  if edit @limiter is some(limiter) { limiter.serve(now) }
   match reason {
     :floor => if edit @floor is some(floor) { floor.charge(1) }
     :share => clock.serve(edit @turns, tags.share)

@@ -2,7 +2,7 @@
 //
 // Service is measured in parts, and a request has as many parts as a day has microseconds. So a
 // rate in requests a day is also one in parts a microsecond, and no rounding error can build up.
-import ./profile { Rate }
+import ./profile { Count, Rate }
 
 pub const parts_per_request = 86_400_000_000
 
@@ -23,7 +23,9 @@ pub fn Pace.tag(self) -> i128 { -(-@spent).floor_div(@rate.per_day) }
 
 pub fn Pace.charge(edit self, requests: u32) { @spent += i128(requests) * parts_per_request }
 
-// Gives up the turns that went unused before `time`.
-pub fn Pace.forfeit(edit self, time: Time) { @spent = max(@spent, @earned(time)) }
+// Gives up unused turns, so that at most `keep` requests could go at once at `time`.
+pub fn Pace.forfeit(edit self, time: Time, keep: Count = 1) {
+  @spent = max(@spent, @earned(time) - i128(keep - 1) * parts_per_request)
+}
 
 fn Pace.earned(self, time: Time) -> i128 { i128(@rate.per_day) * time }

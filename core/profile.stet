@@ -12,11 +12,19 @@ pub fn Rate.per_minute(requests: Count) -> Rate { Rate { per_day: requests * 1_4
 
 pub fn Rate.per_hour(requests: Count) -> Rate { Rate { per_day: requests * 24 } }
 
+// In any stretch of time, the client gets at most what `rate` gives in that time, plus `burst`.
+pub data Ceiling { rate: Rate, burst: Count }
+
 pub data Profile {
   // The rate that the client is guaranteed while it has requests waiting.
   floor: Rate? = none,
+  ceiling: Ceiling? = none,
   // The client's weight in dividing what the floors leave. Only the ratios between shares matter.
   share: Count = 1,
+}
+
+pub fn Profile.has_floor_above_ceiling(self) -> Bool {
+  @floor is some(floor) and @ceiling is some(ceiling) and floor.per_day > ceiling.rate.per_day
 }
 
 // Why a request was served: it was due under its client's floor, or it was chosen by share.

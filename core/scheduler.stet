@@ -6,13 +6,15 @@ import ./profile { Profile, Reason }
 import ./ranking { Ranking }
 import ./turns { ShareClock }
 
-pub type Decision = serve(Size, Reason) | empty
+pub type Decision = serve(Size, Reason) | wait_until(i128) | empty
 
 pub type Scheduler {
   // The latest time that it has been told.
   pub readonly now: Time,
   pub readonly accounts: List<Account>,
   share_clock: ShareClock,
+  // A client that has a request is in `held` until its ceiling tag comes, and then in the others.
+  held: Ranking,
   by_floor: Ranking,
   by_share: Ranking,
 }
@@ -22,6 +24,7 @@ pub fn Scheduler.new() -> Scheduler {
     now: 0,
     accounts: [],
     share_clock: ShareClock.new(),
+    held: Ranking.new(),
     by_floor: Ranking.new(),
     by_share: Ranking.new(),
   }
@@ -33,6 +36,7 @@ pub fn Scheduler.advance(edit self, now: Time) { @now = max(@now, now) }
 // Adds a client, whose slot is the number of clients before it.
 pub fn Scheduler.add(edit self, profile: Profile) {
   @accounts.push(Account.new(profile))
+  @held.add_slot()
   @by_floor.add_slot()
   @by_share.add_slot()
 }
@@ -47,8 +51,12 @@ pub fn Scheduler.offer(edit self, slot: Size, arrival: Time) {
 
 // Chooses a client, and charges it for its request. The caller then offers its next one.
 pub fn Scheduler.decide(edit self) -> Decision {
-  (slot, reason) = @choose() else return :empty
-  @accounts[slot].serve(edit @share_clock, reason)
+  while @held.first() is some(first) and first.key <= @now { @rank(first.slot) }
+  (slot, reason) = @choose() else {
+    return if @held.first() is some(first) { :wait_until(first.key) } else { :empty }
+  }
+
+  @accounts[slot].serve(edit @share_clock, reason, @now)
   @rank(slot)
   :serve(slot, reason)
 }
@@ -60,6 +68,8 @@ fn Scheduler.choose(self) -> (Size, Reason)? {
 
 fn Scheduler.rank(edit self, slot: Size) {
   front = @accounts[slot].front
-  @by_floor.set(slot, front?.floor)
-  @by_share.set(slot, front?.share)
+  is_held = front is some(tags) and tags.ceiling > @now
+  @held.set(slot, if is_held { front?.ceiling } else { none })
+  @by_floor.set(slot, if is_held { none } else { front?.floor })
+  @by_share.set(slot, if is_held { none } else { front?.share })
 }

@@ -1,5 +1,9 @@
 // A queue on a simulated server. Clients are numbered from 0, and so are each one's requests.
-import mclock { Profile, Queue, Served }
+import mclock { Ceiling, Count, Profile, Queue, Rate, Served }
+
+pub fn at_most(per_second: Count, burst: Count) -> Ceiling {
+  Ceiling { rate: Rate.per_second(per_second), burst }
+}
 
 pub data Rig { queue: Queue<Int, Int>, sent: List<Int>, now: MonotonicTime }
 
