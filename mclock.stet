@@ -77,7 +77,7 @@ pub fn Queue.push(edit self, client: Client, take request: Request, now: Monoton
   arrival = @scheduler.now
   @lines[slot].waiting.push_back(Waiting { request, arrival })
   @size += 1
-  if @lines[slot].waiting.size == 1 { @scheduler.offer(slot, arrival) }
+  if @lines[slot].waiting.size == 1 { @scheduler.offer(slot, arrival, was_idle: true) }
 }
 
 // Removes and returns the request that should be served now. Call it when the server has room.
@@ -88,7 +88,10 @@ pub fn Queue.pull(edit self, now: MonotonicTime) -> Next<Client, Request> {
       edit line = @lines[slot]
       front = line.waiting.pop_front() else panic("only a client with a request is chosen")
       @size -= 1
-      if line.waiting.first() is some(next) { @scheduler.offer(slot, next.arrival) }
+      if line.waiting.first() is some(next) {
+        @scheduler.offer(slot, next.arrival, was_idle: false)
+      }
+
       :serve(Served { client: line.client, request: take front.request, reason })
     }
     :wait_until(tag) => :wait(Int(tag - time_of(now)) * 1us)

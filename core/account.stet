@@ -34,13 +34,13 @@ pub fn Account.new(profile: Profile) -> Account {
 }
 
 // Tags the request that has reached the front.
-pub fn Account.stamp(edit self, edit clock: ShareClock, arrival: Time) {
+pub fn Account.stamp(edit self, edit clock: ShareClock, arrival: Time, was_idle: Bool) {
   // A floor can't be saved up while the client has nothing waiting.
   if edit @floor is some(floor) { floor.forfeit(arrival) }
   @front = Tags {
     floor: @floor.map(floor => floor.tag()),
     ceiling: @limiter?.tag() else 0,
-    share: clock.stamp(edit @turns),
+    share: clock.stamp(edit @turns, was_idle),
   }
 }
 

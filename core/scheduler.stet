@@ -42,10 +42,10 @@ pub fn Scheduler.add(edit self, profile: Profile) {
 }
 
 // Takes the request that has reached the front of a client's line.
-pub fn Scheduler.offer(edit self, slot: Size, arrival: Time) {
+pub fn Scheduler.offer(edit self, slot: Size, arrival: Time, was_idle: Bool) {
   require slot < @accounts.size
 
-  @accounts[slot].stamp(edit @share_clock, arrival)
+  @accounts[slot].stamp(edit @share_clock, arrival, was_idle)
   @rank(slot)
 }
 

@@ -9,18 +9,25 @@ const whole_step = 720_720 * 1_000_000_000
 pub type ShareClock {
   // The highest tag that has been served.
   now: i128,
+  // The longest step that has been served. Every waiting client has a turn in this long.
+  round: Int,
 }
 
 // One client's place on the ShareClock.
 pub type Turns { step: Int, next: i128 } where step >= 1
 
-pub fn ShareClock.new() -> ShareClock { ShareClock { now: 0 } }
+pub fn ShareClock.new() -> ShareClock { ShareClock { now: 0, round: 0 } }
 
 pub fn Turns.new(share: Count) -> Turns { Turns { step: whole_step / share, next: 0 } }
 
-// Returns the tag of the client's next request. Turns that it didn't use are gone.
-pub fn ShareClock.stamp(self, edit turns: Turns) -> i128 {
-  turns.next = max(turns.next, @now)
+// Returns the tag of the client's next request.
+//
+// A client that was idle has no claim to the turns that it missed. One that kept waiting missed
+// them because of its ceiling, and may make up one round of them. With less, a large share whose
+// turns come in a row would lose all that don't fit in its burst. With no limit, a client that had
+// long been at its ceiling could shut out the others once the server slowed down.
+pub fn ShareClock.stamp(self, edit turns: Turns, was_idle: Bool) -> i128 {
+  turns.next = max(turns.next, if was_idle { @now } else { @now - @round })
   turns.next
 }
 
@@ -28,4 +35,5 @@ pub fn ShareClock.stamp(self, edit turns: Turns) -> i128 {
 pub fn ShareClock.serve(edit self, edit turns: Turns, tag: i128) {
   turns.next += turns.step
   @now = max(@now, tag)
+  @round = max(@round, turns.step)
 }
