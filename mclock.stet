@@ -59,25 +59,50 @@ pub fn Queue.new() -> Queue<Client, Request> {
   Queue { slots: Map(), lines: [], scheduler: Scheduler.new(), size: 0 }
 }
 
-// Adds a client.
-pub fn Queue.set_client(edit self, take client: Client, profile: Profile) fails Problem {
-  require not @slots.has(client)
-
+// Adds a client, or changes its profile from `now` on. Setting the same profile changes nothing.
+pub fn Queue.set_client(edit self, client: Client, profile: Profile, now: MonotonicTime)
+    fails Problem {
   if profile.has_floor_above_ceiling() { fail :floor_above_ceiling }
-  @slots[client] = @lines.size
-  @lines.push(Line { client, waiting: Deque() })
-  @scheduler.add(profile)
+  @scheduler.advance(time_of(now))
+  slot = @slots.get(client) else {
+    @slots[client] = @lines.size
+    @lines.push(Line { client, waiting: Deque() })
+    @scheduler.add(profile)
+    return
+  }
+
+  if profile == @scheduler.accounts[slot].profile { return }
+  @scheduler.set_profile(slot, profile)
+  @offer_front(slot, was_idle: false)
 }
+
+// Forgets a client and what it has been given, and returns its waiting requests, oldest first.
+pub fn Queue.remove_client(edit self, client: Client) -> List<Request> fails Problem {
+  slot = @slots.swap_remove(client) else fail :unknown_client
+  var line = @lines.swap_remove(slot), requests = List<Request>()
+  @scheduler.remove(slot)
+  if slot < @lines.size { @slots[@lines[slot].client] = slot }
+  @size -= line.waiting.size
+  while line.waiting.pop_front() is some(front) { requests.push(take front.request) }
+  requests
+}
+
+// Returns none if there's no such client.
+pub fn Queue.profile(self, client: Client) -> Profile? {
+  @scheduler.accounts[try @slots.get(client)].profile
+}
+
+// Returns how many requests a client has waiting, or none if there's no such client.
+pub fn Queue.waiting(self, client: Client) -> Size? { @lines[try @slots.get(client)].waiting.size }
 
 // Adds a request at the back of its client's line.
 pub fn Queue.push(edit self, client: Client, take request: Request, now: MonotonicTime)
     fails Problem {
   slot = @slots.get(client) else fail :unknown_client
   @scheduler.advance(time_of(now))
-  arrival = @scheduler.now
-  @lines[slot].waiting.push_back(Waiting { request, arrival })
+  @lines[slot].waiting.push_back(Waiting { request, arrival: @scheduler.now })
   @size += 1
-  if @lines[slot].waiting.size == 1 { @scheduler.offer(slot, arrival, was_idle: true) }
+  if @lines[slot].waiting.size == 1 { @offer_front(slot, was_idle: true) }
 }
 
 // Removes and returns the request that should be served now. Call it when the server has room.
@@ -85,18 +110,18 @@ pub fn Queue.pull(edit self, now: MonotonicTime) -> Next<Client, Request> {
   @scheduler.advance(time_of(now))
   match @scheduler.decide() {
     :serve(slot, reason) => {
-      edit line = @lines[slot]
-      front = line.waiting.pop_front() else panic("only a client with a request is chosen")
+      front = @lines[slot].waiting.pop_front() else panic("only a client with a request is chosen")
       @size -= 1
-      if line.waiting.first() is some(next) {
-        @scheduler.offer(slot, next.arrival, was_idle: false)
-      }
-
-      :serve(Served { client: line.client, request: take front.request, reason })
+      @offer_front(slot, was_idle: false)
+      :serve(Served { client: @lines[slot].client, request: take front.request, reason })
     }
     :wait_until(tag) => :wait(Int(tag - time_of(now)) * 1us)
     :empty => :empty
   }
+}
+
+fn Queue.offer_front(edit self, slot: Size, was_idle: Bool) {
+  if @lines[slot].waiting.first() is some(front) { @scheduler.offer(slot, front.arrival, was_idle) }
 }
 
 fn time_of(time: MonotonicTime) -> Time { (time - MonotonicTime.distant_past()).micros() }

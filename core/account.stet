@@ -1,7 +1,7 @@
 // What one client has been given, and the tags that follow from that.
 import ./limiter { Limiter }
 import ./pace { Pace, Time }
-import ./profile { Profile, Reason }
+import ./profile { Ceiling, Profile, Rate, Reason }
 import ./turns { ShareClock, Turns }
 
 // A request gets its tags when it reaches the front of its client's line.
@@ -53,4 +53,28 @@ pub fn Account.serve(edit self, edit clock: ShareClock, reason: Reason, now: Tim
     :floor => if edit @floor is some(floor) { floor.charge(1) }
     :share => clock.serve(edit @turns, tags.share)
   }
+}
+
+// Any request at the front loses its tags, and has to be stamped again.
+pub fn Account.set_profile(edit self, clock: ShareClock, profile: Profile, now: Time) {
+  @floor = profile.floor.map(rate => changed_floor(@floor, rate, now))
+  @limiter = profile.ceiling.map(ceiling => changed_limiter(@limiter, ceiling, now))
+  clock.set_share(edit @turns, profile.share)
+  @profile = profile
+  @front = none
+}
+
+fn changed_floor(before: Pace?, rate: Rate, now: Time) -> Pace {
+  var floor = before else Pace.new(rate)
+  floor.set_rate(rate, now)
+
+  // Nothing is owed for the time that requests waited without a floor.
+  if before is none { floor.forfeit(now) }
+  floor
+}
+
+fn changed_limiter(before: Limiter?, ceiling: Ceiling, now: Time) -> Limiter {
+  var limiter = before else return Limiter.new(ceiling)
+  limiter.set_ceiling(ceiling, now)
+  limiter
 }

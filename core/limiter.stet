@@ -18,3 +18,9 @@ pub fn Limiter.serve(edit self, now: Time) {
   @here.forfeit(now, keep: @burst)
   @here.charge(1)
 }
+
+// What the client has used of its burst stays used.
+pub fn Limiter.set_ceiling(edit self, ceiling: Ceiling, now: Time) {
+  @burst = ceiling.burst
+  @here.set_rate(ceiling.rate, now)
+}

@@ -28,4 +28,11 @@ pub fn Pace.forfeit(edit self, time: Time, keep: Count = 1) {
   @spent = max(@spent, @earned(time) - i128(keep - 1) * parts_per_request)
 }
 
+// Leaves it as many requests ahead or behind as it is at `now`.
+pub fn Pace.set_rate(edit self, rate: Rate, now: Time) {
+  ahead = @spent - @earned(now)
+  @rate = rate
+  @spent = @earned(now) + ahead
+}
+
 fn Pace.earned(self, time: Time) -> i128 { i128(@rate.per_day) * time }

@@ -15,6 +15,13 @@ pub fn Ranking.new() -> Ranking { Ranking { nodes: [] } }
 // Adds a slot at the end, with no key.
 pub fn Ranking.add_slot(edit self) { @nodes.push(Node {}) }
 
+pub fn Ranking.remove_last_slot(edit self) {
+  require @nodes.size > 0
+
+  @set(@nodes.size - 1, none)
+  _ = @nodes.pop()
+}
+
 // Returns the slot that has the lowest key. A tie goes to the lower slot.
 pub fn Ranking.first(self) -> Entry? { winner_at(@nodes, 0) }
 

@@ -1,6 +1,6 @@
 // With few keys, ties are common.
 type SmallKey = Int where -2 <= it <= 2
-type Step = add_slots | set(u8, SmallKey) | clear(u8) | clear_first
+type Step = add_slots | remove_slot | set(u8, SmallKey) | clear(u8) | clear_first
 
 fn first_by_search(keys: [i128?]) -> Entry? {
   var first: Entry? = none
@@ -24,6 +24,15 @@ test "a Ranking agrees with a search of a plain list" (steps: List<Step>) {
           keys.push(none)
         }
 
+        continue
+      }
+      :remove_slot => {
+        if keys.size > 1 {
+          ranking.remove_last_slot()
+          _ = keys.pop()
+        }
+
+        expect ranking.first() == first_by_search(keys)
         continue
       }
       :set(pick, small) => (Int(pick) % keys.size, some(i128(small)))

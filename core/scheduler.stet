@@ -41,6 +41,25 @@ pub fn Scheduler.add(edit self, profile: Profile) {
   @by_share.add_slot()
 }
 
+// Removes a client. The last one moves into its slot.
+pub fn Scheduler.remove(edit self, slot: Size) {
+  require slot < @accounts.size
+
+  _ = @accounts.swap_remove(slot)
+  @held.remove_last_slot()
+  @by_floor.remove_last_slot()
+  @by_share.remove_last_slot()
+  if slot < @accounts.size { @rank(slot) }
+}
+
+// If the client has a request, the caller then offers it again.
+pub fn Scheduler.set_profile(edit self, slot: Size, profile: Profile) {
+  require slot < @accounts.size
+
+  @accounts[slot].set_profile(@share_clock, profile, @now)
+  @rank(slot)
+}
+
 // Takes the request that has reached the front of a client's line.
 pub fn Scheduler.offer(edit self, slot: Size, arrival: Time, was_idle: Bool) {
   require slot < @accounts.size

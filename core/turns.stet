@@ -37,3 +37,14 @@ pub fn ShareClock.serve(edit self, edit turns: Turns, tag: i128) {
   @now = max(@now, tag)
   @round = max(@round, turns.step)
 }
+
+// Leaves the client as many of its own turns ahead of the clock as it was.
+pub fn ShareClock.set_share(self, edit turns: Turns, share: Count) {
+  step = Turns.new(share).step
+  if turns.next > @now {
+    lead = (turns.next - @now).mul_div(step, turns.step, :floor) else panic("a lead fits in a tag")
+    turns.next = @now + lead
+  }
+
+  turns.step = step
+}

@@ -54,8 +54,9 @@ test "a burst that was served by share doesn't put off the floor" {
 }
 
 test "a burst is whole at the earliest and the latest time" {
-  var rig = Rig.new([Profile { ceiling: Ceiling { rate: Rate.per_hour(1), burst: 3 } }])
-  rig.now = each(MonotonicTime.distant_past(), MonotonicTime.distant_future())
+  now = each(MonotonicTime.distant_past(), MonotonicTime.distant_future())
+  var rig =
+    Rig.starting_at(now, [Profile { ceiling: Ceiling { rate: Rate.per_hour(1), burst: 3 } }])
   rig.send(0, 4)
   expect rig.serve(4, pause: 0s) == [3]
   expect rig.queue.pull(rig.now) == :wait(1h)
@@ -65,7 +66,7 @@ test "a floor above the ceiling is refused" {
   now = Clock.monotonic()
   var queue = Queue<Text, Int>.new()
   profile = Profile { floor: Rate.per_minute(61), ceiling: at_most(1, burst: 9) }
-  expect queue.set_client("ann", profile) fails :floor_above_ceiling
+  expect queue.set_client("ann", profile, now) fails :floor_above_ceiling
   expect queue.push("ann", 1, now) fails :unknown_client
-  queue.set_client("ann", Profile { ..profile, floor: Rate.per_minute(60) })
+  queue.set_client("ann", Profile { ..profile, floor: Rate.per_minute(60) }, now)
 }

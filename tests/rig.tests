@@ -7,10 +7,12 @@ pub fn at_most(per_second: Count, burst: Count) -> Ceiling {
 
 pub data Rig { queue: Queue<Int, Int>, sent: List<Int>, now: MonotonicTime }
 
-pub fn Rig.new(profiles: [Profile]) -> Rig {
+pub fn Rig.new(profiles: [Profile]) -> Rig { Rig.starting_at(Clock.monotonic(), profiles) }
+
+pub fn Rig.starting_at(now: MonotonicTime, profiles: [Profile]) -> Rig {
   var queue = Queue<Int, Int>.new()
-  for client, profile in profiles { queue.set_client(client, profile) }
-  Rig { queue, sent: List.filled(profiles.size, 0), now: Clock.monotonic() }
+  for client, profile in profiles { queue.set_client(client, profile, now) }
+  Rig { queue, sent: List.filled(profiles.size, 0), now }
 }
 
 // Starts with more requests from each client than a test will serve.
@@ -18,6 +20,10 @@ pub fn Rig.busy(profiles: [Profile]) -> Rig {
   var rig = Rig.new(profiles)
   for client in 0..profiles.size { rig.send(client, 5_000) }
   rig
+}
+
+pub fn Rig.change(edit self, client: Int, profile: Profile) {
+  @queue.set_client(client, profile, @now)
 }
 
 pub fn Rig.send(edit self, client: Int, count: Int) {

@@ -4,7 +4,7 @@ import ./rig { Rig }
 test "a client's requests come out once each, in order" {
   now = Clock.monotonic()
   var queue = Queue<Text, Text>.new()
-  queue.set_client("ann", Profile {})
+  queue.set_client("ann", Profile {}, now)
   queue.push("ann", "first", now)
   queue.push("ann", "second", now)
   expect queue.size == 2

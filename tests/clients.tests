@@ -1,0 +1,87 @@
+// Changing and removing clients.
+import mclock { Profile, Queue, Rate }
+import ./rig { Rig, at_most }
+
+test "a removed client's requests are handed back, and the others carry on" {
+  var rig = Rig.new([Profile {}, Profile {}, Profile { share: 3 }])
+  rig.send(0, 3)
+  rig.send(1, 100)
+  rig.send(2, 100)
+  expect rig.queue.remove_client(0) == [0, 1, 2]
+  expect rig.queue.profile(0) is none and rig.queue.waiting(0) is none
+  expect rig.queue.remove_client(0) fails :unknown_client
+  expect rig.serve(40) == [0, 10, 30]
+  expect rig.queue.waiting(2) == 70 and rig.queue.size == 160
+  expect rig.queue.remove_client(1).size == 90 and rig.queue.remove_client(2).size == 70
+  expect rig.queue.pull(rig.now) == :empty and rig.queue.size == 0
+}
+
+unique type Ticket { number: Int }
+
+test "a request needn't be copyable" {
+  now = Clock.monotonic()
+  var queue = Queue<Text, Ticket>.new()
+  queue.set_client("ann", Profile {}, now)
+  for number in 0..2 { queue.push("ann", Ticket { number }, now) }
+  expect queue.pull(now) is :serve(served) and served.request.number == 0
+  expect queue.remove_client("ann").map(ticket => ticket.number) == [1]
+}
+
+test "a refused profile leaves the old one" {
+  var rig = Rig.new([Profile { share: 7 }])
+  impossible = Profile { floor: Rate.per_second(2), ceiling: at_most(1, burst: 1) }
+  expect rig.change(0, impossible) fails :floor_above_ceiling
+  expect rig.queue.profile(0) == Profile { share: 7 }
+}
+
+test "a new share applies to requests that are already waiting" {
+  var rig = Rig.busy([Profile { share: 1_000 }, Profile { share: 1 }])
+  expect rig.serve(2) == [1, 1]
+  rig.change(1, Profile { share: 1_000 })
+  expect rig.serve(100) == [50, 50]
+}
+
+test "a raised ceiling frees a request that was held" {
+  var rig = Rig.busy([Profile { ceiling: at_most(1, burst: 1) }])
+  expect rig.serve(2, pause: 0s) == [1]
+  rig.change(0, Profile { ceiling: at_most(100, burst: 1) })
+  expect rig.queue.pull(rig.now) == :wait(10ms)
+  rig.change(0, Profile {})
+  expect rig.serve(50, pause: 0s) == [50]
+}
+
+test "a lowered ceiling applies at once" {
+  var rig = Rig.busy([Profile { ceiling: each(none, some(at_most(1_000, burst: 1_000))) }])
+  expect rig.serve(10) == [10]
+  rig.change(0, Profile { ceiling: at_most(10, burst: 2) })
+  expect rig.serve(1_001) == [12]
+}
+
+test "changing a profile doesn't renew the burst or the floor" {
+  profile = Profile { floor: Rate.per_second(5), ceiling: at_most(10, burst: 5) }
+  var rig = Rig.busy([profile]), by_floor = 0, total = 0
+  for step in 0..1_000 {
+    rig.change(0, Profile { ..profile, share: 1 + step % 2 })
+    if rig.pull() is some(served) {
+      total += 1
+      by_floor += Int(served.reason == :floor)
+    }
+
+    rig.now += 1ms
+  }
+
+  expect total == 14 and by_floor == 5
+}
+
+test "a new or raised floor isn't owed for the past" (had_floor: Bool) {
+  floor: Rate? = if had_floor { Rate.per_hour(1) } else { none }
+  var rig = Rig.new([Profile { share: 1_000_000 }, Profile { floor }])
+  rig.send(1, 1_000)
+  expect rig.serve(2) == [0, 2]
+  rig.send(0, 2_000)
+  rig.now += 10s
+  rig.change(1, Profile { floor: Rate.per_second(10) })
+
+  // If it had a floor, it's still the one request ahead that it was.
+  expect rig.serve(1_000) == if had_floor { [991, 9] } else { [990, 10] }
+}
