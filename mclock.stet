@@ -22,6 +22,9 @@ pub type Profile = terms.Profile
 // Why a request was served: `:floor` or `:share`.
 pub type Reason = terms.Reason
 
+// What other servers have given a client since its last report to this one.
+pub type Report = terms.Report
+
 pub type Problem = unknown_client | floor_above_ceiling
 
 Problem is Shown {
@@ -95,6 +98,14 @@ pub fn Queue.profile(self, client: Client) -> Profile? {
 // Returns how many requests a client has waiting, or none if there's no such client.
 pub fn Queue.waiting(self, client: Client) -> Size? { @lines[try @slots.get(client)].waiting.size }
 
+// Charges a client for what other servers have given it. That applies to every request but the one
+// at the front of its line, so call it before you push the request that the report came with.
+pub fn Queue.report(edit self, client: Client, report: Report, now: MonotonicTime) fails Problem {
+  slot = @slots.get(client) else fail :unknown_client
+  @scheduler.advance(time_of(now))
+  @scheduler.report(slot, report)
+}
+
 // Adds a request at the back of its client's line.
 pub fn Queue.push(edit self, client: Client, take request: Request, now: MonotonicTime)
     fails Problem {
@@ -108,16 +119,19 @@ pub fn Queue.push(edit self, client: Client, take request: Request, now: Monoton
 // Removes and returns the request that should be served now. Call it when the server has room.
 pub fn Queue.pull(edit self, now: MonotonicTime) -> Next<Client, Request> {
   @scheduler.advance(time_of(now))
-  match @scheduler.decide() {
+  next: Next<Client, Request> = match @scheduler.decide() {
     :serve(slot, reason) => {
       front = @lines[slot].waiting.pop_front() else panic("only a client with a request is chosen")
       @size -= 1
       @offer_front(slot, was_idle: false)
       :serve(Served { client: @lines[slot].client, request: take front.request, reason })
     }
-    :wait_until(tag) => :wait(Int(tag - time_of(now)) * 1us)
+    :wait_until(tag) => :wait(time_until(tag, now))
     :empty => :empty
   }
+
+  if next is not :serve(_) or @size == 0 { @scheduler.note_lull() }
+  next
 }
 
 fn Queue.offer_front(edit self, slot: Size, was_idle: Bool) {
@@ -125,3 +139,8 @@ fn Queue.offer_front(edit self, slot: Size, was_idle: Bool) {
 }
 
 fn time_of(time: MonotonicTime) -> Time { (time - MonotonicTime.distant_past()).micros() }
+
+// A huge report can put a tag further off than a Duration reaches, which is as good as forever.
+fn time_until(tag: i128, now: MonotonicTime) -> Duration {
+  (Int.of(tag - time_of(now)) else Int.max_value()) * 1us
+}

@@ -1,7 +1,7 @@
 // What one client has been given, and the tags that follow from that.
 import ./limiter { Limiter }
 import ./pace { Pace, Time }
-import ./profile { Ceiling, Profile, Rate, Reason }
+import ./profile { Ceiling, Profile, Rate, Reason, Report }
 import ./turns { ShareClock, Turns }
 
 // A request gets its tags when it reaches the front of its client's line.
@@ -55,8 +55,16 @@ pub fn Account.serve(edit self, edit clock: ShareClock, reason: Reason, now: Tim
   }
 }
 
+// Charges the client for service elsewhere. A request at the front keeps its tags, so that a stream
+// of reports can't put it off forever.
+pub fn Account.report(edit self, edit clock: ShareClock, report: Report, now: Time) {
+  if edit @floor is some(floor) { floor.charge(report.by_floor) }
+  if edit @limiter is some(limiter) { limiter.report(report, now) }
+  clock.report(edit @turns, report.by_share)
+}
+
 // Any request at the front loses its tags, and has to be stamped again.
-pub fn Account.set_profile(edit self, clock: ShareClock, profile: Profile, now: Time) {
+pub fn Account.set_profile(edit self, edit clock: ShareClock, profile: Profile, now: Time) {
   @floor = profile.floor.map(rate => changed_floor(@floor, rate, now))
   @limiter = profile.ceiling.map(ceiling => changed_limiter(@limiter, ceiling, now))
   clock.set_share(edit @turns, profile.share)

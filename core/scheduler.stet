@@ -2,7 +2,7 @@
 // at the front of its line.
 import ./account { Account }
 import ./pace { Time }
-import ./profile { Profile, Reason }
+import ./profile { Profile, Reason, Report }
 import ./ranking { Ranking }
 import ./turns { ShareClock }
 
@@ -56,9 +56,18 @@ pub fn Scheduler.remove(edit self, slot: Size) {
 pub fn Scheduler.set_profile(edit self, slot: Size, profile: Profile) {
   require slot < @accounts.size
 
-  @accounts[slot].set_profile(@share_clock, profile, @now)
+  @accounts[slot].set_profile(edit @share_clock, profile, @now)
   @rank(slot)
 }
+
+pub fn Scheduler.report(edit self, slot: Size, report: Report) {
+  require slot < @accounts.size
+
+  @accounts[slot].report(edit @share_clock, report, @now)
+}
+
+// Call it when nobody is waiting for a turn.
+pub fn Scheduler.note_lull(edit self) { @share_clock.restart() }
 
 // Takes the request that has reached the front of a client's line.
 pub fn Scheduler.offer(edit self, slot: Size, arrival: Time, was_idle: Bool) {

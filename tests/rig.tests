@@ -1,5 +1,5 @@
 // A queue on a simulated server. Clients are numbered from 0, and so are each one's requests.
-import mclock { Ceiling, Count, Profile, Queue, Rate, Served }
+import mclock { Ceiling, Count, Profile, Queue, Rate, Report, Served }
 
 pub fn at_most(per_second: Count, burst: Count) -> Ceiling {
   Ceiling { rate: Rate.per_second(per_second), burst }
@@ -25,6 +25,8 @@ pub fn Rig.busy(profiles: [Profile]) -> Rig {
 pub fn Rig.change(edit self, client: Int, profile: Profile) {
   @queue.set_client(client, profile, @now)
 }
+
+pub fn Rig.report(edit self, client: Int, report: Report) { @queue.report(client, report, @now) }
 
 pub fn Rig.send(edit self, client: Int, count: Int) {
   for _ in 0..count {

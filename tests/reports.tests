@@ -1,0 +1,100 @@
+// What one server does with reports of service elsewhere.
+import mclock { Ceiling, Profile, Rate, Report }
+import ./rig { Rig, at_most }
+
+test "service by share elsewhere counts against the share" {
+  var rig = Rig.busy([Profile {}, Profile {}])
+  rig.report(0, Report { by_share: 40 })
+  expect rig.serve(100) == [30, 70]
+}
+
+test "service by floor elsewhere counts against the floor" {
+  var rig = Rig.busy([Profile { floor: Rate.per_second(100) }, Profile { share: 1_000_000 }])
+  rig.report(0, Report { by_floor: 40 })
+  expect rig.serve(1_000) == [61, 939]  // One of those is its first turn by share.
+}
+
+test "service by share elsewhere doesn't use up the floor" {
+  var rig = Rig.busy([Profile { floor: Rate.per_second(100) }, Profile { share: 1_000_000 }])
+  rig.report(0, Report { by_share: 1_000_000 })
+  expect rig.serve(1_000) == [100, 900]
+}
+
+test "service by floor elsewhere doesn't use up the share" {
+  var rig = Rig.busy([Profile {}, Profile {}])
+  rig.report(0, Report { by_floor: 40 })
+  expect rig.serve(100) == [50, 50]
+}
+
+test "all service elsewhere counts against the ceiling" {
+  var rig = Rig.busy([Profile { ceiling: at_most(100, burst: 1) }])
+  rig.report(0, Report {})
+  rig.report(0, Report { by_floor: 10, by_share: 30 })
+  expect rig.serve(1_000) == [60]
+}
+
+test "service elsewhere during a stall here isn't charged to the time after it" {
+  var rig = Rig.new([Profile { ceiling: at_most(100, burst: 1) }])
+  rig.report(0, Report {})
+  rig.send(0, 1)
+  rig.now += 10s
+  expect rig.serve(1, pause: 10ms) == [1]
+  rig.report(0, Report { by_share: 900 })
+  rig.send(0, 1)
+  expect rig.serve(1) == [1]
+}
+
+test "a client that comes back from an hour elsewhere starts level" {
+  profile = Profile { floor: Rate.per_second(100), ceiling: at_most(1_000, burst: 5) }
+  var rig = Rig.new([profile, profile])
+  rig.report(0, Report {})
+  rig.send(0, 1)
+  expect rig.serve(1) == [1, 0]
+  rig.now += 1h
+  rig.send(1, 1_000)
+  rig.report(0, Report { by_floor: 360_000, by_share: 3_000_000 })
+  rig.send(0, 1_000)
+  expect rig.serve(1_000) == [500, 500]
+}
+
+test "a lull forgives what a client has had beyond its share" {
+  var rig = Rig.new([Profile {}, Profile {}])
+  rig.send(0, 1)
+  rig.report(0, Report { by_share: 1_000 })
+  expect rig.serve(1) == [1, 0]
+  rig.send(1, 100)
+  rig.send(0, 100)
+  expect rig.serve(100) == [50, 50]
+}
+
+test "a stream of reports can't put off the request at the front" {
+  var rig = Rig.busy([Profile {}, Profile {}])
+  rig.report(0, Report { by_share: 10 })
+  expect rig.serve(2) == [1, 1]
+  for _ in 0..10 {
+    rig.report(0, Report { by_share: 10 })
+    expect rig.serve(1) == [0, 1]
+  }
+
+  expect rig.serve(1) == [1, 0]
+}
+
+test "the largest reports hurt only the client that sends them" {
+  slow = Profile { floor: Rate.per_hour(1), ceiling: Ceiling { rate: Rate.per_hour(1), burst: 1 } }
+  var rig = Rig.new([slow, Profile {}, Profile { share: 3 }])
+  rig.send(0, 2)
+  for _ in 0..10_000 {
+    rig.report(0, Report { by_floor: 0xffff_ffff, by_share: 0xffff_ffff })
+  }
+
+  expect rig.serve(2) == [1, 0, 0]
+  expect rig.queue.pull(rig.now) == :wait((1 << 60) * 1us)
+  rig.send(1, 100)
+  rig.send(2, 100)
+  expect rig.serve(100) == [0, 25, 75]
+}
+
+test "a report from an unknown client is refused" {
+  var rig = Rig.new([])
+  expect rig.report(0, Report {}) fails :unknown_client
+}
