@@ -6,6 +6,7 @@ pub module
 import ./core/pace { Time }
 import ./core/profile as terms
 import ./core/scheduler { Scheduler }
+import ./core/tracker
 
 // A whole number from 1 to 2^32 - 1. Check a number from outside with `Count.of(n)`.
 pub type Count = terms.Count
@@ -24,6 +25,9 @@ pub type Reason = terms.Reason
 
 // What other servers have given a client since its last report to this one.
 pub type Report = terms.Report
+
+// A client that uses several servers keeps one of these, to work out its reports.
+pub type Tracker<Server: Key + Copy + Owned> = tracker.Tracker<Server>
 
 pub type Problem = unknown_client | floor_above_ceiling
 

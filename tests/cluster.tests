@@ -1,0 +1,62 @@
+// Three servers, each of which serves 1,000 requests a second.
+import mclock { Profile, Rate, Tracker }
+import ./rig { Rig, at_most }
+
+data Tenant { profile: Profile, servers: List<Int>, sends_reports: Bool = true }
+
+// Each tenant keeps `depth` requests waiting at each of its servers. Returns how many requests each
+// one got from all servers in ten seconds, after a second in which to settle.
+fn totals(tenants: [Tenant], depth: Int) -> List<Int> {
+  var rigs = List.filled(3, Rig.new(tenants.map(tenant => tenant.profile)))
+  var trackers = List.filled(tenants.size, Tracker<Int>.new()), got = List.filled(tenants.size, 0)
+  for ms in 0..11_000 {
+    for server, edit rig in rigs {
+      for client, tenant in tenants {
+        while tenant.servers.has(server) and (rig.queue.waiting(client) else 0) < depth {
+          if tenant.sends_reports { rig.report(client, trackers[client].report_for(server)) }
+          rig.send(client, 1)
+        }
+      }
+
+      if rig.pull() is some(served) {
+        trackers[served.client].record(server, served.reason)
+        if ms >= 1_000 { got[served.client] += 1 }
+      }
+
+      rig.now += 1ms
+    }
+  }
+
+  got
+}
+
+// At either end of a run, each server may have a request that the others haven't heard of.
+fn is_near(got: [Int], owed: [Int]) -> Bool {
+  every i in 0..owed.size { (got[i] - owed[i]).abs() <= 6 }
+}
+
+test "a client that uses every server gets the same total as one that uses one" (is_deep: Bool) {
+  local = [0, 1, 2].map(server => Tenant { profile: Profile {}, servers: [server] })
+  roamer = Tenant { profile: Profile {}, servers: [0, 1, 2] }
+  depth = if is_deep { 32 } else { 2 }
+  expect is_near(totals([roamer] + local, depth), [7_500, 7_500, 7_500, 7_500])
+
+  silent = Tenant { ..roamer, sends_reports: false }
+  expect totals([silent] + local, depth) == [15_000, 5_000, 5_000, 5_000]
+}
+
+test "a floor is given once, and not by each server" {
+  got = totals(
+    [
+      Tenant { profile: Profile { floor: Rate.per_second(300) }, servers: [0, 1, 2] },
+      Tenant { profile: Profile { share: 1_000_000 }, servers: [0, 1, 2] },
+    ],
+    each(2, 32),
+  )
+  expect is_near(got, [3_000, 27_000])
+}
+
+test "a ceiling holds for the total, on idle servers" {
+  profile = Profile { ceiling: at_most(300, burst: 4) }
+  expect is_near(totals([Tenant { profile, servers: [0, 1, 2] }], each(1, 2, 32)), [3_000])
+}
