@@ -1,0 +1,20 @@
+import system { FakeLog, FakeStdout }
+
+// In the long run, the rates would be 65, 20 and 15, and then 153, 197 and 50.
+test "tenants and workers that run at the same time get the rates that they should" {
+  var stdout = FakeStdout.new()
+  code = with Console = edit stdout, Log = FakeLog.new() { main() }
+  expect code == 0
+  expect stdout.out.utf8_lossy().lines() == [
+    "requests a second  desktop  database  backup",
+    "1 worker                64        20      15",
+    "4 workers              152       195      51",
+  ]
+}
+
+test "the floors and the ceiling hold in whatever order the tasks run" {
+  simulate(only: [], () => {
+    [desktop, database, backup] = run(4) else panic("there are three tenants")
+    expect desktop >= 2 * 60 and database >= 2 * 10 and backup <= 2 * 50 + 4
+  })
+}
