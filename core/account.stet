@@ -23,6 +23,17 @@ pub type Account {
   turns: Turns,
 }
 
+// Whether it has a request waiting, and is under its ceiling.
+pub spec fn Account.may_go(self, now: Int) -> Bool { @front is some(tags) and tags.ceiling <= now }
+
+pub spec fn Account.is_due(self, now: Int) -> Bool {
+  @may_go(now) and @front?.floor is some(tag) and tag <= now
+}
+
+pub spec fn Account.floor_tag(self) -> i128 { @front?.floor else 0 }
+
+pub spec fn Account.share_tag(self) -> i128 { @front?.share else 0 }
+
 pub fn Account.new(profile: Profile) -> Account {
   Account {
     profile,

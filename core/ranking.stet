@@ -130,3 +130,18 @@ proof fn root_leads(nodes: [Node], at: Int) {
     prove is_settled(nodes, (at - 1) / 2)
   }
 }
+
+// How many of the slots below `end` have a key.
+pub spec fn Ranking.keys_below(self, end: Int) -> Int {
+  claim result >= 0
+
+  if end <= 0 { 0 } else { @keys_below(end - 1) + Int(@key(end - 1) is not none) }
+}
+
+pub proof fn one_key_fewer(before: Ranking, after: Ranking, slot: Int, end: Int) {
+  require before.key(slot) is not none, after.key(slot) is none
+  require every other in 0..end { other == slot or after.key(other) == before.key(other) }
+  claim after.keys_below(end) == before.keys_below(end) - Int(0 <= slot < end)
+
+  if end > 0 { one_key_fewer(before, after, slot, end - 1) }
+}

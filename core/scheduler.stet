@@ -1,9 +1,9 @@
 // Decides which client goes next. It knows each client by a slot number, and sees only the request
 // at the front of its line.
-import ./account { Account }
+import ./account { Account, Tags }
 import ./pace { Time }
 import ./profile { Profile, Reason, Report }
-import ./ranking { Ranking }
+import ./ranking { Ranking, one_key_fewer }
 import ./turns { ShareClock }
 
 pub type Decision = serve(Size, Reason) | wait_until(i128) | empty
@@ -13,20 +13,19 @@ pub type Scheduler {
   pub readonly now: Time,
   pub readonly accounts: List<Account>,
   share_clock: ShareClock,
-  // A client that has a request is in `held` until its ceiling tag comes, and then in the others.
-  held: Ranking,
-  by_floor: Ranking,
-  by_share: Ranking,
+  standings: Standings,
 }
+  claim @standings.match_up(@accounts, @now)
+
+// A client that has a request is in `held` until its ceiling tag comes, and then in the others.
+type Standings { held: Ranking, by_floor: Ranking, by_share: Ranking }
 
 pub fn Scheduler.new() -> Scheduler {
   Scheduler {
     now: 0,
     accounts: [],
     share_clock: ShareClock.new(),
-    held: Ranking.new(),
-    by_floor: Ranking.new(),
-    by_share: Ranking.new(),
+    standings: Standings { held: Ranking.new(), by_floor: Ranking.new(), by_share: Ranking.new() },
   }
 }
 
@@ -36,9 +35,9 @@ pub fn Scheduler.advance(edit self, now: Time) { @now = max(@now, now) }
 // Adds a client, whose slot is the number of clients before it.
 pub fn Scheduler.add(edit self, profile: Profile) {
   @accounts.push(Account.new(profile))
-  @held.add_slot()
-  @by_floor.add_slot()
-  @by_share.add_slot()
+  @standings.held.add_slot()
+  @standings.by_floor.add_slot()
+  @standings.by_share.add_slot()
 }
 
 // Removes a client. The last one moves into its slot.
@@ -46,10 +45,10 @@ pub fn Scheduler.remove(edit self, slot: Size) {
   require slot < @accounts.size
 
   _ = @accounts.swap_remove(slot)
-  @held.remove_last_slot()
-  @by_floor.remove_last_slot()
-  @by_share.remove_last_slot()
-  if slot < @accounts.size { @rank(slot) }
+  @standings.held.remove_last_slot()
+  @standings.by_floor.remove_last_slot()
+  @standings.by_share.remove_last_slot()
+  if slot < @accounts.size { @standings.place(slot, @accounts[slot].front, @now) }
 }
 
 // If the client has a request, the caller then offers it again.
@@ -57,7 +56,7 @@ pub fn Scheduler.set_profile(edit self, slot: Size, profile: Profile) {
   require slot < @accounts.size
 
   @accounts[slot].set_profile(edit @share_clock, profile, @now)
-  @rank(slot)
+  @standings.place(slot, @accounts[slot].front, @now)
 }
 
 pub fn Scheduler.report(edit self, slot: Size, report: Report) {
@@ -74,30 +73,87 @@ pub fn Scheduler.offer(edit self, slot: Size, arrival: Time, was_idle: Bool) {
   require slot < @accounts.size
 
   @accounts[slot].stamp(edit @share_clock, arrival, was_idle)
-  @rank(slot)
+  @standings.place(slot, @accounts[slot].front, @now)
 }
 
 // Chooses a client, and charges it for its request. The caller then offers its next one.
 pub fn Scheduler.decide(edit self) -> Decision {
-  while @held.first() is some(first) and first.key <= @now { @rank(first.slot) }
-  (slot, reason) = @choose() else {
-    return if @held.first() is some(first) { :wait_until(first.key) } else { :empty }
+  spec before = old @accounts
+
+  // The floor goes first, the most overdue request before the others.
+  claim (result is :serve(_, :floor)) == any account in before { account.is_due(@now) }
+  claim if result is :serve(slot, :floor) {
+    slot < before.size and before[slot].is_due(@now) and every other in before {
+      if other.is_due(@now) { before[slot].floor_tag() <= other.floor_tag() }
+    }
+  }
+
+  // The rest goes to the lowest share tag among the clients that are under their ceilings.
+  claim if result is :serve(slot, :share) {
+    slot < before.size and before[slot].may_go(@now) and every other in before {
+      if other.may_go(@now) { before[slot].share_tag() <= other.share_tag() }
+    }
+  }
+
+  // The server is never kept idle while a request could go, or told to wait past that.
+  claim (result is :empty) == every account in before { account.front is none }
+  claim if result is :wait_until(time) {
+    time > @now and every account in before {
+      if account.front is some(tags) { time <= tags.ceiling }
+    }
+  }
+
+  @standings.release(@accounts, @now)
+  (slot, reason) = @standings.choose(@now) else {
+    return if @standings.held.first() is some(first) { :wait_until(first.key) } else { :empty }
   }
 
   @accounts[slot].serve(edit @share_clock, reason, @now)
-  @rank(slot)
+  @standings.place(slot, @accounts[slot].front, @now)
   :serve(slot, reason)
 }
 
-fn Scheduler.choose(self) -> (Size, Reason)? {
-  if @by_floor.first() is some(first) and first.key <= @now { return (first.slot, :floor) }
+fn Standings.choose(self, now: Time) -> (Size, Reason)? {
+  if @by_floor.first() is some(first) and first.key <= now { return (first.slot, :floor) }
   ((try @by_share.first()).slot, :share)
 }
 
-fn Scheduler.rank(edit self, slot: Size) {
-  front = @accounts[slot].front
-  is_held = front is some(tags) and tags.ceiling > @now
+// Moves on the clients whose ceiling tags have come.
+fn Standings.release(edit self, accounts: [Account], now: Time) {
+  proved require @match_up(accounts, now)
+  claim @match_up(accounts, now)
+  claim every slot in 0..accounts.size {
+    if @held.key(slot) is some(key) { key > now }
+  }
+
+  while @held.first() is some(first) and first.key <= now {
+    invariant @match_up(accounts, now)
+    decreases @held.keys_below(accounts.size)
+
+    spec held_before = @held
+    @place(first.slot, accounts[first.slot].front, now)
+    proof one_key_fewer(held_before, @held, first.slot, accounts.size)
+  }
+}
+
+fn Standings.place(edit self, slot: Size, front: Tags?, now: Time) {
+  is_held = front is some(tags) and tags.ceiling > now
   @held.set(slot, if is_held { front?.ceiling } else { none })
   @by_floor.set(slot, if is_held { none } else { front?.floor })
   @by_share.set(slot, if is_held { none } else { front?.share })
+}
+
+// Every client is ranked by the tags of its front request, and one without a request isn't ranked.
+spec fn Standings.match_up(self, accounts: [Account], now: Int) -> Bool {
+  @held.size() == accounts.size
+    and @by_floor.size() == accounts.size
+    and @by_share.size() == accounts.size
+    and every slot in 0..accounts.size { @ranks(slot, accounts[slot].front, now) }
+}
+
+spec fn Standings.ranks(self, slot: Int, front: Tags?, now: Int) -> Bool {
+  is_out = @by_floor.key(slot) is none and @by_share.key(slot) is none
+  tags = front else return is_out and @held.key(slot) is none
+  if @held.key(slot) is some(key) { return is_out and key == tags.ceiling }
+  tags.ceiling <= now and @by_floor.key(slot) == tags.floor and @by_share.key(slot) == tags.share
 }
