@@ -1,5 +1,5 @@
 // What one client has been given, and the tags that follow from that.
-import ./limiter { Limiter }
+import ./limiter { Limiter, stays_under }
 import ./pace { Pace, Time }
 import ./profile { Ceiling, Profile, Rate, Reason, Report }
 import ./turns { ShareClock, Turns }
@@ -21,6 +21,16 @@ pub type Account {
   floor: Pace?,
   limiter: Limiter?,
   turns: Turns,
+}
+  claim @limiter?.ceiling == @profile.ceiling
+  claim if @limiter is some(limiter) and @front is some(tags) { limiter.allows(tags.ceiling) }
+
+  // However it has been called, the client has never been over its ceiling by more than its burst.
+  claim if @profile.ceiling is some(ceiling) { stays_under(ceiling, @served()) }
+
+// When each request was served, if the client has a ceiling, since that was last changed.
+pub spec fn Account.served(self) -> [Time] {
+  if @limiter is some(limiter) { limiter.served } else { [] }
 }
 
 // Whether it has a request waiting, and is under its ceiling.
@@ -58,6 +68,10 @@ pub fn Account.stamp(edit self, edit clock: ShareClock, arrival: Time, was_idle:
 // Charges the client for the request at the front. The paper charges every request to the floor,
 // and then refunds those that were served by share, which comes to the same.
 pub fn Account.serve(edit self, edit clock: ShareClock, reason: Reason, now: Time) {
+  proved require @may_go(now)
+  claim @profile == old @profile and @front is none
+  claim if @profile.ceiling is not none { @served() == (old self).served() + [now] }
+
   tags = @front.take() else panic("only a client with a request is served")
   if edit @limiter is some(limiter) { limiter.serve(now) }
   match reason {
@@ -76,6 +90,9 @@ pub fn Account.report(edit self, edit clock: ShareClock, report: Report, now: Ti
 
 // Any request at the front loses its tags, and has to be stamped again.
 pub fn Account.set_profile(edit self, edit clock: ShareClock, profile: Profile, now: Time) {
+  claim @profile == profile and @front is none
+  claim if profile.ceiling == old @profile.ceiling { @served() == (old self).served() }
+
   @floor = profile.floor.map(rate => changed_floor(@floor, rate, now))
   @limiter = profile.ceiling.map(ceiling => changed_limiter(@limiter, ceiling, now))
   clock.set_share(edit @turns, profile.share)

@@ -18,8 +18,14 @@ pub type Pace { pub readonly rate: Rate, pub readonly spent: i128 }
 
 pub fn Pace.new(rate: Rate) -> Pace { Pace { rate, spent: long_ago } }
 
+pub spec fn Pace.allows(self, time: Int) -> Bool { @spent <= @rate.per_day * time }
+
 // Returns the first microsecond at which it's the next request's turn.
-pub fn Pace.tag(self) -> i128 { -(-@spent).floor_div(@rate.per_day) }
+pub fn Pace.tag(self) -> i128 {
+  claim @allows(result) and not @allows(result - 1)
+
+  -(-@spent).floor_div(@rate.per_day)
+}
 
 pub fn Pace.charge(edit self, requests: u32) { @spent += i128(requests) * parts_per_request }
 

@@ -103,6 +103,11 @@ pub fn Scheduler.decide(edit self) -> Decision {
     }
   }
 
+  // Whatever is served is counted against its client's ceiling.
+  claim if result is :serve(slot, _) and before[slot].profile.ceiling is not none {
+    @accounts[slot].served() == before[slot].served() + [@now]
+  }
+
   @standings.release(@accounts, @now)
   (slot, reason) = @standings.choose(@now) else {
     return if @standings.held.first() is some(first) { :wait_until(first.key) } else { :empty }
