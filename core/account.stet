@@ -1,6 +1,6 @@
 // What one client has been given, and the tags that follow from that.
 import ./limiter { Limiter, stays_under }
-import ./pace { Pace, Time }
+import ./pace { Pace, Time, parts_per_request }
 import ./profile { Ceiling, Profile, Rate, Reason, Report }
 import ./turns { ShareClock, Turns }
 
@@ -18,11 +18,11 @@ pub type Account {
   pub readonly profile: Profile,
   // The tags of the client's oldest request, if it has one waiting.
   pub readonly front: Tags?,
-  floor: Pace?,
+  pub readonly floor: Pace?,
   limiter: Limiter?,
   turns: Turns,
 }
-  claim @limiter?.ceiling == @profile.ceiling
+  claim @floor?.rate == @profile.floor and @limiter?.ceiling == @profile.ceiling
   claim if @limiter is some(limiter) and @front is some(tags) { limiter.allows(tags.ceiling) }
 
   // However it has been called, the client has never been over its ceiling by more than its burst.
@@ -44,6 +44,12 @@ pub spec fn Account.floor_tag(self) -> i128 { @front?.floor else 0 }
 
 pub spec fn Account.share_tag(self) -> i128 { @front?.share else 0 }
 
+// Whether its floor has been charged for just this many more requests than in `before`.
+pub spec fn Account.floor_moved_by(self, before: Account, requests: Int) -> Bool {
+  earlier = before.floor else return @floor is none
+  @floor is some(floor) and floor.spent == earlier.spent + requests * parts_per_request
+}
+
 pub fn Account.new(profile: Profile) -> Account {
   Account {
     profile,
@@ -56,6 +62,12 @@ pub fn Account.new(profile: Profile) -> Account {
 
 // Tags the request that has reached the front.
 pub fn Account.stamp(edit self, edit clock: ShareClock, arrival: Time, was_idle: Bool) {
+  // It's due as soon as it has arrived and the floor's turn has come.
+  claim @front is some(tags) and (tags.floor is none) == (@profile.floor is none)
+  claim if old @floor is some(floor) and @front?.floor is some(due) {
+    due >= arrival and floor.allows(due) and (due == arrival or not floor.allows(due - 1))
+  }
+
   // A floor can't be saved up while the client has nothing waiting.
   if edit @floor is some(floor) { floor.forfeit(arrival) }
   @front = Tags {
@@ -69,6 +81,7 @@ pub fn Account.stamp(edit self, edit clock: ShareClock, arrival: Time, was_idle:
 // and then refunds those that were served by share, which comes to the same.
 pub fn Account.serve(edit self, edit clock: ShareClock, reason: Reason, now: Time) {
   proved require @may_go(now)
+  claim @floor_moved_by(old self, Int(reason == :floor))
   claim @profile == old @profile and @front is none
   claim if @profile.ceiling is not none { @served() == (old self).served() + [now] }
 
@@ -83,6 +96,8 @@ pub fn Account.serve(edit self, edit clock: ShareClock, reason: Reason, now: Tim
 // Charges the client for service elsewhere. A request at the front keeps its tags, so that a stream
 // of reports can't put it off forever.
 pub fn Account.report(edit self, edit clock: ShareClock, report: Report, now: Time) {
+  claim @floor_moved_by(old self, report.by_floor) and @front == old @front
+
   if edit @floor is some(floor) { floor.charge(report.by_floor) }
   if edit @limiter is some(limiter) { limiter.report(report, now) }
   clock.report(edit @turns, report.by_share)

@@ -103,6 +103,11 @@ pub fn Scheduler.decide(edit self) -> Decision {
     }
   }
 
+  // Service by share uses up nobody's floor.
+  claim if result is not :serve(_, :floor) {
+    every slot, account in before { @accounts[slot].floor_moved_by(account, 0) }
+  }
+
   // Whatever is served is counted against its client's ceiling.
   claim if result is :serve(slot, _) and before[slot].profile.ceiling is not none {
     @accounts[slot].served() == before[slot].served() + [@now]
