@@ -58,6 +58,14 @@ pub type Queue<Client: Key + Copy + Owned, Request: Owned> {
   // The number of requests that are waiting.
   pub readonly size: Size,
 }
+  claim @lines.size == @scheduler.accounts.size and @size == @lines.sum(line => line.waiting.size)
+  claim every client, slot in @slots { slot < @lines.size and @lines[slot].client == client }
+  claim every slot, line in @lines { @slots.get(line.client) == slot }
+
+  // The scheduler overlooks no request, and knows of none that isn't there.
+  claim every slot, line in @lines {
+    (@scheduler.accounts[slot].front is none) == (line.waiting.size == 0)
+  }
 
 type Line<Client: Owned, Request: Owned> { client: Client, waiting: Deque<Waiting<Request>> }
 type Waiting<Request: Owned> { request: Request, arrival: Time }
@@ -80,7 +88,7 @@ pub fn Queue.set_client(edit self, client: Client, profile: Profile, now: Monoto
 
   if profile == @scheduler.accounts[slot].profile { return }
   @scheduler.set_profile(slot, profile)
-  @offer_front(slot, was_idle: false)
+  @lines[slot].offer_front(edit @scheduler, slot, was_idle: false)
 }
 
 // Forgets a client and what it has been given, and returns its waiting requests, oldest first.
@@ -117,17 +125,39 @@ pub fn Queue.push(edit self, client: Client, take request: Request, now: Monoton
   @scheduler.advance(time_of(now))
   @lines[slot].waiting.push_back(Waiting { request, arrival: @scheduler.now })
   @size += 1
-  if @lines[slot].waiting.size == 1 { @offer_front(slot, was_idle: true) }
+  if @lines[slot].waiting.size == 1 {
+    @lines[slot].offer_front(edit @scheduler, slot, was_idle: true)
+  }
 }
 
 // Removes and returns the request that should be served now. Call it when the server has room.
 pub fn Queue.pull(edit self, now: MonotonicTime) -> Next<Client, Request> {
+  spec accounts = old @scheduler.accounts
+
+  claim @scheduler.now == max(old @scheduler.now, time_of(now))
+  claim (result is :empty) == (old @size == 0)
+  claim (result is :serve(_)) == any account in accounts { account.may_go(@scheduler.now) }
+  claim if result is :serve(served) {
+    (served.reason == :floor) == any account in accounts { account.is_due(@scheduler.now) }
+  }
+
+  // The request is the oldest of the client that the scheduler charged for it.
+  claim if result is :serve(served) {
+    (old @slots).get(served.client) is some(slot)
+      and identical(served.request, (old @lines)[slot].waiting[0].request)
+      and @lines[slot].waiting.size == (old @lines)[slot].waiting.size - 1
+      and accounts[slot].may_go(@scheduler.now)
+      and (served.reason == :floor) == accounts[slot].is_due(@scheduler.now)
+      and (accounts[slot].profile.ceiling is none
+        or @scheduler.accounts[slot].served() == accounts[slot].served() + [@scheduler.now])
+  }
+
   @scheduler.advance(time_of(now))
   next: Next<Client, Request> = match @scheduler.decide() {
     :serve(slot, reason) => {
       front = @lines[slot].waiting.pop_front() else panic("only a client with a request is chosen")
       @size -= 1
-      @offer_front(slot, was_idle: false)
+      @lines[slot].offer_front(edit @scheduler, slot, was_idle: false)
       :serve(Served { client: @lines[slot].client, request: take front.request, reason })
     }
     :wait_until(tag) => :wait(time_until(tag, now))
@@ -138,8 +168,8 @@ pub fn Queue.pull(edit self, now: MonotonicTime) -> Next<Client, Request> {
   next
 }
 
-fn Queue.offer_front(edit self, slot: Size, was_idle: Bool) {
-  if @lines[slot].waiting.first() is some(front) { @scheduler.offer(slot, front.arrival, was_idle) }
+fn Line.offer_front(self, edit scheduler: Scheduler, slot: Size, was_idle: Bool) {
+  if @waiting.first() is some(front) { scheduler.offer(slot, front.arrival, was_idle) }
 }
 
 fn time_of(time: MonotonicTime) -> Time { (time - MonotonicTime.distant_past()).micros() }
