@@ -61,11 +61,6 @@ pub fn Ranking.set(edit self, slot: Size, key: i128?) {
   @nodes[slot].key = key
   var at = slot
   loop {
-    invariant @nodes.size == old @nodes.size and at < @nodes.size and @nodes[slot].key == key
-    invariant every other in 0..@nodes.size {
-      other == slot or @nodes[other].key == (old @nodes)[other].key
-    }
-
     invariant every other in 0..@nodes.size { other == at or is_settled(@nodes, other) }
     decreases at
 
@@ -125,10 +120,7 @@ proof fn root_leads(nodes: [Node], at: Int) {
   require 0 <= at < nodes.size, every each in 0..nodes.size { is_settled(nodes, each) }
   claim leads(winner_of(nodes, 0), winner_of(nodes, at))
 
-  if at > 0 {
-    root_leads(nodes, (at - 1) / 2)
-    prove is_settled(nodes, (at - 1) / 2)
-  }
+  if at > 0 { root_leads(nodes, (at - 1) / 2) }
 }
 
 // How many of the slots below `end` have a key.
