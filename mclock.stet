@@ -141,6 +141,18 @@ pub fn Queue.pull(edit self, now: MonotonicTime) -> Next<Client, Request> {
     (served.reason == :floor) == any account in accounts { account.is_due(@scheduler.now) }
   }
 
+  // Of the clients that could have been chosen for that reason, it has the lowest tag.
+  claim if result is :serve(served) and (old @slots).get(served.client) is some(slot) {
+    every other in accounts {
+      match served.reason {
+        :floor =>
+          not other.is_due(@scheduler.now) or accounts[slot].floor_tag() <= other.floor_tag()
+        :share =>
+          not other.may_go(@scheduler.now) or accounts[slot].share_tag() <= other.share_tag()
+      }
+    }
+  }
+
   // The request is the oldest of the client that the scheduler charged for it.
   claim if result is :serve(served) {
     (old @slots).get(served.client) is some(slot)
