@@ -11,3 +11,16 @@
 4. What the floors leave is divided by share among the clients that are waiting and under their ceilings. The server is never told to wait while one of them could be served.
 5. Every request comes out exactly once, in the order that its client sent it.
 6. A client that reports what other servers gave it gets its floor, its ceiling and its share once in total, and not once for each server.
+
+## Other rules
+- A request gets its tags when it reaches the front of its client's line. A later report doesn't change them, so reports can't put it off forever. A change of profile tags it again.
+- A time that's earlier than one that the queue has been given counts as that later one. A `:wait` counts from the time that was passed.
+- An idle client saves up neither floor nor share. A client's first request is due at once if it has a floor, and it starts with its whole burst.
+- What a waiting client is owed under its floor never expires. After a stall or an overload, it goes before any later request that's due.
+- A client that its ceiling held back may make up one round of turns by share: its share divided by the smallest that has been served by share since the last lull.
+- A lull is a pull that serves nothing or empties the queue. After one, all clients are level by share, and a client's reports don't count against its share until it next has a request tagged.
+- Without a lull, there's no limit on how far reports can put a client back by share. It then gets only its floor here until the others have caught up.
+- All reported service counts against the ceiling, and since the ceiling wins, a client that has been over it in total waits even for its floor.
+- Changing a profile keeps how many requests the client is ahead or behind under its floor and its ceiling, and how far ahead it is by share. A new floor isn't owed for the past, and a new ceiling starts with its whole burst.
+- A client is kept until it's removed. If it's then added again, it's a new client, with a new burst.
+- Equal tags go in the order that their clients were added, except that the last in that order takes a removed one's place.

@@ -1,2 +1,84 @@
 # mclock
-A request queue that gives each client a guaranteed rate, a maximum rate and a weighted share of what is left.
+A request queue for a shared server. Each client has a **floor** (a guaranteed rate), a **ceiling** (a maximum rate, with a burst allowance) and a **share** (a weight). Following mClock (Gulati, Merchant and Varman, OSDI 2010), each request gets a time tag for each of the three. Requests that are due under a floor go first, and the rest of the server is divided by share among the clients that are under their ceilings.
+
+The queue is a plain value that reads no clock and never waits: you pass it the time, and pull from it when your server has room. Add it to your project with `stet add PATH/TO/THIS/FOLDER qos/mclock`.
+
+```stet
+import qos/mclock { Ceiling, Profile, Queue, Rate }
+import tasks
+
+fn main() {
+  var queue = Queue<Text, Int>.new()  // Clients are named by Texts, and a request is an Int.
+  now = Clock.monotonic()
+  ceiling = Ceiling { rate: Rate.per_second(5), burst: 2 }
+  queue.set_client("web", Profile { floor: Rate.per_second(1), share: 2 }, now)
+  queue.set_client("backup", Profile { ceiling }, now)
+  for block in 1..=4 {
+    queue.push("backup", block, now)
+    queue.push("web", block, now)
+  }
+
+  loop {
+    match queue.pull(Clock.monotonic()) {
+      :serve(next) => Console.print("{next.client} {next.request}, by {next.reason}")
+      :wait(delay) => if tasks.sleep(delay) != :woke { return }
+      :empty => return
+    }
+  }
+}
+```
+
+That prints `web 1, by floor` and then the others by share, with pauses before the backup's last two. In a server, a push should also end the wait, as it does in demo/main.stet, where tenants and workers share a queue. To try that, run `stet build demo/main.stet -o tmp/demo && tmp/demo`.
+
+| Call | What it does |
+|-|-|
+| `set_client(client, profile, now)` | Adds a client, or changes its profile. It fails if the floor is above the ceiling. |
+| `remove_client(client)` | Forgets a client, and returns its waiting requests. |
+| `push(client, request, now)` | Adds a request to its client's line. |
+| `pull(now)` | Returns `:serve` with a request, `:wait` if every waiting client is at its ceiling, or `:empty`. |
+| `report(client, report, now)` | Charges a client for service at other servers. |
+| `profile(client)`, `waiting(client)`, `size` | A client's profile, its number of waiting requests, and everyone's. |
+
+`remove_client`, `push` and `report` fail with `:unknown_client` until the client has been set. Lines have no limit, so test `waiting` before a push if you need one.
+
+## Choosing a profile
+`Profile {}` has no floor, no ceiling and a share of 1. A rate is `Rate.per_second(n)`, `per_minute(n)` or `per_hour(n)`, and counts requests, whatever their size. Rates, bursts and shares are from 1 to 2^32 - 1, and `Count.of(n)` checks a number from outside.
+
+- A busy client gets its floor **plus** its share of the rest, up to its ceiling. (In the paper it gets the greater of the two. See NOTES.md.)
+- In any `t` seconds, a client gets at most `rate × t + burst` requests. Make the burst at least 1 more than the rate gives between two pulls. With less, a late pull costs the client turns, which can take it below a floor that's near its ceiling.
+- The queue doesn't know your server's speed, so keep the sum of the floors below it. Otherwise the server is divided in proportion to the floors, and shares get nothing.
+
+## Several servers
+Give a client the same profile on each server. The client keeps a `Tracker`, and sends a report with each request, so that its floor, ceiling and share apply to its total.
+
+```stet
+var tracker = Tracker<Text>.new()        // The client keeps this, with a name for each server.
+report = tracker.report_for("east")      // It sends the report's two numbers with its request.
+
+queue.report("web", report, now)         // The server "east" passes them on,
+queue.push("web", 5, now)                // and then pushes the request.
+
+if queue.pull(now) is :serve(next) {
+  tracker.record("east", next.reason)    // The reply tells the client why it was served.
+}
+```
+
+Reports are taken on trust, and a server only knows what it has been told. So totals are as current as the reports, and each server allows its own burst. A client that reports nothing is still held to its ceiling on each server.
+
+## Speed
+A call takes time that's logarithmic in the number of clients, and a pull takes that again for each client whose ceiling has just let it go. In bench/main.stet, a pull and a push together took about 0.2 µs with 10 busy clients, 0.4 µs with 1,000 and 0.9 µs with a million, at about 500 bytes a client.
+
+## What's proved
+- If any request is due under its floor, and its client is under its ceiling, `pull` serves the most overdue of those. Otherwise it serves the lowest share tag among the clients that are under their ceilings. It only says to wait if no request's ceiling tag has come, and only says `:empty` if nothing is waiting.
+- Between any two requests that one queue serves for a client, the client gets no more than its ceiling gives in that time plus its burst, for as long as it keeps the same ceiling.
+- Service by share, here or reported, is never charged to a client's floor, so it can't make a later request's floor tag any later. (It does count against the ceiling.)
+- `pull` returns the request at the front of the line of the client that it charged.
+
+The proofs are in microseconds and requests a day, and those of `Queue` are checked for clients named by Int or Text, with Int requests.
+
+## What's only tested
+- That those tags add up to the right rates: busy clients get their floors and their shares of the rest, a ceiling holds nobody back for longer than it has to, and totals are fair over three servers.
+- That every request comes out once and in order, that the tags are made from the right arrival times and reports, and the conversions of times and rates. A model checks every answer against each client's whole history.
+- The `Tracker`, what carries over when a profile changes, and sharing a queue between tasks.
+
+Indexes and sums are checked at run time where they aren't proved. Tags have 128 bits, which even the largest reports would take trillions of calls to overflow.
