@@ -1,5 +1,5 @@
 // Changing and removing clients.
-import mclock { Profile, Queue, Rate }
+import mclock { Profile, Queue, Rate, Report }
 import ./rig { Rig, at_most }
 
 test "a removed client's requests are handed back, and the others carry on" {
@@ -84,4 +84,44 @@ test "a new or raised floor isn't owed for the past" (had_floor: Bool) {
 
   // If it had a floor, it's still the one request ahead that it was.
   expect rig.serve(1_000) == if had_floor { [991, 9] } else { [990, 10] }
+}
+
+test "a new ceiling applies to the total of a client that reports" {
+  (before, after) = each((100, 500), (500, 100))
+  var rig = Rig.busy([Profile { ceiling: at_most(before, burst: 1) }])
+  rig.report(0, Report {})
+  rig.change(0, Profile { ceiling: at_most(after, burst: 1) })
+  rig.report(0, Report { by_share: 40 })
+  expect rig.serve(1_000) == [after - 40]
+}
+
+test "changing a ceiling doesn't renew the burst" {
+  var rig = Rig.busy([Profile { ceiling: at_most(10, burst: 5) }])
+  expect rig.serve(9, pause: 0s) == [5]
+  rig.change(0, Profile { ceiling: at_most(each(10, 20), burst: each(4, 5, 50)) })
+  expect rig.serve(9, pause: 0s) == [0]
+}
+
+test "changing a ceiling doesn't forgive what was reported" {
+  var rig = Rig.new([Profile { ceiling: at_most(10, burst: 1) }])
+  rig.report(0, Report {})
+  rig.report(0, Report { by_share: 40 })
+  rig.change(0, Profile { ceiling: at_most(20, burst: each(1, 50)) })
+  rig.send(0, 1)
+  expect rig.queue.pull(rig.now) == :wait(2s)
+}
+
+test "a raised floor keeps what the client is owed" {
+  var rig = Rig.busy([Profile { floor: Rate.per_second(10) }])
+  rig.now += 10s
+  expect rig.due(0) == 101
+  rig.change(0, Profile { floor: Rate.per_second(50) })
+  expect rig.due(0) == 101
+}
+
+test "a new share leaves a client as many of its own turns ahead" {
+  var rig = Rig.busy([Profile { share: 4 }, Profile {}])
+  rig.report(0, Report { by_share: 40 })
+  rig.change(0, Profile {})
+  expect rig.serve(100) == [30, 70]
 }

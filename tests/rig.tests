@@ -49,3 +49,13 @@ pub fn Rig.serve(edit self, count: Int, pause: Duration = 1ms) -> List<Int> {
 
   got
 }
+
+// Returns how many of a client's requests would be served by floor now. It pulls from a copy.
+pub fn Rig.due(self, client: Int) -> Int {
+  var rig = copy self, count = 0
+  while rig.pull() is some(served) and served.reason == :floor {
+    count += Int(served.client == client)
+  }
+
+  count
+}

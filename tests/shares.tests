@@ -37,3 +37,11 @@ test "a client neither gains nor loses by having had the server to itself" {
   rig.send(1, 1_000)
   expect rig.serve(11) == [5, 6]
 }
+
+test "an idle client doesn't save up a round of turns" {
+  var rig = Rig.new([Profile {}, Profile { share: 10 }])
+  rig.send(0, 1_000)
+  expect rig.serve(100) == [100, 0]
+  rig.send(1, 1_000)
+  expect rig.serve(11) == [1, 10]
+}
