@@ -22,5 +22,6 @@
 - Without a lull, there's no limit on how far reports can put a client back by share. It then gets only its floor here until the others have caught up.
 - All reported service counts against the ceiling, and since the ceiling wins, a client that has been over it in total waits even for its floor.
 - Changing a profile keeps how many requests the client is ahead or behind under its floor and its ceiling, and how far ahead it is by share. A new floor isn't owed for the past, and a new ceiling starts with its whole burst.
+- A change of floor leaves the same requests due, but how overdue they are is then worked out at the new rate. So they may change places with other clients' due requests, though none counts as due before it arrived.
 - A client is kept until it's removed. If it's then added again, it's a new client, with a new burst.
 - Equal tags go in the order that their clients were added, except that the last in that order takes a removed one's place.

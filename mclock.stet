@@ -3,6 +3,7 @@
 
 pub module
 
+import ./core/floor { Arrival }
 import ./core/pace { Time }
 import ./core/profile as terms
 import ./core/scheduler { Scheduler }
@@ -68,7 +69,7 @@ pub type Queue<Client: Key + Copy + Owned, Request: Owned> {
   }
 
 type Line<Client: Owned, Request: Owned> { client: Client, waiting: Deque<Waiting<Request>> }
-type Waiting<Request: Owned> { request: Request, arrival: Time }
+type Waiting<Request: Owned> { request: Request, arrival: Arrival }
 
 pub fn Queue.new() -> Queue<Client, Request> {
   Queue { slots: Map(), lines: [], scheduler: Scheduler.new(), size: 0 }
@@ -123,7 +124,7 @@ pub fn Queue.push(edit self, client: Client, take request: Request, now: Monoton
     fails Problem {
   slot = @slots.get(client) else fail :unknown_client
   @scheduler.advance(time_of(now))
-  @lines[slot].waiting.push_back(Waiting { request, arrival: @scheduler.now })
+  @lines[slot].waiting.push_back(Waiting { request, arrival: @scheduler.arrival(slot) })
   @size += 1
   if @lines[slot].waiting.size == 1 {
     @lines[slot].offer_front(edit @scheduler, slot, was_idle: true)

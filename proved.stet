@@ -14,16 +14,16 @@ pub fn share_keeps_the_floor(
   service: [ByShare],
   due: Time,
 ) {
-  spec has_turn = old account.floor is some(floor) and floor.allows(due)
+  spec has_turn = (old account.floor).allows(due)
 
   claim if has_turn { account.front?.floor is some(tag) and tag <= due }
 
   for each in service {
-    invariant if has_turn { account.floor is some(floor) and floor.allows(due) }
+    invariant if has_turn { account.floor.allows(due) }
 
     match each {
       :here(now) => if now <= due {
-        account.stamp(edit clock, now, was_idle: false)
+        account.stamp(edit clock, account.floor.arrival(now), was_idle: false)
         if account.front is some(tags) and tags.ceiling <= now {
           account.serve(edit clock, :share, now)
         }
@@ -32,5 +32,5 @@ pub fn share_keeps_the_floor(
     }
   }
 
-  account.stamp(edit clock, due, was_idle: false)
+  account.stamp(edit clock, account.floor.arrival(due), was_idle: false)
 }

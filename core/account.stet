@@ -1,7 +1,8 @@
 // What one client has been given, and the tags that follow from that.
+import ./floor { Arrival, Floor }
 import ./limiter { Limiter, stays_under }
-import ./pace { Pace, Time, parts_per_request }
-import ./profile { Ceiling, Profile, Rate, Reason, Report }
+import ./pace { Time, parts_per_request }
+import ./profile { Ceiling, Profile, Reason, Report }
 import ./turns { ShareClock, Turns }
 
 // A request gets its tags when it reaches the front of its client's line.
@@ -18,11 +19,11 @@ pub type Account {
   pub readonly profile: Profile,
   // The tags of the client's oldest request, if it has one waiting.
   pub readonly front: Tags?,
-  pub readonly floor: Pace?,
+  pub readonly floor: Floor,
   limiter: Limiter?,
   turns: Turns,
 }
-  claim @floor?.rate == @profile.floor and @limiter?.ceiling == @profile.ceiling
+  claim @floor.rate() == @profile.floor and @limiter?.ceiling == @profile.ceiling
   claim if @limiter is some(limiter) and @front is some(tags) { limiter.allows(tags.ceiling) }
 
   // However it has been called, the client has never been over its ceiling by more than its burst.
@@ -46,32 +47,34 @@ pub spec fn Account.share_tag(self) -> i128 { @front?.share else 0 }
 
 // Whether its floor has been charged for just this many more requests than in `before`.
 pub spec fn Account.floor_moved_by(self, before: Account, requests: Int) -> Bool {
-  earlier = before.floor else return @floor is none
-  @floor is some(floor) and floor.spent == earlier.spent + requests * parts_per_request
+  if before.floor.rate() is none { return @floor.rate() is none }
+  @floor.rate() is not none
+    and @floor.spent() == before.floor.spent() + requests * parts_per_request
 }
 
 pub fn Account.new(profile: Profile) -> Account {
   Account {
     profile,
     front: none,
-    floor: profile.floor.map(rate => Pace.new(rate)),
+    floor: Floor.new(profile.floor),
     limiter: profile.ceiling.map(ceiling => Limiter.new(ceiling)),
     turns: Turns.new(profile.share),
   }
 }
 
 // Tags the request that has reached the front.
-pub fn Account.stamp(edit self, edit clock: ShareClock, arrival: Time, was_idle: Bool) {
+pub fn Account.stamp(edit self, edit clock: ShareClock, arrival: Arrival, was_idle: Bool) {
   // It's due as soon as it has arrived and the floor's turn has come.
   claim @front is some(tags) and (tags.floor is none) == (@profile.floor is none)
-  claim if old @floor is some(floor) and @front?.floor is some(due) {
-    due >= arrival and floor.allows(due) and (due == arrival or not floor.allows(due - 1))
+  claim if @front?.floor is some(due) {
+    @floor.spent() == max((old @floor).spent(), arrival.earned)
+      and due >= arrival.time
+      and @floor.allows(due)
+      and (due == arrival.time or not @floor.allows(due - 1))
   }
 
-  // A floor can't be saved up while the client has nothing waiting.
-  if edit @floor is some(floor) { floor.forfeit(arrival) }
   @front = Tags {
-    floor: @floor.map(floor => floor.tag()),
+    floor: @floor.stamp(arrival),
     ceiling: @limiter?.tag() else 0,
     share: clock.stamp(edit @turns, was_idle),
   }
@@ -88,7 +91,7 @@ pub fn Account.serve(edit self, edit clock: ShareClock, reason: Reason, now: Tim
   tags = @front.take() else panic("only a client with a request is served")
   if edit @limiter is some(limiter) { limiter.serve(now) }
   match reason {
-    :floor => if edit @floor is some(floor) { floor.charge(1) }
+    :floor => @floor.charge(1)
     :share => clock.serve(edit @turns, tags.share)
   }
 }
@@ -98,7 +101,7 @@ pub fn Account.serve(edit self, edit clock: ShareClock, reason: Reason, now: Tim
 pub fn Account.report(edit self, edit clock: ShareClock, report: Report, now: Time) {
   claim @floor_moved_by(old self, report.by_floor) and @front == old @front
 
-  if edit @floor is some(floor) { floor.charge(report.by_floor) }
+  @floor.charge(report.by_floor)
   if edit @limiter is some(limiter) { limiter.report(report, now) }
   clock.report(edit @turns, report.by_share)
 }
@@ -108,20 +111,11 @@ pub fn Account.set_profile(edit self, edit clock: ShareClock, profile: Profile, 
   claim @profile == profile and @front is none
   claim if profile.ceiling == old @profile.ceiling { @served() == (old self).served() }
 
-  @floor = profile.floor.map(rate => changed_floor(@floor, rate, now))
+  @floor.set_rate(profile.floor, now)
   @limiter = profile.ceiling.map(ceiling => changed_limiter(@limiter, ceiling, now))
   clock.set_share(edit @turns, profile.share)
   @profile = profile
   @front = none
-}
-
-fn changed_floor(before: Pace?, rate: Rate, now: Time) -> Pace {
-  var floor = before else Pace.new(rate)
-  floor.set_rate(rate, now)
-
-  // Nothing is owed for the time that requests waited without a floor.
-  if before is none { floor.forfeit(now) }
-  floor
 }
 
 fn changed_limiter(before: Limiter?, ceiling: Ceiling, now: Time) -> Limiter {

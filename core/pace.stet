@@ -31,8 +31,11 @@ pub fn Pace.charge(edit self, requests: u32) { @spent += i128(requests) * parts_
 
 // Gives up unused turns, so that at most `keep` requests could go at once at `time`.
 pub fn Pace.forfeit(edit self, time: Time, keep: Count = 1) {
-  @spent = max(@spent, @earned(time) - i128(keep - 1) * parts_per_request)
+  @forfeit_parts(@earned(time) - i128(keep - 1) * parts_per_request)
 }
+
+// Gives up whatever is unused of the first `parts` that were earned.
+pub fn Pace.forfeit_parts(edit self, parts: i128) { @spent = max(@spent, parts) }
 
 // Leaves it as many requests ahead or behind as it is at `now`.
 pub fn Pace.set_rate(edit self, rate: Rate, now: Time) {
@@ -41,4 +44,4 @@ pub fn Pace.set_rate(edit self, rate: Rate, now: Time) {
   @spent = @earned(now) + ahead
 }
 
-fn Pace.earned(self, time: Time) -> i128 { i128(@rate.per_day) * time }
+pub fn Pace.earned(self, time: Time) -> i128 { i128(@rate.per_day) * time }

@@ -1,6 +1,7 @@
 // Decides which client goes next. It knows each client by a slot number, and sees only the request
 // at the front of its line.
 import ./account { Account, Tags }
+import ./floor { Arrival }
 import ./pace { Time }
 import ./profile { Profile, Reason, Report }
 import ./ranking { Ranking, one_key_fewer }
@@ -68,8 +69,15 @@ pub fn Scheduler.report(edit self, slot: Size, report: Report) {
 // Call it when nobody is waiting for a turn.
 pub fn Scheduler.note_lull(edit self) { @share_clock.restart() }
 
+// Returns what to keep with a request that arrives now, until it's offered.
+pub fn Scheduler.arrival(self, slot: Size) -> Arrival {
+  require slot < @accounts.size
+
+  @accounts[slot].floor.arrival(@now)
+}
+
 // Takes the request that has reached the front of a client's line.
-pub fn Scheduler.offer(edit self, slot: Size, arrival: Time, was_idle: Bool) {
+pub fn Scheduler.offer(edit self, slot: Size, arrival: Arrival, was_idle: Bool) {
   require slot < @accounts.size
 
   @accounts[slot].stamp(edit @share_clock, arrival, was_idle)

@@ -125,3 +125,53 @@ test "a new share leaves a client as many of its own turns ahead" {
   rig.change(0, Profile {})
   expect rig.serve(100) == [30, 70]
 }
+
+test "a lowered floor keeps what the client is owed" {
+  var rig = Rig.new([Profile { floor: Rate.per_second(10) }])
+  rig.send(0, 500)
+  rig.now += 10s
+  expect rig.due(0) == 101
+  rig.change(0, Profile { floor: Rate.per_second(1) })
+  expect rig.due(0) == 101
+  rig.now += 3s
+  expect rig.due(0) == 104
+}
+
+test "a raised floor isn't owed for the time that requests have already waited" {
+  var rig = Rig.new([Profile { floor: Rate.per_second(1) }])
+  rig.send(0, 1)
+  rig.now += 9.5s
+  rig.send(0, 500)
+  rig.now += 500ms
+  expect rig.due(0) == 2
+  rig.change(0, Profile { floor: Rate.per_second(10) })
+  expect rig.due(0) == 2
+}
+
+test "a floor that's taken away and given back starts afresh" {
+  var rig = Rig.busy([Profile { floor: Rate.per_second(1_000) }])
+  rig.now += 10s
+  rig.change(0, Profile {})
+  rig.now += 10s
+  rig.change(0, Profile { floor: Rate.per_second(1) })
+  expect rig.due(0) == 1
+  rig.now += 3s
+  expect rig.due(0) == 4
+}
+
+type PerSecond = Int where 1 <= it <= 20
+type Millis = Int where 0 <= it <= 3_000
+type Batch = Int where 0 <= it <= 20
+data Phase { sent: Batch, served: Batch, pause: Millis, floor: PerSecond }
+
+test "no change of floor adds to or takes from the requests that are due" (phases: List<Phase>) {
+  var rig = Rig.new([Profile { floor: Rate.per_second(10) }])
+  for phase in phases {
+    _ = rig.serve(phase.served, pause: 0s)
+    rig.send(0, phase.sent)
+    rig.now += phase.pause * 1ms
+    due = rig.due(0)
+    rig.change(0, Profile { floor: Rate.per_second(phase.floor) })
+    expect rig.due(0) == due
+  }
+}

@@ -1,0 +1,59 @@
+// A client's floor, which may be changed or taken away while its requests wait.
+import ./pace { Pace, Time }
+import ./profile { Rate }
+
+// When a request arrived, and how many parts its client's floor had earned by then. The time alone
+// wouldn't do, since the floor may have another rate by the time that the request is tagged.
+pub data Arrival { time: Time, earned: i128 }
+
+pub type Floor {
+  pace: Pace?,
+  // A Pace counts as if it had always had its present rate. Adding this gives a count that only
+  // time moves, whatever the changes of rate.
+  offset: i128,
+}
+
+pub spec fn Floor.rate(self) -> Rate? { @pace?.rate }
+
+// How many parts have been used or given up.
+pub spec fn Floor.spent(self) -> Int { @offset + (@pace?.spent else 0) }
+
+// Whether the next request's turn has come by this time.
+pub spec fn Floor.allows(self, time: Int) -> Bool { @pace is some(pace) and pace.allows(time) }
+
+pub fn Floor.new(rate: Rate?) -> Floor {
+  Floor { pace: rate.map(each => Pace.new(each)), offset: 0 }
+}
+
+pub fn Floor.arrival(self, now: Time) -> Arrival { Arrival { time: now, earned: @earned(now) } }
+
+// Returns when the request that has reached the front is due, if there's a floor.
+pub fn Floor.stamp(edit self, arrival: Arrival) -> i128? {
+  edit pace = @pace else return none
+
+  // A floor can't be saved up while the client has nothing waiting.
+  pace.forfeit_parts(arrival.earned - @offset)
+  max(pace.tag(), arrival.time)
+}
+
+pub fn Floor.charge(edit self, requests: u32) {
+  if edit @pace is some(pace) { pace.charge(requests) }
+}
+
+// Leaves the client as many requests ahead or behind as it is at `now`.
+pub fn Floor.set_rate(edit self, rate: Rate?, now: Time) {
+  earned = @earned(now)
+  @pace = rate.map(each => changed_pace(@pace, each, now))
+  @offset += earned - @earned(now)
+}
+
+fn Floor.earned(self, time: Time) -> i128 { @offset + (@pace?.earned(time) else 0) }
+
+fn changed_pace(before: Pace?, rate: Rate, now: Time) -> Pace {
+  var pace = before else Pace.new(rate)
+  pace.set_rate(rate, now)
+
+  // Nothing is owed for the time that requests waited without a floor.
+  if before is none { pace.forfeit(now) }
+  pace
+}
