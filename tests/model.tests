@@ -12,10 +12,13 @@ type Pause = Int where -second <= it <= 2 * second
 // Rates are in requests a second, and 0 is none.
 data Terms { floor: Few, ceiling: Few, burst: Some, share: Some }
 
+const plain = Terms { floor: 0, ceiling: 0, burst: 1, share: 1 }
+
+type Change = all(Terms) | floor(Few) | ceiling(Few) | burst(Some) | share(Some)
+
 type Step =
-  | join(Name, Terms)
+  | set(Name, Change)
   | leave(Name)
-  | set_share(Name, Some)
   | push(Name, Some)
   | report(Name, Few, Few)
   | pull(Some)
@@ -30,11 +33,47 @@ fn Terms.profile(self) -> Profile {
   }
 }
 
-// How many requests a client has had from some time on.
+fn Terms.after(self, change: Change) -> Terms {
+  match change {
+    :all(terms) => terms
+    :floor(floor) => Terms { ..self, floor }
+    :ceiling(ceiling) => Terms { ..self, ceiling }
+    :burst(burst) => Terms { ..self, burst }
+    :share(share) => Terms { ..self, share }
+  }
+}
+
+// How many requests a client has had from some time on, beyond any burst that it was allowed then.
 data Stretch { start: Int, count: Int }
+
+fn count_in(edit stretches: List<Stretch>, count: Int) {
+  for edit stretch in stretches { stretch.count += count }
+}
+
+// A rate that a floor or a ceiling was given, and when.
+data Setting { time: Int, rate: Int }
+
+// How many millionths of a request the settings have given from `start` to `now`.
+fn given_since(settings: [Setting], start: Int, now: Int) -> Int {
+  var given = 0
+  for at, setting in settings {
+    end = settings.get(at + 1)?.time else now
+    given += setting.rate * max(end - max(setting.time, start), 0)
+  }
+
+  given
+}
+
+// The time at which no stretch has more than it has been given, going by the latest rate.
+fn caught_up(stretches: [Stretch], settings: [Setting], now: Int) -> Int {
+  ahead = stretches.map(each => each.count * second - given_since(settings, each.start, now)).max()
+  now + (ahead else return 0).ceil_div(settings[settings.size - 1].rate)
+}
 
 data Client {
   terms: Terms,
+  floors: List<Setting>,
+  ceilings: List<Setting>,
   // Each waiting request's number and arrival.
   line: List<(Int, Int)> = [],
   // One for each request served here, counting service here.
@@ -48,31 +87,50 @@ data Client {
   due: Int? = none,
 }
 
-fn count_in(edit stretches: List<Stretch>, count: Int) {
-  for edit stretch in stretches { stretch.count += count }
+fn Client.new(terms: Terms, now: Int) -> Client {
+  Client {
+    terms,
+    floors: [Setting { time: now, rate: terms.floor }],
+    ceilings: [Setting { time: now, rate: terms.ceiling }],
+  }
 }
 
-// The first time at which no stretch has more than `excess` beyond what the rate gives.
-fn caught_up(stretches: [Stretch], rate: Int, excess: Int) -> Int {
-  stretches.map(each => each.start + ((each.count - excess) * second).ceil_div(rate)).max() else 0
-}
-
-fn Client.tag_front(edit self) {
+fn Client.tag_front(edit self, now: Int) {
   (_, arrival) = @line.first() else return
   @floored.push(Stretch { start: arrival, count: 0 })
-  if @terms.floor > 0 { @due = caught_up(@floored, @terms.floor, 0) }
-  if @terms.ceiling > 0 {
-    @allowed = caught_up(@local + @global, @terms.ceiling, @terms.burst - 1)
+  @due = if @terms.floor > 0 { max(caught_up(@floored, @floors, now), arrival) } else { none }
+  @allowed = if @terms.ceiling > 0 { caught_up(@local + @global, @ceilings, now) } else { 0 }
+}
+
+fn Client.set_terms(edit self, terms: Terms, now: Int) {
+  if terms.profile() == @terms.profile() { return }
+
+  // A new floor isn't owed for the past, and a new ceiling starts with its whole burst.
+  if @terms.floor == 0 { @floored = [Stretch { start: now, count: 0 }] }
+  if @terms.ceiling == 0 {
+    @local = []
+    @global = []
   }
+
+  @terms = terms
+  @floors.push(Setting { time: now, rate: terms.floor })
+  @ceilings.push(Setting { time: now, rate: terms.ceiling })
+  @tag_front(now)
+}
+
+fn Client.report(edit self, by_floor: Int, by_share: Int, now: Int) {
+  count_in(edit @floored, by_floor)
+  count_in(edit @global, by_floor + by_share)
+  @global.push(Stretch { start: now, count: 1 - @terms.burst })
 }
 
 fn Client.serve(edit self, reason: Reason, now: Int) {
   _ = @line.remove(0)
-  @local.push(Stretch { start: now, count: 0 })
+  @local.push(Stretch { start: now, count: 1 - @terms.burst })
   count_in(edit @local, 1)
   count_in(edit @global, 1)
   if reason == :floor { count_in(edit @floored, 1) }
-  @tag_front()
+  @tag_front(now)
 }
 
 // `given` is the time that the call was given, and `now` is the latest that any call was.
@@ -102,10 +160,11 @@ test "the queue keeps its rules at every step" (first: [Terms; 3], steps: List<S
 
   // It starts late, so that 0 is before any time that a call is given.
   var given = 1_000_000 * second, now = 0
-  for step in Name.all.map(name => Step.join(name, first[Int(name)])) + steps + steps + steps {
+  for step in Name.all.map(name => Step.set(name, :all(first[Int(name)]))) + steps + steps + steps {
     time = origin + given * 1us
     match step {
-      :join(name, terms) => if not clients.has(name) {
+      :set(name, change) => {
+        terms = (clients.get(name)?.terms else plain).after(change)
         if 0 < terms.ceiling < terms.floor {
           expect queue.set_client(name, terms.profile(), time) fails :floor_above_ceiling
           continue
@@ -113,16 +172,10 @@ test "the queue keeps its rules at every step" (first: [Terms; 3], steps: List<S
 
         now = max(now, given)
         queue.set_client(name, terms.profile(), time)
-        clients[name] = Client { terms }
+        clients.get_or_insert(name, Client.new(terms, now)).set_terms(terms, now)
       }
       :leave(name) => if clients.swap_remove(name) is some(client) {
         expect queue.remove_client(name) == client.line.map(entry => entry.0)
-      }
-      :set_share(name, share) => if edit clients.get(name) is some(client) {
-        now = max(now, given)
-        if share != client.terms.share { client.tag_front() }
-        client.terms.share = share
-        queue.set_client(name, client.terms.profile(), time)
       }
       :push(name, count) => if edit clients.get(name) is some(client) {
         now = max(now, given)
@@ -130,15 +183,13 @@ test "the queue keeps its rules at every step" (first: [Terms; 3], steps: List<S
           sent += 1
           queue.push(name, sent, time)
           client.line.push((sent, now))
-          if client.line.size == 1 { client.tag_front() }
+          if client.line.size == 1 { client.tag_front(now) }
         }
       }
       :report(name, by_floor, by_share) => if edit clients.get(name) is some(client) {
         now = max(now, given)
         queue.report(name, Report { by_floor: u32(by_floor), by_share: u32(by_share) }, time)
-        count_in(edit client.floored, by_floor)
-        count_in(edit client.global, by_floor + by_share)
-        client.global.push(Stretch { start: now, count: 0 })
+        client.report(by_floor, by_share, now)
       }
       :pull(count) => {
         now = max(now, given)
@@ -148,6 +199,9 @@ test "the queue keeps its rules at every step" (first: [Terms; 3], steps: List<S
     }
 
     expect queue.size == clients.values().sum(client => client.line.size)
-    for name in Name.all { expect queue.waiting(name) == clients.get(name)?.line.size }
+    for name in Name.all {
+      expect queue.waiting(name) == clients.get(name)?.line.size
+      expect queue.profile(name) == clients.get(name)?.terms.profile()
+    }
   }
 }
