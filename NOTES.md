@@ -18,7 +18,7 @@
 - An idle client saves up neither floor nor share. A client's first request is due at once if it has a floor, and it starts with its whole burst.
 - What a waiting client is owed under its floor never expires. After a stall or an overload, it goes before any later request that's due.
 - A client that its ceiling held back may make up one round of turns by share: its share divided by the smallest that has been served by share since the last lull.
-- A lull is a pull that serves nothing or empties the queue. After one, all clients are level by share, and a client's reports don't count against its share until it next has a request tagged.
+- A lull is a pull that serves nothing or empties the queue. After one, all clients are level by share, and a client's reports don't count against its share until it next has a request tagged. A request that its ceiling held through the lull keeps its tag, so it goes before newer ones by share, and isn't charged to the share.
 - Without a lull, there's no limit on how far reports can put a client back by share. It then gets only its floor here until the others have caught up.
 - All reported service counts against the ceiling, and since the ceiling wins, a client that has been over it in total waits even for its floor.
 - Changing a profile keeps how many requests the client is ahead or behind under its floor and its ceiling, and how far ahead it is by share. A new floor isn't owed for the past, and a new ceiling starts with its whole burst.

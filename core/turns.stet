@@ -37,9 +37,12 @@ pub fn ShareClock.stamp(self, edit turns: Turns, was_idle: Bool) -> i128 {
 
 // Counts a request that was served by share.
 pub fn ShareClock.serve(edit self, edit turns: Turns, tag: i128) {
+  @round = max(@round, turns.step)
+
+  // It was tagged before the last lull, and a charge could leave its client behind the others.
+  if tag < @since { return }
   turns.next += turns.step
   @now = max(@now, tag)
-  @round = max(@round, turns.step)
   @highest = max(@highest, turns.next)
 }
 

@@ -42,3 +42,15 @@ test "a small share from before a lull doesn't lengthen the round after it" {
   // The server slows down, and the first client makes up a round. That's one turn, and not 100.
   expect rig.serve(100, pause: 10ms) == [52, 48, 0]
 }
+
+test "a request that was held through a lull doesn't put its client back after it" {
+  var rig = Rig.new([Profile { ceiling: at_most(1_000, burst: 1) }, Profile {}])
+  rig.send(0, 2)
+  expect rig.serve(2, pause: 0s) == [1, 0]
+  rig.now += 1ms
+  rig.send(1, 100)
+  expect rig.serve(1) == [1, 0]
+  rig.report(0, Report { by_share: 40 })
+  rig.send(0, 100)
+  expect rig.serve(100) == [50, 50]
+}

@@ -1,5 +1,5 @@
 // Checks every answer of the queue against the whole history of what each client has been given.
-// It leaves the choice among shares to division.tests. Times are in microseconds.
+// Times are in microseconds.
 import mclock { Ceiling, Count, Next, Profile, Queue, Rate, Reason, Report }
 
 const second = 1_000_000
@@ -70,6 +70,23 @@ fn caught_up(stretches: [Stretch], settings: [Setting], now: Int) -> Int {
   now + (ahead else return 0).ceil_div(settings[settings.size - 1].rate)
 }
 
+// The contest for shares, which starts again at each lull. A request that's served by share moves
+// its client on by 1 / share.
+data Race {
+  number: Int,
+  // The furthest place from which a request has been served.
+  lead: F64 = 0.0,
+  // The longest move so far.
+  round: F64 = 0.0,
+}
+
+data Turn { race: Int, place: F64 }
+
+// Places are rounded, so either of two that are all but equal may go first.
+fn Turn.is_no_later(self, other: Turn) -> Bool {
+  @race < other.race or (@race == other.race and @place <= other.place + 1e-9)
+}
+
 data Client {
   terms: Terms,
   floors: List<Setting>,
@@ -82,9 +99,12 @@ data Client {
   global: List<Stretch> = [],
   // One for each request that has reached the front, from its arrival, counting service by floor.
   floored: List<Stretch> = [],
-  // When the front request may go, and when it's due.
+  // Its place in the last race in which it had a request tagged.
+  place: F64 = 0.0,
+  // When the front request may go, when it's due, and its turn by share.
   allowed: Int = 0,
   due: Int? = none,
+  turn: Turn = Turn { race: -1, place: 0.0 },
 }
 
 fn Client.new(terms: Terms, now: Int) -> Client {
@@ -95,14 +115,17 @@ fn Client.new(terms: Terms, now: Int) -> Client {
   }
 }
 
-fn Client.tag_front(edit self, now: Int) {
+fn Client.tag_front(edit self, race: Race, now: Int, was_idle: Bool = false) {
   (_, arrival) = @line.first() else return
   @floored.push(Stretch { start: arrival, count: 0 })
   @due = if @terms.floor > 0 { max(caught_up(@floored, @floors, now), arrival) } else { none }
   @allowed = if @terms.ceiling > 0 { caught_up(@local + @global, @ceilings, now) } else { 0 }
+  if @turn.race != race.number { @place = 0.0 }
+  @place = max(@place, if was_idle { race.lead } else { race.lead - race.round })
+  @turn = Turn { race: race.number, place: @place }
 }
 
-fn Client.set_terms(edit self, terms: Terms, now: Int) {
+fn Client.set_terms(edit self, terms: Terms, race: Race, now: Int) {
   if terms.profile() == @terms.profile() { return }
 
   // A new floor isn't owed for the past, and a new ceiling starts with its whole burst.
@@ -112,29 +135,46 @@ fn Client.set_terms(edit self, terms: Terms, now: Int) {
     @global = []
   }
 
+  turns_ahead = (@place - race.lead) * F64(@terms.share)
+  if turns_ahead > 0.0 { @place = race.lead + turns_ahead / F64(terms.share) }
   @terms = terms
   @floors.push(Setting { time: now, rate: terms.floor })
   @ceilings.push(Setting { time: now, rate: terms.ceiling })
-  @tag_front(now)
+  @tag_front(race, now)
 }
 
 fn Client.report(edit self, by_floor: Int, by_share: Int, now: Int) {
   count_in(edit @floored, by_floor)
   count_in(edit @global, by_floor + by_share)
   @global.push(Stretch { start: now, count: 1 - @terms.burst })
+  @place += F64(by_share) / F64(@terms.share)
 }
 
-fn Client.serve(edit self, reason: Reason, now: Int) {
+fn Client.serve(edit self, reason: Reason, edit race: Race, now: Int) {
   _ = @line.remove(0)
   @local.push(Stretch { start: now, count: 1 - @terms.burst })
   count_in(edit @local, 1)
   count_in(edit @global, 1)
-  if reason == :floor { count_in(edit @floored, 1) }
-  @tag_front(now)
+  match reason {
+    :floor => count_in(edit @floored, 1)
+    :share => {
+      @place += 1.0 / F64(@terms.share)
+      race.round = max(race.round, 1.0 / F64(@terms.share))
+      if @turn.race == race.number { race.lead = max(race.lead, @turn.place) }
+    }
+  }
+
+  @tag_front(race, now)
 }
 
 // `given` is the time that the call was given, and `now` is the latest that any call was.
-fn check_pull(edit clients: Map<Name, Client>, next: Next<Name, Int>, given: Int, now: Int) {
+fn check_pull(
+  edit clients: Map<Name, Client>,
+  edit race: Race,
+  next: Next<Name, Int>,
+  given: Int,
+  now: Int,
+) {
   waiting = clients.values().filter(client => not client.line.is_empty())
   free = waiting.filter(client => client.allowed <= now)
   most_overdue = free.filter_map(client => client.due).filter(due => due <= now).min()
@@ -148,19 +188,28 @@ fn check_pull(edit clients: Map<Name, Client>, next: Next<Name, Int>, given: Int
       edit client = clients.get(served.client) else panic("a stranger was served")
       expect served.request == client.line[0].0 and client.allowed <= now
       expect (served.reason == :share) == (most_overdue is none)
-      if served.reason == :floor { expect client.due == most_overdue }
-      client.serve(served.reason, now)
+      match served.reason {
+        :floor => expect client.due == most_overdue
+        :share => expect free.all(other => client.turn.is_no_later(other.turn))
+      }
+
+      client.serve(served.reason, edit race, now)
     }
+  }
+
+  if next is not :serve(_) or clients.all((_, client) => client.line.is_empty()) {
+    race = Race { number: race.number + 1 }
   }
 }
 
-test "the queue keeps its rules at every step" (first: [Terms; 3], steps: List<Step>) {
+fn check_run(first: [Terms], steps: [Step]) {
   origin = Clock.monotonic()
   var queue = Queue<Name, Int>.new(), clients = Map<Name, Client>(), sent = 0
+  var race = Race { number: 0 }
 
   // It starts late, so that 0 is before any time that a call is given.
   var given = 1_000_000 * second, now = 0
-  for step in Name.all.map(name => Step.set(name, :all(first[Int(name)]))) + steps + steps + steps {
+  for step in Name.all.map(name => Step.set(name, :all(first[Int(name)]))) + steps {
     time = origin + given * 1us
     match step {
       :set(name, change) => {
@@ -172,7 +221,7 @@ test "the queue keeps its rules at every step" (first: [Terms; 3], steps: List<S
 
         now = max(now, given)
         queue.set_client(name, terms.profile(), time)
-        clients.get_or_insert(name, Client.new(terms, now)).set_terms(terms, now)
+        clients.get_or_insert(name, Client.new(terms, now)).set_terms(terms, race, now)
       }
       :leave(name) => if clients.swap_remove(name) is some(client) {
         expect queue.remove_client(name) == client.line.map(entry => entry.0)
@@ -183,7 +232,7 @@ test "the queue keeps its rules at every step" (first: [Terms; 3], steps: List<S
           sent += 1
           queue.push(name, sent, time)
           client.line.push((sent, now))
-          if client.line.size == 1 { client.tag_front(now) }
+          if client.line.size == 1 { client.tag_front(race, now, was_idle: true) }
         }
       }
       :report(name, by_floor, by_share) => if edit clients.get(name) is some(client) {
@@ -193,7 +242,9 @@ test "the queue keeps its rules at every step" (first: [Terms; 3], steps: List<S
       }
       :pull(count) => {
         now = max(now, given)
-        for _ in 0..count { check_pull(edit clients, queue.pull(time), given, now) }
+        for _ in 0..count {
+          check_pull(edit clients, edit race, queue.pull(time), given, now)
+        }
       }
       :pause(micros) => given += micros
     }
@@ -204,4 +255,23 @@ test "the queue keeps its rules at every step" (first: [Terms; 3], steps: List<S
       expect queue.profile(name) == clients.get(name)?.terms.profile()
     }
   }
+}
+
+test "the queue keeps its rules at every step" (first: [Terms; 3], steps: List<Step>) {
+  check_run(first, steps + steps + steps)
+}
+
+// Floors, and long waits under a ceiling, leave little to be chosen by share in the runs above.
+fn Step.without_floors(self) -> Step {
+  match self {
+    :set(name, :all(terms)) => :set(name, :all(Terms { ..terms, floor: 0 }))
+    :set(name, :floor(number)) => :set(name, :share(1 + number % 4))
+    :leave(_) => :pull(4)
+    :pause(_) => :pause(second / 2)
+    else => self
+  }
+}
+
+test "the queue keeps its rules over a long run by share" (steps: [Step; 150]) {
+  check_run([plain; 3], steps.map(step => step.without_floors()))
 }

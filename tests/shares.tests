@@ -1,4 +1,4 @@
-import mclock { Profile, Queue, Served }
+import mclock { Profile, Queue, Rate, Report, Served }
 import ./rig { Rig }
 
 test "a client's requests come out once each, in order" {
@@ -44,4 +44,48 @@ test "an idle client doesn't save up a round of turns" {
   expect rig.serve(100) == [100, 0]
   rig.send(1, 1_000)
   expect rig.serve(11) == [1, 10]
+}
+
+type Share = Int where 1 <= it <= 9
+type Few = Int where 0 <= it <= 9
+type Event = pull | send(Few) | report(Few) | set_share(Share) | rejoin
+
+// This doesn't look at tags, so it doesn't depend on the rules that model.tests shares with the
+// code.
+test "whatever a third client does, two busy ones stay within a turn each of their shares" (
+  first: Share,
+  second: Share,
+  events: [Event; 100],
+) {
+  var rig = Rig.new([Profile { share: first }, Profile { share: second }, Profile {}])
+  rig.send(0, 100)
+  rig.send(1, 100)
+
+  // A turn of the first client adds `second` to its lead, and one of the second takes `first` off.
+  var lead = 0, least = 0, most = 0
+  for event in events {
+    match event {
+      :pull => {}
+      :send(count) => rig.send(2, count)
+      :report(count) => rig.report(2, Report { by_share: u32(count) })
+      :set_share(share) => rig.change(2, Profile { share })
+      :rejoin => {
+        _ = rig.queue.remove_client(2)
+        rig.change(2, Profile {})
+      }
+    }
+
+    got = rig.serve(1)
+    lead += got[0] * second - got[1] * first
+    least = min(least, lead)
+    most = max(most, lead)
+    expect got.sum() == 1 and most - least <= first + second
+  }
+}
+
+test "equal tags go in the order of the clients, and the last takes a removed one's place" {
+  var rig = Rig.new(List.filled(4, Profile { floor: each(none, some(Rate.per_second(1))) }))
+  _ = rig.queue.remove_client(0)
+  for client in [2, 1, 3] { rig.send(client, 1) }
+  for client in [3, 1, 2] { expect rig.pull()?.client == client }
 }
