@@ -28,3 +28,32 @@ test "what doesn't fit in a report goes in the next" {
   expect tracker.report_for("east") == Report { by_floor: 0xffff_ffff, by_share: 0xffff_ffff }
   expect tracker.report_for("east") == Report { by_floor: 1, by_share: 2 }
 }
+
+type Server = east | west | north
+type Step = record(Server, Reason) | report_for(Server) | forget(Server)
+
+test "a Tracker agrees with a list of what each server hasn't been told" (steps: List<Step>) {
+  var tracker = Tracker<Server>.new(), untold = Map<Server, List<Reason>>()
+  for step in steps + Server.all.map(server => Step.report_for(server)) {
+    match step {
+      :record(server, reason) => {
+        tracker.record(server, reason)
+        if not untold.has(server) { untold[server] = [] }
+        for other in untold.keys() {
+          if other != server { untold[other].push(reason) }
+        }
+      }
+      :report_for(server) => {
+        report = tracker.report_for(server)
+        reasons = untold.get(server) else []
+        expect report.by_floor == reasons.count(reason => reason == :floor)
+        expect report.by_share == reasons.count(reason => reason == :share)
+        untold[server] = []
+      }
+      :forget(server) => {
+        tracker.forget(server)
+        _ = untold.swap_remove(server)
+      }
+    }
+  }
+}
