@@ -49,7 +49,7 @@ That prints `web 1, by floor` and then the others by share, with pauses before t
 - The queue doesn't know your server's speed, so keep the sum of the floors below it. Otherwise the server is divided in proportion to the floors, and shares get nothing.
 
 ## Several servers
-Give a client the same profile on each server. The client keeps a `Tracker`, and sends a report with each request, so that its floor, ceiling and share apply to its total.
+Give a client the same profile on each server. The client keeps a `Tracker`, and reports to each server what the others have given it, so that its floor, ceiling and share apply to its total. It sends a report with each request, and **goes on reporting while it has requests waiting there**, even if it has no more to send.
 
 ```stet
 var tracker = Tracker<Text>.new()        // The client keeps this, with a name for each server.
@@ -60,10 +60,12 @@ queue.push("web", 5, now)                // and then pushes the request.
 
 if queue.pull(now) is :serve(next) {
   tracker.record("east", next.reason)    // The reply tells the client why it was served.
+  update = tracker.report_for("east")    // The client reports again, with a request or without,
+  queue.report("web", update, now)       // and the server passes that on too.
 }
 ```
 
-Reports are taken on trust, and a server only knows what it has been told. So totals are as current as the reports, and each server allows its own burst. A client that reports nothing is still held to its ceiling on each server.
+A server only knows what it has been told, and takes that on trust. A client with a ceiling of 100 a second that sends 2,000 requests to each of three servers, and then stops reporting, gets 300 a second. If it reports to a server at each of its replies, as above, it gets 100. It can report on a timer instead. If it does so every `p` seconds, each server may add up to `rate × p + burst + 1` requests to what the ceiling gives in any stretch of time.
 
 ## Speed
 A call takes time that's logarithmic in the number of clients, and a pull takes that again for each client whose ceiling has just let it go. In bench/main.stet, a pull and a push together took about 0.2 µs with 10 busy clients, 0.4 µs with 1,000 and 0.9 µs with a million, at about 500 bytes a client.
