@@ -52,6 +52,19 @@ pub spec fn Account.floor_moved_by(self, before: Account, requests: Int) -> Bool
     and @floor.spent() == before.floor.spent() + requests * parts_per_request
 }
 
+// Whether it's as far ahead or behind as in `before`, under a floor or a ceiling that both have.
+pub spec fn Account.is_level_with(self, before: Account, now: Int) -> Bool {
+  keeps_floor = @floor.rate() is none
+    or before.floor.rate() is none
+    or (@floor.spent() == before.floor.spent() and @floor.given(now) == before.floor.given(now))
+  keeps_floor
+    and if @limiter is some(limiter) and before.limiter is some(earlier) {
+      limiter.is_level_with(earlier, now)
+    } else {
+      true
+    }
+}
+
 pub fn Account.new(profile: Profile) -> Account {
   Account {
     profile,
@@ -108,7 +121,7 @@ pub fn Account.report(edit self, edit clock: ShareClock, report: Report, now: Ti
 
 // Any request at the front loses its tags, and has to be stamped again.
 pub fn Account.set_profile(edit self, edit clock: ShareClock, profile: Profile, now: Time) {
-  claim @profile == profile and @front is none
+  claim @profile == profile and @front is none and @is_level_with(old self, now)
   claim if profile.ceiling == old @profile.ceiling { @served() == (old self).served() }
 
   @floor.set_rate(profile.floor, now)

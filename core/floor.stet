@@ -18,14 +18,23 @@ pub spec fn Floor.rate(self) -> Rate? { @pace?.rate }
 // How many parts have been used or given up.
 pub spec fn Floor.spent(self) -> Int { @offset + (@pace?.spent else 0) }
 
+// How many parts it has given by this time, if it keeps its rate.
+pub spec fn Floor.given(self, time: Int) -> Int { @offset + (@rate()?.per_day else 0) * time }
+
 // Whether the next request's turn has come by this time.
-pub spec fn Floor.allows(self, time: Int) -> Bool { @pace is some(pace) and pace.allows(time) }
+pub spec fn Floor.allows(self, time: Int) -> Bool {
+  @rate() is not none and @spent() <= @given(time)
+}
 
 pub fn Floor.new(rate: Rate?) -> Floor {
   Floor { pace: rate.map(each => Pace.new(each)), offset: 0 }
 }
 
-pub fn Floor.arrival(self, now: Time) -> Arrival { Arrival { time: now, earned: @earned(now) } }
+pub fn Floor.arrival(self, now: Time) -> Arrival {
+  claim result.time == now and result.earned == @given(now)
+
+  Arrival { time: now, earned: @earned(now) }
+}
 
 // Returns when the request that has reached the front is due, if there's a floor.
 pub fn Floor.stamp(edit self, arrival: Arrival) -> i128? {
@@ -42,6 +51,11 @@ pub fn Floor.charge(edit self, requests: u32) {
 
 // Leaves the client as many requests ahead or behind as it is at `now`.
 pub fn Floor.set_rate(edit self, rate: Rate?, now: Time) {
+  claim @rate() == rate and @given(now) == (old self).given(now)
+  claim if rate is not none {
+    @spent() == if (old self).rate() is none { @given(now) } else { (old self).spent() }
+  }
+
   earned = @earned(now)
   @pace = rate.map(each => changed_pace(@pace, each, now))
   @offset += earned - @earned(now)

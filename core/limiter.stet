@@ -14,7 +14,7 @@ pub type Limiter {
   pub readonly served: ProofOnly<List<Time>>,
 }
   claim stays_under(@ceiling, @served)
-  claim @here.rate == @ceiling.rate
+  claim @here.rate == @ceiling.rate and @everywhere.rate == @ceiling.rate
   claim every i, time in @served {
     @here.spent
       >= @ceiling.rate.per_day * time + (@served.size - i + 1 - @ceiling.burst) * parts_per_request
@@ -32,6 +32,11 @@ pub spec fn stays_under(ceiling: Ceiling, times: [Time]) -> Bool {
 }
 
 pub spec fn Limiter.allows(self, time: Int) -> Bool { @here.allows(time) }
+
+// Whether the client is as far ahead or behind as in `before`, both here and in total.
+pub spec fn Limiter.is_level_with(self, before: Limiter, now: Int) -> Bool {
+  @here.lead(now) == before.here.lead(now) and @everywhere.lead(now) == before.everywhere.lead(now)
+}
 
 pub fn Limiter.new(ceiling: Ceiling) -> Limiter {
   Limiter {
@@ -67,6 +72,8 @@ pub fn Limiter.report(edit self, report: Report, now: Time) {
 
 // What the client has used of its burst stays used.
 pub fn Limiter.set_ceiling(edit self, ceiling: Ceiling, now: Time) {
+  claim @ceiling == ceiling and @is_level_with(old self, now)
+
   if ceiling == @ceiling { return }
   @ceiling = ceiling
   @served = proof_only([])

@@ -20,6 +20,9 @@ pub fn Pace.new(rate: Rate) -> Pace { Pace { rate, spent: long_ago } }
 
 pub spec fn Pace.allows(self, time: Int) -> Bool { @spent <= @rate.per_day * time }
 
+// By how many parts it's ahead of its rate at this time. That's negative if it's behind.
+pub spec fn Pace.lead(self, time: Int) -> Int { @spent - @rate.per_day * time }
+
 // Returns the first microsecond at which it's the next request's turn.
 pub fn Pace.tag(self) -> i128 {
   claim @allows(result) and not @allows(result - 1)
