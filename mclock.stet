@@ -3,6 +3,7 @@
 
 pub module
 
+import ./core/account { Account }
 import ./core/floor { Arrival }
 import ./core/pace { Time }
 import ./core/profile as terms
@@ -71,13 +72,42 @@ pub type Queue<Client: Key + Copy + Owned, Request: Owned> {
 type Line<Client: Owned, Request: Owned> { client: Client, waiting: Deque<Waiting<Request>> }
 type Waiting<Request: Owned> { request: Request, arrival: Arrival }
 
+// The time that the queue goes by, which is the latest that it has been given.
+internal spec fn Queue.time(self) -> Time { @scheduler.now }
+
+internal spec fn Queue.account(self, client: Client) -> Account? {
+  @scheduler.accounts[try @slots.get(client)]
+}
+
+spec fn Queue.line(self, client: Client) -> [Waiting<Request>] {
+  if @slots.get(client) is some(slot) { @lines[slot].waiting.items() } else { [] }
+}
+
+// A client's waiting requests, oldest first.
+internal spec fn Queue.requests(self, client: Client) -> [Request] {
+  @line(client).map(waiting => waiting.request)
+}
+
+// Whether a client has the same requests, profile, tags and history as in `before`.
+spec fn Queue.leaves_alone(self, before: Queue<Client, Request>, client: Client) -> Bool {
+  identical(@line(client), before.line(client))
+    and identical(@account(client), before.account(client))
+}
+
 pub fn Queue.new() -> Queue<Client, Request> {
+  claim result.time() == 0 and every client: Client { result.account(client) is none }
+
   Queue { slots: Map(), lines: [], scheduler: Scheduler.new(), size: 0 }
 }
 
 // Adds a client, or changes its profile from `now` on. Setting the same profile changes nothing.
 pub fn Queue.set_client(edit self, client: Client, profile: Profile, now: MonotonicTime)
     fails Problem {
+  claim fails == profile.has_floor_above_ceiling()
+  claim if succeeds { @profile(client) == profile } else { identical(self, old self) }
+  claim identical(@line(client), (old self).line(client))
+  claim every other: Client { other == client or @leaves_alone(old self, other) }
+
   if profile.has_floor_above_ceiling() { fail :floor_above_ceiling }
   @scheduler.advance(time_of(now))
   slot = @slots.get(client) else {
@@ -94,6 +124,10 @@ pub fn Queue.set_client(edit self, client: Client, profile: Profile, now: Monoto
 
 // Forgets a client and what it has been given, and returns its waiting requests, oldest first.
 pub fn Queue.remove_client(edit self, client: Client) -> List<Request> fails Problem {
+  claim fails == ((old self).profile(client) is none) and @profile(client) is none
+  claim if succeeds { identical(result, (old self).requests(client)) }
+  claim every other: Client { other == client or @leaves_alone(old self, other) }
+
   slot = @slots.swap_remove(client) else fail :unknown_client
   var line = @lines.swap_remove(slot), requests = List<Request>()
   @scheduler.remove(slot)
@@ -114,6 +148,10 @@ pub fn Queue.waiting(self, client: Client) -> Size? { @lines[try @slots.get(clie
 // Charges a client for what other servers have given it. That applies to every request but the one
 // at the front of its line, so call it before you push the request that the report came with.
 pub fn Queue.report(edit self, client: Client, report: Report, now: MonotonicTime) fails Problem {
+  claim fails == ((old self).profile(client) is none)
+  claim identical(@line(client), (old self).line(client))
+  claim every other: Client { other == client or @leaves_alone(old self, other) }
+
   slot = @slots.get(client) else fail :unknown_client
   @scheduler.advance(time_of(now))
   @scheduler.report(slot, report)
@@ -122,6 +160,13 @@ pub fn Queue.report(edit self, client: Client, report: Report, now: MonotonicTim
 // Adds a request at the back of its client's line.
 pub fn Queue.push(edit self, client: Client, take request: Request, now: MonotonicTime)
     fails Problem {
+  claim fails == ((old self).profile(client) is none)
+  claim if succeeds {
+    identical(@requests(client), (old self).requests(client) + [request])
+  }
+
+  claim every other: Client { other == client or @leaves_alone(old self, other) }
+
   slot = @slots.get(client) else fail :unknown_client
   @scheduler.advance(time_of(now))
   @lines[slot].waiting.push_back(Waiting { request, arrival: @scheduler.arrival(slot) })
@@ -163,6 +208,15 @@ pub fn Queue.pull(edit self, now: MonotonicTime) -> Next<Client, Request> {
       and (served.reason == :floor) == accounts[slot].is_due(@scheduler.now)
       and (accounts[slot].profile.ceiling is none
         or @scheduler.accounts[slot].served() == accounts[slot].served() + [@scheduler.now])
+  }
+
+  // That request leaves its line, and no other does.
+  claim every client: Client {
+    if result is :serve(served) and served.client == client {
+      identical((old self).requests(client), [served.request] + @requests(client))
+    } else {
+      @leaves_alone(old self, client)
+    }
   }
 
   @scheduler.advance(time_of(now))

@@ -1,8 +1,56 @@
 // Laws about several calls. This file is only here for its proofs, and users can't import it.
 import ./core/account { Account }
 import ./core/pace { Time }
-import ./core/profile { Report }
 import ./core/turns { ShareClock }
+import ./mclock { Profile, Queue, Report }
+
+// A call that a user may make. Its time is in microseconds, and may be earlier than the last one's.
+pub type Call =
+  | set_client(Int, Profile, Time)
+  | remove_client(Int)
+  | report(Int, Report, Time)
+  | push(Int, Int, Time)
+  | pull(Time)
+
+fn at(time: Time) -> MonotonicTime { MonotonicTime.distant_past() + time * 1us }
+
+// What has been pushed for a client, and what has been served or handed back.
+pub data Traffic { pushed: List<Int>, returned: List<Int> }
+
+// Whatever the calls, a client's requests come out in the order that they went in, once each, apart
+// from those that are still waiting.
+pub fn requests_come_out_once_and_in_order(
+  edit queue: Queue<Int, Int>,
+  client: Int,
+  calls: [Call],
+) -> Traffic {
+  spec at_first = (old queue).requests(client)
+
+  claim at_first + result.pushed == result.returned + queue.requests(client)
+
+  var pushed = List<Int>(), returned = List<Int>()
+  for call in calls {
+    invariant at_first + pushed == returned + queue.requests(client)
+
+    match call {
+      :set_client(who, profile, time) => queue.set_client(who, profile, at(time)) catch _ {}
+      :remove_client(who) => {
+        requests = queue.remove_client(who) catch _ { continue }
+        if who == client { returned.append(requests) }
+      }
+      :report(who, report, time) => queue.report(who, report, at(time)) catch _ {}
+      :push(who, request, time) => {
+        queue.push(who, request, at(time)) catch _ { continue }
+        if who == client { pushed.push(request) }
+      }
+      :pull(time) => if queue.pull(at(time)) is :serve(served) and served.client == client {
+        returned.push(served.request)
+      }
+    }
+  }
+
+  Traffic { pushed, returned }
+}
 
 pub type ByShare = here(Time) | elsewhere(u32, Time)
 
