@@ -69,6 +69,11 @@ pub type Queue<Client: Key + Copy + Owned, Request: Owned> {
     (@scheduler.accounts[slot].front is none) == (line.waiting.size == 0)
   }
 
+  // Only a change of ceiling clears the history that a client's ceiling is proved of, and only a
+  // pull adds to it.
+  claim every method except [pull] { @keeps_histories(old self) }
+  claim every method except [set_client, remove_client] { @keeps_profiles(old self) }
+
 type Line<Client: Owned, Request: Owned> { client: Client, waiting: Deque<Waiting<Request>> }
 type Waiting<Request: Owned> { request: Request, arrival: Arrival }
 
@@ -86,6 +91,25 @@ spec fn Queue.line(self, client: Client) -> [Waiting<Request>] {
 // A client's waiting requests, oldest first.
 internal spec fn Queue.requests(self, client: Client) -> [Request] {
   @line(client).map(waiting => waiting.request)
+}
+
+// When each of a client's requests was served, if it has a ceiling, since that was last changed.
+internal spec fn Queue.served(self, client: Client) -> [Time] {
+  if @account(client) is some(account) { account.served() } else { [] }
+}
+
+spec fn Queue.keeps_profiles(self, before: Queue<Client, Request>) -> Bool {
+  every client: Client { @profile(client) == before.profile(client) }
+}
+
+spec fn Queue.keeps_histories(self, before: Queue<Client, Request>) -> Bool {
+  every client: Client {
+    if @profile(client)?.ceiling == before.profile(client)?.ceiling {
+      @served(client) == before.served(client)
+    } else {
+      @served(client).size == 0
+    }
+  }
 }
 
 // Whether a client has the same requests, profile, tags and history as in `before`.
@@ -206,8 +230,11 @@ pub fn Queue.pull(edit self, now: MonotonicTime) -> Next<Client, Request> {
       and @lines[slot].waiting.size == (old @lines)[slot].waiting.size - 1
       and accounts[slot].may_go(@scheduler.now)
       and (served.reason == :floor) == accounts[slot].is_due(@scheduler.now)
-      and (accounts[slot].profile.ceiling is none
-        or @scheduler.accounts[slot].served() == accounts[slot].served() + [@scheduler.now])
+  }
+
+  // It's added to its client's history.
+  claim if result is :serve(served) and @profile(served.client)?.ceiling is not none {
+    @served(served.client) == (old self).served(served.client) + [@time()]
   }
 
   // That request leaves its line, and no other does.

@@ -1,8 +1,9 @@
 // Laws about several calls. This file is only here for its proofs, and users can't import it.
 import ./core/account { Account }
+import ./core/limiter { stays_under }
 import ./core/pace { Time }
 import ./core/turns { ShareClock }
-import ./mclock { Profile, Queue, Report }
+import ./mclock { Ceiling, Profile, Queue, Report, Served }
 
 // A call that a user may make. Its time is in microseconds, and may be earlier than the last one's.
 pub type Call =
@@ -13,6 +14,42 @@ pub type Call =
   | pull(Time)
 
 fn at(time: Time) -> MonotonicTime { MonotonicTime.distant_past() + time * 1us }
+
+fn Call.time(self) -> Time {
+  match self {
+    :set_client(_, _, time) | :report(_, _, time) | :push(_, _, time) | :pull(time) => time
+    :remove_client(_) => 0
+  }
+}
+
+fn Call.ceiling_after(self, client: Int, before: Ceiling?) -> Ceiling? {
+  match self {
+    :set_client(who, profile, _) if who == client => profile.ceiling
+    :remove_client(who) if who == client => none
+    else => before
+  }
+}
+
+// Returns the request that was served, if any.
+fn Call.make(self, edit queue: Queue<Int, Int>) -> Served<Int, Int>? {
+  claim if fails { identical(queue, old queue) }
+  claim if succeeds { queue.time() == max((old queue).time(), @time()) }
+  claim if succeeds {
+    every client: Int {
+      queue.profile(client)?.ceiling == @ceiling_after(client, (old queue).profile(client)?.ceiling)
+    }
+  }
+
+  match self {
+    :set_client(client, profile, time) => queue.set_client(client, profile, at(time))
+    :remove_client(client) => _ = queue.remove_client(client)
+    :report(client, report, time) => queue.report(client, report, at(time))
+    :push(client, request, time) => queue.push(client, request, at(time))
+    :pull(time) => if queue.pull(at(time)) is :serve(served) { return served }
+  }
+
+  none
+}
 
 // What has been pushed for a client, and what has been served or handed back.
 pub data Traffic { pushed: List<Int>, returned: List<Int> }
@@ -81,4 +118,28 @@ pub fn share_keeps_the_floor(
   }
 
   account.stamp(edit clock, account.floor.arrival(due), was_idle: false)
+}
+
+// The times at which a client has been served since its ceiling last changed.
+pub data History { ceiling: Ceiling?, times: List<Time> }
+
+// Whatever the calls, the requests that `pull` hands out for a client stay under its ceiling. The
+// history is kept here, from what a user sees.
+pub fn no_client_exceeds_its_ceiling(client: Int, calls: [Call]) -> History {
+  claim if result.ceiling is some(ceiling) { stays_under(ceiling, result.times) }
+
+  var queue = Queue<Int, Int>.new(), history = History { ceiling: none, times: [] }
+  var now: Time = 0
+  for call in calls {
+    invariant now == queue.time() and history.ceiling == queue.profile(client)?.ceiling
+    invariant if history.ceiling is not none { history.times == queue.served(client) }
+
+    served = call.make(edit queue) catch _ { continue }
+    now = max(now, call.time())
+    ceiling = call.ceiling_after(client, history.ceiling)
+    if ceiling != history.ceiling { history = History { ceiling, times: [] } }
+    if served?.client == client { history.times.push(now) }
+  }
+
+  history
 }
