@@ -5,7 +5,7 @@ pub module
 
 import ./core/account { Account }
 import ./core/floor { Arrival }
-import ./core/pace { Time }
+import ./core/pace { Time, parts_per_request }
 import ./core/profile as terms
 import ./core/scheduler { Scheduler }
 import ./core/tracker
@@ -69,6 +69,9 @@ pub type Queue<Client: Key + Copy + Owned, Request: Owned> {
     (@scheduler.accounts[slot].front is none) == (line.waiting.size == 0)
   }
 
+  // However the floor has changed, nothing about a waiting request puts it off beyond its turn.
+  claim every slot, line in @lines { line.fits(@scheduler.accounts[slot], @scheduler.now) }
+
   // Only a change of ceiling clears the history that a client's ceiling is proved of, and only a
   // pull adds to it.
   claim every method except [pull] { @keeps_histories(old self) }
@@ -76,6 +79,12 @@ pub type Queue<Client: Key + Copy + Owned, Request: Owned> {
 
 type Line<Client: Owned, Request: Owned> { client: Client, waiting: Deque<Waiting<Request>> }
 type Waiting<Request: Owned> { request: Request, arrival: Arrival }
+
+spec fn Line.fits(self, account: Account, now: Int) -> Bool {
+  waiting = @waiting.items()
+  (waiting.size == 0 or account.is_tagged_for(waiting[0].arrival, now))
+    and every each in waiting { account.floor.has_seen(each.arrival, now) }
+}
 
 // The time that the queue goes by, which is the latest that it has been given.
 internal spec fn Queue.time(self) -> Time { @scheduler.now }
@@ -132,6 +141,11 @@ pub fn Queue.set_client(edit self, client: Client, profile: Profile, now: Monoto
   claim identical(@line(client), (old self).line(client))
   claim every other: Client { other == client or @leaves_alone(old self, other) }
 
+  // It stays as far ahead or behind under its floor and its ceiling.
+  claim if @account(client) is some(account) and (old self).account(client) is some(before) {
+    account.is_level_with(before, @time())
+  }
+
   if profile.has_floor_above_ceiling() { fail :floor_above_ceiling }
   @scheduler.advance(time_of(now))
   slot = @slots.get(client) else {
@@ -175,6 +189,13 @@ pub fn Queue.report(edit self, client: Client, report: Report, now: MonotonicTim
   claim fails == ((old self).profile(client) is none)
   claim identical(@line(client), (old self).line(client))
   claim every other: Client { other == client or @leaves_alone(old self, other) }
+
+  // Only the service by floor is charged to the floor, and the front request keeps its tags.
+  claim if (old self).account(client) is some(before) {
+    @account(client) is some(account)
+      and account.floor_moved_by(before, report.by_floor)
+      and account.front == before.front
+  }
 
   slot = @slots.get(client) else fail :unknown_client
   @scheduler.advance(time_of(now))
@@ -237,6 +258,15 @@ pub fn Queue.pull(edit self, now: MonotonicTime) -> Next<Client, Request> {
     @served(served.client) == (old self).served(served.client) + [@time()]
   }
 
+  // The floor is charged only for service by floor, and gives up only the turns from before the
+  // next request arrived.
+  claim if result is :serve(served) and (old self).account(served.client) is some(before) {
+    charged = before.floor.spent() + Int(served.reason == :floor) * parts_per_request
+    forfeited = @line(served.client).first()?.arrival.earned else charged
+    before.profile.floor is none
+      or @account(served.client)?.floor.spent() == max(charged, forfeited)
+  }
+
   // That request leaves its line, and no other does.
   claim every client: Client {
     if result is :serve(served) and served.client == client {
@@ -247,11 +277,13 @@ pub fn Queue.pull(edit self, now: MonotonicTime) -> Next<Client, Request> {
   }
 
   @scheduler.advance(time_of(now))
+  prove every slot, line in @lines { line.fits(@scheduler.accounts[slot], @scheduler.now) }
   next: Next<Client, Request> = match @scheduler.decide() {
     :serve(slot, reason) => {
       front = @lines[slot].waiting.pop_front() else panic("only a client with a request is chosen")
       @size -= 1
       @lines[slot].offer_front(edit @scheduler, slot, was_idle: false)
+      prove @lines[slot].fits(@scheduler.accounts[slot], @scheduler.now)
       :serve(Served { client: @lines[slot].client, request: take front.request, reason })
     }
     :wait_until(tag) => :wait(time_until(tag, now))

@@ -24,6 +24,7 @@ pub type Account {
   turns: Turns,
 }
   claim @floor.rate() == @profile.floor and @limiter?.ceiling == @profile.ceiling
+  claim if @front is some(tags) { (tags.floor is none) == (@profile.floor is none) }
   claim if @limiter is some(limiter) and @front is some(tags) { limiter.allows(tags.ceiling) }
 
   // However it has been called, the client has never been over its ceiling by more than its burst.
@@ -39,6 +40,12 @@ pub spec fn Account.may_go(self, now: Int) -> Bool { @front is some(tags) and ta
 
 pub spec fn Account.is_due(self, now: Int) -> Bool {
   @may_go(now) and @front?.floor is some(tag) and tag <= now
+}
+
+// Whether the request at the front was tagged for this arrival, and no later than its turn.
+pub spec fn Account.is_tagged_for(self, arrival: Arrival, now: Int) -> Bool {
+  tag = @front?.floor else return true
+  arrival.earned <= @floor.spent() and (tag <= now or not @floor.allows(tag - 1))
 }
 
 pub spec fn Account.floor_tag(self) -> i128 { @front?.floor else 0 }

@@ -26,6 +26,11 @@ pub spec fn Floor.allows(self, time: Int) -> Bool {
   @rate() is not none and @spent() <= @given(time)
 }
 
+// Whether this arrival is in the past, by the clock and by the floor's own count.
+pub spec fn Floor.has_seen(self, arrival: Arrival, now: Int) -> Bool {
+  arrival.time <= now and arrival.earned <= @given(now)
+}
+
 pub fn Floor.new(rate: Rate?) -> Floor {
   Floor { pace: rate.map(each => Pace.new(each)), offset: 0 }
 }

@@ -80,6 +80,15 @@ pub fn Scheduler.arrival(self, slot: Size) -> Arrival {
 pub fn Scheduler.offer(edit self, slot: Size, arrival: Arrival, was_idle: Bool) {
   require slot < @accounts.size
 
+  claim @now == old @now and @accounts.size == (old @accounts).size
+  claim every other, account in old @accounts {
+    other == slot or identical(@accounts[other], account)
+  }
+
+  claim @accounts[slot].front is not none
+  claim if arrival.time <= @now { @accounts[slot].is_tagged_for(arrival, @now) }
+  claim @accounts[slot].floor.given(@now) == (old @accounts)[slot].floor.given(@now)
+
   @accounts[slot].stamp(edit @share_clock, arrival, was_idle)
   @standings.place(slot, @accounts[slot].front, @now)
 }
@@ -119,6 +128,19 @@ pub fn Scheduler.decide(edit self) -> Decision {
   // Whatever is served is counted against its client's ceiling.
   claim if result is :serve(slot, _) and before[slot].profile.ceiling is not none {
     @accounts[slot].served() == before[slot].served() + [@now]
+  }
+
+  // Only the client that's served changes.
+  claim @now == old @now and @accounts.size == before.size
+  claim every slot, account in before {
+    if result is :serve(chosen, reason) and chosen == slot {
+      @accounts[slot].front is none
+        and @accounts[slot].profile == account.profile
+        and @accounts[slot].floor_moved_by(account, Int(reason == :floor))
+        and @accounts[slot].floor.given(@now) == account.floor.given(@now)
+    } else {
+      identical(@accounts[slot], account)
+    }
   }
 
   @standings.release(@accounts, @now)
