@@ -107,6 +107,17 @@ internal spec fn Queue.served(self, client: Client) -> [Time] {
   if @account(client) is some(account) { account.served() } else { [] }
 }
 
+internal spec fn Queue.has_floor_turn(self, client: Client, time: Int) -> Bool {
+  @account(client) is some(account) and account.floor.allows(time)
+}
+
+// Whether a client's next turn under its floor comes no later than it would have in `before`.
+spec fn Queue.keeps_floor_turn(self, before: Queue<Client, Request>, client: Client) -> Bool {
+  every time: Time {
+    if time >= @time() and before.has_floor_turn(client, time) { @has_floor_turn(client, time) }
+  }
+}
+
 spec fn Queue.keeps_profiles(self, before: Queue<Client, Request>) -> Bool {
   every client: Client { @profile(client) == before.profile(client) }
 }
@@ -197,6 +208,8 @@ pub fn Queue.report(edit self, client: Client, report: Report, now: MonotonicTim
       and account.front == before.front
   }
 
+  claim if report.by_floor == 0 { @keeps_floor_turn(old self, client) }
+
   slot = @slots.get(client) else fail :unknown_client
   @scheduler.advance(time_of(now))
   @scheduler.report(slot, report)
@@ -206,6 +219,7 @@ pub fn Queue.report(edit self, client: Client, report: Report, now: MonotonicTim
 pub fn Queue.push(edit self, client: Client, take request: Request, now: MonotonicTime)
     fails Problem {
   claim fails == ((old self).profile(client) is none)
+  claim @keeps_floor_turn(old self, client)
   claim if succeeds {
     identical(@requests(client), (old self).requests(client) + [request])
   }
@@ -265,6 +279,10 @@ pub fn Queue.pull(edit self, now: MonotonicTime) -> Next<Client, Request> {
     forfeited = @line(served.client).first()?.arrival.earned else charged
     before.profile.floor is none
       or @account(served.client)?.floor.spent() == max(charged, forfeited)
+  }
+
+  claim if result is :serve(served) and served.reason == :share {
+    @keeps_floor_turn(old self, served.client)
   }
 
   // That request leaves its line, and no other does.

@@ -143,3 +143,37 @@ pub fn no_client_exceeds_its_ceiling(client: Int, calls: [Call]) -> History {
 
   history
 }
+
+// Whether it removes the client, changes its profile or reports service by floor for it.
+fn Call.touches_floor(self, client: Int) -> Bool {
+  match self {
+    :set_client(who, _, _) | :remove_client(who) => who == client
+    :report(who, report, _) => who == client and report.by_floor > 0
+    :push(_, _, _) | :pull(_) => false
+  }
+}
+
+// If a client's floor has a turn for it by `due`, then it keeps that turn until it's served by
+// floor, whatever it's given by share and whatever the other clients do. Returns whether it was.
+pub fn the_floor_keeps_its_turn(
+  edit queue: Queue<Int, Int>,
+  client: Int,
+  calls: [Call],
+  due: Time,
+) -> Bool {
+  require every call in calls { call.time() <= due and not call.touches_floor(client) }
+  spec has_turn = (old queue).time() <= due and (old queue).has_floor_turn(client, due)
+
+  claim if has_turn and not result and queue.requests(client).size > 0 {
+    queue.account(client)?.front?.floor is some(tag) and tag <= due
+  }
+
+  for call in calls {
+    invariant if has_turn { queue.time() <= due and queue.has_floor_turn(client, due) }
+
+    served = call.make(edit queue) catch _ { continue }
+    if served?.client == client and served?.reason == :floor { return true }
+  }
+
+  false
+}

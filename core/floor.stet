@@ -21,6 +21,11 @@ pub spec fn Floor.spent(self) -> Int { @offset + (@pace?.spent else 0) }
 // How many parts it has given by this time, if it keeps its rate.
 pub spec fn Floor.given(self, time: Int) -> Int { @offset + (@rate()?.per_day else 0) * time }
 
+// Whether the two give the same by any time.
+pub spec fn Floor.earns_like(self, other: Floor) -> Bool {
+  @offset == other.offset and @rate() == other.rate()
+}
+
 // Whether the next request's turn has come by this time.
 pub spec fn Floor.allows(self, time: Int) -> Bool {
   @rate() is not none and @spent() <= @given(time)

@@ -87,7 +87,7 @@ pub fn Scheduler.offer(edit self, slot: Size, arrival: Arrival, was_idle: Bool) 
 
   claim @accounts[slot].front is not none
   claim if arrival.time <= @now { @accounts[slot].is_tagged_for(arrival, @now) }
-  claim @accounts[slot].floor.given(@now) == (old @accounts)[slot].floor.given(@now)
+  claim @accounts[slot].floor.earns_like((old @accounts)[slot].floor)
 
   @accounts[slot].stamp(edit @share_clock, arrival, was_idle)
   @standings.place(slot, @accounts[slot].front, @now)
@@ -137,7 +137,7 @@ pub fn Scheduler.decide(edit self) -> Decision {
       @accounts[slot].front is none
         and @accounts[slot].profile == account.profile
         and @accounts[slot].floor_moved_by(account, Int(reason == :floor))
-        and @accounts[slot].floor.given(@now) == account.floor.given(@now)
+        and @accounts[slot].floor.earns_like(account.floor)
     } else {
       identical(@accounts[slot], account)
     }
