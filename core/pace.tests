@@ -18,3 +18,7 @@ test "the slowest and the fastest rates work at the end of time" {
   fast.charge(0xffff_ffff)
   expect fast.tag() == (1 << 60) + 1_000_000
 }
+
+test "the units of a rate agree" {
+  expect Rate.per_minute(60) == Rate.per_second(1) and Rate.per_hour(60) == Rate.per_minute(1)
+}

@@ -1,5 +1,5 @@
 // Changing and removing clients.
-import mclock { Profile, Queue, Rate, Report }
+import mclock { Ceiling, Profile, Queue, Rate, Report }
 import ./rig { Rig, at_most }
 
 test "a removed client's requests are handed back, and the others carry on" {
@@ -174,4 +174,26 @@ test "no change of floor adds to or takes from the requests that are due" (phase
     rig.change(0, Profile { floor: Rate.per_second(phase.floor) })
     expect rig.due(0) == due
   }
+}
+
+test "a share can be changed after the largest reports" {
+  var rig = Rig.busy([Profile {}, Profile {}])
+  for _ in 0..1_000 { rig.report(0, Report { by_share: 0xffff_ffff }) }
+  for share in [2, 0xffff_ffff, 1] { rig.change(0, Profile { share }) }
+  expect rig.serve(100) == [0, 100]
+}
+
+test "the fastest and the slowest rates can be swapped at the end of time" {
+  fastest = Rate.per_second(0xffff_ffff)
+  slowest = Rate.per_hour(1)
+  var rig = Rig.starting_at(MonotonicTime.distant_past(), [Profile { floor: fastest }])
+  rig.send(0, 5)
+  rig.now = MonotonicTime.distant_future()
+  for rate in [slowest, fastest, slowest] {
+    rig.change(0, Profile { floor: rate, ceiling: Ceiling { rate, burst: 3 } })
+    expect rig.due(0) == 3
+  }
+
+  rig.change(0, Profile { floor: slowest })
+  expect rig.due(0) == 5
 }
