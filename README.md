@@ -68,19 +68,24 @@ if queue.pull(now) is :serve(next) {
 A server only knows what it has been told, and takes that on trust. A client with a ceiling of 100 a second that sends 2,000 requests to each of three servers, and then stops reporting, gets 300 a second. If it reports to a server at each of its replies, as above, it gets 100. It can report on a timer instead. If it does so every `p` seconds, each server may add up to `rate × p + burst + 1` requests to what the ceiling gives in any stretch of time.
 
 ## Speed
-A call takes time that's logarithmic in the number of clients, and a pull takes that again for each client whose ceiling has just let it go. In bench/main.stet, a pull and a push together took about 0.2 µs with 10 busy clients, 0.4 µs with 1,000 and 0.9 µs with a million, at about 500 bytes a client.
+A call takes time that's logarithmic in the number of clients, and a pull takes that again for each client whose ceiling has just let it go. In bench/main.stet, a pull and a push together took about 0.2 µs with 10 busy clients, 0.4 µs with 1,000 and 0.9 µs with a million, at about 650 bytes a client.
 
 ## What's proved
 - If any request is due under its floor, and its client is under its ceiling, `pull` serves the most overdue of those. Otherwise it serves the lowest share tag among the clients that are under their ceilings. It only says to wait if no request's ceiling tag has come, and only says `:empty` if nothing is waiting.
-- Between any two requests that one queue serves for a client, the client gets no more than its ceiling gives in that time plus its burst, for as long as it keeps the same ceiling.
-- Service by share, here or reported, is never charged to a client's floor, so it can't make a later request's floor tag any later. (It does count against the ceiling.)
-- `pull` returns the request at the front of the line of the client that it charged.
+- Between any two requests that one queue serves for a client, the client gets no more than its ceiling gives in that time plus its burst. That holds through any sequence of calls, for as long as the client isn't removed and keeps the same ceiling.
+- Service by share, here or reported, is never charged to a client's floor. If the floor has a turn for a client by some time, its oldest request is due by then, whatever it's given by share and whatever the other clients do. (Service by share does count against the ceiling.)
+- Through any sequence of calls, a client's requests come out of `pull` or `remove_client` in the order that they were pushed. None is repeated, and any that hasn't come out is still waiting. `push` and `report` refuse only an unknown client.
+- A change of profile leaves a client as many requests ahead or behind under its floor and its ceiling, if it has one both before and after.
 
-The proofs are in microseconds and requests a day, and those of `Queue` are checked for clients named by Int or Text, with Int requests.
+The proofs stop at one queue and its tags, and don't say how soon a request is served. They're in microseconds and requests a day, and cover the calls that don't panic. Those of `Queue` are checked for clients named by Int or Text, with Int requests, and those about sequences of calls, in proved.stet, for Int clients.
 
 ## What's only tested
-- That those tags add up to the right rates: busy clients get their floors and their shares of the rest, a ceiling holds nobody back for longer than it has to, and totals are fair over three servers.
-- That every request comes out once and in order, that the tags are made from the right arrival times and reports, and the conversions of times and rates. A model checks every answer against each client's whole history.
-- The `Tracker`, what carries over when a profile changes, and sharing a queue between tasks.
+- That those tags add up to the right rates: busy clients get their floors and their shares of the rest, and a ceiling holds nobody back for longer than it has to.
+- How share tags are made, including what an idle spell, a lull, a report or a new share does to them, and which of two equal tags goes first.
+- That reports count against the ceiling, that a floor isn't saved up while a client is idle, that a change of floor leaves the same requests due, and the length of a `:wait`.
+- Everything about several servers: the `Tracker`, that totals are fair over three servers, and the limit on a client that reports on a timer.
+- The units of rates, which profiles are refused, and sharing a queue between tasks.
+
+tests/model.tests makes random calls, with changes to every part of a profile, and checks each answer against every client's whole history.
 
 Indexes and sums are checked at run time where they aren't proved. Tags have 128 bits, which even the largest reports would take trillions of calls to overflow.
