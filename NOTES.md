@@ -21,7 +21,7 @@
 - A lull is a pull that serves nothing or empties the queue. After one, all clients are level by share, and a client's reports don't count against its share until it next has a request tagged. A request that its ceiling held through the lull keeps its tag, so it goes before newer ones by share, and isn't charged to the share.
 - Without a lull, there's no limit on how far reports can put a client back by share. It then gets only its floor here until the others have caught up.
 - All reported service counts against the ceiling, and since the ceiling wins, a client that has been over it in total waits even for its floor.
-- Changing a profile keeps how many requests the client is ahead or behind under its floor and its ceiling, and how far ahead it is by share. A new floor isn't owed for the past, and a new ceiling starts with its whole burst.
+- Changing a profile keeps how many requests the client is ahead or behind under its floor and its ceiling, and how far ahead it is by share. So a new rate isn't owed for the past, and a new burst doesn't give back what was used of the old one. A client that had no floor is due at once, and one that had no ceiling starts with its whole burst.
 - A change of floor leaves the same requests due, but how overdue they are is then worked out at the new rate. So they may change places with other clients' due requests, though none counts as due before it arrived.
 - A client is kept until it's removed. If it's then added again, it's a new client, with a new burst.
 - Equal tags go in the order that their clients were added, except that the last in that order takes a removed one's place.
