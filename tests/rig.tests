@@ -50,6 +50,22 @@ pub fn Rig.serve(edit self, count: Int, pause: Duration = 1ms) -> List<Int> {
   got
 }
 
+// The same, but a client sends another request each time that it's served, and so keeps the same
+// number waiting.
+pub fn Rig.serve_and_resend(edit self, count: Int, pause: Duration = 1ms) -> List<Int> {
+  var got = List.filled(@sent.size, 0)
+  for _ in 0..count {
+    if @pull() is some(served) {
+      got[served.client] += 1
+      @send(served.client, 1)
+    }
+
+    @now += pause
+  }
+
+  got
+}
+
 // Returns how many of a client's requests would be served by floor now. It pulls from a copy.
 pub fn Rig.due(self, client: Int) -> Int {
   var rig = copy self, count = 0
