@@ -1,5 +1,5 @@
 // Floors among many clients whose turns come together, and who send a request for each reply.
-import mclock { Profile, Rate }
+import mclock { Count, Profile, Rate }
 import ./rig { Rig, at_most }
 
 const greedy = Profile { share: 1_000_000 }
@@ -30,4 +30,101 @@ test "nor does a crowd that a stall has left behind" {
   got = rig.serve_and_resend(1_000)
   expect got[0] == 400
   expect got[2..].all(count => count == 1)
+}
+
+// The drawn clients share a server that serves 200 requests a second.
+const capacity = 200
+const pause = 5ms
+
+type Percent = Int where 1 <= it <= 100
+type Members = Int where 1 <= it <= 200
+type Headroom = Int where 0 <= it <= 20
+type Burst = Int where 1 <= it <= 6
+type Share = Int where 1 <= it <= 1_000
+type Depth = Int where 2 <= it <= 6
+type Start = Int where 0 <= it < capacity
+
+// Clients that are alike, and that start at the same pull.
+data Group {
+  // How much of the server their floors take, of what the groups before them have left.
+  part: Percent,
+  members: Members,
+  // How far their ceilings are above their floors, if they have any.
+  headroom: Headroom?,
+  burst: Burst,
+  share: Share,
+  // How many requests each one keeps waiting.
+  depth: Depth,
+  start: Start,
+}
+
+data Member { floor: Count, group: Group }
+
+fn Member.profile(self) -> Profile {
+  Profile {
+    floor: Rate.per_second(@floor),
+    ceiling: @group.headroom.map(headroom => at_most(@floor + headroom, @group.burst)),
+    share: @group.share,
+  }
+}
+
+// README.md promises no floor to a client whose ceiling has a smaller burst.
+fn Member.is_guaranteed(self) -> Bool { @group.headroom is none or @group.burst >= 3 }
+
+// Their floors add up to at most `room` requests a second.
+fn members_of(groups: [Group], room: Int) -> List<Member> {
+  var members = List<Member>(), left = room
+  for group in groups {
+    total = Count.of(left * group.part / 100) else continue
+    count = min(group.members, total)
+    members.grow_by(count, Member { floor: total / count, group })
+    left -= total / count * count
+  }
+
+  members
+}
+
+// Starts each member at its time in the first second, beside a client that takes all that it can.
+fn start_up(members: [Member]) -> Rig {
+  var rig = Rig.new(members.map(member => member.profile()) + [greedy])
+  rig.send(members.size, 2)
+  for pull in 0..capacity {
+    for client, member in members {
+      if member.group.start == pull { rig.send(client, member.group.depth) }
+    }
+
+    _ = rig.serve_and_resend(1, pause)
+  }
+
+  rig
+}
+
+// Either end of the run may cut off a turn.
+fn expect_floors(edit rig: Rig, members: [Member], seconds: Int) {
+  got = rig.serve_and_resend(seconds * capacity, pause)
+  for client, member in members {
+    if member.is_guaranteed() { expect got[client] >= seconds * member.floor - 1 }
+  }
+}
+
+test "if the floors fit the server, every client that keeps two waiting gets its own" (
+  groups: [Group; 4],
+) {
+  members = members_of(groups, room: capacity)
+  var rig = start_up(members)
+  expect_floors(edit rig, members, seconds: 5)
+}
+
+type Millis = Int where 0 <= it <= 3_000
+
+// The floors leave a fifth of the server, which makes up for the longest stall in 12 seconds.
+test "once the server has made up for a stall, every client gets its floor again" (
+  groups: [Group; 4],
+  stall: Millis,
+) {
+  members = members_of(groups, room: capacity * 4 / 5)
+  var rig = start_up(members)
+  rig.now += stall * 1ms
+  _ = rig.serve_and_resend(15 * capacity, pause)
+  expect_floors(edit rig, members, seconds: 5)
 }
