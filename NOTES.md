@@ -11,17 +11,19 @@
 4. What the floors leave is divided by share among the clients that are waiting and under their ceilings. The server is never told to wait while one of them could be served.
 5. Every request comes out exactly once, in the order that its client sent it.
 6. A client that keeps its servers told gets its floor, its ceiling and its share once in total, and not once for each server. It has to report with each request, and go on reporting for as long as it has requests waiting at a server, even if it has no more to send: at each of that server's replies, or on a timer.
+7. If the floors fit the server, and it isn't making up for a stall, a client gets its floor however many others there are. It has to keep two requests waiting, and any ceiling that it has needs a burst of at least 3.
 
 ## Other rules
 - A request gets its tags when it reaches the front of its client's line. A later report doesn't change them, so reports can't put it off forever. A change of profile tags it again.
+- Due requests go in the order of their deadlines, where the paper takes the most overdue. A deadline is one turn of the client's floor (a tenth of a second, at 10 a second) after the request is both due and under its ceiling. The ceiling is left out of that if the server is behind: when the request is tagged, no pull for a whole turn has found every deadline met.
 - A time that's earlier than one that the queue has been given counts as that later one. A `:wait` counts from the time that was passed.
 - An idle client saves up neither floor nor share. A client's first request is due at once if it has a floor, and it starts with its whole burst.
-- What a waiting client is owed under its floor never expires. After a stall or an overload, it goes before any later request that's due.
+- What a waiting client is owed under its floor never expires. After a stall or an overload, it goes before any request with a later deadline.
 - A client that its ceiling held back may make up one round of turns by share: its share divided by the smallest that has been served by share since the last lull.
 - A lull is a pull that serves nothing or empties the queue. After one, all clients are level by share, and a client's reports don't count against its share until it next has a request tagged. A request that its ceiling held through the lull keeps its tag, so it goes before newer ones by share, and isn't charged to the share.
 - Without a lull, there's no limit on how far reports can put a client back by share. It then gets only its floor here until the others have caught up.
 - All reported service counts against the ceiling, and since the ceiling wins, a client that has been over it in total waits even for its floor.
 - Changing a profile keeps how many requests the client is ahead or behind under its floor and its ceiling, and how far ahead it is by share. So a new rate isn't owed for the past, and a new burst doesn't give back what was used of the old one. A client that had no floor is due at once, and one that had no ceiling starts with its whole burst.
-- A change of floor leaves the same requests due, but how overdue they are is then worked out at the new rate. So they may change places with other clients' due requests, though none counts as due before it arrived.
+- A change of floor leaves the same requests due, but their deadlines are then worked out at the new rate. So they may change places with other clients' due requests, though none counts as due before it arrived.
 - A client is kept until it's removed. If it's then added again, it's a new client, with a new burst.
 - Equal tags go in the order that their clients were added, except that the last in that order takes a removed one's place.

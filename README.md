@@ -45,6 +45,7 @@ That prints `web 1, by floor` and then the others by share, with pauses before t
 `Profile {}` has no floor, no ceiling and a share of 1. A rate is `Rate.per_second(n)`, `per_minute(n)` or `per_hour(n)`, and counts requests, whatever their size. Rates, bursts and shares are from 1 to 2^32 - 1, and `Count.of(n)` checks a number from outside.
 
 - A busy client gets its floor **plus** its share of the rest, up to its ceiling. (In the paper it gets the greater of the two. See NOTES.md.)
+- To be sure of its floor, a client should keep two requests waiting, and any ceiling that it has needs a burst of at least 3.
 - In any `t` seconds, a client gets at most `rate × t + burst` requests. Make the burst at least 1 more than the rate gives between two pulls. With less, a late pull costs the client turns, which can take it below a floor that's near its ceiling.
 - The queue doesn't know your server's speed, so keep the sum of the floors below it. Otherwise the server is divided in proportion to the floors, and shares get nothing.
 
@@ -68,10 +69,10 @@ if queue.pull(now) is :serve(next) {
 A server only knows what it has been told, and takes that on trust. A client with a ceiling of 100 a second that sends 2,000 requests to each of three servers, and then stops reporting, gets 300 a second. If it reports to a server at each of its replies, as above, it gets 100. It can report on a timer instead. If it does so every `p` seconds, each server may add up to `rate × p + burst + 1` requests to what the ceiling gives in any stretch of time.
 
 ## Speed
-A call takes time that's logarithmic in the number of clients, and a pull takes that again for each client whose ceiling has just let it go. In bench/main.stet, a pull and a push together took about 0.2 µs with 10 busy clients, 0.4 µs with 1,000 and 0.9 µs with a million, at about 650 bytes a client.
+A call takes time that's logarithmic in the number of clients, and a pull takes that again for each client whose ceiling has just let it go or whose request has just fallen due. In bench/main.stet, a pull and a push together took about 0.2 µs with 10 busy clients, 0.4 µs with 1,000 and 0.9 µs with a million, at about 670 bytes a client.
 
 ## What's proved
-- If any request is due under its floor, and its client is under its ceiling, `pull` serves the most overdue of those. Otherwise it serves the lowest share tag among the clients that are under their ceilings. It only says to wait if no request's ceiling tag has come, and only says `:empty` if nothing is waiting.
+- If any request is due under its floor, and its client is under its ceiling, `pull` serves one of those, with the earliest deadline. (That's one turn of its floor after it's due, or at the latest after its ceiling lets it go.) Otherwise it serves the lowest share tag among the clients that are under their ceilings. It only says to wait if no request's ceiling tag has come, and only says `:empty` if nothing is waiting.
 - Between any two requests that one queue serves for a client, the client gets no more than its ceiling gives in that time plus its burst. That holds through any sequence of calls, for as long as the client isn't removed and keeps the same ceiling.
 - Service by share, here or reported, is never charged to a client's floor. If the floor has a turn for a client by some time, its oldest request is due by then, whatever it's given by share and whatever the other clients do. (Service by share does count against the ceiling.)
 - Through any sequence of calls, a client's requests come out of `pull` or `remove_client` in the order that they were pushed. None is repeated, and any that hasn't come out is still waiting. `push` and `report` refuse only an unknown client.
@@ -81,6 +82,7 @@ The proofs stop at one queue and its tags, and don't say how soon a request is s
 
 ## What's only tested
 - That those tags add up to the right rates: busy clients get their floors and their shares of the rest, and a ceiling holds nobody back for longer than it has to.
+- When a ceiling puts a deadline off, and that deadlines keep every floor in a crowd of clients whose floors fit the server, including once it has made up for a stall.
 - How share tags are made, including what an idle spell, a lull, a report or a new share does to them, and which of two equal tags goes first.
 - That reports count against the ceiling, that a floor isn't saved up while a client is idle, that a change of floor leaves the same requests due, and the length of a `:wait`.
 - Everything about several servers: the `Tracker`, that totals are fair over three servers, and the limit on a client that reports on a timer.

@@ -108,7 +108,7 @@ pub fn share_keeps_the_floor(
 
     match each {
       :here(now) => if now <= due {
-        account.stamp(edit clock, account.floor.arrival(now), was_idle: false)
+        account.stamp(edit clock, account.floor.arrival(now), was_idle: false, late_for: 0)
         if account.front is some(tags) and tags.ceiling <= now {
           account.serve(edit clock, :share, now)
         }
@@ -117,7 +117,7 @@ pub fn share_keeps_the_floor(
     }
   }
 
-  account.stamp(edit clock, account.floor.arrival(due), was_idle: false)
+  account.stamp(edit clock, account.floor.arrival(due), was_idle: false, late_for: 0)
 }
 
 // The times at which a client has been served since its ceiling last changed.

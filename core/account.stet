@@ -2,13 +2,15 @@
 import ./floor { Arrival, Floor }
 import ./limiter { Limiter, stays_under }
 import ./pace { Time, parts_per_request }
-import ./profile { Ceiling, Profile, Reason, Report }
+import ./profile { Ceiling, Profile, Rate, Reason, Report }
 import ./turns { ShareClock, Turns }
 
 // A request gets its tags when it reaches the front of its client's line.
 pub data Tags {
   // When it's due, if its client has a floor.
   floor: i128?,
+  // Due requests go in the order of their deadlines. It's 0 if its client has no floor.
+  deadline: i128,
   // When it may be served at all. That's 0 if its client has no ceiling.
   ceiling: i128,
   // Its turn on the ShareClock.
@@ -26,6 +28,11 @@ pub type Account {
   claim @floor.rate() == @profile.floor and @limiter?.ceiling == @profile.ceiling
   claim if @front is some(tags) { (tags.floor is none) == (@profile.floor is none) }
   claim if @limiter is some(limiter) and @front is some(tags) { limiter.allows(tags.ceiling) }
+
+  // A request has one turn of its floor, from when it's due or at the latest from when it may go.
+  claim if @front is some(tags) and tags.floor is some(due) and @profile.floor is some(rate) {
+    due <= tags.deadline - 86_400_000_000 / rate.per_day <= max(due, tags.ceiling)
+  }
 
   // However it has been called, the client has never been over its ceiling by more than its burst.
   claim if @profile.ceiling is some(ceiling) { stays_under(ceiling, @served()) }
@@ -48,7 +55,7 @@ pub spec fn Account.is_tagged_for(self, arrival: Arrival, now: Int) -> Bool {
   arrival.earned <= @floor.spent() and (tag <= now or not @floor.allows(tag - 1))
 }
 
-pub spec fn Account.floor_tag(self) -> i128 { @front?.floor else 0 }
+pub spec fn Account.deadline(self) -> i128 { @front?.deadline else 0 }
 
 pub spec fn Account.share_tag(self) -> i128 { @front?.share else 0 }
 
@@ -82,8 +89,15 @@ pub fn Account.new(profile: Profile) -> Account {
   }
 }
 
-// Tags the request that has reached the front.
-pub fn Account.stamp(edit self, edit clock: ShareClock, arrival: Arrival, was_idle: Bool) {
+// Tags the request that has reached the front. It's `late_for` microseconds since a pull last found
+// that no deadline had been missed.
+pub fn Account.stamp(
+  edit self,
+  edit clock: ShareClock,
+  arrival: Arrival,
+  was_idle: Bool,
+  late_for: Int,
+) {
   // It's due as soon as it has arrived and the floor's turn has come.
   claim @front is some(tags) and (tags.floor is none) == (@profile.floor is none)
   claim if @front?.floor is some(due) {
@@ -93,11 +107,25 @@ pub fn Account.stamp(edit self, edit clock: ShareClock, arrival: Arrival, was_id
       and (due == arrival.time or not @floor.allows(due - 1))
   }
 
+  floor = @floor.stamp(arrival)
+  ceiling = @limiter?.tag() else 0
   @front = Tags {
-    floor: @floor.stamp(arrival),
-    ceiling: @limiter?.tag() else 0,
+    floor,
+    deadline: deadline(@profile.floor, floor, ceiling, late_for) else 0,
+    ceiling,
     share: clock.stamp(edit @turns, was_idle),
   }
+}
+
+// A request should be served within one turn of its floor. The paper serves the most overdue first,
+// so that a crowd of slow floors can go in a row, and hold up a fast one for many of its turns.
+//
+// The turn starts once the ceiling lets the request go, or a client that its ceiling keeps overdue
+// would always go first. But a server that's behind has to go by the floors alone, or that client
+// would wait for all the others to catch up.
+fn deadline(floor: Rate?, due: i128?, ceiling: i128, late_for: Int) -> i128? {
+  turn = parts_per_request / (try floor).per_day
+  turn + if late_for > turn { try due } else { max(try due, ceiling) }
 }
 
 // Charges the client for the request at the front. The paper charges every request to the floor,

@@ -123,17 +123,25 @@ proof fn root_leads(nodes: [Node], at: Int) {
   if at > 0 { root_leads(nodes, (at - 1) / 2) }
 }
 
-// How many of the slots below `end` have a key.
-pub spec fn Ranking.keys_below(self, end: Int) -> Int {
-  claim result >= 0
-
-  if end <= 0 { 0 } else { @keys_below(end - 1) + Int(@key(end - 1) is not none) }
+pub spec fn Ranking.has_key_up_to(self, slot: Int, limit: Int) -> Bool {
+  @key(slot) is some(key) and key <= limit
 }
 
-pub proof fn one_key_fewer(before: Ranking, after: Ranking, slot: Int, end: Int) {
-  require before.key(slot) is not none, after.key(slot) is none
-  require every other in 0..end { other == slot or after.key(other) == before.key(other) }
-  claim after.keys_below(end) == before.keys_below(end) - Int(0 <= slot < end)
+// How many of the slots below `end` have a key that's at most `limit`.
+pub spec fn Ranking.keys_up_to(self, limit: Int, end: Int) -> Int {
+  claim result >= 0
 
-  if end > 0 { one_key_fewer(before, after, slot, end - 1) }
+  if end <= 0 {
+    0
+  } else {
+    @keys_up_to(limit, end - 1) + Int(@has_key_up_to(end - 1, limit))
+  }
+}
+
+pub proof fn one_key_fewer(before: Ranking, after: Ranking, slot: Int, limit: Int, end: Int) {
+  require before.has_key_up_to(slot, limit), not after.has_key_up_to(slot, limit)
+  require every other in 0..end { other == slot or after.key(other) == before.key(other) }
+  claim after.keys_up_to(limit, end) == before.keys_up_to(limit, end) - Int(0 <= slot < end)
+
+  if end > 0 { one_key_fewer(before, after, slot, limit, end - 1) }
 }

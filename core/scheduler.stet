@@ -12,21 +12,35 @@ pub type Decision = serve(Size, Reason) | wait_until(i128) | empty
 pub type Scheduler {
   // The latest time that it has been told.
   pub readonly now: Time,
+  // When it last made a decision with no deadline missed.
+  last_on_time: Time,
   pub readonly accounts: List<Account>,
   share_clock: ShareClock,
   standings: Standings,
 }
   claim @standings.match_up(@accounts, @now)
 
-// A client that has a request is in `held` until its ceiling tag comes, and then in the others.
-type Standings { held: Ranking, by_floor: Ranking, by_share: Ranking }
+// The clients that have a request.
+type Standings {
+  // Those whose ceiling tag is still to come, by that tag, or else those whose floor tag is.
+  upcoming: Ranking,
+  // Those that are due, by their deadlines.
+  by_floor: Ranking,
+  // Those that are under their ceilings, by their share tags.
+  by_share: Ranking,
+}
 
 pub fn Scheduler.new() -> Scheduler {
   Scheduler {
     now: 0,
+    last_on_time: 0,
     accounts: [],
     share_clock: ShareClock.new(),
-    standings: Standings { held: Ranking.new(), by_floor: Ranking.new(), by_share: Ranking.new() },
+    standings: Standings {
+      upcoming: Ranking.new(),
+      by_floor: Ranking.new(),
+      by_share: Ranking.new(),
+    },
   }
 }
 
@@ -36,7 +50,7 @@ pub fn Scheduler.advance(edit self, now: Time) { @now = max(@now, now) }
 // Adds a client, whose slot is the number of clients before it.
 pub fn Scheduler.add(edit self, profile: Profile) {
   @accounts.push(Account.new(profile))
-  @standings.held.add_slot()
+  @standings.upcoming.add_slot()
   @standings.by_floor.add_slot()
   @standings.by_share.add_slot()
 }
@@ -46,7 +60,7 @@ pub fn Scheduler.remove(edit self, slot: Size) {
   require slot < @accounts.size
 
   _ = @accounts.swap_remove(slot)
-  @standings.held.remove_last_slot()
+  @standings.upcoming.remove_last_slot()
   @standings.by_floor.remove_last_slot()
   @standings.by_share.remove_last_slot()
   if slot < @accounts.size { @standings.place(slot, @accounts[slot].front, @now) }
@@ -89,7 +103,7 @@ pub fn Scheduler.offer(edit self, slot: Size, arrival: Arrival, was_idle: Bool) 
   claim if arrival.time <= @now { @accounts[slot].is_tagged_for(arrival, @now) }
   claim @accounts[slot].floor.earns_like((old @accounts)[slot].floor)
 
-  @accounts[slot].stamp(edit @share_clock, arrival, was_idle)
+  @accounts[slot].stamp(edit @share_clock, arrival, was_idle, late_for: @now - @last_on_time)
   @standings.place(slot, @accounts[slot].front, @now)
 }
 
@@ -97,11 +111,11 @@ pub fn Scheduler.offer(edit self, slot: Size, arrival: Arrival, was_idle: Bool) 
 pub fn Scheduler.decide(edit self) -> Decision {
   spec before = old @accounts
 
-  // The floor goes first, the most overdue request before the others.
+  // The floor goes first, the earliest deadline before the others.
   claim (result is :serve(_, :floor)) == any account in before { account.is_due(@now) }
   claim if result is :serve(slot, :floor) {
     slot < before.size and before[slot].is_due(@now) and every other in before {
-      if other.is_due(@now) { before[slot].floor_tag() <= other.floor_tag() }
+      if other.is_due(@now) { before[slot].deadline() <= other.deadline() }
     }
   }
 
@@ -144,8 +158,9 @@ pub fn Scheduler.decide(edit self) -> Decision {
   }
 
   @standings.release(@accounts, @now)
-  (slot, reason) = @standings.choose(@now) else {
-    return if @standings.held.first() is some(first) { :wait_until(first.key) } else { :empty }
+  if not @standings.has_missed_deadline(@now) { @last_on_time = @now }
+  (slot, reason) = @standings.choose() else {
+    return if @standings.upcoming.first() is some(first) { :wait_until(first.key) } else { :empty }
   }
 
   @accounts[slot].serve(edit @share_clock, reason, @now)
@@ -153,47 +168,56 @@ pub fn Scheduler.decide(edit self) -> Decision {
   :serve(slot, reason)
 }
 
-fn Standings.choose(self, now: Time) -> (Size, Reason)? {
-  if @by_floor.first() is some(first) and first.key <= now { return (first.slot, :floor) }
+fn Standings.has_missed_deadline(self, now: Time) -> Bool {
+  @by_floor.first() is some(first) and first.key < now
+}
+
+fn Standings.choose(self) -> (Size, Reason)? {
+  if @by_floor.first() is some(first) { return (first.slot, :floor) }
   ((try @by_share.first()).slot, :share)
 }
 
-// Moves on the clients whose ceiling tags have come.
+// Moves on the clients whose ceiling tags or floor tags have come.
 fn Standings.release(edit self, accounts: [Account], now: Time) {
   proved require @match_up(accounts, now)
   claim @match_up(accounts, now)
   claim every slot in 0..accounts.size {
-    if @held.key(slot) is some(key) { key > now }
+    if @upcoming.key(slot) is some(key) { key > now }
   }
 
-  while @held.first() is some(first) and first.key <= now {
+  while @upcoming.first() is some(first) and first.key <= now {
     invariant @match_up(accounts, now)
-    decreases @held.keys_below(accounts.size)
+    decreases @upcoming.keys_up_to(now, accounts.size)
 
-    spec held_before = @held
+    spec before = @upcoming
     @place(first.slot, accounts[first.slot].front, now)
-    proof one_key_fewer(held_before, @held, first.slot, accounts.size)
+    proof one_key_fewer(before, @upcoming, first.slot, now, accounts.size)
   }
 }
 
 fn Standings.place(edit self, slot: Size, front: Tags?, now: Time) {
   is_held = front is some(tags) and tags.ceiling > now
-  @held.set(slot, if is_held { front?.ceiling } else { none })
-  @by_floor.set(slot, if is_held { none } else { front?.floor })
+  is_due = not is_held and front?.floor is some(due) and due <= now
+  @upcoming.set(slot, if is_held { front?.ceiling } else if is_due { none } else { front?.floor })
+  @by_floor.set(slot, if is_due { front?.deadline } else { none })
   @by_share.set(slot, if is_held { none } else { front?.share })
 }
 
 // Every client is ranked by the tags of its front request, and one without a request isn't ranked.
 spec fn Standings.match_up(self, accounts: [Account], now: Int) -> Bool {
-  @held.size() == accounts.size
+  @upcoming.size() == accounts.size
     and @by_floor.size() == accounts.size
     and @by_share.size() == accounts.size
     and every slot in 0..accounts.size { @ranks(slot, accounts[slot].front, now) }
 }
 
 spec fn Standings.ranks(self, slot: Int, front: Tags?, now: Int) -> Bool {
-  is_out = @by_floor.key(slot) is none and @by_share.key(slot) is none
-  tags = front else return is_out and @held.key(slot) is none
-  if @held.key(slot) is some(key) { return is_out and key == tags.ceiling }
-  tags.ceiling <= now and @by_floor.key(slot) == tags.floor and @by_share.key(slot) == tags.share
+  upcoming = @upcoming.key(slot)
+  by_floor = @by_floor.key(slot)
+  by_share = @by_share.key(slot)
+  tags = front else return upcoming is none and by_floor is none and by_share is none
+  if by_share is none { return upcoming == tags.ceiling and by_floor is none }
+  if tags.ceiling > now or by_share != tags.share { return false }
+  if by_floor is none { return upcoming == tags.floor }
+  upcoming is none and by_floor == tags.deadline and tags.floor is some(due) and due <= now
 }

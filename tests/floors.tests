@@ -1,5 +1,5 @@
 import mclock { Profile, Rate }
-import ./rig { Rig }
+import ./rig { Rig, at_most }
 
 // A client with this share leaves next to nothing for one with a share of 1.
 const greedy = Profile { share: 1_000_000 }
@@ -55,6 +55,15 @@ test "a server that's too slow for the floors is divided in proportion to them" 
     Profile { floor: Rate.per_second(3_000) },
   ])
   expect rig.serve(1_000) == [0, 250, 750]
+}
+
+test "so it is when a client has a ceiling that holds each of its requests for a moment" {
+  var rig = Rig.busy([
+    Profile { floor: Rate.per_second(1_000), ceiling: at_most(1_000, burst: 1) },
+    Profile { floor: Rate.per_second(3_000) },
+  ])
+  _ = rig.serve(1_000)
+  expect rig.serve(1_000) == [250, 750]
 }
 
 test "an earlier time counts as the latest one so far" {

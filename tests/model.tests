@@ -101,9 +101,10 @@ data Client {
   floored: List<Stretch> = [],
   // Its place in the last race in which it had a request tagged.
   place: F64 = 0.0,
-  // When the front request may go, when it's due, and its turn by share.
+  // When the front request may go, when it's due, its deadline, and its turn by share.
   allowed: Int = 0,
   due: Int? = none,
+  deadline: Int = 0,
   turn: Turn = Turn { race: -1, place: 0.0 },
 }
 
@@ -115,17 +116,24 @@ fn Client.new(terms: Terms, now: Int) -> Client {
   }
 }
 
-fn Client.tag_front(edit self, race: Race, now: Int, was_idle: Bool = false) {
+// `on_time` is when a pull last found that no deadline had been missed.
+fn Client.tag_front(edit self, race: Race, on_time: Int, now: Int, was_idle: Bool = false) {
   (_, arrival) = @line.first() else return
   @floored.push(Stretch { start: arrival, count: 0 })
   @due = if @terms.floor > 0 { max(caught_up(@floored, @floors, now), arrival) } else { none }
   @allowed = if @terms.ceiling > 0 { caught_up(@local + @global, @ceilings, now) } else { 0 }
+  if @due is some(due) {
+    period = second / @terms.floor
+    @deadline = due + period
+    if on_time + period >= now { @deadline = max(@deadline, @allowed + period) }
+  }
+
   if @turn.race != race.number { @place = 0.0 }
   @place = max(@place, if was_idle { race.lead } else { race.lead - race.round })
   @turn = Turn { race: race.number, place: @place }
 }
 
-fn Client.set_terms(edit self, terms: Terms, race: Race, now: Int) {
+fn Client.set_terms(edit self, terms: Terms, race: Race, on_time: Int, now: Int) {
   if terms.profile() == @terms.profile() { return }
 
   // A new floor isn't owed for the past, and a new ceiling starts with its whole burst.
@@ -140,7 +148,7 @@ fn Client.set_terms(edit self, terms: Terms, race: Race, now: Int) {
   @terms = terms
   @floors.push(Setting { time: now, rate: terms.floor })
   @ceilings.push(Setting { time: now, rate: terms.ceiling })
-  @tag_front(race, now)
+  @tag_front(race, on_time, now)
 }
 
 fn Client.report(edit self, by_floor: Int, by_share: Int, now: Int) {
@@ -150,7 +158,7 @@ fn Client.report(edit self, by_floor: Int, by_share: Int, now: Int) {
   @place += F64(by_share) / F64(@terms.share)
 }
 
-fn Client.serve(edit self, reason: Reason, edit race: Race, now: Int) {
+fn Client.serve(edit self, reason: Reason, edit race: Race, on_time: Int, now: Int) {
   _ = @line.remove(0)
   @local.push(Stretch { start: now, count: 1 - @terms.burst })
   count_in(edit @local, 1)
@@ -164,20 +172,22 @@ fn Client.serve(edit self, reason: Reason, edit race: Race, now: Int) {
     }
   }
 
-  @tag_front(race, now)
+  @tag_front(race, on_time, now)
 }
 
 // `given` is the time that the call was given, and `now` is the latest that any call was.
 fn check_pull(
   edit clients: Map<Name, Client>,
   edit race: Race,
+  edit on_time: Int,
   next: Next<Name, Int>,
   given: Int,
   now: Int,
 ) {
   waiting = clients.values().filter(client => not client.line.is_empty())
   free = waiting.filter(client => client.allowed <= now)
-  most_overdue = free.filter_map(client => client.due).filter(due => due <= now).min()
+  due = free.filter(client => client.due is some(time) and time <= now)
+  if due.all(client => client.deadline >= now) { on_time = now }
   match next {
     :empty => expect waiting.is_empty()
     :wait(delay) => {
@@ -187,13 +197,16 @@ fn check_pull(
     :serve(served) => {
       edit client = clients.get(served.client) else panic("a stranger was served")
       expect served.request == client.line[0].0 and client.allowed <= now
-      expect (served.reason == :share) == (most_overdue is none)
+      expect (served.reason == :share) == due.is_empty()
       match served.reason {
-        :floor => expect client.due == most_overdue
+        :floor => {
+          expect client.due is some(time) and time <= now
+          expect due.all(other => client.deadline <= other.deadline)
+        }
         :share => expect free.all(other => client.turn.is_no_later(other.turn))
       }
 
-      client.serve(served.reason, edit race, now)
+      client.serve(served.reason, edit race, on_time, now)
     }
   }
 
@@ -205,7 +218,7 @@ fn check_pull(
 fn check_run(first: [Terms], steps: [Step]) {
   origin = Clock.monotonic()
   var queue = Queue<Name, Int>.new(), clients = Map<Name, Client>(), sent = 0
-  var race = Race { number: 0 }
+  var race = Race { number: 0 }, on_time = 0
 
   // It starts late, so that 0 is before any time that a call is given.
   var given = 1_000_000 * second, now = 0
@@ -221,7 +234,7 @@ fn check_run(first: [Terms], steps: [Step]) {
 
         now = max(now, given)
         queue.set_client(name, terms.profile(), time)
-        clients.get_or_insert(name, Client.new(terms, now)).set_terms(terms, race, now)
+        clients.get_or_insert(name, Client.new(terms, now)).set_terms(terms, race, on_time, now)
       }
       :leave(name) => if clients.swap_remove(name) is some(client) {
         expect queue.remove_client(name) == client.line.map(entry => entry.0)
@@ -232,7 +245,7 @@ fn check_run(first: [Terms], steps: [Step]) {
           sent += 1
           queue.push(name, sent, time)
           client.line.push((sent, now))
-          if client.line.size == 1 { client.tag_front(race, now, was_idle: true) }
+          if client.line.size == 1 { client.tag_front(race, on_time, now, was_idle: true) }
         }
       }
       :report(name, by_floor, by_share) => if edit clients.get(name) is some(client) {
@@ -243,7 +256,7 @@ fn check_run(first: [Terms], steps: [Step]) {
       :pull(count) => {
         now = max(now, given)
         for _ in 0..count {
-          check_pull(edit clients, edit race, queue.pull(time), given, now)
+          check_pull(edit clients, edit race, edit on_time, queue.pull(time), given, now)
         }
       }
       :pause(micros) => given += micros
