@@ -18,3 +18,16 @@ test "the floors and the ceiling hold in whatever order the tasks run" {
     expect desktop >= 2 * 60 and database >= 2 * 10 and backup <= 2 * 50 + 4
   })
 }
+
+test "a worker that was told to wait serves a request as soon as its ceiling is lifted" {
+  with Disks = Store {} {
+    Disks.join("backup", Profile { ceiling: Ceiling { rate: Rate.per_hour(1), burst: 1 } })
+    for request in 0..2 { Disks.push("backup", request) }
+    _ = tasks.within(2s, () => tasks.all(work, () => {
+      _ = tasks.sleep(1s)
+      Disks.join("backup", Profile {})
+    }))
+
+    expect Disks.done_for("backup") == 2
+  }
+}
