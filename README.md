@@ -28,7 +28,7 @@ fn main() {
 }
 ```
 
-That prints `web 1, by floor` and then the others by share, with pauses before the backup's last two. In a server, a push should also end the wait, as it does in demo/main.stet, where tenants and workers share a queue. To try that, run `stet build demo/main.stet -o tmp/demo && tmp/demo`.
+That prints `web 1, by floor` and then the others by share, with pauses before the backup's last two. In a server, a call of `push` or `set_client` should also end the wait, as it does in demo/main.stet, where tenants and workers share a queue. To try that, run `stet build demo/main.stet -o tmp/demo && tmp/demo`.
 
 | Call | What it does |
 |-|-|

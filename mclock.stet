@@ -45,7 +45,7 @@ Problem is Shown {
 pub data Served<Client: Owned, Request: Owned> { client: Client, request: Request, reason: Reason }
 
 // `wait` means that every client with a request is at its ceiling. Pull again after that long, or
-// after the next push if that's sooner.
+// after the next `push` or `set_client` if that's sooner.
 pub type Next<Client: Owned, Request: Owned> =
   | serve(Served<Client, Request>)
   | wait(Duration)

@@ -14,7 +14,8 @@ const open_requests = 16
 const time_per_request = 10ms
 const run_time = 2s
 
-const pushed = tasks.Notify.new()
+// A push or a new profile may give a waiting worker something to serve.
+const changed = tasks.Notify.new()
 const finished = tasks.Notify.new()
 
 // A request is only its number here.
@@ -24,11 +25,12 @@ shared port Disks = Store { join, push, pull, finish, done_for }
 
 fn Store.join(edit self, tenant: Text, profile: Profile) fails Problem {
   @queue.set_client(tenant, profile, Clock.monotonic())
+  changed.wake_all()
 }
 
 fn Store.push(edit self, tenant: Text, request: Int) fails Problem {
   @queue.push(tenant, request, Clock.monotonic())
-  pushed.wake_all()
+  changed.wake_all()
 }
 
 fn Store.pull(edit self) -> Next<Text, Int> { @queue.pull(Clock.monotonic()) }
@@ -45,8 +47,8 @@ fn work() {
   while not tasks.is_canceled() {
     match Disks.pull() {
       :serve(served) => if tasks.sleep(time_per_request) == :woke { Disks.finish(served.client) }
-      :wait(delay) => _ = pushed.wait(delay)
-      :empty => _ = pushed.wait()
+      :wait(delay) => _ = changed.wait(delay)
+      :empty => _ = changed.wait()
     }
   }
 }
