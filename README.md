@@ -47,7 +47,7 @@ That prints `web 1, by floor` and then the others by share, with pauses before t
 - A busy client gets its floor **plus** its share of the rest, up to its ceiling. (In the paper it gets the greater of the two. See NOTES.md.)
 - To be sure of its floor, a client should keep two requests waiting, and any ceiling that it has needs a burst of at least 3.
 - In any `t` seconds, a client gets at most `rate × t + burst` requests. Make the burst at least 1 more than the rate gives between two pulls. With less, a late pull costs the client turns, which can take it below a floor that's near its ceiling.
-- The queue doesn't know your server's speed, so keep the sum of the floors below it. Otherwise the server is divided in proportion to the floors, and shares get nothing.
+- The queue doesn't know your server's speed, so keep the sum of the floors below it. Otherwise shares get nothing. Clients with long lines then divide the server in proportion to their floors, but those that send a request for each reply are served roughly in order of arrival.
 
 ## Several servers
 Give a client the same profile on each server. The client keeps a `Tracker`, and reports to each server what the others have given it, so that its floor, ceiling and share apply to its total. It sends a report with each request, and **goes on reporting while it has requests waiting there**, even if it has no more to send.
@@ -74,7 +74,7 @@ A call takes time that's logarithmic in the number of clients, and a pull takes 
 ## What's proved
 - If any request is due under its floor, and its client is under its ceiling, `pull` serves one of those, with the earliest deadline. (That's one turn of its floor after it's due, or at the latest after its ceiling lets it go.) Otherwise it serves the lowest share tag among the clients that are under their ceilings. It only says to wait if no request's ceiling tag has come, and only says `:empty` if nothing is waiting.
 - Between any two requests that one queue serves for a client, the client gets no more than its ceiling gives in that time plus its burst. That holds through any sequence of calls, for as long as the client isn't removed and keeps the same ceiling.
-- Service by share, here or reported, is never charged to a client's floor. If the floor has a turn for a client by some time, its oldest request is due by then, whatever it's given by share and whatever the other clients do. (Service by share does count against the ceiling.)
+- Service by share, here or reported, is never charged to a client's floor. If the floor has a turn for a client by some time, its oldest request's floor tag is no later, whatever it's given by share and whatever the other clients do. That holds until it's served by floor, here or elsewhere, or is set again or removed. Service by share does count against the ceiling, which may hold that request back (see NOTES.md).
 - Through any sequence of calls, a client's requests come out of `pull` or `remove_client` in the order that they were pushed. None is repeated, and any that hasn't come out is still waiting. `push` and `report` refuse only an unknown client.
 - A change of profile leaves a client as many requests ahead or behind under its floor and its ceiling, if it has one both before and after.
 
@@ -84,7 +84,7 @@ The proofs stop at one queue and its tags, and don't say how soon a request is s
 - That those tags add up to the right rates: busy clients get their floors and their shares of the rest, and a ceiling holds nobody back for longer than it has to.
 - When a ceiling puts a deadline off, and that deadlines keep every floor in a crowd of clients whose floors fit the server, including once it has made up for a stall.
 - How share tags are made, including what an idle spell, a lull, a report or a new share does to them, and which of two equal tags goes first.
-- That reports count against the ceiling, that a floor isn't saved up while a client is idle, that a change of floor leaves the same requests due, and the length of a `:wait`.
+- That reports after the first count against the ceiling, that a floor isn't saved up while a client is idle, that a change of floor leaves the same requests due, and the length of a `:wait`.
 - Everything about several servers: the `Tracker`, that totals are fair over three servers, and the limit on a client that reports on a timer.
 - The units of rates, which profiles are refused, and sharing a queue between tasks.
 

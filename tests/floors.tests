@@ -74,3 +74,17 @@ test "an earlier time counts as the latest one so far" {
   expect rig.pull()?.reason == :floor
   expect rig.pull()?.reason == :share
 }
+
+test "a stall is made up only for the requests that waited through it" {
+  var rig = Rig.new([greedy, Profile { floor: Rate.per_second(100) }])
+  for client in 0..2 { rig.send(client, 16) }
+  rig.now += 5s
+  expect rig.serve_and_resend(1_000) == [883, 117]  // A long line would have had 500 made up.
+}
+
+test "a server that's too slow for the floors goes by arrival if lines are short" {
+  var rig = Rig.new([1_000, 3_000].map(floor => Profile { floor: Rate.per_second(floor) }))
+  for client in 0..2 { rig.send(client, 16) }
+  _ = rig.serve_and_resend(1_000)
+  expect rig.serve_and_resend(3_200) == [1_600, 1_600]
+}
