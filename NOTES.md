@@ -3,6 +3,8 @@
 ## Open questions about the spec
 - **Does service under the floor count toward a client's share?** SPEC.md says "a weighted share of what is left" and "divides the rest by share", so here it doesn't: a client gets its floor *plus* its share of the rest. The mClock paper counts it, so there a client gets the *greater* of the two. With 300 requests a second, equal shares and one floor of 100, this queue gives 200 and 100, and the paper gives 150 and 150.
 - **What if a request is due under its floor, and serving it would break the ceiling?** That can happen after the server stalls. The ceiling wins, since SPEC.md allows no exception to it: a request isn't due until its client is under its ceiling. What its waiting requests are owed is kept, and is served as fast as the ceiling allows. It also happens when reports show that a client has been over its ceiling in total, and then service by share elsewhere does put off its floor. With a floor of 10 a second, a ceiling of 100, three servers and a report each second, a client got 303 requests in the first second, 3 in the next and none in the third. The alternative is to serve the floor anyway, and let the total stay over the ceiling for longer.
+- **How much may a client make up by share after its ceiling has held it back?** Here it's one round (see below), which is short unless shares are far apart. Take two clients with shares of 1,000, and one with a share of 1 that has been served since the last lull, even if it has gone. If the first one's ceiling is lifted, or the server slows, it takes 1,000 turns in a row from the second. With shares of a million, it takes up to a million. The alternative is to make up nothing, as now happens to a client that keeps only one request waiting. But then a share of 100 with a ceiling, beside a hundred shares of 1, gets 5% of the server and not 50%. Having both would take a different share clock from the paper's.
+- **How long may service elsewhere count against a client's share here?** Until the next lull, without limit, which is what keeps totals fair. So a client that has had 60,000 more than an equal one gets only its floor here for the other's next 60,000, even if its other servers have since gone. The alternative is a limit, beyond which totals would be unfair.
 
 ## Rules that must always hold
 1. A request that's due under its client's floor goes before any that's chosen by share.
@@ -17,11 +19,10 @@
 - A request gets its tags when it reaches the front of its client's line. A later report doesn't change them, so reports can't put it off forever. A change of profile tags it again.
 - Due requests go in the order of their deadlines, where the paper takes the most overdue. A deadline is one turn of the client's floor (a tenth of a second, at 10 a second) after the request is both due and under its ceiling. The ceiling is left out of that if the server is behind: when the request is tagged, no pull for a whole turn has found every deadline met.
 - A time that's earlier than one that the queue has been given counts as that later one. A `:wait` counts from the time that was passed.
-- An idle client saves up neither floor nor share. A client's first request is due at once if it has a floor, and it starts with its whole burst.
+- A client is idle whenever its line is empty, however briefly, and saves up neither floor nor share. A client's first request is due at once if it has a floor, and it starts with its whole burst.
 - As in the paper, a request can't use a turn of the floor from before it arrived. So a stall or an overload is made up only for the requests that waited through it. Their turns never expire, and they go before any request with a later deadline.
 - A client that its ceiling held back may make up one round of turns by share: its share divided by the smallest that has been served by share since the last lull.
 - A lull is a pull that serves nothing or empties the queue. After one, all clients are level by share, and a client's reports don't count against its share until it next has a request tagged. A request that its ceiling held through the lull keeps its tag, so it goes before newer ones by share, and isn't charged to the share.
-- Without a lull, there's no limit on how far reports can put a client back by share. It then gets only its floor here until the others have caught up.
 - Reported service counts against the ceiling, except in the first report since the client was given one, which may cover any length of time.
 - Changing a profile keeps how many requests the client is ahead or behind under its floor and its ceiling, and how far ahead it is by share. So a new rate isn't owed for the past, and a new burst doesn't give back what was used of the old one. A client that had no floor is due at once, and one that had no ceiling starts with its whole burst.
 - A change of floor leaves the same requests due, but their deadlines are then worked out at the new rate. So they may change places with other clients' due requests, though none counts as due before it arrived.

@@ -1,5 +1,5 @@
 // How floors, ceilings and shares together divide a busy server.
-import mclock { Count, Profile, Rate }
+import mclock { Count, Profile, Rate, Report }
 import ./rig { Rig, at_most }
 
 // Its share alone would have it take 100 turns in a row, which its burst doesn't allow.
@@ -69,4 +69,34 @@ test "every client gets its floor and its share of the rest, up to its ceiling" 
     // The run may end partway through a round of turns, in which a client has at most 20.
     expect (F64(got[client]) - owed).abs() <= 20.0
   }
+}
+
+// The next three show what the open questions in NOTES.md describe.
+test "a round is as long as the smallest share made it, even once that client has gone" {
+  (share, expected) = each((1_000, [2_001, 999, 0]), (1_000_000, [3_000, 0, 0]))
+  var rig =
+    Rig.new([Profile { ceiling: at_most(100, burst: 2), share }, Profile { share }, Profile {}])
+  for client in 0..3 { rig.send(client, 2) }
+  expect rig.serve_and_resend(10)[2] == 1
+  _ = rig.queue.remove_client(2)
+  _ = rig.serve_and_resend(10_000)
+
+  // The first client is ahead by a round, and by the request that had its tags already.
+  rig.change(0, Profile { share })
+  expect rig.serve_and_resend(3_000) == expected
+}
+
+test "a client that keeps only one request waiting doesn't make up a round" {
+  (depth, expected) = each((1, 95), (2, 1_000))
+  large = Profile { ceiling: at_most(600, burst: 2), share: 100 }
+  var rig = Rig.new([large] + List.filled(100, Profile {}))
+  for client in 0..=100 { rig.send(client, depth) }
+  _ = rig.serve_and_resend(1_000)
+  expect rig.serve_and_resend(2_000)[0] == expected
+}
+
+test "without a lull, a client waits out all that it has reported by share" {
+  var rig = Rig.busy([Profile {}, Profile {}])
+  rig.report(0, Report { by_share: 60_000 })
+  expect rig.serve_and_resend(60_000) == [1, 59_999]
 }
