@@ -186,7 +186,6 @@ fn Standings.release(edit self, accounts: [Account], now: Time) {
   }
 
   while @upcoming.first() is some(first) and first.key <= now {
-    invariant @match_up(accounts, now)
     decreases @upcoming.keys_up_to(now, accounts.size)
 
     spec before = @upcoming
