@@ -13,7 +13,7 @@
 4. What the floors leave is divided by share among the clients that are waiting and under their ceilings. The server is never told to wait while one of them could be served.
 5. Every request comes out exactly once, in the order that its client sent it.
 6. A client that keeps its servers told gets its floor, its ceiling and its share once in total, and not once for each server. It has to report with each request, and go on reporting for as long as it has requests waiting at a server, even if it has no more to send: at each of that server's replies, or on a timer.
-7. If the floors fit the server, and it isn't making up for a stall, a client gets its floor however many others there are. It has to keep two requests waiting, and any ceiling that it has needs a burst of at least 3.
+7. If the floors fit the server, and it pulls at a steady pace and isn't making up for a stall, a client gets its floor however many others there are. It has to keep two requests waiting, and any ceiling that it has needs a burst of at least 3.
 
 ## Other rules
 - A request gets its tags when it reaches the front of its client's line. A later report doesn't change them, so reports can't put it off forever. A change of profile tags it again.

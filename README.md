@@ -45,7 +45,7 @@ That prints `web 1, by floor` and then the others by share, with pauses before t
 `Profile {}` has no floor, no ceiling and a share of 1. A rate is `Rate.per_second(n)`, `per_minute(n)` or `per_hour(n)`, and counts requests, whatever their size. Rates, bursts and shares are from 1 to 2^32 - 1, and `Count.of(n)` checks a number from outside.
 
 - A busy client gets its floor **plus** its share of the rest, up to its ceiling. (In the paper it gets the greater of the two. See NOTES.md.)
-- To be sure of its floor, a client should keep two requests waiting, and any ceiling that it has needs a burst of at least 3.
+- To be sure of its floor on a server that pulls at a steady pace, a client should keep two requests waiting, and any ceiling that it has needs a burst of at least 3.
 - In any `t` seconds, a client gets at most `rate × t + burst` requests. Make the burst at least 1 more than the rate gives between two pulls. With less, a late pull costs the client turns, which can take it below a floor that's near its ceiling.
 - If any client has a ceiling, keep shares close together. After its ceiling has held it back, a client may take as many turns in a row as its share divided by the smallest.
 - The queue doesn't know your server's speed, so keep the sum of the floors below it. Otherwise shares get nothing. Clients with long lines then divide the server in proportion to their floors, but those that send a request for each reply are served roughly in order of arrival.
