@@ -1,10 +1,7 @@
 # Notes
 
 ## Open questions about the spec
-- **Does service under the floor count toward a client's share?** SPEC.md says "a weighted share of what is left" and "divides the rest by share", so here it doesn't: a client gets its floor *plus* its share of the rest. The mClock paper counts it, so there a client gets the *greater* of the two. With 300 requests a second, equal shares and one floor of 100, this queue gives 200 and 100, and the paper gives 150 and 150.
-- **What if a request is due under its floor, and serving it would break the ceiling?** That can happen after the server stalls. The ceiling wins, since SPEC.md allows no exception to it: a request isn't due until its client is under its ceiling. What its waiting requests are owed is kept, and is served as fast as the ceiling allows. It also happens when reports show that a client has been over its ceiling in total, and then service by share elsewhere does put off its floor. With a floor of 10 a second, a ceiling of 100, three servers and a report each second, a client got 303 requests in the first second, 3 in the next and none in the third. The alternative is to serve the floor anyway, and let the total stay over the ceiling for longer.
 - **How much may a client make up by share after its ceiling has held it back?** Here it's one round (see below), which is short unless shares are far apart. Take two clients with shares of 1,000, and one with a share of 1 that has been served since the last lull, even if it has gone. If the first one's ceiling is lifted, or the server slows, it takes 1,000 turns in a row from the second. With shares of a million, it takes up to a million. The alternative is to make up nothing, as now happens to a client that keeps only one request waiting. But then a share of 100 with a ceiling, beside a hundred shares of 1, gets 5% of the server and not 50%. Having both would take a different share clock from the paper's.
-- **How long may service elsewhere count against a client's share here?** Until the next lull, without limit, which is what keeps totals fair. So a client that has had 60,000 more than an equal one gets only its floor here for the other's next 60,000, even if its other servers have since gone. The alternative is a limit, beyond which totals would be unfair.
 
 ## Rules that must always hold
 1. A request that's due under its client's floor goes before any that's chosen by share.
@@ -16,6 +13,9 @@
 7. If the floors fit the server, and it pulls at a steady pace and isn't making up for a stall, a client gets its floor however many others there are. It has to keep two requests waiting, and any ceiling that it has needs a burst of at least 3.
 
 ## Other rules
+- A client gets its floor *plus* its share of the rest, where the paper gives the greater of the two. With 300 requests a second, equal shares and one floor of 100, this queue gives 200 and 100, and the paper gives 150 and 150.
+- The ceiling wins over a due floor: a request isn't due until its client is under its ceiling. That's so after a stall, and also when it's reports that put the client over, so service by share elsewhere can put off a floor. What its waiting requests are owed is kept, and is served as fast as the ceiling allows.
+- Reports may put a client back by share without limit, until a lull.
 - A request gets its tags when it reaches the front of its client's line. A later report doesn't change them, so reports can't put it off forever. A change of profile tags it again.
 - Due requests go in the order of their deadlines, where the paper takes the most overdue. A deadline is one turn of the client's floor (a tenth of a second, at 10 a second) after the request is both due and under its ceiling. The ceiling is left out of that if the server is behind: when the request is tagged, no pull for a whole turn has found every deadline met.
 - A time that's earlier than one that the queue has been given counts as that later one. A `:wait` counts from the time that was passed.

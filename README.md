@@ -69,6 +69,8 @@ if queue.pull(now) is :serve(next) {
 
 A server only knows what it has been told, and takes that on trust. A client with a ceiling of 100 a second that sends 2,000 requests to each of three servers, and then stops reporting, gets 300 a second. If it reports to a server at each of its replies, as above, it gets 100. It can report on a timer instead. If it does so every `p` seconds, each server may add up to `rate × p + burst + 1` requests to what the ceiling gives in any stretch of time.
 
+Reports can put a client back by share **without limit**, until a lull, which is a pull that serves nothing or empties the queue. That matters after a failover. A client that has had 60,000 more requests by share than an equal one gets only its floor here for the other's next 60,000, even if its other servers have since gone.
+
 ## Speed
 A call takes time that's logarithmic in the number of clients, and a pull takes that again for each client whose ceiling has just let it go or whose request has just fallen due. In bench/main.stet, a pull and a push together took about 0.2 µs with 10 busy clients, 0.4 µs with 1,000 and 0.9 µs with a million, at about 670 bytes a client.
 

@@ -71,7 +71,7 @@ test "every client gets its floor and its share of the rest, up to its ceiling" 
   }
 }
 
-// The next three show what the open questions in NOTES.md describe.
+// The next two show what the open question in NOTES.md describes.
 test "a round is as long as the smallest share made it, even once that client has gone" {
   (share, expected) = each((1_000, [2_001, 999, 0]), (1_000_000, [3_000, 0, 0]))
   var rig =
