@@ -16,9 +16,12 @@ pub fn Rig.starting_at(now: MonotonicTime, profiles: [Profile]) -> Rig {
 }
 
 // Starts with more requests from each client than a test will serve.
-pub fn Rig.busy(profiles: [Profile]) -> Rig {
+pub fn Rig.busy(profiles: [Profile]) -> Rig { Rig.keeping(5_000, profiles) }
+
+// Starts with `depth` requests from each client.
+pub fn Rig.keeping(depth: Int, profiles: [Profile]) -> Rig {
   var rig = Rig.new(profiles)
-  for client in 0..profiles.size { rig.send(client, 5_000) }
+  for client in 0..profiles.size { rig.send(client, depth) }
   rig
 }
 
