@@ -1,8 +1,5 @@
 # Notes
 
-## Open questions about the spec
-- **How much may a client make up by share after its ceiling has held it back?** Here it's one round (see below), which is short unless shares are far apart. Take two clients with shares of 1,000, and one with a share of 1 that has been served since the last lull, even if it has gone. If the first one's ceiling is lifted, or the server slows, it takes 1,000 turns in a row from the second. With shares of a million, it takes up to a million. The alternative is to make up nothing, as now happens to a client that keeps only one request waiting. But then a share of 100 with a ceiling, beside a hundred shares of 1, gets 5% of the server and not 50%. Having both would take a different share clock from the paper's.
-
 ## Rules that must always hold
 1. A request that's due under its client's floor goes before any that's chosen by share.
 2. In any stretch of time, a client gets no more than its ceiling allows for that time plus its burst, even if the server is idle or has just stalled.
@@ -11,6 +8,7 @@
 5. Every request comes out exactly once, in the order that its client sent it.
 6. A client that keeps its servers told gets its floor, its ceiling and its share once in total, and not once for each server. It has to report with each request, and go on reporting for as long as it has requests waiting at a server, even if it has no more to send: at each of that server's replies, or on a timer.
 7. If the floors fit the server, and it pulls at a steady pace and isn't making up for a stall, a client gets its floor however many others there are. It has to keep two requests waiting, and any ceiling that it has needs a burst of at least 3.
+8. In any run of pulls, two clients that keep their shares, are under their ceilings at each pull and never have an empty line are served by share in proportion, to within five turns of the smaller share. That holds whatever happened before, and whatever shares the others have or had, unless reports have put one of the two back. Shares are rounded by a few parts in a million.
 
 ## Other rules
 - A client gets its floor *plus* its share of the rest, where the paper gives the greater of the two. With 300 requests a second, equal shares and one floor of 100, this queue gives 200 and 100, and the paper gives 150 and 150.
@@ -21,7 +19,7 @@
 - A time that's earlier than one that the queue has been given counts as that later one. A `:wait` counts from the time that was passed.
 - A client is idle whenever its line is empty, however briefly, and saves up neither floor nor share. A client's first request is due at once if it has a floor, and it starts with its whole burst.
 - As in the paper, a request can't use a turn of the floor from before it arrived. So a stall or an overload is made up only for the requests that waited through it. Their turns never expire, and they go before any request with a later deadline.
-- A client that its ceiling held back may make up one round of turns by share: its share divided by the smallest that has been served by share since the last lull.
+- A client that its ceiling held back keeps the turn of its front request, and may make up one more by share. If its share is larger than any other that has had a request tagged since the last lull, including one that it had itself, it may make up as many as it gets in one turn of the next largest.
 - A lull is a pull that serves nothing or empties the queue. After one, all clients are level by share, and a client's reports don't count against its share until it next has a request tagged. A request that its ceiling held through the lull keeps its tag, so it goes before newer ones by share, and isn't charged to the share.
 - Reported service counts against the ceiling, except in the first report since the client was given one, which may cover any length of time.
 - Changing a profile keeps how many requests the client is ahead or behind under its floor and its ceiling, and how far ahead it is by share. So a new rate isn't owed for the past, and a new burst doesn't give back what was used of the old one. A client that had no floor is due at once, and one that had no ceiling starts with its whole burst.

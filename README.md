@@ -47,7 +47,7 @@ That prints `web 1, by floor` and then the others by share, with pauses before t
 - A busy client gets its floor **plus** its share of the rest, up to its ceiling. (In the paper it gets the greater of the two. See NOTES.md.)
 - To be sure of its floor on a server that pulls at a steady pace, a client should keep two requests waiting, and any ceiling that it has needs a burst of at least 3.
 - In any `t` seconds, a client gets at most `rate × t + burst` requests. Make the burst at least 1 more than the rate gives between two pulls. With less, a late pull costs the client turns, which can take it below a floor that's near its ceiling.
-- If any client has a ceiling, keep shares close together. After its ceiling has held it back, a client may take as many turns in a row as its share divided by the smallest.
+- Shares may be any distance apart. For as long as two clients are waiting and under their ceilings, they're served by share in proportion, to within five turns of the smaller share, unless reports have put one back.
 - The queue doesn't know your server's speed, so keep the sum of the floors below it. Otherwise shares get nothing. Clients with long lines then divide the server in proportion to their floors, but those that send a request for each reply are served roughly in order of arrival.
 
 ## Several servers
@@ -85,6 +85,7 @@ The proofs stop at one queue and its tags, and don't say how soon a request is s
 
 ## What's only tested
 - That those tags add up to the right rates: busy clients get their floors and their shares of the rest, and a ceiling holds nobody back for longer than it has to.
+- That two waiting clients stay within five turns of their shares.
 - When a ceiling puts a deadline off, and that deadlines keep every floor in a crowd of clients whose floors fit the server, including once it has made up for a stall.
 - How share tags are made, including what an idle spell, a lull, a report or a new share does to them, and which of two equal tags goes first.
 - That reports after the first count against the ceiling, that a floor isn't saved up while a client is idle, that a change of floor leaves the same requests due, and the length of a `:wait`.

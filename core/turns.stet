@@ -9,8 +9,9 @@ const whole_step = 720_720 * 1_000_000_000
 pub type ShareClock {
   // The highest tag that has been served.
   now: i128,
-  // The longest step that has been served. Every waiting client has a turn in this long.
-  round: Int,
+  // The two shortest steps of the clients that have had a request tagged since the last lull.
+  shortest: Int,
+  second_shortest: Int,
   // The clock's reading after the last lull. Any client's tag from before that is lower.
   since: i128,
   // No client's next tag is higher.
@@ -20,25 +21,37 @@ pub type ShareClock {
 // One client's place on the ShareClock.
 pub type Turns { step: Int, next: i128 } where step >= 1
 
-pub fn ShareClock.new() -> ShareClock { ShareClock { now: 1, round: 0, since: 1, highest: 1 } }
+pub fn ShareClock.new() -> ShareClock { ShareClock.starting_at(1) }
+
+fn ShareClock.starting_at(now: i128) -> ShareClock {
+  ShareClock { now, shortest: whole_step, second_shortest: whole_step, since: now, highest: now }
+}
 
 pub fn Turns.new(share: Count) -> Turns { Turns { step: whole_step / share, next: 0 } }
 
 // Returns the tag of the client's next request.
 //
 // A client that was idle has no claim to the turns that it missed. One that kept waiting missed
-// them because of its ceiling, and may make up one round of them. With less, a large share whose
-// turns come in a row would lose all that don't fit in its burst. With no limit, a client that had
-// long been at its ceiling could shut out the others once the server slowed down.
-pub fn ShareClock.stamp(self, edit turns: Turns, was_idle: Bool) -> i128 {
-  turns.next = max(turns.next, if was_idle { @now } else { max(@now - @round, @since) })
+// them because of its ceiling, and may make up one turn of its own, or one of the largest other
+// share if that's longer. With less, a large share whose turns come in a row would lose all that
+// don't fit in its burst. With more, it could shut out that other client.
+pub fn ShareClock.stamp(edit self, edit turns: Turns, was_idle: Bool) -> i128 {
+  is_first = turns.next < @since
+  if is_first { @note_step(turns.step) }
+
+  // Only a client with the shortest step has one that's shorter than the second shortest.
+  allowance = if was_idle or is_first { 0 } else { max(turns.step, @second_shortest) }
+  turns.next = max(turns.next, @now - allowance)
   turns.next
+}
+
+fn ShareClock.note_step(edit self, step: Int) {
+  @second_shortest = min(@second_shortest, max(@shortest, step))
+  @shortest = min(@shortest, step)
 }
 
 // Counts a request that was served by share.
 pub fn ShareClock.serve(edit self, edit turns: Turns, tag: i128) {
-  @round = max(@round, turns.step)
-
   // It was tagged before the last lull, and a charge could leave its client behind the others.
   if tag < @since { return }
   turns.next += turns.step
@@ -56,14 +69,12 @@ pub fn ShareClock.report(edit self, edit turns: Turns, requests: u32) {
 }
 
 // Starts every client level again. Call it in a lull, when nobody is waiting for a turn.
-pub fn ShareClock.restart(edit self) {
-  start = @highest + 1
-  self = ShareClock { now: start, round: 0, since: start, highest: start }
-}
+pub fn ShareClock.restart(edit self) { self = ShareClock.starting_at(@highest + 1) }
 
 // Leaves the client as many of its own turns ahead of the clock as it was.
 pub fn ShareClock.set_share(edit self, edit turns: Turns, share: Count) {
   step = Turns.new(share).step
+  if step != turns.step and turns.next >= @since { @note_step(step) }
   if turns.next > @now {
     lead = (turns.next - @now).mul_div(step, turns.step, :floor) else panic("a lead fits in a tag")
     turns.next = @now + lead

@@ -16,7 +16,7 @@ test "a client that was long held at its ceiling can't then shut out the others"
   expect rig.serve(3_000) == [300, 2_700]
 
   // The server slows to 100 a second, all of which the first client's ceiling would allow it. It's
-  // ahead only by the request that had its tags already, and by one round.
+  // ahead only by the request that had its tags already, and by one turn.
   expect rig.serve(100, pause: 10ms) == [52, 48]
 }
 
@@ -69,21 +69,6 @@ test "every client gets its floor and its share of the rest, up to its ceiling" 
     // The run may end partway through a round of turns, in which a client has at most 20.
     expect (F64(got[client]) - owed).abs() <= 20.0
   }
-}
-
-// The next two show what the open question in NOTES.md describes.
-test "a round is as long as the smallest share made it, even once that client has gone" {
-  (share, expected) = each((1_000, [2_001, 999, 0]), (1_000_000, [3_000, 0, 0]))
-  var rig =
-    Rig.new([Profile { ceiling: at_most(100, burst: 2), share }, Profile { share }, Profile {}])
-  for client in 0..3 { rig.send(client, 2) }
-  expect rig.serve_and_resend(10)[2] == 1
-  _ = rig.queue.remove_client(2)
-  _ = rig.serve_and_resend(10_000)
-
-  // The first client is ahead by a round, and by the request that had its tags already.
-  rig.change(0, Profile { share })
-  expect rig.serve_and_resend(3_000) == expected
 }
 
 test "a client that keeps only one request waiting doesn't make up a round" {

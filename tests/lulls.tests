@@ -27,7 +27,7 @@ test "a lull levels an idle client whose share was lowered while it was ahead" {
   expect rig.serve(100) == [50, 50]
 }
 
-test "a small share from before a lull doesn't lengthen the round after it" {
+test "a small share from before a lull doesn't add to what a client makes up after it" {
   var rig = Rig.new([
     Profile { ceiling: at_most(100, burst: 1), share: 100 },
     Profile { share: 100 },
@@ -39,7 +39,7 @@ test "a small share from before a lull doesn't lengthen the round after it" {
   rig.send(1, 5_000)
   expect rig.serve(3_000) == [300, 2_700, 0]
 
-  // The server slows down, and the first client makes up a round. That's one turn, and not 100.
+  // The server slows down, and the first client makes up one turn, and not 100.
   expect rig.serve(100, pause: 10ms) == [52, 48, 0]
 }
 

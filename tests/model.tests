@@ -76,8 +76,16 @@ data Race {
   number: Int,
   // The furthest place from which a request has been served.
   lead: F64 = 0.0,
-  // The longest move so far.
-  round: F64 = 0.0,
+  // The share with which each client entered it, and each one that a client has changed to since.
+  shares: List<Int> = [],
+}
+
+// How far behind the lead a waiting client may be: one turn of its own, or of the largest other
+// share if that's longer.
+fn Race.allowance(self, share: Int) -> F64 {
+  var others = copy @shares
+  _ = others.remove(others.find(share) else panic("a waiting client has entered the race"))
+  1.0 / F64(min(share, others.max() else 1))
 }
 
 data Turn { race: Int, place: F64 }
@@ -117,7 +125,7 @@ fn Client.new(terms: Terms, now: Int) -> Client {
 }
 
 // `on_time` is when a pull last found that no deadline had been missed.
-fn Client.tag_front(edit self, race: Race, on_time: Int, now: Int, was_idle: Bool = false) {
+fn Client.tag_front(edit self, edit race: Race, on_time: Int, now: Int, was_idle: Bool = false) {
   (_, arrival) = @line.first() else return
   @floored.push(Stretch { start: arrival, count: 0 })
   @due = if @terms.floor > 0 { max(caught_up(@floored, @floors, now), arrival) } else { none }
@@ -128,12 +136,16 @@ fn Client.tag_front(edit self, race: Race, on_time: Int, now: Int, was_idle: Boo
     if on_time + period >= now { @deadline = max(@deadline, @allowed + period) }
   }
 
-  if @turn.race != race.number { @place = 0.0 }
-  @place = max(@place, if was_idle { race.lead } else { race.lead - race.round })
+  if @turn.race != race.number {
+    race.shares.push(@terms.share)
+    @place = race.lead
+  }
+
+  @place = max(@place, if was_idle { race.lead } else { race.lead - race.allowance(@terms.share) })
   @turn = Turn { race: race.number, place: @place }
 }
 
-fn Client.set_terms(edit self, terms: Terms, race: Race, on_time: Int, now: Int) {
+fn Client.set_terms(edit self, terms: Terms, edit race: Race, on_time: Int, now: Int) {
   if terms.profile() == @terms.profile() { return }
 
   // A new floor isn't owed for the past, and a new ceiling starts with its whole burst.
@@ -145,10 +157,11 @@ fn Client.set_terms(edit self, terms: Terms, race: Race, on_time: Int, now: Int)
 
   turns_ahead = (@place - race.lead) * F64(@terms.share)
   if turns_ahead > 0.0 { @place = race.lead + turns_ahead / F64(terms.share) }
+  if terms.share != @terms.share and @turn.race == race.number { race.shares.push(terms.share) }
   @terms = terms
   @floors.push(Setting { time: now, rate: terms.floor })
   @ceilings.push(Setting { time: now, rate: terms.ceiling })
-  @tag_front(race, on_time, now)
+  @tag_front(edit race, on_time, now)
 }
 
 fn Client.report(edit self, by_floor: Int, by_share: Int, now: Int) {
@@ -167,12 +180,11 @@ fn Client.serve(edit self, reason: Reason, edit race: Race, on_time: Int, now: I
     :floor => count_in(edit @floored, 1)
     :share => {
       @place += 1.0 / F64(@terms.share)
-      race.round = max(race.round, 1.0 / F64(@terms.share))
       if @turn.race == race.number { race.lead = max(race.lead, @turn.place) }
     }
   }
 
-  @tag_front(race, on_time, now)
+  @tag_front(edit race, on_time, now)
 }
 
 // `given` is the time that the call was given, and `now` is the latest that any call was.
@@ -234,7 +246,8 @@ fn check_run(first: [Terms], steps: [Step]) {
 
         now = max(now, given)
         queue.set_client(name, terms.profile(), time)
-        clients.get_or_insert(name, Client.new(terms, now)).set_terms(terms, race, on_time, now)
+        clients.get_or_insert(name, Client.new(terms, now))
+          .set_terms(terms, edit race, on_time, now)
       }
       :leave(name) => if clients.swap_remove(name) is some(client) {
         expect queue.remove_client(name) == client.line.map(entry => entry.0)
@@ -245,7 +258,7 @@ fn check_run(first: [Terms], steps: [Step]) {
           sent += 1
           queue.push(name, sent, time)
           client.line.push((sent, now))
-          if client.line.size == 1 { client.tag_front(race, on_time, now, was_idle: true) }
+          if client.line.size == 1 { client.tag_front(edit race, on_time, now, was_idle: true) }
         }
       }
       :report(name, by_floor, by_share) => if edit clients.get(name) is some(client) {
