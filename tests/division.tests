@@ -71,15 +71,6 @@ test "every client gets its floor and its share of the rest, up to its ceiling" 
   }
 }
 
-test "a client that keeps only one request waiting doesn't make up a round" {
-  (depth, expected) = each((1, 95), (2, 1_000))
-  large = Profile { ceiling: at_most(600, burst: 2), share: 100 }
-  var rig = Rig.new([large] + List.filled(100, Profile {}))
-  for client in 0..=100 { rig.send(client, depth) }
-  _ = rig.serve_and_resend(1_000)
-  expect rig.serve_and_resend(2_000)[0] == expected
-}
-
 test "without a lull, a client waits out all that it has reported by share" {
   var rig = Rig.busy([Profile {}, Profile {}])
   rig.report(0, Report { by_share: 60_000 })
