@@ -25,6 +25,13 @@ pub fn Rig.keeping(depth: Int, profiles: [Profile]) -> Rig {
   rig
 }
 
+// Adds a client, and returns its number.
+pub fn Rig.add(edit self, profile: Profile) -> Int {
+  @change(@sent.size, profile)
+  @sent.push(0)
+  @sent.size - 1
+}
+
 pub fn Rig.change(edit self, client: Int, profile: Profile) {
   @queue.set_client(client, profile, @now)
 }

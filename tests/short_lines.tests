@@ -1,18 +1,18 @@
 // A large share beside a crowd of small ones, for a tenant that has few requests out.
-import mclock { Profile }
+import mclock { Ceiling, Profile }
 import ./rig { Rig, at_most }
 
-// The first client replaces each served request `delay` pulls later, and the others at once.
-// Returns what each client got of the last 2,000 pulls.
-fn served_after_settling(edit rig: Rig, delay: Int) -> List<Int> {
-  var got = List.filled(rig.sent.size, 0), replies = Deque<Int>()
+// The first `tenants` clients replace each served request `delay` pulls later, and the others at
+// once. Returns what each client got of the last 2,000 pulls.
+fn served_after_settling(edit rig: Rig, tenants: Int, delay: Int) -> List<Int> {
+  var got = List.filled(rig.sent.size, 0), replies = Deque<(Int, Int)>()
   for pull in 0..3_000 {
-    served = rig.pull() else panic("the crowd is always waiting")
-    if pull >= 1_000 { got[served.client] += 1 }
-    if served.client == 0 { replies.push_back(pull + delay) } else { rig.send(served.client, 1) }
-    if replies.first() == pull {
+    client = rig.pull()?.client else panic("the crowd is always waiting")
+    if pull >= 1_000 { got[client] += 1 }
+    if client < tenants { replies.push_back((pull + delay, client)) } else { rig.send(client, 1) }
+    if replies.first() is some((due, tenant)) and due == pull {
       _ = replies.pop_front()
-      rig.send(0, 1)
+      rig.send(tenant, 1)
     }
 
     rig.now += 1ms
@@ -25,7 +25,7 @@ fn beside_a_hundred_jobs(tenant: Profile, depth: Int, delay: Int) -> List<Int> {
   var rig = Rig.new([tenant] + List.filled(100, Profile {}))
   rig.send(0, depth)
   for job in 1..=100 { rig.send(job, 2) }
-  served_after_settling(edit rig, delay)
+  served_after_settling(edit rig, tenants: 1, delay)
 }
 
 const half = Profile { share: 100, ceiling: at_most(600, burst: 2) }
@@ -48,4 +48,57 @@ test "so does one that has two out, and replaces each after the following pull" 
 test "a tenant that's waiting at every other pull at best gets at least half of those" {
   got = beside_a_hundred_jobs(Profile { share: 100 }, depth: 1, delay: 1)
   expect got[0] >= 500 and got[1..].all(count => count >= 8)
+}
+
+type Members = Int where 1 <= it <= 60
+type Share = Int where 1 <= it <= 9
+type Gap = Int where 0 <= it <= 3
+
+// Jobs that are alike, and that start `gap` pulls apart.
+data Group { members: Members, share: Share, gap: Gap }
+
+// Starts a crowd beside `tenants` equal clients, whose shares together are as large as its own.
+fn start_up(groups: [Group], tenants: Int, ceiling: Ceiling?, depth: Int) -> Rig {
+  share = groups.sum(group => group.members * group.share)
+  var rig = Rig.keeping(depth, List.filled(tenants, Profile { share, ceiling }))
+  for group in groups {
+    for _ in 0..group.members {
+      job = rig.add(Profile { share: group.share * tenants })
+      rig.send(job, 2)
+      _ = rig.serve_and_resend(group.gap)
+    }
+  }
+
+  rig
+}
+
+// How many requests a tenant has out, and how many pulls it takes to replace one.
+table Habit   | depth: Int | delay: Int {
+  long_line   | 50         | 0
+  one_at_once | 1          | 0
+  two_late    | 2          | 1
+}
+
+test "whatever the crowd, a tenant gets its half however few requests it has out" (
+  groups: [Group; 3],
+  habit: Habit,
+  has_ceiling: Bool,
+) {
+  ceiling: Ceiling? = if has_ceiling { at_most(600, burst: 2) } else { none }
+  var rig = start_up(groups, tenants: 1, ceiling, habit.depth)
+  expect served_after_settling(edit rig, tenants: 1, habit.delay)[0] >= 980
+}
+
+// Neither may make up much, or it could shut out the other.
+test "two equal tenants each get nearly their quarter" (groups: [Group; 3], habit: Habit) {
+  var rig = start_up(groups, tenants: 2, at_most(300, burst: 2), habit.depth)
+  expect served_after_settling(edit rig, tenants: 2, habit.delay)[..2].all(count => count >= 475)
+}
+
+test "whatever the crowd, a tenant that misses every other pull still gets a quarter" (
+  groups: [Group; 3],
+) {
+  var rig = start_up(groups, tenants: 1, ceiling: none, depth: 1)
+  got = served_after_settling(edit rig, tenants: 1, delay: 1)
+  expect got[0] >= 500
 }
