@@ -9,7 +9,8 @@ const whole_step = 720_720 * 1_000_000_000
 pub type ShareClock {
   // The highest tag that has been served.
   now: i128,
-  // The two shortest steps of the clients that have had a request tagged since the last lull.
+  // How many clients have had a request tagged since the last lull, and their two shortest steps.
+  entrants: Size,
   shortest: Int,
   second_shortest: Int,
   // The clock's reading after the last lull. Any client's tag from before that is lower.
@@ -19,12 +20,26 @@ pub type ShareClock {
 }
 
 // One client's place on the ShareClock.
-pub type Turns { step: Int, next: i128 } where step >= 1
+pub type Turns {
+  step: Int,
+  next: i128,
+  // How far into each of its steps its turns fall, in parts of 2^32.
+  phase: u32 = 0,
+  // It has been moved up to the clock, and hasn't been served by share since.
+  is_joining: Bool = false,
+} where step >= 1
 
 pub fn ShareClock.new() -> ShareClock { ShareClock.starting_at(1) }
 
 fn ShareClock.starting_at(now: i128) -> ShareClock {
-  ShareClock { now, shortest: whole_step, second_shortest: whole_step, since: now, highest: now }
+  ShareClock {
+    now,
+    entrants: 0,
+    shortest: whole_step,
+    second_shortest: whole_step,
+    since: now,
+    highest: now,
+  }
 }
 
 pub fn Turns.new(share: Count) -> Turns { Turns { step: whole_step / share, next: 0 } }
@@ -37,13 +52,26 @@ pub fn Turns.new(share: Count) -> Turns { Turns { step: whole_step / share, next
 // don't fit in its burst. With more, it could shut out that other client.
 pub fn ShareClock.stamp(edit self, edit turns: Turns, was_idle: Bool) -> i128 {
   is_first = turns.next < @since
-  if is_first { @note_step(turns.step) }
+  if is_first {
+    turns.phase = phase_of(@entrants)
+    @entrants += 1
+    @note_step(turns.step)
+  }
 
   // Only a client with the shortest step has one that's shorter than the second shortest.
   allowance = if was_idle or is_first { 0 } else { max(turns.step, @second_shortest) }
-  turns.next = max(turns.next, @now - allowance)
+  if turns.next < @now - allowance {
+    turns.next = @now - allowance
+    turns.is_joining = true
+  }
+
   turns.next
 }
+
+// With the same phase, a crowd's turns would all come in a row. So would a large share's, which
+// would need a long line to take them. Multiples of the golden ratio are spread evenly, however
+// many are taken. Two clients aren't a crowd, so the first two both have a phase of 0.
+fn phase_of(entrant: Size) -> u32 { u32.wrap(max(entrant - 1, 0)) *% 0x9e37_79b9 }
 
 fn ShareClock.note_step(edit self, step: Int) {
   @second_shortest = min(@second_shortest, max(@shortest, step))
@@ -55,8 +83,17 @@ pub fn ShareClock.serve(edit self, edit turns: Turns, tag: i128) {
   // It was tagged before the last lull, and a charge could leave its client behind the others.
   if tag < @since { return }
   turns.next += turns.step
+  if turns.is_joining { @move_to_phase(edit turns) }
   @now = max(@now, tag)
   @highest = max(@highest, turns.next)
+}
+
+// A client's first turn is when it joins, so that a lone request doesn't wait for the phase. Its
+// second is put off by less than a step.
+fn ShareClock.move_to_phase(self, edit turns: Turns) {
+  first_in_phase = @since + ((i128(turns.step) * turns.phase) >> 32)
+  turns.next += (first_in_phase - turns.next).floor_mod(turns.step)
+  turns.is_joining = false
 }
 
 // Counts requests that other servers served by share. A client that hasn't competed here since the

@@ -70,29 +70,32 @@ fn caught_up(stretches: [Stretch], settings: [Setting], now: Int) -> Int {
   now + (ahead else return 0).ceil_div(settings[settings.size - 1].rate)
 }
 
-// The contest for shares, which starts again at each lull. A request that's served by share moves
-// its client on by 1 / share.
+// How far a request that's served by share moves its client on. It's in the queue's own units,
+// since the least rounding can decide whether a client is just before its phase or just past it.
+fn stride(share: Int) -> i128 { 720_720_000_000_000 / share }
+
+// The contest for shares, which starts again at each lull.
 data Race {
   number: Int,
+  entrants: Int = 0,
   // The furthest place from which a request has been served.
-  lead: F64 = 0.0,
+  lead: i128 = 0,
   // The share with which each client entered it, and each one that a client has changed to since.
   shares: List<Int> = [],
 }
 
 // How far behind the lead a waiting client may be: one turn of its own, or of the largest other
 // share if that's longer.
-fn Race.allowance(self, share: Int) -> F64 {
+fn Race.allowance(self, share: Int) -> i128 {
   var others = copy @shares
   _ = others.remove(others.find(share) else panic("a waiting client has entered the race"))
-  1.0 / F64(min(share, others.max() else 1))
+  stride(min(share, others.max() else 1))
 }
 
-data Turn { race: Int, place: F64 }
+data Turn { race: Int, place: i128 }
 
-// Places are rounded, so either of two that are all but equal may go first.
 fn Turn.is_no_later(self, other: Turn) -> Bool {
-  @race < other.race or (@race == other.race and @place <= other.place + 1e-9)
+  @race < other.race or (@race == other.race and @place <= other.place)
 }
 
 data Client {
@@ -108,12 +111,15 @@ data Client {
   // One for each request that has reached the front, from its arrival, counting service by floor.
   floored: List<Stretch> = [],
   // Its place in the last race in which it had a request tagged.
-  place: F64 = 0.0,
+  place: i128 = 0,
+  // How many entered that race before it, and whether it has been moved up since its last turn.
+  entered_after: Int = 0,
+  was_moved_up: Bool = false,
   // When the front request may go, when it's due, its deadline, and its turn by share.
   allowed: Int = 0,
   due: Int? = none,
   deadline: Int = 0,
-  turn: Turn = Turn { race: -1, place: 0.0 },
+  turn: Turn = Turn { race: -1, place: 0 },
 }
 
 fn Client.new(terms: Terms, now: Int) -> Client {
@@ -136,12 +142,19 @@ fn Client.tag_front(edit self, edit race: Race, on_time: Int, now: Int, was_idle
     if on_time + period >= now { @deadline = max(@deadline, @allowed + period) }
   }
 
-  if @turn.race != race.number {
+  is_new = @turn.race != race.number
+  if is_new {
+    @entered_after = race.entrants
+    race.entrants += 1
     race.shares.push(@terms.share)
-    @place = race.lead
   }
 
-  @place = max(@place, if was_idle { race.lead } else { race.lead - race.allowance(@terms.share) })
+  least = race.lead - if is_new or was_idle { 0 } else { race.allowance(@terms.share) }
+  if is_new or @place < least {
+    @place = least
+    @was_moved_up = true
+  }
+
   @turn = Turn { race: race.number, place: @place }
 }
 
@@ -155,8 +168,10 @@ fn Client.set_terms(edit self, terms: Terms, edit race: Race, on_time: Int, now:
     @global = []
   }
 
-  turns_ahead = (@place - race.lead) * F64(@terms.share)
-  if turns_ahead > 0.0 { @place = race.lead + turns_ahead / F64(terms.share) }
+  if @place > race.lead {
+    @place = race.lead + (@place - race.lead) * @terms.share / terms.share
+  }
+
   if terms.share != @terms.share and @turn.race == race.number { race.shares.push(terms.share) }
   @terms = terms
   @floors.push(Setting { time: now, rate: terms.floor })
@@ -168,7 +183,15 @@ fn Client.report(edit self, by_floor: Int, by_share: Int, now: Int) {
   count_in(edit @floored, by_floor)
   count_in(edit @global, by_floor + by_share)
   @global.push(Stretch { start: now, count: 1 - @terms.burst })
-  @place += F64(by_share) / F64(@terms.share)
+  @place += by_share * stride(@terms.share)
+}
+
+// After the first two, each entrant's phase is 0.618 of a turn on from that of the one before.
+fn Client.next_in_phase(self) -> i128 {
+  step = stride(@terms.share)
+  phase = max(@entered_after - 1, 0) * 2_654_435_769 % (1 << 32)
+  first = step * phase / (1 << 32)
+  first + (@place - first + step - 1) / step * step
 }
 
 fn Client.serve(edit self, reason: Reason, edit race: Race, on_time: Int, now: Int) {
@@ -179,7 +202,9 @@ fn Client.serve(edit self, reason: Reason, edit race: Race, on_time: Int, now: I
   match reason {
     :floor => count_in(edit @floored, 1)
     :share => {
-      @place += 1.0 / F64(@terms.share)
+      @place += stride(@terms.share)
+      if @was_moved_up { @place = @next_in_phase() }
+      @was_moved_up = false
       if @turn.race == race.number { race.lead = max(race.lead, @turn.place) }
     }
   }
