@@ -102,3 +102,24 @@ test "whatever the crowd, a tenant that misses every other pull still gets a qua
   got = served_after_settling(edit rig, tenants: 1, delay: 1)
   expect got[0] >= 500
 }
+
+type Limit = Int where 400 <= it <= 700
+
+// Jobs that leave make gaps between the others' turns, in which the ceiling holds the tenant back.
+test "a tenant that has a request waiting at every pull gets just what a long line would" (
+  stays: [Bool; 200],
+  limit: Limit,
+) {
+  share = 1 + stays.count(does_stay => does_stay)
+  tenant = Profile { share, ceiling: at_most(limit, burst: 2) }
+  [long, one, two] = Habit.all.map(habit => {
+    var rig = Rig.keeping(habit.depth, [tenant] + List.filled(201, Profile {}))
+    for job, does_stay in stays {
+      if not does_stay { _ = rig.queue.remove_client(2 + job) }
+    }
+
+    served_after_settling(edit rig, tenants: 1, habit.delay)[0]
+  }) else panic("there are three habits")
+
+  expect one == long and two == long
+}
