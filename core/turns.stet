@@ -27,6 +27,8 @@ pub type Turns {
   phase: u32 = 0,
   // It has been moved up to the clock, and hasn't been served by share since.
   is_joining: Bool = false,
+  // The clock's reading after it was last served by share.
+  served_at: i128 = 0,
 } where step >= 1
 
 pub fn ShareClock.new() -> ShareClock { ShareClock.starting_at(1) }
@@ -45,27 +47,31 @@ fn ShareClock.starting_at(now: i128) -> ShareClock {
 pub fn Turns.new(share: Count) -> Turns { Turns { step: whole_step / share, next: 0 } }
 
 // Returns the tag of the client's next request.
-//
-// A client that was idle has no claim to the turns that it missed. One that kept waiting missed
-// them because of its ceiling, and may make up one turn of its own, or one of the largest other
-// share if that's longer. With less, a large share whose turns come in a row would lose all that
-// don't fit in its burst. With more, it could shut out that other client.
 pub fn ShareClock.stamp(edit self, edit turns: Turns, was_idle: Bool) -> i128 {
-  is_first = turns.next < @since
-  if is_first {
+  earliest = @now - @allowance(turns, was_idle)
+  if turns.next < @since {
     turns.phase = phase_of(@entrants)
     @entrants += 1
     @note_step(turns.step)
   }
 
-  // Only a client with the shortest step has one that's shorter than the second shortest.
-  allowance = if was_idle or is_first { 0 } else { max(turns.step, @second_shortest) }
-  if turns.next < @now - allowance {
-    turns.next = @now - allowance
+  if turns.next < earliest {
+    turns.next = earliest
     turns.is_joining = true
   }
 
   turns.next
+}
+
+// How far behind the clock a client's next request may be tagged.
+//
+// A client that was idle while the clock moved has no claim to the turns that it missed. Any other
+// missed them because of its ceiling, and may make up one turn of its own, or one of the largest
+// other share if that's longer. With less, a large share would lose the turns that fall in a gap
+// between the others' and don't fit in its burst. With more, it could shut out that other client.
+fn ShareClock.allowance(self, turns: Turns, was_idle: Bool) -> Int {
+  if turns.next < @since or (was_idle and @now > turns.served_at) { return 0 }
+  max(turns.step, @second_shortest)
 }
 
 // With the same phase, a crowd's turns would all come in a row. So would a large share's, which
@@ -85,6 +91,7 @@ pub fn ShareClock.serve(edit self, edit turns: Turns, tag: i128) {
   turns.next += turns.step
   if turns.is_joining { @move_to_phase(edit turns) }
   @now = max(@now, tag)
+  turns.served_at = @now
   @highest = max(@highest, turns.next)
 }
 

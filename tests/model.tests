@@ -115,6 +115,8 @@ data Client {
   // How many entered that race before it, and whether it has been moved up since its last turn.
   entered_after: Int = 0,
   was_moved_up: Bool = false,
+  // The race's lead after that turn, if it has had one in this race.
+  last_lead: i128? = none,
   // When the front request may go, when it's due, its deadline, and its turn by share.
   allowed: Int = 0,
   due: Int? = none,
@@ -145,11 +147,13 @@ fn Client.tag_front(edit self, edit race: Race, on_time: Int, now: Int, was_idle
   is_new = @turn.race != race.number
   if is_new {
     @entered_after = race.entrants
+    @last_lead = none
     race.entrants += 1
     race.shares.push(@terms.share)
   }
 
-  least = race.lead - if is_new or was_idle { 0 } else { race.allowance(@terms.share) }
+  missed_turns = was_idle and @last_lead != race.lead
+  least = race.lead - if is_new or missed_turns { 0 } else { race.allowance(@terms.share) }
   if is_new or @place < least {
     @place = least
     @was_moved_up = true
@@ -205,7 +209,10 @@ fn Client.serve(edit self, reason: Reason, edit race: Race, on_time: Int, now: I
       @place += stride(@terms.share)
       if @was_moved_up { @place = @next_in_phase() }
       @was_moved_up = false
-      if @turn.race == race.number { race.lead = max(race.lead, @turn.place) }
+      if @turn.race == race.number {
+        race.lead = max(race.lead, @turn.place)
+        @last_lead = race.lead
+      }
     }
   }
 

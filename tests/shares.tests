@@ -1,5 +1,5 @@
 import mclock { Profile, Queue, Rate, Report, Served }
-import ./rig { Rig }
+import ./rig { Rig, at_most }
 
 test "a client's requests come out once each, in order" {
   now = Clock.monotonic()
@@ -44,6 +44,26 @@ test "an idle client doesn't save up a round of turns" {
   expect rig.serve(100) == [100, 0]
   rig.send(1, 1_000)
   expect rig.serve(11) == [1, 10]
+}
+
+test "nor does it beside a crowd, or gain from what a client at its ceiling is owed" {
+  capped = Profile { share: 1_000, ceiling: at_most(100, burst: 1) }
+  var rig = Rig.new([Profile { share: 100 }, capped] + List.filled(100, Profile {}))
+  for client in 1..102 { rig.send(client, 100) }
+  rig.send(0, each(0, 1))
+  _ = rig.serve(1_000 + each(0..20))
+  rig.send(0, 100)
+
+  // The second client gets 4 of these, which leaves 18 for the first and 18 for the crowd.
+  expect (rig.serve(40)[0] - 18).abs() <= 2
+}
+
+test "a lone request with a small share doesn't wait for its phase" {
+  var rig = Rig.busy(List.filled(each(1..6), Profile { share: 1_000_000 }))
+  _ = rig.serve(100)
+  job = rig.add(Profile {})
+  rig.send(job, 1)
+  expect rig.serve(rig.sent.size)[job] == 1
 }
 
 type Share = Int where 1 <= it <= 9
