@@ -78,6 +78,7 @@ A call takes time that's logarithmic in the number of clients, and a pull takes 
 - If any request is due under its floor, and its client is under its ceiling, `pull` serves one of those, with the earliest deadline. (That's one turn of its floor after it's due, or at the latest after its ceiling lets it go.) Otherwise it serves the lowest share tag among the clients that are under their ceilings. It only says to wait if no request's ceiling tag has come, and only says `:empty` if nothing is waiting.
 - Between any two requests that one queue serves for a client, the client gets no more than its ceiling gives in that time plus its burst. That holds through any sequence of calls, for as long as the client isn't removed and keeps the same ceiling.
 - Service by share, here or reported, is never charged to a client's floor. If the floor has a turn for a client by some time, its oldest request's floor tag is no later, whatever it's given by share and whatever the other clients do. That holds until it's served by floor, here or elsewhere, or is set again or removed. Service by share does count against the ceiling, which may hold that request back (see NOTES.md).
+- If the lowest share tag goes first, then of two clients that stay waiting and keep their shares, neither gets ahead by more than five turns of the smaller share. That holds whatever happened before and whatever the others do, if neither of the two has reported service elsewhere. It's proved of the share clock that makes the tags, and not through `Queue`'s calls.
 - Through any sequence of calls, a client's requests come out of `pull` or `remove_client` in the order that they were pushed. None is repeated, and any that hasn't come out is still waiting. `push` and `report` refuse only an unknown client.
 - A change of profile leaves a client as many requests ahead or behind under its floor and its ceiling, if it has one both before and after.
 
@@ -85,9 +86,10 @@ The proofs stop at one queue and its tags, and don't say how soon a request is s
 
 ## What's only tested
 - That those tags add up to the right rates: busy clients get their floors and their shares of the rest, and a ceiling holds nobody back for longer than it has to.
-- That two waiting clients stay within five turns of their shares.
+- That the limit of five turns holds through `Queue`'s own calls.
+- That turns are spread out well enough for a large share with few requests out to get its part.
 - When a ceiling puts a deadline off, and that deadlines keep every floor in a crowd of clients whose floors fit the server, including once it has made up for a stall.
-- How share tags are made, including what an idle spell, a lull, a report or a new share does to them, and which of two equal tags goes first.
+- The rest of how share tags are made, including what an idle spell, a lull, a report or a new share does to them, and which of two equal tags goes first.
 - That reports after the first count against the ceiling, that a floor isn't saved up while a client is idle, that a change of floor leaves the same requests due, and the length of a `:wait`.
 - Everything about several servers: the `Tracker`, that totals are fair over three servers, and the limit on a client that reports on a timer.
 - The units of rates, which profiles are refused, and sharing a queue between tasks.

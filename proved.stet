@@ -2,8 +2,8 @@
 import ./core/account { Account }
 import ./core/limiter { stays_under }
 import ./core/pace { Time }
-import ./core/turns { ShareClock }
-import ./mclock { Ceiling, Profile, Queue, Report, Served }
+import ./core/turns { ShareClock, Turns }
+import ./mclock { Ceiling, Count, Profile, Queue, Report, Served }
 
 // A call that a user may make. Its time is in microseconds, and may be earlier than the last one's.
 pub type Call =
@@ -176,4 +176,158 @@ pub fn the_floor_keeps_its_turn(
   }
 
   false
+}
+
+// A client as the ShareClock sees it, with the tag of its front request if it has one.
+pub type Rival { share: Count, turns: Turns, tag: i128? }
+  claim @turns.step == turn_of(@share) and if @tag is some(tag) { tag <= @turns.next }
+
+// How long one turn of a share is, rounded down.
+spec fn turn_of(share: Count) -> Int { 720_720_000_000_000 / share }
+
+pub fn Rival.new(share: Count) -> Rival { Rival { share, turns: Turns.new(share), tag: none } }
+
+// What an Account does with the clock, apart from reports. `stamp` says whether the client was
+// idle.
+pub type Move = stamp(Bool) | serve | set_share(Count)
+
+fn Rival.make(edit self, edit clock: ShareClock, move: Move) {
+  claim if (old self).is_near(old clock)
+      and (old clock).since <= (old clock).now <= (old clock).highest {
+    @is_near(clock)
+  }
+
+  match move {
+    :stamp(was_idle) => @tag = clock.stamp(edit @turns, was_idle)
+    :serve => if @tag.take() is some(tag) { clock.serve(edit @turns, tag) }
+    :set_share(share) => {
+      @tag = none
+      clock.set_share(edit @turns, share)
+      @share = share
+    }
+  }
+}
+
+fn Rival.report(edit self, edit clock: ShareClock, requests: u32) {
+  clock.report(edit @turns, requests)
+}
+
+// Whether it has a request, and the other's doesn't have a lower tag.
+fn Rival.may_go_before(self, other: Rival) -> Bool {
+  @tag is some(own) and other.tag is some(others) and own <= others
+}
+
+// Two clients are compared. Any other may be in any state, and do anything.
+pub type Event = first(Move) | second(Move) | other(Rival, Move) | other_reports(Rival, u32) | lull
+
+// No report has put it back, so it's at most two turns ahead of the clock. One that's joining is
+// about to be put off by up to a turn.
+spec fn Rival.is_near(self, clock: ShareClock) -> Bool {
+  @turns.next <= clock.highest
+    and (@tag is none or @tag == @turns.next)
+    and @turns.next <= clock.now + if @turns.is_joining { 0 } else { 2 * @turns.step }
+    and (@turns.next < clock.since or clock.shortest <= @turns.step)
+}
+
+// Both are near the clock, and it lets neither make up more than a turn of the smaller share.
+spec fn are_close(clock: ShareClock, first: Rival, second: Rival) -> Bool {
+  0 < clock.since <= clock.now <= clock.highest
+    and first.is_near(clock)
+    and second.is_near(clock)
+    and (min(first.turns.next, second.turns.next) < clock.since
+      or clock.second_shortest <= max(first.turns.step, second.turns.step))
+}
+
+// Returns the clock and the two clients, which begin with shares of 1, after any events.
+fn after(history: [Event]) -> (ShareClock, Rival, Rival) {
+  claim are_close(result.0, result.1, result.2)
+
+  var clock = ShareClock.new(), first = Rival.new(1), second = Rival.new(1)
+  for event in history {
+    invariant are_close(clock, first, second)
+
+    match event {
+      :first(move) => first.make(edit clock, move)
+      :second(move) => second.make(edit clock, move)
+      :other(rival, move) => {
+        var other = copy rival
+        other.make(edit clock, move)
+      }
+      :other_reports(rival, requests) => {
+        var other = copy rival
+        other.report(edit clock, requests)
+      }
+      :lull => clock.restart()
+    }
+  }
+
+  (clock, first, second)
+}
+
+// A client's share, and how many turns it has had.
+pub data Score { share: Count, turns: Size }
+
+// Whatever happened before, and whatever the others do, neither of two waiting clients gets ahead
+// of the other by more than five turns of the smaller share. In the run, an event is left out if it
+// would serve a higher tag than one of theirs, change one of their shares or be a lull.
+pub fn waiting_clients_stay_within_five_turns(history: [Event], run: [Event]) -> (Score, Score) {
+  claim result.0.turns * turn_of(result.0.share) - result.1.turns * turn_of(result.1.share)
+    <= 5 * max(turn_of(result.0.share), turn_of(result.1.share))
+
+  (at_start, first_at_start, second_at_start) = after(history)
+  var clock = copy at_start, first = copy first_at_start, second = copy second_at_start
+  if first.tag is none { first.make(edit clock, :stamp(true)) }
+  if second.tag is none { second.make(edit clock, :stamp(true)) }
+
+  var firsts: Size = 0, seconds: Size = 0
+  spec start = clock.now
+  spec first_turn = first.turns.step
+  spec second_turn = second.turns.step
+  spec longer = max(first_turn, second_turn)
+  for event in run {
+    invariant are_close(clock, first, second) and first.tag is not none and second.tag is not none
+    invariant first.turns.step == first_turn and second.turns.step == second_turn
+    invariant firsts * first_turn - seconds * second_turn <= 5 * longer
+
+    // After one turn with whatever tag it had, the first starts at most a turn behind the clock.
+    invariant if firsts > 0 {
+      first.turns.next >= max(clock.since, start - longer + (firsts - 1) * first_turn)
+    }
+
+    // The second starts at most two turns ahead of the clock, which doesn't pass it.
+    invariant start <= clock.now <= start + (seconds + 2) * second_turn
+    invariant second.turns.next + Int(second.turns.is_joining) * second_turn
+      <= start + (seconds + 2) * second_turn
+    invariant if second.turns.next < clock.since { clock.now == start }
+
+    match event {
+      :first(:serve) => if first.may_go_before(second) {
+        first.make(edit clock, :serve)
+        first.make(edit clock, :stamp(false))
+        firsts += 1
+      }
+      :second(:serve) => if second.may_go_before(first) {
+        second.make(edit clock, :serve)
+        second.make(edit clock, :stamp(false))
+        seconds += 1
+      }
+
+      // It's served by floor, or its floor or its ceiling is changed.
+      :first(_) => first.make(edit clock, :stamp(false))
+      :second(_) => second.make(edit clock, :stamp(false))
+      :other(rival, move) => {
+        var other = copy rival
+        if move != :serve or (other.may_go_before(first) and other.may_go_before(second)) {
+          other.make(edit clock, move)
+        }
+      }
+      :other_reports(rival, requests) => {
+        var other = copy rival
+        other.report(edit clock, requests)
+      }
+      :lull => {}
+    }
+  }
+
+  (Score { share: first.share, turns: firsts }, Score { share: second.share, turns: seconds })
 }

@@ -38,3 +38,12 @@ test "the law of the floor sees service by share, and then by floor" {
   expect queue.waiting(7) == 1
   expect the_floor_keeps_its_turn(edit queue, 7, [:pull(second)], due: second)
 }
+
+test "the law of shares sees a client make up its turns, and then wait for the other" {
+  // The second client is served alone, while the first has a request that isn't.
+  turn: List<Event> = [:second(:stamp(false)), :second(:serve)]
+  history = [Event.first(:set_share(2)), Event.first(:stamp(true))] + List.filled(9, turn).join([])
+  run = List.filled(20, Event.first(:serve)) + [Event.second(:serve)]
+  scores = waiting_clients_stay_within_five_turns(history, run)
+  expect scores == (Score { share: 2, turns: 6 }, Score { share: 1, turns: 1 })
+}

@@ -8,25 +8,25 @@ const whole_step = 720_720 * 1_000_000_000
 
 pub type ShareClock {
   // The highest tag that has been served.
-  now: i128,
+  pub readonly now: i128,
   // How many clients have had a request tagged since the last lull, and their two shortest steps.
   entrants: Size,
-  shortest: Int,
-  second_shortest: Int,
+  pub readonly shortest: Int,
+  pub readonly second_shortest: Int,
   // The clock's reading after the last lull. Any client's tag from before that is lower.
-  since: i128,
+  pub readonly since: i128,
   // No client's next tag is higher.
-  highest: i128,
+  pub readonly highest: i128,
 }
 
 // One client's place on the ShareClock.
 pub type Turns {
-  step: Int,
-  next: i128,
+  pub readonly step: Int,
+  pub readonly next: i128,
   // How far into each of its steps its turns fall, in parts of 2^32.
   phase: u32 = 0,
   // It has been moved up to the clock, and hasn't been served by share since.
-  is_joining: Bool = false,
+  pub readonly is_joining: Bool = false,
   // The clock's reading after it was last served by share.
   served_at: i128 = 0,
 } where step >= 1
@@ -117,6 +117,8 @@ pub fn ShareClock.restart(edit self) { self = ShareClock.starting_at(@highest + 
 
 // Leaves the client as many of its own turns ahead of the clock as it was.
 pub fn ShareClock.set_share(edit self, edit turns: Turns, share: Count) {
+  claim if old turns.next <= @now + 2 * old turns.step { turns.next <= @now + 2 * turns.step }
+
   step = Turns.new(share).step
   if step != turns.step and turns.next >= @since { @note_step(step) }
   if turns.next > @now {
