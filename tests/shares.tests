@@ -49,13 +49,13 @@ test "an idle client doesn't save up a round of turns" {
 test "nor does it beside a crowd, or gain from what a client at its ceiling is owed" {
   capped = Profile { share: 1_000, ceiling: at_most(100, burst: 1) }
   var rig = Rig.new([Profile { share: 100 }, capped] + List.filled(100, Profile {}))
-  for client in 1..102 { rig.send(client, 100) }
+  for client in 1..102 { rig.send(client, 200) }
   rig.send(0, each(0, 1))
   _ = rig.serve(1_000 + each(0..20))
   rig.send(0, 100)
 
-  // The second client gets 4 of these, which leaves 18 for the first and 18 for the crowd.
-  expect (rig.serve(40)[0] - 18).abs() <= 2
+  got = rig.serve(40)
+  expect got[1] == 4 and (got[0] - 18).abs() <= 2
 }
 
 test "a lone request with a small share doesn't wait for its phase" {
