@@ -123,3 +123,12 @@ test "a tenant that has a request waiting at every pull gets just what a long li
 
   expect one == long and two == long
 }
+
+type Crowd = Int where 1 <= it <= 1_000
+
+test "a crowd that wakes all at once doesn't hold a tenant up" (jobs: Crowd, is_long: Bool) {
+  var rig = Rig.new([Profile { ..half, share: jobs }] + List.filled(jobs, Profile {}))
+  rig.send(0, if is_long { 50 } else { 1 })
+  for job in 1..=jobs { rig.send(job, 2) }
+  for _ in 0..20 { expect (rig.serve_and_resend(100)[0] - 50).abs() <= 5 }
+}
