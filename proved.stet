@@ -220,12 +220,12 @@ fn Rival.may_go_before(self, other: Rival) -> Bool {
 // Two clients are compared. Any other may be in any state, and do anything.
 pub type Event = first(Move) | second(Move) | other(Rival, Move) | other_reports(Rival, u32) | lull
 
-// No report has put it back, so it's at most two turns ahead of the clock. One that's joining is
-// about to be put off by up to a turn.
+// No report has put it back, so it's at most two turns ahead of the clock. One that's out of
+// phase is about to be put off by up to a turn.
 spec fn Rival.is_near(self, clock: ShareClock) -> Bool {
   @turns.next <= clock.highest
     and (@tag is none or @tag == @turns.next)
-    and @turns.next <= clock.now + if @turns.is_joining { 0 } else { 2 * @turns.step }
+    and @turns.next <= clock.now + if @turns.is_out_of_phase { 0 } else { 2 * @turns.step }
     and (@turns.next < clock.since or clock.shortest <= @turns.step)
 }
 
@@ -296,7 +296,7 @@ pub fn waiting_clients_stay_within_five_turns(history: [Event], run: [Event]) ->
 
     // The second starts at most two turns ahead of the clock, which doesn't pass it.
     invariant start <= clock.now <= start + (seconds + 2) * second_turn
-    invariant second.turns.next + Int(second.turns.is_joining) * second_turn
+    invariant second.turns.next + Int(second.turns.is_out_of_phase) * second_turn
       <= start + (seconds + 2) * second_turn
     invariant if second.turns.next < clock.since { clock.now == start }
 

@@ -6,9 +6,15 @@ import ./profile { Count }
 // six parts in a million.
 const whole_step = 720_720 * 1_000_000_000
 
+// How many clients may take a turn out of phase at one reading of the clock. That lets a lone
+// request go at once, and keeps a crowd that wakes together from going in a row.
+const most_out_of_phase = 4
+
 pub type ShareClock {
   // The highest tag that has been served.
   pub readonly now: i128,
+  // How many clients have been moved up since `now` last changed.
+  moved_up: Size,
   // How many clients have had a request tagged since the last lull, and their two shortest steps.
   entrants: Size,
   pub readonly shortest: Int,
@@ -25,8 +31,8 @@ pub type Turns {
   pub readonly next: i128,
   // How far into each of its steps its turns fall, in parts of 2^32.
   phase: u32 = 0,
-  // It has been moved up to the clock, and hasn't been served by share since.
-  pub readonly is_joining: Bool = false,
+  // It has been moved up, and takes its next turn before it moves to its phase.
+  pub readonly is_out_of_phase: Bool = false,
   // The clock's reading after it was last served by share.
   served_at: i128 = 0,
 } where step >= 1
@@ -36,6 +42,7 @@ pub fn ShareClock.new() -> ShareClock { ShareClock.starting_at(1) }
 fn ShareClock.starting_at(now: i128) -> ShareClock {
   ShareClock {
     now,
+    moved_up: 0,
     entrants: 0,
     shortest: whole_step,
     second_shortest: whole_step,
@@ -57,7 +64,9 @@ pub fn ShareClock.stamp(edit self, edit turns: Turns, was_idle: Bool) -> i128 {
 
   if turns.next < earliest {
     turns.next = earliest
-    turns.is_joining = true
+    turns.is_out_of_phase = true
+    @moved_up += 1
+    if @moved_up > most_out_of_phase { @move_to_phase(edit turns) }
   }
 
   turns.next
@@ -89,18 +98,19 @@ pub fn ShareClock.serve(edit self, edit turns: Turns, tag: i128) {
   // It was tagged before the last lull, and a charge could leave its client behind the others.
   if tag < @since { return }
   turns.next += turns.step
-  if turns.is_joining { @move_to_phase(edit turns) }
+  if turns.is_out_of_phase { @move_to_phase(edit turns) }
+  if tag > @now { @moved_up = 0 }
   @now = max(@now, tag)
   turns.served_at = @now
   @highest = max(@highest, turns.next)
 }
 
-// A client's first turn is when it joins, so that a lone request doesn't wait for the phase. Its
-// second is put off by less than a step.
-fn ShareClock.move_to_phase(self, edit turns: Turns) {
+// Puts the client's next turn off by less than a step.
+fn ShareClock.move_to_phase(edit self, edit turns: Turns) {
   first_in_phase = @since + ((i128(turns.step) * turns.phase) >> 32)
   turns.next += (first_in_phase - turns.next).floor_mod(turns.step)
-  turns.is_joining = false
+  turns.is_out_of_phase = false
+  @highest = max(@highest, turns.next)
 }
 
 // Counts requests that other servers served by share. A client that hasn't competed here since the

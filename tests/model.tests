@@ -80,6 +80,8 @@ data Race {
   entrants: Int = 0,
   // The furthest place from which a request has been served.
   lead: i128 = 0,
+  // The lead at each time that a client was moved up.
+  moves: List<i128> = [],
   // The share with which each client entered it, and each one that a client has changed to since.
   shares: List<Int> = [],
 }
@@ -112,9 +114,9 @@ data Client {
   floored: List<Stretch> = [],
   // Its place in the last race in which it had a request tagged.
   place: i128 = 0,
-  // How many entered that race before it, and whether it has been moved up since its last turn.
+  // How many entered that race before it, and whether its next turn is out of phase.
   entered_after: Int = 0,
-  was_moved_up: Bool = false,
+  is_out_of_phase: Bool = false,
   // The race's lead after that turn, if it has had one in this race.
   last_lead: i128? = none,
   // When the front request may go, when it's due, its deadline, and its turn by share.
@@ -156,7 +158,9 @@ fn Client.tag_front(edit self, edit race: Race, on_time: Int, now: Int, was_idle
   least = race.lead - if is_new or missed_turns { 0 } else { race.allowance(@terms.share) }
   if is_new or @place < least {
     @place = least
-    @was_moved_up = true
+    @is_out_of_phase = race.moves.count(lead => lead == race.lead) < 4
+    if not @is_out_of_phase { @place = @next_in_phase() }
+    race.moves.push(race.lead)
   }
 
   @turn = Turn { race: race.number, place: @place }
@@ -207,8 +211,8 @@ fn Client.serve(edit self, reason: Reason, edit race: Race, on_time: Int, now: I
     :floor => count_in(edit @floored, 1)
     :share => {
       @place += stride(@terms.share)
-      if @was_moved_up { @place = @next_in_phase() }
-      @was_moved_up = false
+      if @is_out_of_phase { @place = @next_in_phase() }
+      @is_out_of_phase = false
       if @turn.race == race.number {
         race.lead = max(race.lead, @turn.place)
         @last_lead = race.lead
