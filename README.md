@@ -72,7 +72,7 @@ A server only knows what it has been told, and takes that on trust. A client wit
 Reports can put a client back by share **without limit**, until a lull, which is a pull that serves nothing or empties the queue. That matters after a failover. A client that has had 60,000 more requests by share than an equal one gets only its floor here for the other's next 60,000, even if its other servers have since gone.
 
 ## Speed
-A call takes time that's logarithmic in the number of clients, and a pull takes that again for each client whose ceiling has just let it go or whose request has just fallen due. In bench/main.stet, a pull and a push together took about 0.2 µs with 10 busy clients, 0.4 µs with 1,000 and 0.9 µs with a million, at about 670 bytes a client.
+A call takes time that's logarithmic in the number of clients, and a pull takes that again for each client whose ceiling has just let it go or whose request has just fallen due. In bench/main.stet, a pull and a push together took about 0.2 µs with 10 busy clients, 0.5 µs with 1,000 and 1.5 µs with a million, at about 700 bytes a client.
 
 ## What's proved
 - If any request is due under its floor, and its client is under its ceiling, `pull` serves one of those, with the earliest deadline. (That's one turn of its floor after it's due, or at the latest after its ceiling lets it go.) Otherwise it serves the lowest share tag among the clients that are under their ceilings. It only says to wait if no request's ceiling tag has come, and only says `:empty` if nothing is waiting.

@@ -309,6 +309,7 @@ pub fn Queue.pull(edit self, now: MonotonicTime) -> Next<Client, Request> {
   }
 
   if next is not :serve(_) or @size == 0 { @scheduler.note_lull() }
+  if @scheduler.prefetch_next() is some(slot) { @lines.prefetch(slot) }
   next
 }
 

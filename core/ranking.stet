@@ -58,6 +58,7 @@ pub fn Ranking.set(edit self, slot: Size, key: i128?) {
   claim @size() == (old self).size() and @key(slot) == key
   claim every other in 0..@size() { other == slot or @key(other) == (old self).key(other) }
 
+  if @nodes[slot].key == key { return }
   @nodes[slot].key = key
   var at = slot
   loop {
@@ -67,6 +68,19 @@ pub fn Ranking.set(edit self, slot: Size, key: i128?) {
     winner = play_off(@nodes, at)
     if winner == @nodes[at].winner { return }
     @nodes[at].winner = winner
+    if at == 0 { return }
+    at = (at - 1) / 2
+  }
+}
+
+// Starts loading what `set` reads to change a slot's key.
+pub fn Ranking.prefetch(self, slot: Size) {
+  var at = slot
+  loop {
+    decreases at
+
+    @nodes.prefetch(2 * at + 1)
+    @nodes.prefetch(2 * at + 2)
     if at == 0 { return }
     at = (at - 1) / 2
   }

@@ -168,6 +168,15 @@ pub fn Scheduler.decide(edit self) -> Decision {
   :serve(slot, reason)
 }
 
+// Starts loading the client that's likely to go next, and returns its slot. Turns by share are
+// staggered, so with many clients it's seldom in the cache.
+pub fn Scheduler.prefetch_next(self) -> Size? {
+  (slot, _) = try @standings.choose()
+  @accounts.prefetch(slot)
+  @standings.by_share.prefetch(slot)
+  slot
+}
+
 fn Standings.has_missed_deadline(self, now: Time) -> Bool {
   @by_floor.first() is some(first) and first.key < now
 }
