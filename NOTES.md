@@ -17,7 +17,7 @@
 - A request gets its tags when it reaches the front of its client's line. A later report doesn't change them, so reports can't put it off forever. A change of profile tags it again.
 - Due requests go in the order of their deadlines, where the paper takes the most overdue. A deadline is one turn of the client's floor (a tenth of a second, at 10 a second) after the request is both due and under its ceiling. The ceiling is left out of that if the server is behind: when the request is tagged, no pull for a whole turn has found every deadline met.
 - A time that's earlier than one that the queue has been given counts as that later one. A `:wait` counts from the time that was passed.
-- A client is idle whenever its line is empty, however briefly, and saves up neither floor nor share. It keeps the turns that its ceiling has left it owed by share, but only if it's back before the share clock has moved on from its last turn, as it is if it misses no pull. A client's first request is due at once if it has a floor, and it starts with its whole burst.
+- A client is idle whenever its line is empty, however briefly, and saves up neither floor nor share. It keeps the turns that its ceiling has left it owed by share, but only if the share clock hasn't moved since its last turn by share, as when it's back by the next pull. A client's first request is due at once if it has a floor, and it starts with its whole burst.
 - As in the paper, a request can't use a turn of the floor from before it arrived. So a stall or an overload is made up only for the requests that waited through it. Their turns never expire, and they go before any request with a later deadline.
 - A client that its ceiling held back keeps the turn of its front request, and may make up one more by share. If its share is larger than any other that has had a request tagged since the last lull, including one that it had itself, it may make up as many as it gets in one turn of the next largest.
 - Clients' turns by share are staggered, so that a crowd's don't come in a row. Each has a phase, by the order in which they've had a request tagged since the last lull. A client that's new, or has lost turns, takes its first without waiting for its phase, and its second is put off by less than a turn. But only four may do that before the share clock moves, and the rest wait for their phases.

@@ -48,6 +48,7 @@ That prints `web 1, by floor` and then the others by share, with pauses before t
 - To be sure of its floor on a server that pulls at a steady pace, a client should keep two requests waiting, and any ceiling that it has needs a burst of at least 3.
 - In any `t` seconds, a client gets at most `rate × t + burst` requests. Make the burst at least 1 more than the rate gives between two pulls. With less, a late pull costs the client turns, which can take it below a floor that's near its ceiling.
 - Shares may be any distance apart. For as long as two clients are waiting and under their ceilings, they're served by share in proportion, to within five turns of the smaller share, unless reports have put one back.
+- A client needs no long line to get its share, only a request waiting at each pull. But if its ceiling is close to what its share gives, make its burst 8 or more. With a burst of 2, once a share as large as its own had been waiting too, a client lost up to 2% with a ceiling a fifth above its share, and up to 7% with one 4% above.
 - The queue doesn't know your server's speed, so keep the sum of the floors below it. Otherwise shares get nothing. Clients with long lines then divide the server in proportion to their floors, but those that send a request for each reply are served roughly in order of arrival.
 
 ## Several servers
@@ -78,7 +79,7 @@ A call takes time that's logarithmic in the number of clients, and a pull takes 
 - If any request is due under its floor, and its client is under its ceiling, `pull` serves one of those, with the earliest deadline. (That's one turn of its floor after it's due, or at the latest after its ceiling lets it go.) Otherwise it serves the lowest share tag among the clients that are under their ceilings. It only says to wait if no request's ceiling tag has come, and only says `:empty` if nothing is waiting.
 - Between any two requests that one queue serves for a client, the client gets no more than its ceiling gives in that time plus its burst. That holds through any sequence of calls, for as long as the client isn't removed and keeps the same ceiling.
 - Service by share, here or reported, is never charged to a client's floor. If the floor has a turn for a client by some time, its oldest request's floor tag is no later, whatever it's given by share and whatever the other clients do. That holds until it's served by floor, here or elsewhere, or is set again or removed. Service by share does count against the ceiling, which may hold that request back (see NOTES.md).
-- If the lowest share tag goes first, then of two clients that stay waiting and keep their shares, neither gets ahead by more than five turns of the smaller share. That holds whatever happened before and whatever the others do, if neither of the two has reported service elsewhere. It's proved of the share clock that makes the tags, and not through `Queue`'s calls.
+- If the lowest share tag goes first, then of two clients that stay waiting under their ceilings and keep their shares, neither gets ahead by more than five turns of the smaller share, give or take the rounding of a share. That holds whatever happened before and whatever the others do, if neither of the two has reported service elsewhere. It's proved of the share clock that makes the tags, and not through `Queue`'s calls.
 - Through any sequence of calls, a client's requests come out of `pull` or `remove_client` in the order that they were pushed. None is repeated, and any that hasn't come out is still waiting. `push` and `report` refuse only an unknown client.
 - A change of profile leaves a client as many requests ahead or behind under its floor and its ceiling, if it has one both before and after.
 
