@@ -30,5 +30,5 @@ pub fn Profile.has_floor_above_ceiling(self) -> Bool {
 // Why a request was served: it was due under its client's floor, or it was chosen by share.
 pub type Reason = floor | share
 
-// How many requests other servers have served for a client since its last report to this one.
+// How many units other servers have served for a client since its last report to this one.
 pub data Report { by_floor: u32 = 0, by_share: u32 = 0 }

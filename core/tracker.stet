@@ -1,7 +1,8 @@
 // The client's side of using several servers.
-import ./profile { Reason, Report }
+import ./profile { Count, Reason, Report }
 
-type Tally { by_floor: Size = 0, by_share: Size = 0 }
+// These are units, which a few million of the costliest requests would take past a Size.
+type Tally { by_floor: i128 = 0, by_share: i128 = 0 }
 
 pub type Tracker<Server: Key + Copy + Owned> {
   total: Tally,
@@ -11,10 +12,11 @@ pub type Tracker<Server: Key + Copy + Owned> {
 
 pub fn Tracker.new() -> Tracker<Server> { Tracker { total: Tally {}, known: Map() } }
 
-// Counts a request that a server has served, for the reason that it gave in its reply.
-pub fn Tracker.record(edit self, server: Server, reason: Reason) {
-  @known.get_or_insert(server, @total).add(reason)
-  @total.add(reason)
+// Counts a request that a server has served, with the reason and the cost that it gave in its
+// reply.
+pub fn Tracker.record(edit self, server: Server, reason: Reason, cost: Count = 1) {
+  @known.get_or_insert(server, @total).add(reason, cost)
+  @total.add(reason, cost)
 }
 
 // Returns what the other servers have served since the last report to this one. A server's first
@@ -35,9 +37,9 @@ pub fn Tracker.report_for(edit self, server: Server) -> Report {
 // served.
 pub fn Tracker.forget(edit self, server: Server) { _ = @known.swap_remove(server) }
 
-fn Tally.add(edit self, reason: Reason) {
+fn Tally.add(edit self, reason: Reason, cost: Count) {
   match reason {
-    :floor => @by_floor += 1
-    :share => @by_share += 1
+    :floor => @by_floor += cost
+    :share => @by_share += cost
   }
 }

@@ -29,26 +29,46 @@ test "what doesn't fit in a report goes in the next" {
   expect tracker.report_for("east") == Report { by_floor: 1, by_share: 2 }
 }
 
-type Server = east | west | north
-type Step = record(Server, Reason) | report_for(Server) | forget(Server)
+test "a report is in units" {
+  var tracker = Tracker<Text>.new()
+  _ = tracker.report_for("north")
+  tracker.record("east", :floor, cost: 30)
+  tracker.record("east", :share, cost: 7)
+  tracker.record("north", :share, cost: 5)
+  expect tracker.report_for("north") == Report { by_floor: 30, by_share: 7 }
+}
 
-test "a Tracker agrees with a list of what each server hasn't been told" (steps: List<Step>) {
-  var tracker = Tracker<Server>.new(), untold = Map<Server, List<Reason>>()
+test "the costliest requests are reported in full, however much has been served" {
+  var tracker = Tracker<Text>.new()
+  tracker.total = Tally { by_floor: i128(1) << 64, by_share: i128(1) << 64 }
+  _ = tracker.report_for("east")
+  for cost in [0xffff_ffff, 0xffff_ffff, 3] { tracker.record("west", :share, cost) }
+  for units in [0xffff_ffff, 0xffff_ffff, 3, 0] {
+    expect tracker.report_for("east") == Report { by_share: u32(units) }
+  }
+}
+
+type Server = east | west | north
+type Step = record(Server, Reason, Count) | report_for(Server) | forget(Server)
+
+test "a Tracker agrees with a count of what each server hasn't been told" (steps: List<Step>) {
+  var tracker = Tracker<Server>.new(), untold = Map<Server, Map<Reason, Int>>()
   for step in steps + Server.all.map(server => Step.report_for(server)) {
     match step {
-      :record(server, reason) => {
-        tracker.record(server, reason)
-        if not untold.has(server) { untold[server] = [] }
+      :record(server, reason, cost) => {
+        tracker.record(server, reason, cost)
+        if not untold.has(server) { untold[server] = Map() }
         for other in untold.keys() {
-          if other != server { untold[other].push(reason) }
+          if other != server { untold[other].get_or_insert(reason, 0) += cost }
         }
       }
       :report_for(server) => {
         report = tracker.report_for(server)
-        reasons = untold.get(server) else []
-        expect report.by_floor == reasons.count(reason => reason == :floor)
-        expect report.by_share == reasons.count(reason => reason == :share)
-        untold[server] = []
+        edit units = untold.get_or_insert(server, Map())
+        for (reason, told) in [(Reason.floor, report.by_floor), (Reason.share, report.by_share)] {
+          expect told == min(units.get_or_insert(reason, 0), 0xffff_ffff)
+          units[reason] -= told
+        }
       }
       :forget(server) => {
         tracker.forget(server)
