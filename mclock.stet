@@ -42,7 +42,12 @@ Problem is Shown {
   }
 }
 
-pub data Served<Client: Owned, Request: Owned> { client: Client, request: Request, reason: Reason }
+pub data Served<Client: Owned, Request: Owned> {
+  client: Client,
+  request: Request,
+  reason: Reason,
+  cost: Count = 1,
+}
 
 // `wait` means that every client with a request is at its ceiling. Pull again after that long, or
 // after the next `push` or `set_client` if that's sooner.
@@ -77,8 +82,25 @@ pub type Queue<Client: Key + Copy + Owned, Request: Owned> {
   claim every method except [pull] { @keeps_histories(old self) }
   claim every method except [set_client, remove_client] { @keeps_profiles(old self) }
 
-type Line<Client: Owned, Request: Owned> { client: Client, waiting: Deque<Waiting<Request>> }
-type Waiting<Request: Owned> { request: Request, arrival: Arrival }
+type Line<Client: Owned, Request: Owned> {
+  client: Client,
+  waiting: Deque<Waiting<Request>>,
+  cost: Int = 0,
+}
+  claim @cost == @waiting.items().sum(each => each.cost)
+
+type Waiting<Request: Owned> { request: Request, cost: Count, arrival: Arrival }
+
+fn Line.push(edit self, take waiting: Waiting<Request>) {
+  @cost += waiting.cost
+  @waiting.push_back(waiting)
+}
+
+fn Line.pop(edit self) -> Waiting<Request>? {
+  front = try @waiting.pop_front()
+  @cost -= front.cost
+  front
+}
 
 spec fn Line.fits(self, account: Account, now: Int) -> Bool {
   waiting = @waiting.items()
@@ -101,6 +123,9 @@ spec fn Queue.line(self, client: Client) -> [Waiting<Request>] {
 internal spec fn Queue.requests(self, client: Client) -> [Request] {
   @line(client).map(waiting => waiting.request)
 }
+
+// What each of those costs.
+spec fn Queue.costs(self, client: Client) -> [Count] { @line(client).map(waiting => waiting.cost) }
 
 // When each of a client's requests was served, if it has a ceiling, since that was last changed.
 internal spec fn Queue.served(self, client: Client) -> [Time] {
@@ -182,7 +207,7 @@ pub fn Queue.remove_client(edit self, client: Client) -> List<Request> fails Pro
   @scheduler.remove(slot)
   if slot < @lines.size { @slots[@lines[slot].client] = slot }
   @size -= line.waiting.size
-  while line.waiting.pop_front() is some(front) { requests.push(take front.request) }
+  while line.pop() is some(front) { requests.push(take front.request) }
   requests
 }
 
@@ -193,6 +218,14 @@ pub fn Queue.profile(self, client: Client) -> Profile? {
 
 // Returns how many requests a client has waiting, or none if there's no such client.
 pub fn Queue.waiting(self, client: Client) -> Size? { @lines[try @slots.get(client)].waiting.size }
+
+// Returns the total cost of a client's waiting requests, or none if there's no such client.
+pub fn Queue.waiting_cost(self, client: Client) -> Int? {
+  claim (result is none) == (@profile(client) is none)
+  claim if result is some(total) { total == @line(client).sum(waiting => waiting.cost) }
+
+  @lines[try @slots.get(client)].cost
+}
 
 // Charges a client for what other servers have given it. That applies to every request but the one
 // at the front of its line, so call it before you push the request that the report came with.
@@ -215,20 +248,26 @@ pub fn Queue.report(edit self, client: Client, report: Report, now: MonotonicTim
   @scheduler.report(slot, report)
 }
 
-// Adds a request at the back of its client's line.
-pub fn Queue.push(edit self, client: Client, take request: Request, now: MonotonicTime)
-    fails Problem {
+// Adds a request at the back of its client's line. Its cost is in the units that profiles count.
+pub fn Queue.push(
+  edit self,
+  client: Client,
+  take request: Request,
+  now: MonotonicTime,
+  cost: Count = 1,
+) fails Problem {
   claim fails == ((old self).profile(client) is none)
   claim @keeps_floor_turn(old self, client)
   claim if succeeds {
     identical(@requests(client), (old self).requests(client) + [request])
+      and @costs(client) == (old self).costs(client) + [cost]
   }
 
   claim every other: Client { other == client or @leaves_alone(old self, other) }
 
   slot = @slots.get(client) else fail :unknown_client
   @scheduler.advance(time_of(now))
-  @lines[slot].waiting.push_back(Waiting { request, arrival: @scheduler.arrival(slot) })
+  @lines[slot].push(Waiting { request, cost, arrival: @scheduler.arrival(slot) })
   @size += 1
   if @lines[slot].waiting.size == 1 {
     @lines[slot].offer_front(edit @scheduler, slot, was_idle: true)
@@ -289,6 +328,7 @@ pub fn Queue.pull(edit self, now: MonotonicTime) -> Next<Client, Request> {
   claim every client: Client {
     if result is :serve(served) and served.client == client {
       identical((old self).requests(client), [served.request] + @requests(client))
+        and (old self).costs(client) == [served.cost] + @costs(client)
     } else {
       @leaves_alone(old self, client)
     }
@@ -298,11 +338,12 @@ pub fn Queue.pull(edit self, now: MonotonicTime) -> Next<Client, Request> {
   prove every slot, line in @lines { line.fits(@scheduler.accounts[slot], @scheduler.now) }
   next: Next<Client, Request> = match @scheduler.decide() {
     :serve(slot, reason) => {
-      front = @lines[slot].waiting.pop_front() else panic("only a client with a request is chosen")
+      front = @lines[slot].pop() else panic("only a client with a request is chosen")
       @size -= 1
       @lines[slot].offer_front(edit @scheduler, slot, was_idle: false)
       prove @lines[slot].fits(@scheduler.accounts[slot], @scheduler.now)
-      :serve(Served { client: @lines[slot].client, request: take front.request, reason })
+      client = @lines[slot].client
+      :serve(Served { client, cost: front.cost, request: take front.request, reason })
     }
     :wait_until(tag) => :wait(time_until(tag, now))
     :empty => :empty

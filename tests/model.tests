@@ -19,7 +19,8 @@ type Change = all(Terms) | floor(Few) | ceiling(Few) | burst(Some) | share(Some)
 type Step =
   | set(Name, Change)
   | leave(Name)
-  | push(Name, Some)
+  // How many requests, and what each costs.
+  | push(Name, Some, Some)
   | report(Name, Few, Few)
   | pull(Some)
   | pause(Pause)
@@ -100,12 +101,13 @@ fn Turn.is_no_later(self, other: Turn) -> Bool {
   @race < other.race or (@race == other.race and @place <= other.place)
 }
 
+data Request { number: Int, cost: Int, arrival: Int }
+
 data Client {
   terms: Terms,
   floors: List<Setting>,
   ceilings: List<Setting>,
-  // Each waiting request's number and arrival.
-  line: List<(Int, Int)> = [],
+  line: List<Request> = [],
   // One for each request served here, counting service here.
   local: List<Stretch> = [],
   // One for each report, counting service everywhere.
@@ -136,7 +138,7 @@ fn Client.new(terms: Terms, now: Int) -> Client {
 
 // `on_time` is when a pull last found that no deadline had been missed.
 fn Client.tag_front(edit self, edit race: Race, on_time: Int, now: Int, was_idle: Bool = false) {
-  (_, arrival) = @line.first() else return
+  Request { arrival, .. } = @line.first() else return
   @floored.push(Stretch { start: arrival, count: 0 })
   @due = if @terms.floor > 0 { max(caught_up(@floored, @floors, now), arrival) } else { none }
   @allowed = if @terms.ceiling > 0 { caught_up(@local + @global, @ceilings, now) } else { 0 }
@@ -244,7 +246,8 @@ fn check_pull(
     }
     :serve(served) => {
       edit client = clients.get(served.client) else panic("a stranger was served")
-      expect served.request == client.line[0].0 and client.allowed <= now
+      expect served.request == client.line[0].number and served.cost == client.line[0].cost
+      expect client.allowed <= now
       expect (served.reason == :share) == due.is_empty()
       match served.reason {
         :floor => {
@@ -286,14 +289,14 @@ fn check_run(first: [Terms], steps: [Step]) {
           .set_terms(terms, edit race, on_time, now)
       }
       :leave(name) => if clients.swap_remove(name) is some(client) {
-        expect queue.remove_client(name) == client.line.map(entry => entry.0)
+        expect queue.remove_client(name) == client.line.map(request => request.number)
       }
-      :push(name, count) => if edit clients.get(name) is some(client) {
+      :push(name, count, cost) => if edit clients.get(name) is some(client) {
         now = max(now, given)
         for _ in 0..count {
           sent += 1
-          queue.push(name, sent, time)
-          client.line.push((sent, now))
+          queue.push(name, sent, time, cost)
+          client.line.push(Request { number: sent, cost, arrival: now })
           if client.line.size == 1 { client.tag_front(edit race, on_time, now, was_idle: true) }
         }
       }
@@ -314,13 +317,24 @@ fn check_run(first: [Terms], steps: [Step]) {
     expect queue.size == clients.values().sum(client => client.line.size)
     for name in Name.all {
       expect queue.waiting(name) == clients.get(name)?.line.size
+      expect queue.waiting_cost(name) == clients.get(name)?.line.sum(request => request.cost)
       expect queue.profile(name) == clients.get(name)?.terms.profile()
     }
   }
 }
 
+fn Step.without_cost(self) -> Step {
+  if self is :push(name, count, _) { :push(name, count, 1) } else { self }
+}
+
+// Costs can get pushes refused, so each run is also made without them.
+fn check_both_ways(first: [Terms], steps: [Step]) {
+  check_run(first, steps)
+  check_run(first, steps.map(step => step.without_cost()))
+}
+
 test "the queue keeps its rules at every step" (first: [Terms; 3], steps: List<Step>) {
-  check_run(first, steps + steps + steps)
+  check_both_ways(first, steps + steps + steps)
 }
 
 // Floors, and long waits under a ceiling, leave little to be chosen by share in the runs above.
@@ -335,5 +349,5 @@ fn Step.without_floors(self) -> Step {
 }
 
 test "the queue keeps its rules over a long run by share" (steps: [Step; 150]) {
-  check_run([plain; 3], steps.map(step => step.without_floors()))
+  check_both_ways([plain; 3], steps.map(step => step.without_floors()))
 }

@@ -38,9 +38,9 @@ pub fn Rig.change(edit self, client: Int, profile: Profile) {
 
 pub fn Rig.report(edit self, client: Int, report: Report) { @queue.report(client, report, @now) }
 
-pub fn Rig.send(edit self, client: Int, count: Int) {
+pub fn Rig.send(edit self, client: Int, count: Int, cost: Count = 1) {
   for _ in 0..count {
-    @queue.push(client, @sent[client], @now)
+    @queue.push(client, @sent[client], @now, cost)
     @sent[client] += 1
   }
 }
@@ -49,25 +49,25 @@ pub fn Rig.pull(edit self) -> Served<Int, Int>? {
   if @queue.pull(@now) is :serve(served) { served } else { none }
 }
 
-// Pulls `count` times, with `pause` after each, and returns how many requests each client got.
+// Pulls `count` times, with `pause` after each, and returns how many units each client got.
 pub fn Rig.serve(edit self, count: Int, pause: Duration = 1ms) -> List<Int> {
   var got = List.filled(@sent.size, 0)
   for _ in 0..count {
-    if @pull() is some(served) { got[served.client] += 1 }
+    if @pull() is some(served) { got[served.client] += served.cost }
     @now += pause
   }
 
   got
 }
 
-// The same, but a client sends another request each time that it's served, and so keeps the same
-// number waiting.
+// The same, but a client sends another request of the same cost each time that it's served, and so
+// keeps the same number waiting.
 pub fn Rig.serve_and_resend(edit self, count: Int, pause: Duration = 1ms) -> List<Int> {
   var got = List.filled(@sent.size, 0)
   for _ in 0..count {
     if @pull() is some(served) {
-      got[served.client] += 1
-      @send(served.client, 1)
+      got[served.client] += served.cost
+      @send(served.client, 1, served.cost)
     }
 
     @now += pause
