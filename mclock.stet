@@ -5,7 +5,8 @@ pub module
 
 import ./core/account { Account }
 import ./core/floor { Arrival }
-import ./core/pace { Time, parts_per_request }
+import ./core/limiter { Service }
+import ./core/pace { Time, parts_per_unit }
 import ./core/profile as terms
 import ./core/scheduler { Scheduler }
 import ./core/tracker
@@ -16,7 +17,7 @@ pub type Count = terms.Count
 // Make one with `Rate.per_second(n)`, `Rate.per_minute(n)` or `Rate.per_hour(n)`.
 pub type Rate = terms.Rate
 
-// A maximum rate, and the number of requests by which a client may exceed it.
+// A maximum rate, and the number of units by which a client may exceed it.
 pub type Ceiling = terms.Ceiling
 
 // What a client is entitled to.
@@ -31,13 +32,14 @@ pub type Report = terms.Report
 // A client that uses several servers keeps one of these, to work out its reports.
 pub type Tracker<Server: Key + Copy + Owned> = tracker.Tracker<Server>
 
-pub type Problem = unknown_client | floor_above_ceiling
+pub type Problem = unknown_client | floor_above_ceiling | cost_above_burst
 
 Problem is Shown {
   fn text(self) -> Text {
     match self {
       :unknown_client => "the queue has no such client"
       :floor_above_ceiling => "a client's floor can't be above its ceiling"
+      :cost_above_burst => "a request that costs more than its client's burst could never be served"
     }
   }
 }
@@ -74,6 +76,9 @@ pub type Queue<Client: Key + Copy + Owned, Request: Owned> {
     (@scheduler.accounts[slot].front is none) == (line.waiting.size == 0)
   }
 
+  // No request is too costly ever to be served, and the front one is tagged at its own cost.
+  claim every slot, line in @lines { line.is_affordable(@scheduler.accounts[slot]) }
+
   // However the floor has changed, nothing about a waiting request puts it off beyond its turn.
   claim every slot, line in @lines { line.fits(@scheduler.accounts[slot], @scheduler.now) }
 
@@ -108,6 +113,12 @@ spec fn Line.fits(self, account: Account, now: Int) -> Bool {
     and every each in waiting { account.floor.has_seen(each.arrival, now) }
 }
 
+spec fn Line.is_affordable(self, account: Account) -> Bool {
+  waiting = @waiting.items()
+  (waiting.size == 0 or account.front_cost() == waiting[0].cost)
+    and every each in waiting { not account.profile.has_burst_below(each.cost) }
+}
+
 // The time that the queue goes by, which is the latest that it has been given.
 internal spec fn Queue.time(self) -> Time { @scheduler.now }
 
@@ -127,8 +138,8 @@ internal spec fn Queue.requests(self, client: Client) -> [Request] {
 // What each of those costs.
 spec fn Queue.costs(self, client: Client) -> [Count] { @line(client).map(waiting => waiting.cost) }
 
-// When each of a client's requests was served, if it has a ceiling, since that was last changed.
-internal spec fn Queue.served(self, client: Client) -> [Time] {
+// The requests that were served for a client, if it has a ceiling, since that was last changed.
+internal spec fn Queue.served(self, client: Client) -> [Service] {
   if @account(client) is some(account) { account.served() } else { [] }
 }
 
@@ -172,7 +183,18 @@ pub fn Queue.new() -> Queue<Client, Request> {
 // Adds a client, or changes its profile from `now` on. Setting the same profile changes nothing.
 pub fn Queue.set_client(edit self, client: Client, profile: Profile, now: MonotonicTime)
     fails Problem {
-  claim fails == profile.has_floor_above_ceiling()
+  spec strands_a_request = any waiting in (old self).line(client) {
+    profile.ceiling is some(ceiling) and waiting.cost > ceiling.burst
+  }
+
+  claim if profile.has_floor_above_ceiling() {
+    fails :floor_above_ceiling
+  } else if strands_a_request {
+    fails :cost_above_burst
+  } else {
+    succeeds
+  }
+
   claim if succeeds { @profile(client) == profile } else { identical(self, old self) }
   claim identical(@line(client), (old self).line(client))
   claim every other: Client { other == client or @leaves_alone(old self, other) }
@@ -183,6 +205,7 @@ pub fn Queue.set_client(edit self, client: Client, profile: Profile, now: Monoto
   }
 
   if profile.has_floor_above_ceiling() { fail :floor_above_ceiling }
+  if @would_strand(client, profile) { fail :cost_above_burst }
   @scheduler.advance(time_of(now))
   slot = @slots.get(client) else {
     @slots[client] = @lines.size
@@ -194,6 +217,19 @@ pub fn Queue.set_client(edit self, client: Client, profile: Profile, now: Monoto
   if profile == @scheduler.accounts[slot].profile { return }
   @scheduler.set_profile(slot, profile)
   @lines[slot].offer_front(edit @scheduler, slot, was_idle: false)
+}
+
+// Whether a waiting request would cost more than this profile's burst.
+fn Queue.would_strand(self, client: Client, profile: Profile) -> Bool {
+  slot = @slots.get(client) else return false
+  burst = profile.ceiling?.burst else return false
+
+  // The line is only searched if the burst is new or lower.
+  if @scheduler.accounts[slot].profile.ceiling is some(before) and before.burst <= burst {
+    return false
+  }
+
+  @lines[slot].waiting.any(waiting => waiting.cost > burst)
 }
 
 // Forgets a client and what it has been given, and returns its waiting requests, oldest first.
@@ -256,7 +292,15 @@ pub fn Queue.push(
   now: MonotonicTime,
   cost: Count = 1,
 ) fails Problem {
-  claim fails == ((old self).profile(client) is none)
+  claim if (old self).profile(client) is none {
+    fails :unknown_client
+  } else if (old self).profile(client)?.ceiling is some(ceiling) and cost > ceiling.burst {
+    fails :cost_above_burst
+  } else {
+    succeeds
+  }
+
+  claim if fails { identical(self, old self) }
   claim @keeps_floor_turn(old self, client)
   claim if succeeds {
     identical(@requests(client), (old self).requests(client) + [request])
@@ -266,6 +310,7 @@ pub fn Queue.push(
   claim every other: Client { other == client or @leaves_alone(old self, other) }
 
   slot = @slots.get(client) else fail :unknown_client
+  if @scheduler.accounts[slot].profile.has_burst_below(cost) { fail :cost_above_burst }
   @scheduler.advance(time_of(now))
   @lines[slot].push(Waiting { request, cost, arrival: @scheduler.arrival(slot) })
   @size += 1
@@ -308,13 +353,14 @@ pub fn Queue.pull(edit self, now: MonotonicTime) -> Next<Client, Request> {
 
   // It's added to its client's history.
   claim if result is :serve(served) and @profile(served.client)?.ceiling is not none {
-    @served(served.client) == (old self).served(served.client) + [@time()]
+    @served(served.client)
+      == (old self).served(served.client) + [Service { time: @time(), cost: served.cost }]
   }
 
   // The floor is charged only for service by floor, and gives up only the turns from before the
   // next request arrived.
   claim if result is :serve(served) and (old self).account(served.client) is some(before) {
-    charged = before.floor.spent() + Int(served.reason == :floor) * parts_per_request
+    charged = before.floor.spent() + Int(served.reason == :floor) * parts_per_unit
     forfeited = @line(served.client).first()?.arrival.earned else charged
     before.profile.floor is none
       or @account(served.client)?.floor.spent() == max(charged, forfeited)
@@ -355,7 +401,12 @@ pub fn Queue.pull(edit self, now: MonotonicTime) -> Next<Client, Request> {
 }
 
 fn Line.offer_front(self, edit scheduler: Scheduler, slot: Size, was_idle: Bool) {
-  if @waiting.first() is some(front) { scheduler.offer(slot, front.arrival, was_idle) }
+  require slot < scheduler.accounts.size
+  proved require if @waiting.first() is some(front) {
+    not scheduler.accounts[slot].profile.has_burst_below(front.cost)
+  }
+
+  if @waiting.first() is some(front) { scheduler.offer(slot, front.arrival, front.cost, was_idle) }
 }
 
 fn time_of(time: MonotonicTime) -> Time { (time - MonotonicTime.distant_past()).micros() }

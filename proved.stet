@@ -1,6 +1,6 @@
 // Laws about several calls. This file is only here for its proofs, and users can't import it.
 import ./core/account { Account }
-import ./core/limiter { stays_under }
+import ./core/limiter { Service, stays_under }
 import ./core/pace { Time }
 import ./core/turns { ShareClock, Turns }
 import ./mclock { Ceiling, Count, Profile, Queue, Report, Served }
@@ -10,14 +10,14 @@ pub type Call =
   | set_client(Int, Profile, Time)
   | remove_client(Int)
   | report(Int, Report, Time)
-  | push(Int, Int, Time)
+  | push(Int, Int, Count, Time)
   | pull(Time)
 
 fn at(time: Time) -> MonotonicTime { MonotonicTime.distant_past() + time * 1us }
 
 fn Call.time(self) -> Time {
   match self {
-    :set_client(_, _, time) | :report(_, _, time) | :push(_, _, time) | :pull(time) => time
+    :set_client(_, _, time) | :report(_, _, time) | :push(_, _, _, time) | :pull(time) => time
     :remove_client(_) => 0
   }
 }
@@ -44,7 +44,7 @@ fn Call.make(self, edit queue: Queue<Int, Int>) -> Served<Int, Int>? {
     :set_client(client, profile, time) => queue.set_client(client, profile, at(time))
     :remove_client(client) => _ = queue.remove_client(client)
     :report(client, report, time) => queue.report(client, report, at(time))
-    :push(client, request, time) => queue.push(client, request, at(time))
+    :push(client, request, cost, time) => queue.push(client, request, at(time), cost)
     :pull(time) => if queue.pull(at(time)) is :serve(served) { return served }
   }
 
@@ -76,8 +76,8 @@ pub fn requests_come_out_once_and_in_order(
         if who == client { returned.append(requests) }
       }
       :report(who, report, time) => queue.report(who, report, at(time)) catch _ {}
-      :push(who, request, time) => {
-        queue.push(who, request, at(time)) catch _ { continue }
+      :push(who, request, cost, time) => {
+        queue.push(who, request, at(time), cost) catch _ { continue }
         if who == client { pushed.push(request) }
       }
       :pull(time) => if queue.pull(at(time)) is :serve(served) and served.client == client {
@@ -89,7 +89,7 @@ pub fn requests_come_out_once_and_in_order(
   Traffic { pushed, returned }
 }
 
-pub type ByShare = here(Time) | elsewhere(u32, Time)
+pub type ByShare = here(Count, Time) | elsewhere(u32, Time)
 
 // If a client's floor has a turn for it at `due`, then a request that has arrived by then is due by
 // then, however much the client is given by share in the meantime.
@@ -98,7 +98,9 @@ pub fn share_keeps_the_floor(
   edit clock: ShareClock,
   service: [ByShare],
   due: Time,
+  last_cost: Count,
 ) {
+  require not account.profile.has_burst_below(last_cost)
   spec has_turn = (old account.floor).allows(due)
 
   claim if has_turn { account.front?.floor is some(tag) and tag <= due }
@@ -107,8 +109,8 @@ pub fn share_keeps_the_floor(
     invariant if has_turn { account.floor.allows(due) }
 
     match each {
-      :here(now) => if now <= due {
-        account.stamp(edit clock, account.floor.arrival(now), was_idle: false, late_for: 0)
+      :here(cost, now) => if now <= due and not account.profile.has_burst_below(cost) {
+        account.stamp(edit clock, account.floor.arrival(now), cost, was_idle: false, late_for: 0)
         if account.front is some(tags) and tags.ceiling <= now {
           account.serve(edit clock, :share, now)
         }
@@ -117,28 +119,30 @@ pub fn share_keeps_the_floor(
     }
   }
 
-  account.stamp(edit clock, account.floor.arrival(due), was_idle: false, late_for: 0)
+  account.stamp(edit clock, account.floor.arrival(due), last_cost, was_idle: false, late_for: 0)
 }
 
-// The times at which a client has been served since its ceiling last changed.
-pub data History { ceiling: Ceiling?, times: List<Time> }
+// What a client has been served since its ceiling last changed.
+pub data History { ceiling: Ceiling?, served: List<Service> }
 
 // Whatever the calls, the requests that `pull` hands out for a client stay under its ceiling. The
 // history is kept here, from what a user sees.
 pub fn no_client_exceeds_its_ceiling(client: Int, calls: [Call]) -> History {
-  claim if result.ceiling is some(ceiling) { stays_under(ceiling, result.times) }
+  claim if result.ceiling is some(ceiling) { stays_under(ceiling, result.served) }
 
-  var queue = Queue<Int, Int>.new(), history = History { ceiling: none, times: [] }
+  var queue = Queue<Int, Int>.new(), history = History { ceiling: none, served: [] }
   var now: Time = 0
   for call in calls {
     invariant now == queue.time() and history.ceiling == queue.profile(client)?.ceiling
-    invariant if history.ceiling is not none { history.times == queue.served(client) }
+    invariant if history.ceiling is not none { history.served == queue.served(client) }
 
     served = call.make(edit queue) catch _ { continue }
     now = max(now, call.time())
     ceiling = call.ceiling_after(client, history.ceiling)
-    if ceiling != history.ceiling { history = History { ceiling, times: [] } }
-    if served?.client == client { history.times.push(now) }
+    if ceiling != history.ceiling { history = History { ceiling, served: [] } }
+    if served is some(next) and next.client == client {
+      history.served.push(Service { time: now, cost: next.cost })
+    }
   }
 
   history
@@ -149,7 +153,7 @@ fn Call.touches_floor(self, client: Int) -> Bool {
   match self {
     :set_client(who, _, _) | :remove_client(who) => who == client
     :report(who, report, _) => who == client and report.by_floor > 0
-    :push(_, _, _) | :pull(_) => false
+    :push(_, _, _, _) | :pull(_) => false
   }
 }
 

@@ -7,8 +7,8 @@ test "the law of order sees what's served and what's handed back" {
   var queue = Queue<Int, Int>.new()
   calls: List<Call> = [
     :set_client(7, Profile {}, 0),
-    :push(7, 1, 0),
-    :push(7, 2, 0),
+    :push(7, 1, 1, 0),
+    :push(7, 2, 9, 0),
     :pull(0),
     :remove_client(7),
   ]
@@ -20,13 +20,20 @@ test "the law of the ceiling sees when each request is served" {
   ceiling = Ceiling { rate: Rate.per_second(1), burst: 1 }
   calls: List<Call> = [
     :set_client(7, Profile { ceiling }, 5),
-    :push(7, 1, 5),
-    :push(7, 2, 5),
+    :push(7, 1, 1, 5),
+    :push(7, 2, 1, 5),
     :pull(0),
     :pull(second),
     :pull(2 * second),
   ]
-  expect no_client_exceeds_its_ceiling(7, calls) == History { ceiling, times: [5, 2 * second] }
+  served = [5, 2 * second].map(time => Service { time, cost: 1 })
+  expect no_client_exceeds_its_ceiling(7, calls) == History { ceiling, served }
+}
+
+test "the law of the ceiling sees what each request costs" {
+  ceiling = Ceiling { rate: Rate.per_second(1), burst: 3 }
+  calls: List<Call> = [:set_client(7, Profile { ceiling }, 5), :push(7, 1, 3, 5), :pull(5)]
+  expect no_client_exceeds_its_ceiling(7, calls).served == [Service { time: 5, cost: 3 }]
 }
 
 test "the law of the floor sees service by share, and then by floor" {

@@ -1,8 +1,8 @@
 // What one client has been given, and the tags that follow from that.
 import ./floor { Arrival, Floor }
-import ./limiter { Limiter, stays_under }
-import ./pace { Time, parts_per_request }
-import ./profile { Ceiling, Profile, Rate, Reason, Report }
+import ./limiter { Limiter, Service, stays_under }
+import ./pace { Time, parts_per_unit }
+import ./profile { Ceiling, Count, Profile, Rate, Reason, Report }
 import ./turns { ShareClock, Turns }
 
 // A request gets its tags when it reaches the front of its client's line.
@@ -15,6 +15,8 @@ pub data Tags {
   ceiling: i128,
   // Its turn on the ShareClock.
   share: i128,
+  // What its client will be charged for it.
+  cost: Count,
 }
 
 pub type Account {
@@ -27,7 +29,9 @@ pub type Account {
 }
   claim @floor.rate() == @profile.floor and @limiter?.ceiling == @profile.ceiling
   claim if @front is some(tags) { (tags.floor is none) == (@profile.floor is none) }
-  claim if @limiter is some(limiter) and @front is some(tags) { limiter.allows(tags.ceiling) }
+  claim if @limiter is some(limiter) and @front is some(tags) {
+    limiter.allows(tags.ceiling, tags.cost)
+  }
 
   // A request has one turn of its floor, from when it's due or at the latest from when it may go.
   claim if @front is some(tags) and tags.floor is some(due) and @profile.floor is some(rate) {
@@ -37,8 +41,8 @@ pub type Account {
   // However it has been called, the client has never been over its ceiling by more than its burst.
   claim if @profile.ceiling is some(ceiling) { stays_under(ceiling, @served()) }
 
-// When each request was served, if the client has a ceiling, since that was last changed.
-pub spec fn Account.served(self) -> [Time] {
+// The requests that were served, if the client has a ceiling, since that was last changed.
+pub spec fn Account.served(self) -> [Service] {
   if @limiter is some(limiter) { limiter.served } else { [] }
 }
 
@@ -55,6 +59,8 @@ pub spec fn Account.is_tagged_for(self, arrival: Arrival, now: Int) -> Bool {
   arrival.earned <= @floor.spent() and (tag <= now or not @floor.allows(tag - 1))
 }
 
+pub spec fn Account.front_cost(self) -> Count { @front?.cost else 1 }
+
 pub spec fn Account.deadline(self) -> i128 { @front?.deadline else 0 }
 
 pub spec fn Account.share_tag(self) -> i128 { @front?.share else 0 }
@@ -62,8 +68,7 @@ pub spec fn Account.share_tag(self) -> i128 { @front?.share else 0 }
 // Whether its floor has been charged for just this many more requests than in `before`.
 pub spec fn Account.floor_moved_by(self, before: Account, requests: Int) -> Bool {
   if before.floor.rate() is none { return @floor.rate() is none }
-  @floor.rate() is not none
-    and @floor.spent() == before.floor.spent() + requests * parts_per_request
+  @floor.rate() is not none and @floor.spent() == before.floor.spent() + requests * parts_per_unit
 }
 
 // Whether it's as far ahead or behind as in `before`, under a floor or a ceiling that both have.
@@ -95,9 +100,13 @@ pub fn Account.stamp(
   edit self,
   edit clock: ShareClock,
   arrival: Arrival,
+  cost: Count,
   was_idle: Bool,
   late_for: Int,
 ) {
+  proved require not @profile.has_burst_below(cost)
+  claim @front?.cost == cost
+
   // It's due as soon as it has arrived and the floor's turn has come.
   claim @front is some(tags) and (tags.floor is none) == (@profile.floor is none)
   claim if @front?.floor is some(due) {
@@ -108,12 +117,13 @@ pub fn Account.stamp(
   }
 
   floor = @floor.stamp(arrival)
-  ceiling = @limiter?.tag() else 0
+  ceiling = @limiter?.tag(cost) else 0
   @front = Tags {
     floor,
     deadline: deadline(@profile.floor, floor, ceiling, late_for) else 0,
     ceiling,
     share: clock.stamp(edit @turns, was_idle),
+    cost,
   }
 }
 
@@ -124,7 +134,7 @@ pub fn Account.stamp(
 // would always go first. But a server that's behind has to go by the floors alone, or that client
 // would wait for all the others to catch up.
 fn deadline(floor: Rate?, due: i128?, ceiling: i128, late_for: Int) -> i128? {
-  turn = parts_per_request / (try floor).per_day
+  turn = parts_per_unit / (try floor).per_day
   turn + if late_for > turn { try due } else { max(try due, ceiling) }
 }
 
@@ -134,10 +144,12 @@ pub fn Account.serve(edit self, edit clock: ShareClock, reason: Reason, now: Tim
   proved require @may_go(now)
   claim @floor_moved_by(old self, Int(reason == :floor))
   claim @profile == old @profile and @front is none
-  claim if @profile.ceiling is not none { @served() == (old self).served() + [now] }
+  claim if @profile.ceiling is not none {
+    @served() == (old self).served() + [Service { time: now, cost: (old self).front_cost() }]
+  }
 
   tags = @front.take() else panic("only a client with a request is served")
-  if edit @limiter is some(limiter) { limiter.serve(now) }
+  if edit @limiter is some(limiter) { limiter.serve(now, tags.cost) }
   match reason {
     :floor => @floor.charge(1)
     :share => clock.serve(edit @turns, tags.share)

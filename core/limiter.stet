@@ -1,6 +1,9 @@
 // Holds a client to its ceiling.
-import ./pace { Pace, Time, parts_per_request }
+import ./pace { Pace, Time, parts_per_unit }
 import ./profile { Ceiling, Count, Report }
+
+// A request that was served.
+pub data Service { time: Time, cost: Count }
 
 pub type Limiter {
   pub readonly ceiling: Ceiling,
@@ -10,28 +13,33 @@ pub type Limiter {
   // Counts other servers' too. It gives up unused turns only at a report, since until then they may
   // turn out to have been used elsewhere, and would be charged twice.
   everywhere: Pace,
-  // When each request was served here, since the ceiling was last changed.
-  pub readonly served: ProofOnly<List<Time>>,
+  // The requests that were served here since the ceiling was last changed.
+  pub readonly served: ProofOnly<List<Service>>,
 }
   claim stays_under(@ceiling, @served)
   claim @here.rate == @ceiling.rate and @everywhere.rate == @ceiling.rate
-  claim every i, time in @served {
+  claim every i, first in @served {
     @here.spent
-      >= @ceiling.rate.per_day * time + (@served.size - i + 1 - @ceiling.burst) * parts_per_request
+      >= @ceiling.rate.per_day * first.time
+        + (units(@served[i..]) + 1 - @ceiling.burst) * parts_per_unit
   }
 
-// From any request to any later one, the number beyond the burst is at most what the rate gives in
+spec fn units(served: [Service]) -> Int { served.sum(each => each.cost) }
+
+// From any request to any later one, the units beyond the burst are at most what the rate gives in
 // that time. A day has 86,400,000,000 microseconds.
-pub spec fn stays_under(ceiling: Ceiling, times: [Time]) -> Bool {
-  every last in 0..times.size {
+pub spec fn stays_under(ceiling: Ceiling, served: [Service]) -> Bool {
+  every last in 0..served.size {
     every first in 0..=last {
-      (last - first + 1 - ceiling.burst) * 86_400_000_000
-        <= ceiling.rate.per_day * (times[last] - times[first])
+      (units(served[first..last + 1]) - ceiling.burst) * 86_400_000_000
+        <= ceiling.rate.per_day * (served[last].time - served[first].time)
     }
   }
 }
 
-pub spec fn Limiter.allows(self, time: Int) -> Bool { @here.allows(time) }
+pub spec fn Limiter.allows(self, time: Int, cost: Int) -> Bool {
+  cost <= @ceiling.burst and @here.allows(time, cost)
+}
 
 // Whether the client is as far ahead or behind as in `before`, both here and in total.
 pub spec fn Limiter.is_level_with(self, before: Limiter, now: Int) -> Bool {
@@ -47,21 +55,21 @@ pub fn Limiter.new(ceiling: Ceiling) -> Limiter {
   }
 }
 
-// Returns the time from which the next request may be served.
-pub fn Limiter.tag(self) -> i128 {
-  claim @allows(result)
+// Returns the time from which a request of this cost may be served.
+pub fn Limiter.tag(self, cost: Count) -> i128 {
+  claim if cost <= @ceiling.burst { @allows(result, cost) }
 
-  max(@here.tag(), @everywhere.tag())
+  max(@here.tag(cost), @everywhere.tag(cost))
 }
 
-pub fn Limiter.serve(edit self, now: Time) {
-  proved require @allows(now)
-  claim @served == old @served + [now] and @ceiling == old @ceiling
+pub fn Limiter.serve(edit self, now: Time, cost: Count) {
+  proved require @allows(now, cost)
+  claim @served == old @served + [Service { time: now, cost }] and @ceiling == old @ceiling
 
-  @served = proof_only(@served + [now])
+  @served = proof_only(@served + [Service { time: now, cost }])
   @here.forfeit(now, keep: @ceiling.burst)
-  @here.charge(1)
-  @everywhere.charge(1)
+  @here.charge(u32(cost))
+  @everywhere.charge(u32(cost))
 }
 
 pub fn Limiter.report(edit self, report: Report, now: Time) {

@@ -27,6 +27,11 @@ pub fn Profile.has_floor_above_ceiling(self) -> Bool {
   @floor is some(floor) and @ceiling is some(ceiling) and floor.per_day > ceiling.rate.per_day
 }
 
+// Whether a request of this cost could never be served under its ceiling.
+pub fn Profile.has_burst_below(self, cost: Count) -> Bool {
+  @ceiling is some(ceiling) and ceiling.burst < cost
+}
+
 // Why a request was served: it was due under its client's floor, or it was chosen by share.
 pub type Reason = floor | share
 

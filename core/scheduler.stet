@@ -2,8 +2,9 @@
 // at the front of its line.
 import ./account { Account, Tags }
 import ./floor { Arrival }
+import ./limiter { Service }
 import ./pace { Time }
-import ./profile { Profile, Reason, Report }
+import ./profile { Count, Profile, Reason, Report }
 import ./ranking { Ranking, one_key_fewer }
 import ./turns { ShareClock }
 
@@ -91,19 +92,20 @@ pub fn Scheduler.arrival(self, slot: Size) -> Arrival {
 }
 
 // Takes the request that has reached the front of a client's line.
-pub fn Scheduler.offer(edit self, slot: Size, arrival: Arrival, was_idle: Bool) {
+pub fn Scheduler.offer(edit self, slot: Size, arrival: Arrival, cost: Count, was_idle: Bool) {
   require slot < @accounts.size
+  proved require not @accounts[slot].profile.has_burst_below(cost)
 
   claim @now == old @now and @accounts.size == (old @accounts).size
   claim every other, account in old @accounts {
     other == slot or identical(@accounts[other], account)
   }
 
-  claim @accounts[slot].front is not none
+  claim @accounts[slot].front?.cost == cost
   claim if arrival.time <= @now { @accounts[slot].is_tagged_for(arrival, @now) }
   claim @accounts[slot].floor.earns_like((old @accounts)[slot].floor)
 
-  @accounts[slot].stamp(edit @share_clock, arrival, was_idle, late_for: @now - @last_on_time)
+  @accounts[slot].stamp(edit @share_clock, arrival, cost, was_idle, late_for: @now - @last_on_time)
   @standings.place(slot, @accounts[slot].front, @now)
 }
 
@@ -141,7 +143,8 @@ pub fn Scheduler.decide(edit self) -> Decision {
 
   // Whatever is served is counted against its client's ceiling.
   claim if result is :serve(slot, _) and before[slot].profile.ceiling is not none {
-    @accounts[slot].served() == before[slot].served() + [@now]
+    @accounts[slot].served()
+      == before[slot].served() + [Service { time: @now, cost: before[slot].front_cost() }]
   }
 
   // Only the client that's served changes.

@@ -1,6 +1,6 @@
 // Requests that cost more than one unit.
-import mclock { Profile, Served }
-import ./rig { Rig }
+import mclock { Count, Profile, Rate, Served }
+import ./rig { Rig, at_most }
 
 const most = 0xffff_ffff
 
@@ -20,4 +20,92 @@ test "a line has a total cost as well as a count" {
   expect rig.queue.waiting_cost(1) == 0 and rig.queue.waiting_cost(2) is none
   expect rig.serve(1) == [most, 0] and rig.queue.waiting_cost(0) == 2 * most
   expect rig.queue.remove_client(0) == [1, 2] and rig.queue.waiting_cost(0) is none
+}
+
+const capped = Profile { ceiling: at_most(100, burst: 50) }
+
+test "a request waits until its ceiling allows its whole cost, and holds up nobody else" {
+  var rig = Rig.new([capped, Profile {}])
+  for cost in [30, 30, 5, 50] { rig.send(0, 1, cost) }
+  expect rig.queue.waiting(0) == 4 and rig.queue.waiting_cost(0) == 115
+  expect rig.serve(1, pause: 0s) == [30, 0] and rig.queue.waiting_cost(0) == 85
+  expect rig.queue.pull(rig.now) == :wait(100ms)
+  rig.now += 10ms
+  rig.send(1, 1)
+  expect rig.serve(1, pause: 90ms) == [0, 1]
+  expect rig.serve(1, pause: 0s) == [30, 0] and rig.queue.pull(rig.now) == :wait(50ms)
+  rig.now += 50ms
+  expect rig.serve(1, pause: 0s) == [5, 0] and rig.queue.pull(rig.now) == :wait(500ms)
+  rig.now += 500ms
+  expect rig.serve(1) == [50, 0]
+}
+
+test "neither a push nor a profile can leave a request above its client's burst" {
+  var rig = Rig.new([capped, Profile {}])
+  expect rig.send(0, 1, cost: 51) fails :cost_above_burst
+  expect rig.queue.size == 0 and rig.queue.waiting_cost(0) == 0
+  for cost in [1, 50] { rig.send(0, 1, cost) }
+  expect rig.change(0, Profile { ceiling: at_most(100, burst: 49) }) fails :cost_above_burst
+  expect rig.queue.profile(0) == capped
+  rig.change(0, Profile { ceiling: at_most(10, burst: 50) })
+  expect rig.serve(1, pause: 0s) == [1, 0] and rig.queue.pull(rig.now) == :wait(100ms)
+  rig.now += 100ms
+  expect rig.serve(1) == [50, 0]
+  rig.change(0, Profile { ceiling: at_most(10, burst: 49) })
+
+  rig.send(1, 1, cost: most)
+  expect rig.change(1, Profile { ceiling: at_most(100, burst: 1_000) }) fails :cost_above_burst
+}
+
+test "the other refusals come first, and a refusal doesn't move the queue's time" {
+  var rig = Rig.new([capped])
+  rig.send(0, 2, cost: 50)
+  expect rig.serve(1, pause: 0s) == [50]
+
+  later = rig.now + 1h
+  small = Profile { ceiling: at_most(100, burst: 1) }
+  impossible = Profile { ..small, floor: Rate.per_second(101) }
+  expect rig.queue.push(1, 0, later, cost: 51) fails :unknown_client
+  expect rig.queue.push(0, 0, later, cost: 51) fails :cost_above_burst
+  expect rig.queue.set_client(0, impossible, later) fails :floor_above_ceiling
+  expect rig.queue.set_client(0, small, later) fails :cost_above_burst
+  expect rig.queue.pull(rig.now) == :wait(500ms)
+}
+
+test "a new ceiling leaves a client as many units short of its next request" {
+  var rig = Rig.new([capped])
+  rig.send(0, 2, cost: 40)
+  expect rig.serve(1, pause: 100ms) == [40]
+  rig.change(0, Profile { ceiling: at_most(10, burst: each(40, 500)) })
+  expect rig.queue.pull(rig.now) == :wait(2s)
+}
+
+type Millis = Int where 0 <= it <= 2_000
+
+// It counts in millionths of a unit, and doesn't depend on the rules that model.tests shares with
+// the code.
+test "an idle server gives each request as soon as the ceiling and the burst allow, and no sooner" (
+  rate: Count,
+  burst: Count,
+  requests: List<(Count, Millis)>,
+) {
+  var rig = Rig.new([Profile { ceiling: at_most(rate, burst) }])
+  full = i128(burst) * 1_000_000
+  var allowed = full
+  for (size, rest) in requests {
+    cost = 1 + (size - 1) % burst
+    needed = i128(cost) * 1_000_000
+    rig.now += rest * 1ms
+    allowed = min(allowed + i128(rate) * rest * 1_000, full)
+    rig.send(0, 1, cost)
+    if allowed < needed {
+      :wait(delay) = rig.queue.pull(rig.now) else panic("the ceiling was exceeded")
+      rig.now += delay
+      allowed += i128(rate) * delay.micros()
+      expect needed <= allowed < needed + rate
+    }
+
+    expect rig.serve(1, pause: 0s) == [cost]
+    allowed = min(allowed, full) - needed
+  }
 }

@@ -9,7 +9,7 @@ type Few = Int where 0 <= it <= 7
 type Some = Int where 1 <= it <= 4
 type Pause = Int where -second <= it <= 2 * second
 
-// Rates are in requests a second, and 0 is none.
+// Rates are in units a second, and 0 is none.
 data Terms { floor: Few, ceiling: Few, burst: Some, share: Some }
 
 const plain = Terms { floor: 0, ceiling: 0, burst: 1, share: 1 }
@@ -34,6 +34,8 @@ fn Terms.profile(self) -> Profile {
   }
 }
 
+fn Terms.refuses(self, cost: Int) -> Bool { @ceiling > 0 and cost > @burst }
+
 fn Terms.after(self, change: Change) -> Terms {
   match change {
     :all(terms) => terms
@@ -44,7 +46,7 @@ fn Terms.after(self, change: Change) -> Terms {
   }
 }
 
-// How many requests a client has had from some time on, beyond any burst that it was allowed then.
+// How many units a client has had from some time on, beyond any burst that it was allowed then.
 data Stretch { start: Int, count: Int }
 
 fn count_in(edit stretches: List<Stretch>, count: Int) {
@@ -54,7 +56,7 @@ fn count_in(edit stretches: List<Stretch>, count: Int) {
 // A rate that a floor or a ceiling was given, and when.
 data Setting { time: Int, rate: Int }
 
-// How many millionths of a request the settings have given from `start` to `now`.
+// How many millionths of a unit the settings have given from `start` to `now`.
 fn given_since(settings: [Setting], start: Int, now: Int) -> Int {
   var given = 0
   for at, setting in settings {
@@ -138,10 +140,14 @@ fn Client.new(terms: Terms, now: Int) -> Client {
 
 // `on_time` is when a pull last found that no deadline had been missed.
 fn Client.tag_front(edit self, edit race: Race, on_time: Int, now: Int, was_idle: Bool = false) {
-  Request { arrival, .. } = @line.first() else return
+  Request { cost, arrival, .. } = @line.first() else return
   @floored.push(Stretch { start: arrival, count: 0 })
   @due = if @terms.floor > 0 { max(caught_up(@floored, @floors, now), arrival) } else { none }
-  @allowed = if @terms.ceiling > 0 { caught_up(@local + @global, @ceilings, now) } else { 0 }
+
+  // Its ceiling has to allow all of its units, and not just the first.
+  var capped = @local + @global
+  count_in(edit capped, cost - 1)
+  @allowed = if @terms.ceiling > 0 { caught_up(capped, @ceilings, now) } else { 0 }
   if @due is some(due) {
     period = second / @terms.floor
     @deadline = due + period
@@ -205,10 +211,10 @@ fn Client.next_in_phase(self) -> i128 {
 }
 
 fn Client.serve(edit self, reason: Reason, edit race: Race, on_time: Int, now: Int) {
-  _ = @line.remove(0)
+  cost = @line.remove(0).cost
   @local.push(Stretch { start: now, count: 1 - @terms.burst })
-  count_in(edit @local, 1)
-  count_in(edit @global, 1)
+  count_in(edit @local, cost)
+  count_in(edit @global, cost)
   match reason {
     :floor => count_in(edit @floored, 1)
     :share => {
@@ -283,6 +289,11 @@ fn check_run(first: [Terms], steps: [Step]) {
           continue
         }
 
+        if clients.get(name) is some(client) and client.line.any(each => terms.refuses(each.cost)) {
+          expect queue.set_client(name, terms.profile(), time) fails :cost_above_burst
+          continue
+        }
+
         now = max(now, given)
         queue.set_client(name, terms.profile(), time)
         clients.get_or_insert(name, Client.new(terms, now))
@@ -292,6 +303,11 @@ fn check_run(first: [Terms], steps: [Step]) {
         expect queue.remove_client(name) == client.line.map(request => request.number)
       }
       :push(name, count, cost) => if edit clients.get(name) is some(client) {
+        if client.terms.refuses(cost) {
+          expect queue.push(name, 0, time, cost) fails :cost_above_burst
+          continue
+        }
+
         now = max(now, given)
         for _ in 0..count {
           sent += 1
