@@ -357,10 +357,10 @@ pub fn Queue.pull(edit self, now: MonotonicTime) -> Next<Client, Request> {
       == (old self).served(served.client) + [Service { time: @time(), cost: served.cost }]
   }
 
-  // The floor is charged only for service by floor, and gives up only the turns from before the
-  // next request arrived.
+  // The floor is charged the whole cost of service by floor and nothing else, and gives up only the
+  // turns from before the next request arrived.
   claim if result is :serve(served) and (old self).account(served.client) is some(before) {
-    charged = before.floor.spent() + Int(served.reason == :floor) * parts_per_unit
+    charged = before.floor.spent() + Int(served.reason == :floor) * served.cost * parts_per_unit
     forfeited = @line(served.client).first()?.arrival.earned else charged
     before.profile.floor is none
       or @account(served.client)?.floor.spent() == max(charged, forfeited)

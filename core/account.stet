@@ -35,7 +35,7 @@ pub type Account {
 
   // A request has one turn of its floor, from when it's due or at the latest from when it may go.
   claim if @front is some(tags) and tags.floor is some(due) and @profile.floor is some(rate) {
-    due <= tags.deadline - 86_400_000_000 / rate.per_day <= max(due, tags.ceiling)
+    due <= tags.deadline - tags.cost * 86_400_000_000 / rate.per_day <= max(due, tags.ceiling)
   }
 
   // However it has been called, the client has never been over its ceiling by more than its burst.
@@ -65,10 +65,10 @@ pub spec fn Account.deadline(self) -> i128 { @front?.deadline else 0 }
 
 pub spec fn Account.share_tag(self) -> i128 { @front?.share else 0 }
 
-// Whether its floor has been charged for just this many more requests than in `before`.
-pub spec fn Account.floor_moved_by(self, before: Account, requests: Int) -> Bool {
+// Whether its floor has been charged for just this many more units than in `before`.
+pub spec fn Account.floor_moved_by(self, before: Account, units: Int) -> Bool {
   if before.floor.rate() is none { return @floor.rate() is none }
-  @floor.rate() is not none and @floor.spent() == before.floor.spent() + requests * parts_per_unit
+  @floor.rate() is not none and @floor.spent() == before.floor.spent() + units * parts_per_unit
 }
 
 // Whether it's as far ahead or behind as in `before`, under a floor or a ceiling that both have.
@@ -120,21 +120,22 @@ pub fn Account.stamp(
   ceiling = @limiter?.tag(cost) else 0
   @front = Tags {
     floor,
-    deadline: deadline(@profile.floor, floor, ceiling, late_for) else 0,
+    deadline: deadline(@profile.floor, floor, ceiling, cost, late_for) else 0,
     ceiling,
     share: clock.stamp(edit @turns, was_idle),
     cost,
   }
 }
 
-// A request should be served within one turn of its floor. The paper serves the most overdue first,
-// so that a crowd of slow floors can go in a row, and hold up a fast one for many of its turns.
+// A request should be served within one turn of its floor, which is the time that the floor takes
+// to give its cost. The paper serves the most overdue first, so that a crowd of slow floors can go
+// in a row, and hold up a fast one for many of its turns.
 //
 // The turn starts once the ceiling lets the request go, or a client that its ceiling keeps overdue
 // would always go first. But a server that's behind has to go by the floors alone, or that client
 // would wait for all the others to catch up.
-fn deadline(floor: Rate?, due: i128?, ceiling: i128, late_for: Int) -> i128? {
-  turn = parts_per_unit / (try floor).per_day
+fn deadline(floor: Rate?, due: i128?, ceiling: i128, cost: Count, late_for: Int) -> i128? {
+  turn = i128(cost) * parts_per_unit / (try floor).per_day
   turn + if late_for > turn { try due } else { max(try due, ceiling) }
 }
 
@@ -142,7 +143,7 @@ fn deadline(floor: Rate?, due: i128?, ceiling: i128, late_for: Int) -> i128? {
 // and then refunds those that were served by share, which comes to the same.
 pub fn Account.serve(edit self, edit clock: ShareClock, reason: Reason, now: Time) {
   proved require @may_go(now)
-  claim @floor_moved_by(old self, Int(reason == :floor))
+  claim @floor_moved_by(old self, Int(reason == :floor) * (old self).front_cost())
   claim @profile == old @profile and @front is none
   claim if @profile.ceiling is not none {
     @served() == (old self).served() + [Service { time: now, cost: (old self).front_cost() }]
@@ -151,7 +152,7 @@ pub fn Account.serve(edit self, edit clock: ShareClock, reason: Reason, now: Tim
   tags = @front.take() else panic("only a client with a request is served")
   if edit @limiter is some(limiter) { limiter.serve(now, tags.cost) }
   match reason {
-    :floor => @floor.charge(1)
+    :floor => @floor.charge(u32(tags.cost))
     :share => clock.serve(edit @turns, tags.share)
   }
 }

@@ -46,7 +46,8 @@ pub fn Floor.arrival(self, now: Time) -> Arrival {
   Arrival { time: now, earned: @earned(now) }
 }
 
-// Returns when the request that has reached the front is due, if there's a floor.
+// Returns when the request that has reached the front is due, if there's a floor. Its own cost
+// doesn't come into that, and is paid for after it's served.
 pub fn Floor.stamp(edit self, arrival: Arrival) -> i128? {
   edit pace = @pace else return none
 
@@ -55,11 +56,11 @@ pub fn Floor.stamp(edit self, arrival: Arrival) -> i128? {
   max(pace.tag(), arrival.time)
 }
 
-pub fn Floor.charge(edit self, requests: u32) {
-  if edit @pace is some(pace) { pace.charge(requests) }
+pub fn Floor.charge(edit self, units: u32) {
+  if edit @pace is some(pace) { pace.charge(units) }
 }
 
-// Leaves the client as many requests ahead or behind as it is at `now`.
+// Leaves the client as many units ahead or behind as it is at `now`.
 pub fn Floor.set_rate(edit self, rate: Rate?, now: Time) {
   claim @rate() == rate and @given(now) == (old self).given(now)
   claim if rate is not none {

@@ -1,4 +1,4 @@
-// What a client is entitled to.
+// What a client is entitled to. Everything is counted in units, which are what requests cost.
 
 pub type Count = Int where 1 <= it <= 0xffff_ffff
 
@@ -6,11 +6,11 @@ pub type Rate { pub readonly per_day: Int } where 1 <= per_day <= 0xffff_ffff * 
 
 pub Rate is Equal
 
-pub fn Rate.per_second(requests: Count) -> Rate { Rate { per_day: requests * 86_400 } }
+pub fn Rate.per_second(units: Count) -> Rate { Rate { per_day: units * 86_400 } }
 
-pub fn Rate.per_minute(requests: Count) -> Rate { Rate { per_day: requests * 1_440 } }
+pub fn Rate.per_minute(units: Count) -> Rate { Rate { per_day: units * 1_440 } }
 
-pub fn Rate.per_hour(requests: Count) -> Rate { Rate { per_day: requests * 24 } }
+pub fn Rate.per_hour(units: Count) -> Rate { Rate { per_day: units * 24 } }
 
 // In any stretch of time, the client gets at most what `rate` gives in that time, plus `burst`.
 pub data Ceiling { rate: Rate, burst: Count }

@@ -153,7 +153,7 @@ pub fn Scheduler.decide(edit self) -> Decision {
     if result is :serve(chosen, reason) and chosen == slot {
       @accounts[slot].front is none
         and @accounts[slot].profile == account.profile
-        and @accounts[slot].floor_moved_by(account, Int(reason == :floor))
+        and @accounts[slot].floor_moved_by(account, Int(reason == :floor) * account.front_cost())
         and @accounts[slot].floor.earns_like(account.floor)
     } else {
       identical(@accounts[slot], account)

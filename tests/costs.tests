@@ -1,5 +1,5 @@
 // Requests that cost more than one unit.
-import mclock { Count, Profile, Rate, Served }
+import mclock { Ceiling, Count, Profile, Rate, Served }
 import ./rig { Rig, at_most }
 
 const most = 0xffff_ffff
@@ -108,4 +108,39 @@ test "an idle server gives each request as soon as the ceiling and the burst all
     expect rig.serve(1, pause: 0s) == [cost]
     allowed = min(allowed, full) - needed
   }
+}
+
+test "a request is due whatever its cost, and only service by floor is charged to the floor" {
+  var rig = Rig.new([Profile { floor: Rate.per_second(100) }])
+  for cost in [50, 10, 10] { rig.send(0, 1, cost) }
+  expect rig.pull() == Served { client: 0, request: 0, reason: :floor, cost: 50 }
+  rig.now += 499ms
+  expect rig.pull() == Served { client: 0, request: 1, reason: :share, cost: 10 }
+  rig.now += 1ms
+  expect rig.pull() == Served { client: 0, request: 2, reason: :floor, cost: 10 }
+}
+
+test "a deadline leaves the time that the floor takes to give the request's cost" {
+  (cost, first) = each((50, 1), (5, 0))
+  var rig = Rig.new([100, 10].map(floor => Profile { floor: Rate.per_second(floor) }))
+  rig.send(0, 1, cost)
+  rig.send(1, 1)
+  expect rig.pull()?.client == first
+}
+
+test "a client gets its floor beside much costlier requests, or much cheaper ones" {
+  costs: [Count; 2] = each([1, 100], [100, 1])
+  var rig = Rig.new([Profile { floor: Rate.per_second(200) }, Profile { share: 1_000_000 }])
+  rig.send(0, 100, costs[0])
+  rig.send(1, 2, costs[1])
+  expect (rig.work(100s, (client, _) => costs[client])[0] - 20_000).abs() <= 300
+}
+
+test "the costliest requests work under the slowest rates, at the end of time" {
+  rate = Rate.per_hour(1)
+  profile = Profile { floor: rate, ceiling: Ceiling { rate, burst: most } }
+  var rig = Rig.starting_at(MonotonicTime.distant_future(), [profile])
+  rig.send(0, 2, cost: most)
+  expect rig.pull() == Served { client: 0, request: 0, reason: :floor, cost: most }
+  expect rig.queue.pull(rig.now) == :wait((1 << 60) * 1us)
 }

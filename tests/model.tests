@@ -149,7 +149,7 @@ fn Client.tag_front(edit self, edit race: Race, on_time: Int, now: Int, was_idle
   count_in(edit capped, cost - 1)
   @allowed = if @terms.ceiling > 0 { caught_up(capped, @ceilings, now) } else { 0 }
   if @due is some(due) {
-    period = second / @terms.floor
+    period = cost * second / @terms.floor
     @deadline = due + period
     if on_time + period >= now { @deadline = max(@deadline, @allowed + period) }
   }
@@ -216,7 +216,7 @@ fn Client.serve(edit self, reason: Reason, edit race: Race, on_time: Int, now: I
   count_in(edit @local, cost)
   count_in(edit @global, cost)
   match reason {
-    :floor => count_in(edit @floored, 1)
+    :floor => count_in(edit @floored, cost)
     :share => {
       @place += stride(@terms.share)
       if @is_out_of_phase { @place = @next_in_phase() }

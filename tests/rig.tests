@@ -85,3 +85,24 @@ pub fn Rig.due(self, client: Int) -> Int {
 
   count
 }
+
+// For `time`, the server takes a millisecond for each unit, and pulls when it's free or a wait
+// ends. Straight after each request is served, its client sends another, whose cost is `cost_of`
+// the client and that request's number. Returns how many units each client got.
+pub fn Rig.work(edit self, time: Duration, cost_of: fn(Int, Int) -> Count) -> List<Int> {
+  end = @now + time
+  var got = List.filled(@sent.size, 0)
+  while @now < end {
+    match @queue.pull(@now) {
+      :serve(served) => {
+        got[served.client] += served.cost
+        @send(served.client, 1, cost_of(served.client, @sent[served.client]))
+        @now += served.cost * 1ms
+      }
+      :wait(delay) => @now += delay
+      :empty => @now = end
+    }
+  }
+
+  got
+}
