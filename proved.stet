@@ -202,8 +202,8 @@ fn Rival.make(edit self, edit clock: ShareClock, move: Move) {
   }
 
   match move {
-    :stamp(was_idle) => @tag = clock.stamp(edit @turns, was_idle)
-    :serve => if @tag.take() is some(tag) { clock.serve(edit @turns, tag) }
+    :stamp(was_idle) => @tag = clock.stamp(edit @turns, 1, was_idle)
+    :serve => if @tag.take() is some(tag) { clock.serve(edit @turns, tag, 1) }
     :set_share(share) => {
       @tag = none
       clock.set_share(edit @turns, share)

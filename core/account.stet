@@ -122,7 +122,7 @@ pub fn Account.stamp(
     floor,
     deadline: deadline(@profile.floor, floor, ceiling, cost, late_for) else 0,
     ceiling,
-    share: clock.stamp(edit @turns, was_idle),
+    share: clock.stamp(edit @turns, cost, was_idle),
     cost,
   }
 }
@@ -153,7 +153,7 @@ pub fn Account.serve(edit self, edit clock: ShareClock, reason: Reason, now: Tim
   if edit @limiter is some(limiter) { limiter.serve(now, tags.cost) }
   match reason {
     :floor => @floor.charge(u32(tags.cost))
-    :share => clock.serve(edit @turns, tags.share)
+    :share => clock.serve(edit @turns, tags.share, tags.cost)
   }
 }
 

@@ -1,5 +1,6 @@
 // Share tags, which are times on a virtual clock that moves only as requests are served by share.
-// Each such request moves its client's tag on by a step that's inversely proportional to its share.
+// Each such request moves its client's tag on by a turn, which is a step for each unit of its cost.
+// A step is inversely proportional to the client's share.
 import ./profile { Count }
 
 // The step of a share of 1. Everyday shares divide it exactly, and any other is off by less than
@@ -29,7 +30,7 @@ pub type ShareClock {
 pub type Turns {
   pub readonly step: Int,
   pub readonly next: i128,
-  // How far into each of its steps its turns fall, in parts of 2^32.
+  // How far into each of its turns its tags fall, in parts of 2^32.
   phase: u32 = 0,
   // It has been moved up, and takes its next turn before it moves to its phase.
   pub readonly is_out_of_phase: Bool = false,
@@ -54,8 +55,8 @@ fn ShareClock.starting_at(now: i128) -> ShareClock {
 pub fn Turns.new(share: Count) -> Turns { Turns { step: whole_step / share, next: 0 } }
 
 // Returns the tag of the client's next request.
-pub fn ShareClock.stamp(edit self, edit turns: Turns, was_idle: Bool) -> i128 {
-  earliest = @now - @allowance(turns, was_idle)
+pub fn ShareClock.stamp(edit self, edit turns: Turns, cost: Count, was_idle: Bool) -> i128 {
+  earliest = @now - @allowance(turns, cost, was_idle)
   if turns.next < @since {
     turns.phase = phase_of(@entrants)
     @entrants += 1
@@ -66,7 +67,7 @@ pub fn ShareClock.stamp(edit self, edit turns: Turns, was_idle: Bool) -> i128 {
     turns.next = earliest
     turns.is_out_of_phase = true
     @moved_up += 1
-    if @moved_up > most_out_of_phase { @move_to_phase(edit turns) }
+    if @moved_up > most_out_of_phase { @move_to_phase(edit turns, cost) }
   }
 
   turns.next
@@ -78,9 +79,12 @@ pub fn ShareClock.stamp(edit self, edit turns: Turns, was_idle: Bool) -> i128 {
 // missed them because of its ceiling, and may make up one turn of its own, or one of the largest
 // other share if that's longer. With less, a large share would lose the turns that fall in a gap
 // between the others' and don't fit in its burst. With more, it could shut out that other client.
-fn ShareClock.allowance(self, turns: Turns, was_idle: Bool) -> Int {
+//
+// Both turns are at the cost of the request that's being tagged. So the size of a unit makes no
+// difference, and neither does an earlier costly request or another client's.
+fn ShareClock.allowance(self, turns: Turns, cost: Count, was_idle: Bool) -> i128 {
   if turns.next < @since or (was_idle and @now > turns.served_at) { return 0 }
-  max(turns.step, @second_shortest)
+  i128(cost) * max(turns.step, @second_shortest)
 }
 
 // With the same phase, a crowd's turns would all come in a row. So would a large share's, which
@@ -94,38 +98,39 @@ fn ShareClock.note_step(edit self, step: Int) {
 }
 
 // Counts a request that was served by share.
-pub fn ShareClock.serve(edit self, edit turns: Turns, tag: i128) {
+pub fn ShareClock.serve(edit self, edit turns: Turns, tag: i128, cost: Count) {
   // It was tagged before the last lull, and a charge could leave its client behind the others.
   if tag < @since { return }
-  turns.next += turns.step
-  if turns.is_out_of_phase { @move_to_phase(edit turns) }
+  turns.next += i128(cost) * turns.step
+  if turns.is_out_of_phase { @move_to_phase(edit turns, cost) }
   if tag > @now { @moved_up = 0 }
   @now = max(@now, tag)
   turns.served_at = @now
   @highest = max(@highest, turns.next)
 }
 
-// Puts the client's next turn off by less than a step.
-fn ShareClock.move_to_phase(edit self, edit turns: Turns) {
-  first_in_phase = @since + ((i128(turns.step) * turns.phase) >> 32)
-  turns.next += (first_in_phase - turns.next).floor_mod(turns.step)
+// Puts the client's next turn off by less than a turn at this cost.
+fn ShareClock.move_to_phase(edit self, edit turns: Turns, cost: Count) {
+  turn = i128(cost) * turns.step
+  first_in_phase = @since + ((turn * turns.phase) >> 32)
+  turns.next += (first_in_phase - turns.next).floor_mod(turn)
   turns.is_out_of_phase = false
   @highest = max(@highest, turns.next)
 }
 
-// Counts requests that other servers served by share. A client that hasn't competed here since the
+// Counts units that other servers served by share. A client that hasn't competed here since the
 // last lull isn't charged, or one that came back from a long time elsewhere would be shut out for
 // service that nobody here was waiting for.
-pub fn ShareClock.report(edit self, edit turns: Turns, requests: u32) {
+pub fn ShareClock.report(edit self, edit turns: Turns, units: u32) {
   if turns.next < @since { return }
-  turns.next += i128(requests) * turns.step
+  turns.next += i128(units) * turns.step
   @highest = max(@highest, turns.next)
 }
 
 // Starts every client level again. Call it in a lull, when nobody is waiting for a turn.
 pub fn ShareClock.restart(edit self) { self = ShareClock.starting_at(@highest + 1) }
 
-// Leaves the client as many of its own turns ahead of the clock as it was.
+// Leaves the client as many units ahead of the clock as it was.
 pub fn ShareClock.set_share(edit self, edit turns: Turns, share: Count) {
   claim if old turns.next <= @now + 2 * old turns.step { turns.next <= @now + 2 * turns.step }
 

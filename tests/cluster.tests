@@ -1,5 +1,5 @@
 // Three servers, each of which serves 1,000 requests a second.
-import mclock { Profile, Rate, Tracker }
+import mclock { Profile, Rate, Served, Tracker }
 import ./rig { Rig, at_most }
 
 data Tenant { profile: Profile, servers: List<Int>, sends_reports: Bool = true }
@@ -59,4 +59,36 @@ test "a floor is given once, and not by each server" {
 test "a ceiling holds for the total, on idle servers" {
   profile = Profile { ceiling: at_most(300, burst: 4) }
   expect is_near(totals([Tenant { profile, servers: [0, 1, 2] }], each(1, 2, 32)), [3_000])
+}
+
+test "a ceiling holds for the total in units, for a client that reports at each reply" {
+  var rigs = List.filled(3, Rig.new([Profile { ceiling: at_most(300, burst: 100) }]))
+  var tracker = Tracker<Int>.new(), total = 0
+  for server, edit rig in rigs {
+    rig.report(0, tracker.report_for(server))
+    for request in 0..1_000 { rig.send(0, 1, cost: [10, 90][request % 2]) }
+  }
+
+  // Each server takes a millisecond for each unit, and its `now` is when it next replies or pulls.
+  var serving: List<Served<Int, Int>?> = [none, none, none]
+  end = rigs[0].now + 100s
+  while rigs.find_min_by(rig => rig.now) is some(server) and rigs[server].now < end {
+    edit rig = rigs[server]
+    if serving[server].take() is some(served) {
+      total += served.cost
+      tracker.record(server, served.reason, served.cost)
+      rig.report(0, tracker.report_for(server))
+    }
+
+    match rig.queue.pull(rig.now) {
+      :serve(served) => {
+        rig.now += served.cost * 1ms
+        serving[server] = served
+      }
+      :wait(delay) => rig.now += delay
+      :empty => panic("the client sent more than its ceiling allows")
+    }
+  }
+
+  expect (total - 30_000).abs() <= 600
 }

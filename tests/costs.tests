@@ -144,3 +144,40 @@ test "the costliest requests work under the slowest rates, at the end of time" {
   expect rig.pull() == Served { client: 0, request: 0, reason: :floor, cost: most }
   expect rig.queue.pull(rig.now) == :wait((1 << 60) * 1us)
 }
+
+test "shares divide units, however large a client's requests are" {
+  (share, first, slack) = each((1, 50_000, 350), (3, 75_000, 500))
+  costs: [Count; 2] = [100, 1]
+  var rig = Rig.new([Profile { share }, Profile {}])
+  for client, cost in costs { rig.send(client, 2, cost) }
+  got = rig.work(100s, (client, _) => costs[client])
+  expect (got[0] - first).abs() <= slack and (got[1] - (100_000 - first)).abs() <= slack
+}
+
+test "a large share with one request out gets its part beside a crowd, in units of any size" {
+  cost = each(1, 4_096)
+  tenant = Profile { share: 100, ceiling: at_most(600 * cost, burst: 2 * cost) }
+  var rig = Rig.new([tenant] + List.filled(100, Profile {}))
+  rig.send(0, 1, cost)
+  for job in 1..=100 { rig.send(job, 2, cost) }
+  _ = rig.serve_and_resend(1_000)
+  expect (rig.serve_and_resend(2_000)[0] - 1_000 * cost).abs() <= 20 * cost
+}
+
+test "a costly request that the others have caught up with doesn't let a held client save up" {
+  sender = each(0..3)
+  var rig = Rig.new([Profile { ceiling: at_most(100, burst: 1_000) }, Profile {}, Profile {}])
+  rig.send(sender, 1, cost: 1_000)
+  for client in 0..2 { rig.send(client, 2) }
+  _ = rig.work(30s, (_, _) => 1)
+  _ = rig.queue.remove_client(2)
+  rig.change(0, Profile {})
+  expect rig.work(3s, (_, _) => 1)[..2].all(units => (units - 1_500).abs() <= 5)
+}
+
+test "the costliest requests keep the ratio of the smallest shares, and of the largest" {
+  share = each(1, most / 3)
+  var rig = Rig.new([Profile { share: 3 * share }, Profile { share }])
+  for client in 0..2 { rig.send(client, 2, cost: most) }
+  expect rig.serve_and_resend(400) == [300 * most, 100 * most]
+}

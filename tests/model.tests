@@ -73,7 +73,7 @@ fn caught_up(stretches: [Stretch], settings: [Setting], now: Int) -> Int {
   now + (ahead else return 0).ceil_div(settings[settings.size - 1].rate)
 }
 
-// How far a request that's served by share moves its client on. It's in the queue's own units,
+// How far a unit that's served by share moves its client on. It's on the queue's own scale,
 // since the least rounding can decide whether a client is just before its phase or just past it.
 fn stride(share: Int) -> i128 { 720_720_000_000_000 / share }
 
@@ -90,11 +90,11 @@ data Race {
 }
 
 // How far behind the lead a waiting client may be: one turn of its own, or of the largest other
-// share if that's longer.
-fn Race.allowance(self, share: Int) -> i128 {
+// share if that's longer, at the cost of its front request.
+fn Race.allowance(self, share: Int, cost: Int) -> i128 {
   var others = copy @shares
   _ = others.remove(others.find(share) else panic("a waiting client has entered the race"))
-  stride(min(share, others.max() else 1))
+  cost * stride(min(share, others.max() else 1))
 }
 
 data Turn { race: Int, place: i128 }
@@ -163,11 +163,11 @@ fn Client.tag_front(edit self, edit race: Race, on_time: Int, now: Int, was_idle
   }
 
   missed_turns = was_idle and @last_lead != race.lead
-  least = race.lead - if is_new or missed_turns { 0 } else { race.allowance(@terms.share) }
+  least = race.lead - if is_new or missed_turns { 0 } else { race.allowance(@terms.share, cost) }
   if is_new or @place < least {
     @place = least
     @is_out_of_phase = race.moves.count(lead => lead == race.lead) < 4
-    if not @is_out_of_phase { @place = @next_in_phase() }
+    if not @is_out_of_phase { @place = @next_in_phase(cost) }
     race.moves.push(race.lead)
   }
 
@@ -203,8 +203,8 @@ fn Client.report(edit self, by_floor: Int, by_share: Int, now: Int) {
 }
 
 // After the first two, each entrant's phase is 0.618 of a turn on from that of the one before.
-fn Client.next_in_phase(self) -> i128 {
-  step = stride(@terms.share)
+fn Client.next_in_phase(self, cost: Int) -> i128 {
+  step = cost * stride(@terms.share)
   phase = max(@entered_after - 1, 0) * 2_654_435_769 % (1 << 32)
   first = step * phase / (1 << 32)
   first + (@place - first + step - 1) / step * step
@@ -218,8 +218,8 @@ fn Client.serve(edit self, reason: Reason, edit race: Race, on_time: Int, now: I
   match reason {
     :floor => count_in(edit @floored, cost)
     :share => {
-      @place += stride(@terms.share)
-      if @is_out_of_phase { @place = @next_in_phase() }
+      @place += cost * stride(@terms.share)
+      if @is_out_of_phase { @place = @next_in_phase(cost) }
       @is_out_of_phase = false
       if @turn.race == race.number {
         race.lead = max(race.lead, @turn.place)
