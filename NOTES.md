@@ -25,7 +25,8 @@ Each request has a cost, and floors, ceilings, bursts, shares and reports all co
 - A client is idle whenever its line is empty, however briefly, and saves up neither floor nor share. It keeps the turns that its ceiling has left it owed by share, but only if the share clock hasn't moved since its last turn by share, as when it's back by the next pull. A client's first request is due at once if it has a floor, and it starts with its whole burst.
 - As in the paper, a request can't use a turn of the floor from before it arrived. So a stall or an overload is made up only for the requests that waited through it. Their turns never expire, and they go before any request with a later deadline.
 - A client that its ceiling held back keeps the turn of its front request, and may make up one more by share. If its share is larger than any other that has had a request tagged since the last lull, including one that it had itself, it may make up as many as it gets in one turn of the next largest. Those turns are the size of the request that's being tagged, so an earlier costly one adds nothing.
-- Clients' turns by share are staggered, so that a crowd's don't come in a row. Each has a phase, by the order in which they've had a request tagged since the last lull. A client that's new, or has lost turns, takes its first without waiting for its phase, and its second is put off by less than a turn. But only four may do that before the share clock moves, and the rest wait for their phases. A phase is a part of the turn of the request that's taking it.
+- Clients' turns by share are staggered, so that a crowd's don't come in a row. Each has a phase, by the order in which they've had a request tagged since the last lull. A client that's new, or has lost turns, takes its first without waiting for its phase, and its second is put off by less than a turn. But only four may do that before the share clock moves, and the rest wait for their phases.
+- A phase is a fraction of the client's longest turn since it was last new or lost turns. So a request that's costlier than those before it is put off by that fraction of the difference.
 - A lull is a pull that serves nothing or empties the queue. After one, all clients are level by share, and a client's reports don't count against its share until it next has a request tagged. A request that its ceiling held through the lull keeps its tag, so it goes before newer ones by share, and isn't charged to the share.
 - Reported service counts against the ceiling, except in the first report since the client was given one, which may cover any length of time.
 - Changing a profile keeps how many units the client is ahead or behind under its floor and its ceiling, and how far ahead it is by share. So a new rate isn't owed for the past, and a new burst doesn't give back what was used of the old one. A client that had no floor is due at once, and one that had no ceiling starts with its whole burst.

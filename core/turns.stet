@@ -32,6 +32,8 @@ pub type Turns {
   pub readonly next: i128,
   // How far into each of its turns its tags fall, in parts of 2^32.
   phase: u32 = 0,
+  // The cost of the longest turn that it has been put off for, since it was last moved up.
+  pub readonly phased_for: Count = 1,
   // It has been moved up, and takes its next turn before it moves to its phase.
   pub readonly is_out_of_phase: Bool = false,
   // The clock's reading after it was last served by share.
@@ -68,6 +70,8 @@ pub fn ShareClock.stamp(edit self, edit turns: Turns, cost: Count, was_idle: Boo
     turns.is_out_of_phase = true
     @moved_up += 1
     if @moved_up > most_out_of_phase { @move_to_phase(edit turns, cost) }
+  } else if cost > turns.phased_for and not turns.is_out_of_phase {
+    @stretch_phase(edit turns, cost)
   }
 
   turns.next
@@ -115,6 +119,16 @@ fn ShareClock.move_to_phase(edit self, edit turns: Turns, cost: Count) {
   first_in_phase = @since + ((turn * turns.phase) >> 32)
   turns.next += (first_in_phase - turns.next).floor_mod(turn)
   turns.is_out_of_phase = false
+  turns.phased_for = cost
+  @highest = max(@highest, turns.next)
+}
+
+// Gives a client its phase in a longer turn. Otherwise a crowd that began with cheap requests would
+// be spread over one short turn, and its costly ones would all come in a row. Together with
+// `move_to_phase`, this puts a client off by less than its longest turn.
+fn ShareClock.stretch_phase(edit self, edit turns: Turns, cost: Count) {
+  turns.next += (i128(cost - turns.phased_for) * turns.step * turns.phase) >> 32
+  turns.phased_for = cost
   @highest = max(@highest, turns.next)
 }
 

@@ -121,6 +121,8 @@ data Client {
   // How many entered that race before it, and whether its next turn is out of phase.
   entered_after: Int = 0,
   is_out_of_phase: Bool = false,
+  // The costliest request that it has had tagged since it was last put in phase.
+  costliest: Int = 0,
   // The race's lead after that turn, if it has had one in this race.
   last_lead: i128? = none,
   // When the front request may go, when it's due, its deadline, and its turn by share.
@@ -167,8 +169,13 @@ fn Client.tag_front(edit self, edit race: Race, on_time: Int, now: Int, was_idle
   if is_new or @place < least {
     @place = least
     @is_out_of_phase = race.moves.count(lead => lead == race.lead) < 4
-    if not @is_out_of_phase { @place = @next_in_phase(cost) }
+    if not @is_out_of_phase { @put_in_phase(cost) }
     race.moves.push(race.lead)
+  }
+
+  if not @is_out_of_phase and cost > @costliest {
+    @place += @phase_in((cost - @costliest) * stride(@terms.share))
+    @costliest = cost
   }
 
   @turn = Turn { race: race.number, place: @place }
@@ -203,11 +210,16 @@ fn Client.report(edit self, by_floor: Int, by_share: Int, now: Int) {
 }
 
 // After the first two, each entrant's phase is 0.618 of a turn on from that of the one before.
-fn Client.next_in_phase(self, cost: Int) -> i128 {
-  step = cost * stride(@terms.share)
+fn Client.phase_in(self, turn: i128) -> i128 {
   phase = max(@entered_after - 1, 0) * 2_654_435_769 % (1 << 32)
-  first = step * phase / (1 << 32)
-  first + (@place - first + step - 1) / step * step
+  turn * phase / (1 << 32)
+}
+
+fn Client.put_in_phase(edit self, cost: Int) {
+  turn = cost * stride(@terms.share)
+  first = @phase_in(turn)
+  @place = first + (@place - first + turn - 1) / turn * turn
+  @costliest = cost
 }
 
 fn Client.serve(edit self, reason: Reason, edit race: Race, on_time: Int, now: Int) {
@@ -219,7 +231,7 @@ fn Client.serve(edit self, reason: Reason, edit race: Race, on_time: Int, now: I
     :floor => count_in(edit @floored, cost)
     :share => {
       @place += cost * stride(@terms.share)
-      if @is_out_of_phase { @place = @next_in_phase(cost) }
+      if @is_out_of_phase { @put_in_phase(cost) }
       @is_out_of_phase = false
       if @turn.race == race.number {
         race.lead = max(race.lead, @turn.place)

@@ -1,5 +1,5 @@
 // A large share beside a crowd of small ones, for a tenant that has few requests out.
-import mclock { Ceiling, Profile }
+import mclock { Ceiling, Count, Profile }
 import ./rig { Rig, at_most }
 
 // The first `tenants` clients replace each served request `delay` pulls later, and the others at
@@ -131,4 +131,32 @@ test "a crowd that wakes all at once doesn't hold a tenant up" (jobs: Crowd, is_
   rig.send(0, if is_long { 50 } else { 1 })
   for job in 1..=jobs { rig.send(job, 2) }
   for _ in 0..20 { expect (rig.serve_and_resend(100)[0] - 50).abs() <= 5 }
+}
+
+// What a client's first request costs, and then its later ones by turns.
+table Costs   | first: Count | odd: Count | even: Count {
+  cheap       | 1            | 1          | 1
+  costly      | 100          | 100        | 100
+  mixed       | 1            | 100        | 1
+  cheap_first | 1            | 100        | 100
+  cheap_later | 100          | 1          | 1
+}
+
+fn Costs.of_request(self, number: Int) -> Count {
+  if number == 0 { @first } else if number % 2 == 1 { @odd } else { @even }
+}
+
+test "a tenant with one request out gets its half, whatever its costs and the crowd's" {
+  costs = [each(Costs.all)] + List.filled(100, each(Costs.all))
+  tenant = Profile { share: 100, ceiling: at_most(600, burst: 200) }
+  var rig = Rig.new([tenant] + List.filled(100, Profile {}))
+  for job in 1..=100 {
+    for number in 0..2 { rig.send(job, 1, costs[job].of_request(number)) }
+  }
+
+  // The jobs' first turns and their phases can each take ten seconds.
+  _ = rig.work(20s, (client, number) => costs[client].of_request(number))
+  rig.send(0, 1, costs[0].first)
+  got = rig.work(20s, (client, number) => costs[client].of_request(number))
+  expect (got[0] - 10_000).abs() <= 300
 }
