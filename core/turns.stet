@@ -56,6 +56,10 @@ fn ShareClock.starting_at(now: i128) -> ShareClock {
 
 pub fn Turns.new(share: Count) -> Turns { Turns { step: whole_step / share, next: 0 } }
 
+// This is rounded for each unit and not for each turn, so that ties fall alike in units of any
+// size.
+fn Turns.phase_per_unit(self) -> i128 { (i128(@step) * @phase) >> 32 }
+
 // Returns the tag of the client's next request.
 pub fn ShareClock.stamp(edit self, edit turns: Turns, cost: Count, was_idle: Bool) -> i128 {
   earliest = @now - @allowance(turns, cost, was_idle)
@@ -115,9 +119,8 @@ pub fn ShareClock.serve(edit self, edit turns: Turns, tag: i128, cost: Count) {
 
 // Puts the client's next turn off by less than a turn at this cost.
 fn ShareClock.move_to_phase(edit self, edit turns: Turns, cost: Count) {
-  turn = i128(cost) * turns.step
-  first_in_phase = @since + ((turn * turns.phase) >> 32)
-  turns.next += (first_in_phase - turns.next).floor_mod(turn)
+  first_in_phase = @since + i128(cost) * turns.phase_per_unit()
+  turns.next += (first_in_phase - turns.next).floor_mod(i128(cost) * turns.step)
   turns.is_out_of_phase = false
   turns.phased_for = cost
   @highest = max(@highest, turns.next)
@@ -127,7 +130,7 @@ fn ShareClock.move_to_phase(edit self, edit turns: Turns, cost: Count) {
 // be spread over one short turn, and its costly ones would all come in a row. Together with
 // `move_to_phase`, this puts a client off by less than its longest turn.
 fn ShareClock.stretch_phase(edit self, edit turns: Turns, cost: Count) {
-  turns.next += (i128(cost - turns.phased_for) * turns.step * turns.phase) >> 32
+  turns.next += i128(cost - turns.phased_for) * turns.phase_per_unit()
   turns.phased_for = cost
   @highest = max(@highest, turns.next)
 }

@@ -174,7 +174,7 @@ fn Client.tag_front(edit self, edit race: Race, on_time: Int, now: Int, was_idle
   }
 
   if not @is_out_of_phase and cost > @costliest {
-    @place += @phase_in((cost - @costliest) * stride(@terms.share))
+    @place += @phase_in(cost - @costliest)
     @costliest = cost
   }
 
@@ -210,14 +210,14 @@ fn Client.report(edit self, by_floor: Int, by_share: Int, now: Int) {
 }
 
 // After the first two, each entrant's phase is 0.618 of a turn on from that of the one before.
-fn Client.phase_in(self, turn: i128) -> i128 {
+fn Client.phase_in(self, units: Int) -> i128 {
   phase = max(@entered_after - 1, 0) * 2_654_435_769 % (1 << 32)
-  turn * phase / (1 << 32)
+  units * (stride(@terms.share) * phase / (1 << 32))
 }
 
 fn Client.put_in_phase(edit self, cost: Int) {
   turn = cost * stride(@terms.share)
-  first = @phase_in(turn)
+  first = @phase_in(cost)
   @place = first + (@place - first + turn - 1) / turn * turn
   @costliest = cost
 }
