@@ -45,11 +45,20 @@ That prints `web 1, by floor` and then the others by share, with pauses before t
 `Profile {}` has no floor, no ceiling and a share of 1. A rate is `Rate.per_second(n)`, `per_minute(n)` or `per_hour(n)`, and counts requests, whatever their size. Rates, bursts and shares are from 1 to 2^32 - 1, and `Count.of(n)` checks a number from outside.
 
 - A busy client gets its floor **plus** its share of the rest, up to its ceiling. (In the paper it gets the greater of the two. See NOTES.md.)
-- To be sure of its floor on a server that pulls at a steady pace, a client should keep two requests waiting, and any ceiling that it has needs a burst of at least 3.
+- To be sure of its floor, a client has to keep enough waiting, and have a large enough burst. The next section says how much.
 - In any `t` seconds, a client gets at most `rate × t + burst` requests. Make the burst at least 1 more than the rate gives between two pulls. With less, a late pull costs the client turns, which can take it below a floor that's near its ceiling.
 - Shares may be any distance apart. For as long as two clients are waiting and under their ceilings, they're served by share in proportion, to within five turns of the smaller share, unless reports have put one back.
 - A client needs no long line to get its share, only a request waiting at each pull. But if its ceiling is close to what its share gives, make its burst 8 or more. With a burst of 2, once a share as large as its own had been waiting too, a client lost up to 2% with a ceiling a fifth above its share, and up to 7% with one 4% above.
 - The queue doesn't know your server's speed, so keep the sum of the floors below it. Otherwise shares get nothing. Clients with long lines then divide the server in proportion to their floors, but those that send a request for each reply are served roughly in order of arrival.
+
+## Keeping a floor
+A request that's due can't interrupt one that's being served, so a client needs enough in hand to make up for the wait. Call the *hold-up* the time that your server takes for the costliest request that anyone sends, plus the costliest of each client that has both a floor and a ceiling. If the floors fit the server and it works at a steady pace, a client gets its floor provided that:
+- At every pull, its `waiting_cost` is at least its own costliest request plus **floor × hold-up**.
+- Any ceiling that it has comes with a burst of at least twice its own costliest request plus **ceiling × hold-up**.
+
+Say that a server gives 1,000 units a second, no other client has a ceiling, and the costliest request is 100. A client with a floor of 200 and requests of 1 then needs 21 waiting. With a ceiling of 400, it needs 22 waiting and a burst of 43.
+
+The second part of the hold-up is there because a request that its ceiling has kept overdue can go ahead of others. With many such clients it's cautious: leaving it out cost a client under 3% of its floor, in the worst of 4,000 crowds that were drawn to provoke that. If every request costs 1, two waiting requests and a burst of 3 are always enough.
 
 ## Several servers
 Give a client the same profile on each server. The client keeps a `Tracker`, and reports to each server what the others have given it, so that its floor, ceiling and share apply to its total. It sends a report with each request, and **goes on reporting while it has requests waiting there**, even if it has no more to send.
