@@ -1,22 +1,23 @@
 // Clients that send all their requests at the start, to three servers that each serve 1,000 a
 // second. They have no later requests to send reports with, so they have to send them alone.
-import mclock { Profile, Rate, Tracker }
+import mclock { Count, Profile, Rate, Tracker }
 import ./rig { Rig, at_most }
 
 // When a client reports to a server, besides with each request.
 type Reporting = not_again | at_each_reply | every_ms(Int)
 
-data Tenant { profile: Profile, servers: List<Int> = [0, 1, 2] }
+// Its requests have these costs by turns.
+data Tenant { profile: Profile, servers: List<Int> = [0, 1, 2], costs: [Count; 2] = [1, 1] }
 
-// Returns the millisecond at which each request was served, for each tenant.
+// Returns the millisecond at which each unit was served, for each tenant.
 fn run(tenants: [Tenant], reporting: Reporting, seconds: Int) -> List<List<Int>> {
   var rigs = List.filled(3, Rig.new(tenants.map(tenant => tenant.profile)))
   var trackers = List.filled(tenants.size, Tracker<Int>.new())
   for client, tenant in tenants {
     for server in tenant.servers {
-      for _ in 0..1_000 * seconds {
+      for request in 0..1_000 * seconds {
         rigs[server].report(client, trackers[client].report_for(server))
-        rigs[server].send(client, 1)
+        rigs[server].send(client, 1, tenant.costs[request % 2])
       }
     }
   }
@@ -29,9 +30,9 @@ fn run(tenants: [Tenant], reporting: Reporting, seconds: Int) -> List<List<Int>>
       }
 
       if rig.pull() is some(served) {
-        times[served.client].push(ms)
+        times[served.client].grow_by(served.cost, ms)
         edit tracker = trackers[served.client]
-        tracker.record(server, served.reason)
+        tracker.record(server, served.reason, served.cost)
         if reporting == :at_each_reply { rig.report(served.client, tracker.report_for(server)) }
       }
 
@@ -75,21 +76,37 @@ test "a client that goes on reporting gets its share once" {
   expect totals(tenants, :every_ms(100)) == [7_502, 7_499, 7_499, 7_500]
 }
 
+test "a client that goes on reporting gets its floor and its share once, in units" {
+  costs: [Count; 2] = [1, 9]
+  floored = Tenant { profile: Profile { floor: Rate.per_second(100) }, costs }
+  greedy = Tenant { profile: Profile { share: 1_000_000 } }
+
+  // Each server may have served two requests that the others haven't heard of.
+  slack = 3 * 2 * 9
+  expect (totals([floored, greedy], :at_each_reply)[0] - 1_000).abs() <= slack
+
+  locals = [0, 1, 2].map(server => Tenant { profile: Profile {}, servers: [server] })
+  got = totals([Tenant { profile: Profile {}, costs }] + locals, :at_each_reply)
+  expect got.all(units => (units - got[0]).abs() <= slack)
+}
+
 type PerSecond = Int where 1 <= it <= 300
 type Burst = Int where 1 <= it <= 20
 type Period = Int where 1 <= it <= 200
 
-// README.md gives this limit. It's counted here in thousandths of a request.
+// README.md gives this limit. It's counted here in thousandths of a unit.
 test "each server adds at most a burst, one request and one period to the ceiling" (
   rate: PerSecond,
   burst: Burst,
   period: Period,
+  sizes: [Burst; 2],
 ) {
-  tenant = Tenant { profile: Profile { ceiling: at_most(rate, burst) } }
+  costs: [Count; 2] = each([1, 1], [min(sizes[0], burst), min(sizes[1], burst)])
+  tenant = Tenant { profile: Profile { ceiling: at_most(rate, burst) }, costs }
   times = run([tenant], :every_ms(period), seconds: 1)[0]
-  allowance = 3 * ((burst + 1) * 1_000 + rate * period)
+  allowance = 3 * ((burst + max(costs[0], costs[1])) * 1_000 + rate * period)
 
-  // How far the client is over its rate, in the worst stretch that ends with each request.
+  // How far the client is over its rate, in the worst stretch that ends with each unit.
   var excess = 0, previous = 0
   for time in times {
     excess = max(excess - rate * (time - previous), 0) + 1_000
