@@ -182,38 +182,104 @@ pub fn the_floor_keeps_its_turn(
   false
 }
 
-// A client as the ShareClock sees it, with the tag of its front request if it has one.
-pub type Rival { share: Count, turns: Turns, tag: i128? }
-  claim @turns.step == turn_of(@share) and if @tag is some(tag) { tag <= @turns.next }
+// A client as the ShareClock sees it.
+pub type Rival {
+  share: Count,
+  turns: Turns,
+  // The tag of its front request, if it has one, and what that costs.
+  tag: i128?,
+  cost: Count,
+  // The costliest request that it has had at the front since the last lull.
+  costliest: Count,
+}
+  claim @turns.step == step_of(@share) and if @tag is some(tag) { tag <= @turns.next }
+  claim @cost <= @costliest
 
-// How long one turn of a share is, rounded down.
-spec fn turn_of(share: Count) -> Int { 720_720_000_000_000 / share }
+// How long one unit of a share is, rounded down.
+spec fn step_of(share: Count) -> Int { 720_720_000_000_000 / share }
 
-pub fn Rival.new(share: Count) -> Rival { Rival { share, turns: Turns.new(share), tag: none } }
+pub fn Rival.new(share: Count) -> Rival {
+  Rival { share, turns: Turns.new(share), tag: none, cost: 1, costliest: 1 }
+}
 
-// What an Account does with the clock, apart from reports. `stamp` says whether the client was
-// idle.
-pub type Move = stamp(Bool) | serve | set_share(Count)
+// What an Account does with the clock, apart from reports. `stamp` gives the request's cost, and
+// says whether the client was idle.
+pub type Move = stamp(Count, Bool) | serve | set_share(Count)
 
 fn Rival.make(edit self, edit clock: ShareClock, move: Move) {
-  claim if (old self).is_near(old clock)
-      and (old clock).since <= (old clock).now <= (old clock).highest {
-    @is_near(clock)
-  }
+  claim if (old self).is_near(old clock) { @is_near(clock) }
 
   match move {
-    :stamp(was_idle) => @tag = clock.stamp(edit @turns, 1, was_idle)
-    :serve => if @tag.take() is some(tag) { clock.serve(edit @turns, tag, 1) }
-    :set_share(share) => {
-      @tag = none
-      clock.set_share(edit @turns, share)
-      @share = share
-    }
+    :stamp(cost, was_idle) => @stamp(edit clock, cost, was_idle)
+    :serve => @serve(edit clock)
+    :set_share(share) => @set_share(edit clock, share)
   }
 }
 
-fn Rival.report(edit self, edit clock: ShareClock, requests: u32) {
-  clock.report(edit @turns, requests)
+fn Rival.stamp(edit self, edit clock: ShareClock, cost: Count, was_idle: Bool) {
+  spec before = old self
+
+  claim if before.is_near(old clock) { @is_near(clock) }
+  claim @turns.next >= before.turns.next
+  claim if before.turns.next < clock.since { @turns.next >= clock.now }
+  claim @turns.next >= clock.now - @costliest * max(@turns.step, (old clock).second_shortest)
+  claim @turns.next - @reach() <= max(before.turns.next - before.reach(), clock.now - @turn())
+  claim if before.turns.next >= clock.now {
+    @turns.next - @reach() <= before.turns.next - before.reach()
+  }
+
+  @tag = clock.stamp(edit @turns, cost, was_idle)
+  @cost = cost
+  @costliest = max(@costliest, cost)
+  proof mul_monotonic(before.costliest, @costliest, @turns.step)
+  proof mul_monotonic(cost, @costliest, @turns.step)
+  proof mul_monotonic(cost, @costliest, max(@turns.step, (old clock).second_shortest))
+}
+
+fn Rival.serve(edit self, edit clock: ShareClock) {
+  spec before = old self
+
+  claim if before.is_near(old clock) { @is_near(clock) }
+  claim @turns.next - @reach() <= before.turns.next - before.reach() + @cost * @turns.step
+  claim if before.tag is some(tag) and tag >= clock.since {
+    @turns.next >= before.turns.next + @cost * @turns.step
+  }
+
+  proof mul_monotonic(@cost, @costliest, @turns.step)
+  if @tag.take() is some(tag) { clock.serve(edit @turns, tag, @cost) }
+}
+
+fn Rival.set_share(edit self, edit clock: ShareClock, share: Count) {
+  claim if (old self).is_near(old clock) { @is_near(clock) }
+
+  spec before = old self
+  @tag = none
+  clock.set_share(edit @turns, share)
+  @share = share
+  proof keeps_lead(
+    before.turns.next - clock.now,
+    before.turns.step,
+    @turns.next - clock.now,
+    @turns.step,
+    @costliest + @turns.phased_for,
+  )
+  prove if before.reach() <= 2 * before.turn() { @reach() <= 2 * @turn() }
+}
+
+// A lead of at most so many units is still that after it's scaled to a new step.
+proof fn keeps_lead(lead: Int, step: Int, new_lead: Int, new_step: Int, units: Int) {
+  require step > 0, new_step > 0
+  claim if lead <= units * step and new_lead * step <= lead * new_step {
+    new_lead <= units * new_step
+  }
+}
+
+fn Rival.report(edit self, edit clock: ShareClock, units: u32) { clock.report(edit @turns, units) }
+
+// Forgets what its requests have cost, apart from one that's held through the lull.
+fn Rival.note_lull(edit self) {
+  if @tag is none { @cost = 1 }
+  @costliest = @cost
 }
 
 // Whether it has a request, and the other's doesn't have a lower tag.
@@ -224,19 +290,27 @@ fn Rival.may_go_before(self, other: Rival) -> Bool {
 // Two clients are compared. Any other may be in any state, and do anything.
 pub type Event = first(Move) | second(Move) | other(Rival, Move) | other_reports(Rival, u32) | lull
 
+// How long its longest turn is.
+spec fn Rival.turn(self) -> Int { @costliest * @turns.step }
+
+// One turn, and the most that its phase has put it off by.
+spec fn Rival.reach(self) -> Int {
+  @turn() + if @turns.is_out_of_phase { 0 } else { @turns.phased_for * @turns.step }
+}
+
 // No report has put it back, so it's at most two turns ahead of the clock. One that's out of
 // phase is about to be put off by up to a turn.
 spec fn Rival.is_near(self, clock: ShareClock) -> Bool {
-  @turns.next <= clock.highest
+  0 < clock.since <= clock.now <= clock.highest
+    and @turns.next <= clock.highest
     and (@tag is none or @tag == @turns.next)
-    and @turns.next <= clock.now + if @turns.is_out_of_phase { 0 } else { 2 * @turns.step }
-    and (@turns.next < clock.since or clock.shortest <= @turns.step)
+    and @turns.next <= clock.now + if @turns.is_out_of_phase { 0 } else { @reach() }
+    and (@turns.next < clock.since or (clock.shortest <= @turns.step and @reach() <= 2 * @turn()))
 }
 
 // Both are near the clock, and it lets neither make up more than a turn of the smaller share.
 spec fn are_close(clock: ShareClock, first: Rival, second: Rival) -> Bool {
-  0 < clock.since <= clock.now <= clock.highest
-    and first.is_near(clock)
+  first.is_near(clock)
     and second.is_near(clock)
     and (min(first.turns.next, second.turns.next) < clock.since
       or clock.second_shortest <= max(first.turns.step, second.turns.step))
@@ -257,81 +331,116 @@ fn after(history: [Event]) -> (ShareClock, Rival, Rival) {
         var other = copy rival
         other.make(edit clock, move)
       }
-      :other_reports(rival, requests) => {
+      :other_reports(rival, units) => {
         var other = copy rival
-        other.report(edit clock, requests)
+        other.report(edit clock, units)
       }
-      :lull => clock.restart()
+      :lull => {
+        clock.restart()
+        first.note_lull()
+        second.note_lull()
+      }
     }
   }
 
   (clock, first, second)
 }
 
-// A client's share, and how many turns it has had.
-pub data Score { share: Count, turns: Size }
+// A client's share, how many units it has had, and its costliest request since the last lull.
+pub data Score { share: Count, units: i128, costliest: Count }
 
 // Whatever happened before, and whatever the others do, neither of two waiting clients gets ahead
-// of the other by more than five turns of the smaller share. In the run, an event is left out if it
-// would serve a higher tag than one of theirs, change one of their shares or be a lull.
-pub fn waiting_clients_stay_within_five_turns(history: [Event], run: [Event]) -> (Score, Score) {
-  claim result.0.turns * turn_of(result.0.share) - result.1.turns * turn_of(result.1.share)
-    <= 5 * max(turn_of(result.0.share), turn_of(result.1.share))
+// of the other by more than five turns of the smaller share. A turn is the costliest request that
+// either has had since the last lull. In the run, an event is left out if it would serve a higher
+// tag than one of theirs, change one of their shares or be a lull. Each comes with a cost, for any
+// request of theirs that it brings to the front.
+pub fn waiting_clients_stay_within_five_turns(
+  history: [Event],
+  run: [(Event, Count)],
+) -> (Score, Score) {
+  claim result.0.units * step_of(result.0.share) - result.1.units * step_of(result.1.share)
+    <= 5 * max(result.0.costliest, result.1.costliest)
+      * max(step_of(result.0.share), step_of(result.1.share))
 
   (at_start, first_at_start, second_at_start) = after(history)
   var clock = copy at_start, first = copy first_at_start, second = copy second_at_start
-  if first.tag is none { first.make(edit clock, :stamp(true)) }
-  if second.tag is none { second.make(edit clock, :stamp(true)) }
+  if first.tag is none { first.stamp(edit clock, first.cost, was_idle: true) }
+  if second.tag is none { second.stamp(edit clock, second.cost, was_idle: true) }
 
-  var firsts: Size = 0, seconds: Size = 0
+  var firsts: i128 = 0, seconds: i128 = 0
   spec start = clock.now
-  spec first_turn = first.turns.step
-  spec second_turn = second.turns.step
-  spec longer = max(first_turn, second_turn)
-  for event in run {
+  spec first_step = first.turns.step
+  spec second_step = second.turns.step
+  spec longer = max(first_step, second_step)
+  for (event, cost) in run {
     invariant are_close(clock, first, second) and first.tag is not none and second.tag is not none
-    invariant first.turns.step == first_turn and second.turns.step == second_turn
-    invariant firsts * first_turn - seconds * second_turn <= 5 * longer
+    invariant first.turns.step == first_step and second.turns.step == second_step
+    invariant firsts >= 0 and seconds >= 0
+    invariant firsts * first_step - seconds * second_step
+      <= 3 * first.costliest * longer + 2 * second.turn()
 
     // After one turn with whatever tag it had, the first starts at most a turn behind the clock.
     invariant if firsts > 0 {
-      first.turns.next >= max(clock.since, start - longer + (firsts - 1) * first_turn)
+      first.turns.next
+        >= max(clock.since, start + firsts * first_step - 2 * first.costliest * longer)
     }
 
     // The second starts at most two turns ahead of the clock, which doesn't pass it.
-    invariant start <= clock.now <= start + (seconds + 2) * second_turn
-    invariant second.turns.next + Int(second.turns.is_out_of_phase) * second_turn
-      <= start + (seconds + 2) * second_turn
-    invariant if second.turns.next < clock.since { clock.now == start }
+    invariant start <= clock.now <= max(start, second.turns.next)
+    invariant second.turns.next <= start + seconds * second_step + second.reach()
 
+    spec costliest = first.costliest
+    proof mul_monotonic(first.cost, costliest, first_step)
+    proof product_grows(costliest, first_step, costliest, longer)
+    proof mul_monotonic(costliest, max(costliest, cost), longer)
+    proof mul_monotonic(second.costliest, max(second.costliest, cost), second_step)
     match event {
       :first(:serve) => if first.may_go_before(second) {
-        first.make(edit clock, :serve)
-        first.make(edit clock, :stamp(false))
-        firsts += 1
+        spec charged = first.cost * first_step
+        spec had = firsts * first_step
+        spec is_first_turn = firsts == 0
+        firsts += first.cost
+        prove firsts * first_step == had + charged and charged <= costliest * longer
+        prove if is_first_turn { had == 0 }
+        first.serve(edit clock)
+        proof product_grows(
+          max(costliest, cost),
+          max(first_step, clock.second_shortest),
+          max(costliest, cost),
+          longer,
+        )
+        first.stamp(edit clock, cost, was_idle: false)
+        prove first.costliest * longer >= costliest * longer
+        prove first.turns.next >= max(clock.since, start - first.costliest * longer)
+        prove first.turns.next >= start + had + charged - 2 * first.costliest * longer
       }
       :second(:serve) => if second.may_go_before(first) {
-        second.make(edit clock, :serve)
-        second.make(edit clock, :stamp(false))
-        seconds += 1
+        seconds += second.cost
+        second.serve(edit clock)
+        second.stamp(edit clock, cost, was_idle: false)
       }
 
       // It's served by floor, or its floor or its ceiling is changed.
-      :first(_) => first.make(edit clock, :stamp(false))
-      :second(_) => second.make(edit clock, :stamp(false))
+      :first(_) => first.stamp(edit clock, cost, was_idle: false)
+      :second(_) => second.stamp(edit clock, cost, was_idle: false)
       :other(rival, move) => {
         var other = copy rival
         if move != :serve or (other.may_go_before(first) and other.may_go_before(second)) {
           other.make(edit clock, move)
         }
       }
-      :other_reports(rival, requests) => {
+      :other_reports(rival, units) => {
         var other = copy rival
-        other.report(edit clock, requests)
+        other.report(edit clock, units)
       }
       :lull => {}
     }
   }
 
-  (Score { share: first.share, turns: firsts }, Score { share: second.share, turns: seconds })
+  spec turn = max(first.costliest, second.costliest)
+  proof mul_monotonic(first.costliest, turn, longer)
+  proof product_grows(second.costliest, second_step, turn, longer)
+  (first.score(firsts), second.score(seconds))
 }
+
+fn Rival.score(self, units: i128) -> Score { Score { share: @share, units, costliest: @costliest } }

@@ -47,10 +47,25 @@ test "the law of the floor sees service by share, and then by floor" {
 }
 
 test "the law of shares sees a client make up its turns, and then wait for the other" {
+  cost = each(1, 4_096)
+
   // The second client is served alone, while the first has a request that isn't.
-  turn: List<Event> = [:second(:stamp(false)), :second(:serve)]
-  history = [Event.first(:set_share(2)), Event.first(:stamp(true))] + List.filled(9, turn).join([])
+  turn: List<Event> = [:second(:stamp(cost, false)), :second(:serve)]
+  history =
+    [Event.first(:set_share(2)), Event.first(:stamp(cost, true))] + List.filled(9, turn).join([])
   run = List.filled(20, Event.first(:serve)) + [Event.second(:serve)]
-  scores = waiting_clients_stay_within_five_turns(history, run)
-  expect scores == (Score { share: 2, turns: 6 }, Score { share: 1, turns: 1 })
+  scores = waiting_clients_stay_within_five_turns(history, run.map(event => (event, cost)))
+  expect scores.0 == Score { share: 2, units: 6 * cost, costliest: cost }
+  expect scores.1 == Score { share: 1, units: cost, costliest: cost }
+}
+
+test "the law of shares forgets a cost at a lull, unless that request is held through it" {
+  history: List<Event> = [
+    :first(:stamp(50, true)),
+    :second(:stamp(70, true)),
+    :second(:serve),
+    :lull,
+  ]
+  scores = waiting_clients_stay_within_five_turns(history, [])
+  expect scores.0.costliest == 50 and scores.1.costliest == 1
 }

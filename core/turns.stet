@@ -149,7 +149,11 @@ pub fn ShareClock.restart(edit self) { self = ShareClock.starting_at(@highest + 
 
 // Leaves the client as many units ahead of the clock as it was.
 pub fn ShareClock.set_share(edit self, edit turns: Turns, share: Count) {
-  claim if old turns.next <= @now + 2 * old turns.step { turns.next <= @now + 2 * turns.step }
+  claim if old turns.next <= @now {
+    turns.next == old turns.next
+  } else {
+    (turns.next - @now) * old turns.step <= (old turns.next - @now) * turns.step
+  }
 
   step = Turns.new(share).step
   if step != turns.step and turns.next >= @since { @note_step(step) }
