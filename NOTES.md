@@ -1,5 +1,8 @@
 # Notes
 
+## Open questions
+- Should a request that its ceiling has kept overdue go ahead of others just because the server is busy with a costly one? The rule for deadlines below is as it was, with a turn measured by cost, so a long request can make the server count as behind. README.md's advice on keeping a floor allows for that, by asking for more waiting when other clients have both a floor and a ceiling.
+
 ## Rules that must always hold
 Each request has a cost, and floors, ceilings, bursts, shares and reports all count those units.
 

@@ -1,5 +1,5 @@
 # mclock
-A request queue for a shared server. Each client has a **floor** (a guaranteed rate), a **ceiling** (a maximum rate, with a burst allowance) and a **share** (a weight). Following mClock (Gulati, Merchant and Varman, OSDI 2010), each request gets a time tag for each of the three. Requests that are due under a floor go first, and the rest of the server is divided by share among the clients that are under their ceilings.
+A request queue for a shared server. Each client has a **floor** (a guaranteed rate), a **ceiling** (a maximum rate, with a burst allowance) and a **share** (a weight). Each request has a **cost**, in units that you choose, and all three count those units. Following mClock (Gulati, Merchant and Varman, OSDI 2010), each request gets a time tag for each of the three. Requests that are due under a floor go first, and the rest of the server is divided by share among the clients that are under their ceilings.
 
 The queue is a plain value that reads no clock and never waits: you pass it the time, and pull from it when your server has room. Add it to your project with `stet add PATH/TO/THIS/FOLDER qos/mclock`.
 
@@ -10,17 +10,17 @@ import tasks
 fn main() {
   var queue = Queue<Text, Int>.new()  // Clients are named by Texts, and a request is an Int.
   now = Clock.monotonic()
-  ceiling = Ceiling { rate: Rate.per_second(5), burst: 2 }
-  queue.set_client("web", Profile { floor: Rate.per_second(1), share: 2 }, now)
+  ceiling = Ceiling { rate: Rate.per_second(500), burst: 200 }  // The unit here is a kilobyte.
+  queue.set_client("web", Profile { floor: Rate.per_second(10), share: 2 }, now)
   queue.set_client("backup", Profile { ceiling }, now)
   for block in 1..=4 {
-    queue.push("backup", block, now)
-    queue.push("web", block, now)
+    queue.push("backup", block, now, cost: 100)
+    queue.push("web", block, now, cost: 4)
   }
 
   loop {
     match queue.pull(Clock.monotonic()) {
-      :serve(next) => Console.print("{next.client} {next.request}, by {next.reason}")
+      :serve(next) => Console.print("{next.client} {next.request}, {next.cost} kB by {next.reason}")
       :wait(delay) => if tasks.sleep(delay) != :woke { return }
       :empty => return
     }
@@ -28,27 +28,34 @@ fn main() {
 }
 ```
 
-That prints `web 1, by floor` and then the others by share, with pauses before the backup's last two. In a server, a call of `push` or `set_client` should also end the wait, as it does in demo/main.stet, where tenants and workers share a queue. To try that, run `stet build demo/main.stet -o tmp/demo && tmp/demo`.
+That prints `web 1, 4 kB by floor` and then the others by share, with pauses before the backup's last two. In a server, a call of `push` or `set_client` should also end the wait, as it does in demo/main.stet, where tenants and workers share a queue. To try that, run `stet build demo/main.stet -o tmp/demo && tmp/demo`.
 
 | Call | What it does |
 |-|-|
-| `set_client(client, profile, now)` | Adds a client, or changes its profile. It fails if the floor is above the ceiling. |
+| `set_client(client, profile, now)` | Adds a client, or changes its profile. It fails with `:floor_above_ceiling`, or else with `:cost_above_burst` if a waiting request costs more than the new burst. |
 | `remove_client(client)` | Forgets a client, and returns its waiting requests. |
-| `push(client, request, now)` | Adds a request to its client's line. |
-| `pull(now)` | Returns `:serve` with a request, `:wait` if every waiting client is at its ceiling, or `:empty`. |
+| `push(client, request, now, cost)` | Adds a request to its client's line. The cost is 1 if you leave it out. It fails with `:cost_above_burst` if the ceiling could never let it go. |
+| `pull(now)` | Returns `:serve` with a request and its cost, `:wait` until some client's ceiling allows its next request, or `:empty`. |
 | `report(client, report, now)` | Charges a client for service at other servers. |
 | `profile(client)`, `waiting(client)`, `size` | A client's profile, its number of waiting requests, and everyone's. |
+| `waiting_cost(client)` | The total cost of a client's waiting requests. |
 
-`remove_client`, `push` and `report` fail with `:unknown_client` until the client has been set. Lines have no limit, so test `waiting` before a push if you need one.
+`remove_client`, `push` and `report` fail with `:unknown_client` until the client has been set. A call that fails changes nothing. Lines have no limit, so test `waiting` or `waiting_cost` before a push if you need one.
+
+## Choosing a unit
+Pick a unit that follows your server's time, so that a request that takes twice as long costs twice as much. Kilobytes suit a store that's limited by bandwidth. If each request also has a fixed overhead, add that in, as in `16 + bytes.ceil_div(1_024)`. Use the same unit for every client, on every server.
+
+- Make it small enough that rounding up doesn't overcharge your cheapest requests, and large enough that your largest cost, rate and burst are under 2^32. In bytes, no rate could be above 4.3 GB a second. Within that, its size doesn't matter: you can multiply every cost, rate, burst and report by the same number.
+- A request is never split, and never overtakes another in its line. A client's burst is also the most that it may push at once, and everyone may have to wait while the costliest request is served. So split very large jobs before you push them.
 
 ## Choosing a profile
-`Profile {}` has no floor, no ceiling and a share of 1. A rate is `Rate.per_second(n)`, `per_minute(n)` or `per_hour(n)`, and counts requests, whatever their size. Rates, bursts and shares are from 1 to 2^32 - 1, and `Count.of(n)` checks a number from outside.
+`Profile {}` has no floor, no ceiling and a share of 1. A rate is `Rate.per_second(n)`, `per_minute(n)` or `per_hour(n)`, and counts units. Costs, rates, bursts and shares are from 1 to 2^32 - 1, and `Count.of(n)` checks a number from outside.
 
 - A busy client gets its floor **plus** its share of the rest, up to its ceiling. (In the paper it gets the greater of the two. See NOTES.md.)
 - To be sure of its floor, a client has to keep enough waiting, and have a large enough burst. The next section says how much.
-- In any `t` seconds, a client gets at most `rate × t + burst` requests. Make the burst at least 1 more than the rate gives between two pulls. With less, a late pull costs the client turns, which can take it below a floor that's near its ceiling.
-- Shares may be any distance apart. For as long as two clients are waiting and under their ceilings, they're served by share in proportion, to within five turns of the smaller share, unless reports have put one back.
-- A client needs no long line to get its share, only a request waiting at each pull. But if its ceiling is close to what its share gives, make its burst 8 or more. With a burst of 2, once a share as large as its own had been waiting too, a client lost up to 2% with a ceiling a fifth above its share, and up to 7% with one 4% above.
+- In any `t` seconds, a client gets at most `rate × t + burst` units. Make the burst at least the client's costliest request plus what the rate gives between two pulls. With less, a late pull costs the client turns, which can take it below a floor that's near its ceiling.
+- Shares may be any distance apart. For as long as two clients are waiting and under their ceilings, they get units by share in proportion, to within five turns of the smaller share, unless reports have put one back. A turn is the costliest request that either has had waiting since the last lull, which is a pull that serves nothing or empties the queue.
+- A client needs no long line to get its share, only a request waiting at each pull. But if its ceiling is close to what its share gives, make its burst at least 8 times the costliest request that anyone sends. With a burst of 2 requests, all of one cost, once a share as large as its own had been waiting too, a client lost up to 2% with a ceiling a fifth above its share, and up to 7% with one 4% above.
 - The queue doesn't know your server's speed, so keep the sum of the floors below it. Otherwise shares get nothing. Clients with long lines then divide the server in proportion to their floors, but those that send a request for each reply are served roughly in order of arrival.
 
 ## Keeping a floor
@@ -68,42 +75,45 @@ var tracker = Tracker<Text>.new()        // The client keeps this, with a name f
 report = tracker.report_for("east")      // It sends the report's two numbers with its request.
 
 queue.report("web", report, now)         // The server "east" passes them on,
-queue.push("web", 5, now)                // and then pushes the request.
+queue.push("web", 5, now, cost: 4)       // and then pushes the request.
 
 if queue.pull(now) is :serve(next) {
-  tracker.record("east", next.reason)    // The reply tells the client why it was served.
+  // The reply tells the client why it was served, and what that cost.
+  tracker.record("east", next.reason, next.cost)
   update = tracker.report_for("east")    // The client reports again, with a request or without,
   queue.report("web", update, now)       // and the server passes that on too.
 }
 ```
 
-A server only knows what it has been told, and takes that on trust. A client with a ceiling of 100 a second that sends 2,000 requests to each of three servers, and then stops reporting, gets 300 a second. If it reports to a server at each of its replies, as above, it gets 100. It can report on a timer instead. If it does so every `p` seconds, each server may add up to `rate × p + burst + 1` requests to what the ceiling gives in any stretch of time.
+Reports are in units, and `record` counts 1 if it isn't given a cost. A server only knows what it has been told, and takes that on trust. A client with a ceiling of 100 a second that sends 2,000 units to each of three servers, and then stops reporting, gets 300 a second. If it reports to a server at each of its replies, as above, it gets 100. It can report on a timer instead. If it does so every `p` seconds, each server may add up to `rate × p + burst` units and one more request to what the ceiling gives in any stretch of time.
 
-Reports can put a client back by share **without limit**, until a lull, which is a pull that serves nothing or empties the queue. That matters after a failover. A client that has had 60,000 more requests by share than an equal one gets only its floor here for the other's next 60,000, even if its other servers have since gone.
+Reports can put a client back by share **without limit**, until a lull. That matters after a failover. A client that has had 60,000 more units by share than an equal one gets only its floor here for the other's next 60,000, even if its other servers have since gone.
 
 ## Speed
-A call takes time that's logarithmic in the number of clients, and a pull takes that again for each client whose ceiling has just let it go or whose request has just fallen due. In bench/main.stet, a pull and a push together took about 0.2 µs with 10 busy clients, 0.5 µs with 1,000 and 1.5 µs with a million, at about 700 bytes a client.
+A call takes time that's logarithmic in the number of clients, and a pull takes that again for each client whose ceiling has just let it go or whose request has just fallen due. `set_client` also looks through the client's line if its burst is new or lower. In bench/main.stet, a pull and a push together took about 0.2 µs with 10 busy clients, 0.5 µs with 1,000 and 1.5 µs with a million, at about 750 bytes a client.
 
 ## What's proved
-- If any request is due under its floor, and its client is under its ceiling, `pull` serves one of those, with the earliest deadline. (That's one turn of its floor after it's due, or at the latest after its ceiling lets it go.) Otherwise it serves the lowest share tag among the clients that are under their ceilings. It only says to wait if no request's ceiling tag has come, and only says `:empty` if nothing is waiting.
-- Between any two requests that one queue serves for a client, the client gets no more than its ceiling gives in that time plus its burst. That holds through any sequence of calls, for as long as the client isn't removed and keeps the same ceiling.
-- Service by share, here or reported, is never charged to a client's floor. If the floor has a turn for a client by some time, its oldest request's floor tag is no later, whatever it's given by share and whatever the other clients do. That holds until it's served by floor, here or elsewhere, or is set again or removed. Service by share does count against the ceiling, which may hold that request back (see NOTES.md).
-- If the lowest share tag goes first, then of two clients that stay waiting under their ceilings and keep their shares, neither gets ahead by more than five turns of the smaller share, give or take the rounding of a share. That holds whatever happened before and whatever the others do, if neither of the two has reported service elsewhere. It's proved of the share clock that makes the tags, and not through `Queue`'s calls.
-- Through any sequence of calls, a client's requests come out of `pull` or `remove_client` in the order that they were pushed. None is repeated, and any that hasn't come out is still waiting. `push` and `report` refuse only an unknown client.
-- A change of profile leaves a client as many requests ahead or behind under its floor and its ceiling, if it has one both before and after.
+- If any request is due under its floor, and its client is under its ceiling, `pull` serves one of those, with the earliest deadline. (That's the time that its floor takes to give its cost, after it's due or at the latest after its ceiling lets it go.) Otherwise it serves the lowest share tag among the clients that are under their ceilings. It only says to wait if no request's ceiling tag has come, and only says `:empty` if nothing is waiting.
+- Between any two requests that one queue serves for a client, the client gets no more units than its ceiling gives in that time plus its burst. That holds for any costs and through any sequence of calls, for as long as the client isn't removed and keeps the same ceiling.
+- No waiting request costs more than its client's burst. `push` and `set_client` refuse just what the table above says and, for `push`, an unknown client. Their refusals change nothing.
+- A request that's served by floor is charged to the floor in full. Service by share, here or reported, is never charged to a client's floor. If the floor has a turn for a client by some time, its oldest request's floor tag is no later, whatever it's given by share and whatever the other clients do. That holds until it's served by floor, here or elsewhere, or is set again or removed. Service by share does count against the ceiling, which may hold that request back (see NOTES.md).
+- If the lowest share tag goes first, then of two clients that stay waiting under their ceilings and keep their shares, neither gets ahead in units by more than five turns of the smaller share, give or take the rounding of a share. A turn is the costliest request that either has had at the front of its line since the last lull. That holds for any costs, whatever happened before and whatever the others do, if neither of the two has reported service elsewhere. It's proved of the share clock that makes the tags, and not through `Queue`'s calls.
+- Through any sequence of calls, a client's requests come out of `pull` or `remove_client` in the order that they were pushed. None is repeated, and any that hasn't come out is still waiting. `report` refuses only an unknown client.
+- `pull` gives each request the cost that it was pushed with, and `waiting_cost` is the sum of those that are waiting.
+- A change of profile leaves a client as many units ahead or behind under its floor and its ceiling, if it has one both before and after.
 
-The proofs stop at one queue and its tags, and don't say how soon a request is served. They're in microseconds and requests a day, and cover the calls that don't panic. Those of `Queue` are checked for clients named by Int or Text, with Int requests, and those about sequences of calls, in proved.stet, for Int clients.
+The proofs stop at one queue and its tags, and don't say how soon a request is served. They're in microseconds and units a day, and cover the calls that don't panic. Those of `Queue` are checked for clients named by Int or Text, with Int requests, and those of `waiting_cost` and about sequences of calls, in proved.stet, for Int clients.
 
 ## What's only tested
 - That those tags add up to the right rates: busy clients get their floors and their shares of the rest, and a ceiling holds nobody back for longer than it has to.
 - That the limit of five turns holds through `Queue`'s own calls.
-- That turns are spread out well enough for a large share with few requests out to get its part.
-- When a ceiling puts a deadline off, and that deadlines keep every floor in a crowd of clients whose floors fit the server, including once it has made up for a stall.
+- That turns are spread out well enough for a large share with few requests out to get its part, that the size of a unit makes no difference, and that an earlier costly request doesn't let a held client save up more.
+- When a ceiling puts a deadline off, and that deadlines keep every floor in a crowd of clients whose floors fit the server: with costs, for clients that follow "Keeping a floor", and without them, also once the server has made up for a stall.
 - The rest of how share tags are made, including what an idle spell, a lull, a report or a new share does to them, and which of two equal tags goes first.
 - That reports after the first count against the ceiling, that a floor isn't saved up while a client is idle, that a change of floor leaves the same requests due, and the length of a `:wait`.
 - Everything about several servers: the `Tracker`, that totals are fair over three servers, and the limit on a client that reports on a timer.
 - The units of rates, which profiles are refused, and sharing a queue between tasks.
 
-tests/model.tests makes random calls, with changes to every part of a profile, and checks each answer against every client's whole history.
+tests/model.tests makes random calls, with costs and with changes to every part of a profile, and checks each answer against every client's whole history.
 
-Indexes and sums are checked at run time where they aren't proved. Tags have 128 bits, which even the largest reports would take trillions of calls to overflow.
+Indexes and sums are checked at run time where they aren't proved. Tags have 128 bits, which even the largest costs and reports would take trillions of calls to overflow. A line's total cost is an Int, which holds two billion of the costliest requests.
