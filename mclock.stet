@@ -107,6 +107,24 @@ fn Line.pop(edit self) -> Waiting<Request>? {
   front
 }
 
+// Takes out the requests that pass the test. Returns them, and whether the oldest was one of them.
+fn Line.withdraw(edit self, is_unwanted: fn(Request) -> Bool) -> (List<Request>, Bool) {
+  var withdrawn = List<Request>(), lost_front = false
+
+  // The line goes round once, so that what's kept ends up in the same order.
+  for at in 0..@waiting.size {
+    waiting = @pop() else panic("each request is looked at once")
+    if is_unwanted(waiting.request) {
+      withdrawn.push(take waiting.request)
+      if at == 0 { lost_front = true }
+    } else {
+      @push(waiting)
+    }
+  }
+
+  (withdrawn, lost_front)
+}
+
 spec fn Line.fits(self, account: Account, now: Int) -> Bool {
   waiting = @waiting.items()
   (waiting.size == 0 or account.is_tagged_for(waiting[0].arrival, now))
@@ -317,6 +335,30 @@ pub fn Queue.push(
   if @lines[slot].waiting.size == 1 {
     @lines[slot].offer_front(edit @scheduler, slot, was_idle: true)
   }
+}
+
+// Takes out those of a client's waiting requests that pass the test, and returns them, oldest
+// first. The client isn't charged for them, and keeps its turn if it has any left. The test is
+// called once for each request in the line, oldest first.
+pub fn Queue.withdraw(
+  edit self,
+  client: Client,
+  is_unwanted: fn(Request) -> Bool,
+  now: MonotonicTime,
+) -> List<Request> fails Problem {
+  slot = @slots.get(client) else fail :unknown_client
+  @scheduler.advance(time_of(now))
+  (withdrawn, lost_front) = @lines[slot].withdraw(is_unwanted)
+  @size -= withdrawn.size
+  if lost_front {
+    if @lines[slot].waiting.first() is some(front) {
+      @scheduler.hand_over(slot, front.arrival, front.cost)
+    } else {
+      @scheduler.give_up_turn(slot)
+    }
+  }
+
+  withdrawn
 }
 
 // Removes and returns the request that should be served now. Call it when the server has room.

@@ -17,6 +17,9 @@ pub data Tags {
   share: i128,
   // What its client will be charged for it.
   cost: Count,
+  // How things stood when it was tagged, for a request that takes over its turn.
+  spent_everywhere: i128,
+  late_for: Int,
 }
 
 pub type Account {
@@ -124,8 +127,29 @@ pub fn Account.stamp(
     ceiling,
     share: clock.stamp(edit @turns, cost, was_idle),
     cost,
+    spent_everywhere: @limiter?.spent_everywhere() else 0,
+    late_for,
   }
 }
+
+// Gives the turn of the request at the front, which is withdrawn, to the oldest one that's left.
+pub fn Account.hand_over(edit self, arrival: Arrival, cost: Count) {
+  proved require not @profile.has_burst_below(cost)
+
+  tags = @front else panic("only a client with a request withdraws one")
+  floor = if tags.floor is some(due) { @floor.hand_over(due, arrival) } else { none }
+  ceiling = @limiter?.tag_as_of(tags.spent_everywhere, cost) else 0
+  @front = Tags {
+    ..tags,
+    floor,
+    deadline: deadline(@profile.floor, floor, ceiling, cost, tags.late_for) else 0,
+    ceiling,
+    cost,
+  }
+}
+
+// Forgets the request at the front, which is withdrawn and has none behind it.
+pub fn Account.give_up_turn(edit self) { @front = none }
 
 // A request should be served within one turn of its floor, which is the time that the floor takes
 // to give its cost. The paper serves the most overdue first, so that a crowd of slow floors can go

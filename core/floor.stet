@@ -56,6 +56,15 @@ pub fn Floor.stamp(edit self, arrival: Arrival) -> i128? {
   max(pace.tag(), arrival.time)
 }
 
+// Returns when a request is due if it takes over a turn that was due at `due`. Whatever has been
+// charged since then only puts off the turns after it.
+pub fn Floor.hand_over(edit self, due: i128, arrival: Arrival) -> i128? {
+  edit pace = @pace else return none
+  unowed = arrival.earned - @offset
+  pace.forfeit_parts(unowed)
+  max(due, max(pace.time_to_earn(unowed), arrival.time))
+}
+
 pub fn Floor.charge(edit self, units: u32) {
   if edit @pace is some(pace) { pace.charge(units) }
 }

@@ -62,6 +62,18 @@ pub fn Limiter.tag(self, cost: Count) -> i128 {
   max(@here.tag(cost), @everywhere.tag(cost))
 }
 
+// How many parts the client has used or given up at all servers.
+pub fn Limiter.spent_everywhere(self) -> i128 { @everywhere.spent }
+
+// The same as `tag`, but without the reports that have come since `spent_everywhere` was this.
+pub fn Limiter.tag_as_of(self, spent_everywhere: i128, cost: Count) -> i128 {
+  claim if cost <= @ceiling.burst { @allows(result, cost) }
+
+  var pace = @here
+  pace.forfeit_parts(spent_everywhere)
+  pace.tag(cost)
+}
+
 pub fn Limiter.serve(edit self, now: Time, cost: Count) {
   proved require @allows(now, cost)
   claim @served == old @served + [Service { time: now, cost }] and @ceiling == old @ceiling

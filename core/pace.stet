@@ -29,9 +29,11 @@ pub spec fn Pace.lead(self, time: Int) -> Int { @spent - @rate.per_day * time }
 pub fn Pace.tag(self, units: Count = 1) -> i128 {
   claim @allows(result, units) and not @allows(result - 1, units)
 
-  last_turn = @spent + i128(units - 1) * parts_per_unit
-  -(-last_turn).floor_div(@rate.per_day)
+  @time_to_earn(@spent + i128(units - 1) * parts_per_unit)
 }
+
+// Returns the first microsecond by which this many parts have been earned.
+pub fn Pace.time_to_earn(self, parts: i128) -> i128 { -(-parts).floor_div(@rate.per_day) }
 
 pub fn Pace.charge(edit self, units: u32) { @spent += i128(units) * parts_per_unit }
 

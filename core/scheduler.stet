@@ -109,6 +109,23 @@ pub fn Scheduler.offer(edit self, slot: Size, arrival: Arrival, cost: Count, was
   @standings.place(slot, @accounts[slot].front, @now)
 }
 
+// Takes the request that has reached the front because those before it were withdrawn.
+pub fn Scheduler.hand_over(edit self, slot: Size, arrival: Arrival, cost: Count) {
+  require slot < @accounts.size
+  proved require not @accounts[slot].profile.has_burst_below(cost)
+
+  @accounts[slot].hand_over(arrival, cost)
+  @standings.place(slot, @accounts[slot].front, @now)
+}
+
+// Call it when all of a client's requests have been withdrawn.
+pub fn Scheduler.give_up_turn(edit self, slot: Size) {
+  require slot < @accounts.size
+
+  @accounts[slot].give_up_turn()
+  @standings.place(slot, @accounts[slot].front, @now)
+}
+
 // Chooses a client, and charges it for its request. The caller then offers its next one.
 pub fn Scheduler.decide(edit self) -> Decision {
   spec before = old @accounts

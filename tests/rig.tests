@@ -45,6 +45,10 @@ pub fn Rig.send(edit self, client: Int, count: Int, cost: Count = 1) {
   }
 }
 
+pub fn Rig.withdraw(edit self, client: Int, is_unwanted: fn(Int) -> Bool) -> List<Int> {
+  @queue.withdraw(client, is_unwanted, @now)
+}
+
 pub fn Rig.pull(edit self) -> Served<Int, Int>? {
   if @queue.pull(@now) is :serve(served) { served } else { none }
 }
