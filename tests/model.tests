@@ -16,12 +16,23 @@ const plain = Terms { floor: 0, ceiling: 0, burst: 1, share: 1 }
 
 type Change = all(Terms) | floor(Few) | ceiling(Few) | burst(Some) | share(Some)
 
+// Which requests to withdraw, by their places in the line. The pattern repeats.
+type Choice = oldest(Few) | pattern([Bool; 4])
+
+fn Choice.takes(self, at: Int) -> Bool {
+  match self {
+    :oldest(count) => at < count
+    :pattern(takes) => takes[at % 4]
+  }
+}
+
 type Step =
   | set(Name, Change)
   | leave(Name)
   // How many requests, and what each costs.
   | push(Name, Some, Some)
   | report(Name, Few, Few)
+  | withdraw(Name, Choice)
   | pull(Some)
   | pause(Pause)
 
@@ -105,6 +116,10 @@ fn Turn.is_no_later(self, other: Turn) -> Bool {
 
 data Request { number: Int, cost: Int, arrival: Int }
 
+// What a client had been given when a request reached the front, and for how long deadlines had
+// been missed.
+data Standing { floored: List<Stretch> = [], capped: List<Stretch> = [], late_for: Int = 0 }
+
 data Client {
   terms: Terms,
   floors: List<Setting>,
@@ -125,6 +140,7 @@ data Client {
   costliest: Int = 0,
   // The race's lead after that turn, if it has had one in this race.
   last_lead: i128? = none,
+  standing: Standing = Standing {},
   // When the front request may go, when it's due, its deadline, and its turn by share.
   allowed: Int = 0,
   due: Int? = none,
@@ -140,21 +156,29 @@ fn Client.new(terms: Terms, now: Int) -> Client {
   }
 }
 
-// `on_time` is when a pull last found that no deadline had been missed.
-fn Client.tag_front(edit self, edit race: Race, on_time: Int, now: Int, was_idle: Bool = false) {
-  Request { cost, arrival, .. } = @line.first() else return
+// Works out when the front request may go, when it's due and its deadline, from `standing`.
+fn Client.time_front(edit self, now: Int) {
+  Request { cost, arrival, .. } = @line[0]
   @floored.push(Stretch { start: arrival, count: 0 })
-  @due = if @terms.floor > 0 { max(caught_up(@floored, @floors, now), arrival) } else { none }
+  floored = @standing.floored + [Stretch { start: arrival, count: 0 }]
+  @due = if @terms.floor > 0 { max(caught_up(floored, @floors, now), arrival) } else { none }
 
   // Its ceiling has to allow all of its units, and not just the first.
-  var capped = @local + @global
+  var capped = copy @standing.capped
   count_in(edit capped, cost - 1)
   @allowed = if @terms.ceiling > 0 { caught_up(capped, @ceilings, now) } else { 0 }
   if @due is some(due) {
     period = cost * second / @terms.floor
     @deadline = due + period
-    if on_time + period >= now { @deadline = max(@deadline, @allowed + period) }
+    if @standing.late_for <= period { @deadline = max(@deadline, @allowed + period) }
   }
+}
+
+// `on_time` is when a pull last found that no deadline had been missed.
+fn Client.tag_front(edit self, edit race: Race, on_time: Int, now: Int, was_idle: Bool = false) {
+  cost = @line.first()?.cost else return
+  @standing = Standing { floored: @floored, capped: @local + @global, late_for: now - on_time }
+  @time_front(now)
 
   is_new = @turn.race != race.number
   if is_new {
@@ -207,6 +231,13 @@ fn Client.report(edit self, by_floor: Int, by_share: Int, now: Int) {
   count_in(edit @global, by_floor + by_share)
   @global.push(Stretch { start: now, count: 1 - @terms.burst })
   @place += by_share * stride(@terms.share)
+}
+
+// The oldest that's left is timed as if it had reached the front when the oldest of all did.
+fn Client.withdraw(edit self, numbers: [Int], now: Int) {
+  front = @line.first()?.number else return
+  @line.retain(request => not numbers.has(request.number))
+  if numbers.has(front) and not @line.is_empty() { @time_front(now) }
 }
 
 // After the first two, each entrant's phase is 0.618 of a turn on from that of the one before.
@@ -333,6 +364,21 @@ fn check_run(first: [Terms], steps: [Step]) {
         queue.report(name, Report { by_floor: u32(by_floor), by_share: u32(by_share) }, time)
         client.report(by_floor, by_share, now)
       }
+      :withdraw(name, choice) => {
+        edit client = clients.get(name) else {
+          expect queue.withdraw(name, _ => true, time) fails :unknown_client
+          continue
+        }
+
+        now = max(now, given)
+        var numbers = List<Int>()
+        for at, request in client.line {
+          if choice.takes(at) { numbers.push(request.number) }
+        }
+
+        expect queue.withdraw(name, number => numbers.has(number), time) == numbers
+        client.withdraw(numbers, now)
+      }
       :pull(count) => {
         now = max(now, given)
         for _ in 0..count {
@@ -355,14 +401,16 @@ fn Step.without_cost(self) -> Step {
   if self is :push(name, count, _) { :push(name, count, 1) } else { self }
 }
 
-// Costs can get pushes refused, so each run is also made without them.
-fn check_both_ways(first: [Terms], steps: [Step]) {
+// Costs can get pushes refused, and withdrawals keep lines short, so each run is also made without
+// each of them.
+fn check_each_way(first: [Terms], steps: [Step]) {
   check_run(first, steps)
   check_run(first, steps.map(step => step.without_cost()))
+  check_run(first, steps.filter(step => step is not :withdraw(_, _)))
 }
 
 test "the queue keeps its rules at every step" (first: [Terms; 3], steps: List<Step>) {
-  check_both_ways(first, steps + steps + steps)
+  check_each_way(first, steps + steps + steps)
 }
 
 // Floors, and long waits under a ceiling, leave little to be chosen by share in the runs above.
@@ -377,5 +425,5 @@ fn Step.without_floors(self) -> Step {
 }
 
 test "the queue keeps its rules over a long run by share" (steps: [Step; 150]) {
-  check_both_ways([plain; 3], steps.map(step => step.without_floors()))
+  check_each_way([plain; 3], steps.map(step => step.without_floors()))
 }
