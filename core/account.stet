@@ -133,7 +133,7 @@ pub fn Account.stamp(
 }
 
 // Gives the turn of the request at the front, which is withdrawn, to the oldest one that's left.
-pub fn Account.hand_over(edit self, arrival: Arrival, cost: Count) {
+pub fn Account.hand_over(edit self, clock: ShareClock, arrival: Arrival, cost: Count) {
   proved require not @profile.has_burst_below(cost)
 
   tags = @front else panic("only a client with a request withdraws one")
@@ -144,12 +144,18 @@ pub fn Account.hand_over(edit self, arrival: Arrival, cost: Count) {
     floor,
     deadline: deadline(@profile.floor, floor, ceiling, cost, tags.late_for) else 0,
     ceiling,
+    share: clock.hand_over(edit @turns, tags.share, cost),
     cost,
   }
 }
 
 // Forgets the request at the front, which is withdrawn and has none behind it.
-pub fn Account.give_up_turn(edit self) { @front = none }
+pub fn Account.give_up_turn(edit self, clock: ShareClock) {
+  tags = @front.take() else panic("only a client with a request withdraws one")
+
+  // Its next request may be as cheap as any, and is put off again if it isn't.
+  _ = clock.hand_over(edit @turns, tags.share, cost: 1)
+}
 
 // A request should be served within one turn of its floor, which is the time that the floor takes
 // to give its cost. The paper serves the most overdue first, so that a crowd of slow floors can go
@@ -179,6 +185,8 @@ pub fn Account.serve(edit self, edit clock: ShareClock, reason: Reason, now: Tim
     :floor => @floor.charge(u32(tags.cost))
     :share => clock.serve(edit @turns, tags.share, tags.cost)
   }
+
+  @turns.keep_phase()
 }
 
 // Charges the client for service elsewhere. A request at the front keeps its tags, so that a stream

@@ -114,7 +114,7 @@ pub fn Scheduler.hand_over(edit self, slot: Size, arrival: Arrival, cost: Count)
   require slot < @accounts.size
   proved require not @accounts[slot].profile.has_burst_below(cost)
 
-  @accounts[slot].hand_over(arrival, cost)
+  @accounts[slot].hand_over(@share_clock, arrival, cost)
   @standings.place(slot, @accounts[slot].front, @now)
 }
 
@@ -122,7 +122,7 @@ pub fn Scheduler.hand_over(edit self, slot: Size, arrival: Arrival, cost: Count)
 pub fn Scheduler.give_up_turn(edit self, slot: Size) {
   require slot < @accounts.size
 
-  @accounts[slot].give_up_turn()
+  @accounts[slot].give_up_turn(@share_clock)
   @standings.place(slot, @accounts[slot].front, @now)
 }
 

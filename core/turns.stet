@@ -26,6 +26,10 @@ pub type ShareClock {
   pub readonly highest: i128,
 }
 
+// How far a client has been put off for its phase since it was last served, and how many units of
+// its `phased_for` that was for.
+pub data Delay { length: i128 = 0, units: Size = 0 }
+
 // One client's place on the ShareClock.
 pub type Turns {
   pub readonly step: Int,
@@ -36,6 +40,8 @@ pub type Turns {
   pub readonly phased_for: Count = 1,
   // It has been moved up, and takes its next turn before it moves to its phase.
   pub readonly is_out_of_phase: Bool = false,
+  // What it gets back if its request is withdrawn.
+  pub readonly delay: Delay = Delay {},
   // The clock's reading after it was last served by share.
   served_at: i128 = 0,
 } where step >= 1
@@ -60,6 +66,9 @@ pub fn Turns.new(share: Count) -> Turns { Turns { step: whole_step / share, next
 // size.
 fn Turns.phase_per_unit(self) -> i128 { (i128(@step) * @phase) >> 32 }
 
+// Call it when the client's request is served, for whatever reason.
+pub fn Turns.keep_phase(edit self) { @delay = Delay {} }
+
 // Returns the tag of the client's next request.
 pub fn ShareClock.stamp(edit self, edit turns: Turns, cost: Count, was_idle: Bool) -> i128 {
   earliest = @now - @allowance(turns, cost, was_idle)
@@ -72,8 +81,12 @@ pub fn ShareClock.stamp(edit self, edit turns: Turns, cost: Count, was_idle: Boo
   if turns.next < earliest {
     turns.next = earliest
     turns.is_out_of_phase = true
+    turns.keep_phase()
     @moved_up += 1
-    if @moved_up > most_out_of_phase { @move_to_phase(edit turns, cost) }
+    if @moved_up > most_out_of_phase {
+      @move_to_phase(edit turns, cost)
+      turns.delay = Delay { length: turns.next - earliest, units: cost }
+    }
   } else if cost > turns.phased_for and not turns.is_out_of_phase {
     @stretch_phase(edit turns, cost)
   }
@@ -130,9 +143,29 @@ fn ShareClock.move_to_phase(edit self, edit turns: Turns, cost: Count) {
 // be spread over one short turn, and its costly ones would all come in a row. Together with
 // `move_to_phase`, this puts a client off by less than its longest turn.
 fn ShareClock.stretch_phase(edit self, edit turns: Turns, cost: Count) {
-  turns.next += i128(cost - turns.phased_for) * turns.phase_per_unit()
+  units = cost - turns.phased_for
+  length = i128(units) * turns.phase_per_unit()
+  turns.next += length
   turns.phased_for = cost
+  turns.delay = Delay { length: turns.delay.length + length, units: turns.delay.units + units }
   @highest = max(@highest, turns.next)
+}
+
+// Returns the tag for a request of this cost that takes over a withdrawn one's. That's the same
+// tag, less any delay that only the withdrawn one's cost called for.
+//
+// What the client has already waited stays part of its phase. Otherwise it could be put off afresh
+// for each request that it withdrew, and fall behind without limit.
+pub fn ShareClock.hand_over(self, edit turns: Turns, tag: i128, cost: Count) -> i128 {
+  Delay { length, units } = turns.delay
+  spare = min(units, turns.phased_for - cost)
+  if spare <= 0 or length == 0 or tag <= @now { return tag }
+  refund = min(length - length * (units - spare) / units, tag - @now)
+  freed = Size(min(refund * units / length, spare))
+  turns.next -= refund
+  turns.phased_for -= freed
+  turns.delay = Delay { length: length - refund, units: units - freed }
+  tag - refund
 }
 
 // Counts units that other servers served by share. A client that hasn't competed here since the
@@ -163,5 +196,7 @@ pub fn ShareClock.set_share(edit self, edit turns: Turns, share: Count) {
     @highest = max(@highest, turns.next)
   }
 
+  turns.delay.length =
+    turns.delay.length.mul_div(step, turns.step, :ceiling) else panic("a delay fits in a tag")
   turns.step = step
 }

@@ -138,6 +138,10 @@ data Client {
   is_out_of_phase: Bool = false,
   // The costliest request that it has had tagged since it was last put in phase.
   costliest: Int = 0,
+  // How far its phase has put it off since it was last served or moved up, and for what `costliest`
+  // it would have been put off without that.
+  delay: i128 = 0,
+  costliest_served: Int = 0,
   // The race's lead after that turn, if it has had one in this race.
   last_lead: i128? = none,
   standing: Standing = Standing {},
@@ -190,8 +194,11 @@ fn Client.tag_front(edit self, edit race: Race, on_time: Int, now: Int, was_idle
 
   missed_turns = was_idle and @last_lead != race.lead
   least = race.lead - if is_new or missed_turns { 0 } else { race.allowance(@terms.share, cost) }
+  var undelayed = @place - @delay
   if is_new or @place < least {
     @place = least
+    undelayed = least
+    @costliest_served = 0
     @is_out_of_phase = race.moves.count(lead => lead == race.lead) < 4
     if not @is_out_of_phase { @put_in_phase(cost) }
     race.moves.push(race.lead)
@@ -202,6 +209,7 @@ fn Client.tag_front(edit self, edit race: Race, on_time: Int, now: Int, was_idle
     @costliest = cost
   }
 
+  @delay = @place - undelayed
   @turn = Turn { race: race.number, place: @place }
 }
 
@@ -219,6 +227,7 @@ fn Client.set_terms(edit self, terms: Terms, edit race: Race, on_time: Int, now:
     @place = race.lead + (@place - race.lead) * @terms.share / terms.share
   }
 
+  @delay = (@delay * @terms.share + terms.share - 1) / terms.share
   if terms.share != @terms.share and @turn.race == race.number { race.shares.push(terms.share) }
   @terms = terms
   @floors.push(Setting { time: now, rate: terms.floor })
@@ -234,10 +243,25 @@ fn Client.report(edit self, by_floor: Int, by_share: Int, now: Int) {
 }
 
 // The oldest that's left is timed as if it had reached the front when the oldest of all did.
-fn Client.withdraw(edit self, numbers: [Int], now: Int) {
+fn Client.withdraw(edit self, numbers: [Int], race: Race, now: Int) {
   front = @line.first()?.number else return
   @line.retain(request => not numbers.has(request.number))
-  if numbers.has(front) and not @line.is_empty() { @time_front(now) }
+  if not numbers.has(front) { return }
+  if not @line.is_empty() { @time_front(now) }
+  if @turn.race == race.number { @shorten_delay(@line.first()?.cost else 1, race.lead) }
+}
+
+// The delay shrinks in proportion to the units that it's for, but doesn't take the turn back past
+// the lead.
+fn Client.shorten_delay(edit self, cost: Int, lead: i128) {
+  had = @costliest - @costliest_served
+  needed = max(cost - @costliest_served, 0)
+  if @delay == 0 or needed >= had { return }
+  left = max(@delay * needed / had, @delay - max(@turn.place - lead, 0))
+  @costliest = @costliest_served + max(needed, Int((left * had + @delay - 1) / @delay))
+  @place -= @delay - left
+  @turn.place -= @delay - left
+  @delay = left
 }
 
 // After the first two, each entrant's phase is 0.618 of a turn on from that of the one before.
@@ -271,6 +295,8 @@ fn Client.serve(edit self, reason: Reason, edit race: Race, on_time: Int, now: I
     }
   }
 
+  @delay = 0
+  @costliest_served = @costliest
   @tag_front(edit race, on_time, now)
 }
 
@@ -377,7 +403,7 @@ fn check_run(first: [Terms], steps: [Step]) {
         }
 
         expect queue.withdraw(name, number => numbers.has(number), time) == numbers
-        client.withdraw(numbers, now)
+        client.withdraw(numbers, race, now)
       }
       :pull(count) => {
         now = max(now, given)

@@ -1,0 +1,77 @@
+// In a crowd, a request is put off by a part of its own cost, which is its client's phase.
+import mclock { Profile, Report }
+import ./rig { Rig }
+
+const last = 7
+
+// The last of eight equal clients has a request of this cost at its front, and nothing behind it.
+// It either woke with the others, or has been served beside them.
+fn crowd_with(cost: Int, has_been_served: Bool) -> Rig {
+  var rig = Rig.new(List.filled(last + 1, Profile {}))
+  for client in 0..last { rig.send(client, 5_000) }
+  if has_been_served { rig.send(last, 1) }
+  rig.send(last, 1, cost)
+  while rig.queue.waiting(last) != 1 { _ = rig.pull() }
+  rig
+}
+
+test "a client isn't put off for a costly request that it has withdrawn" {
+  var rig = crowd_with(cost: 1_000_000, has_been_served: each(false, true))
+  costly = rig.sent[last] - 1
+  _ = rig.serve(each(0, 700))
+  share = each(1, 3)
+  rig.change(last, Profile { share })
+  rig.send(last, each(0, 1))
+  expect rig.withdraw(last, number => number == costly) == [costly]
+  rig.send(last, 5_000)
+  expect (rig.serve(100 * (last + share))[last] - 100 * share).abs() <= 2
+}
+
+test "what it gets back doesn't include its reports, or the phase of a request that was served" {
+  var rig = crowd_with(cost: 1_000, has_been_served: true)
+  rig.report(last, Report { by_share: 50 })
+  _ = rig.withdraw(last, _ => true)
+  rig.send(last, 5_000)
+  expect (rig.serve(750)[last] - 50).abs() <= 2
+
+  var served = crowd_with(cost: 100, has_been_served: true)
+  while served.queue.waiting(last) != 0 { _ = served.pull() }
+  served.send(last, 1, cost: 100)
+  _ = served.withdraw(last, _ => true)
+  served.send(last, 5_000)
+  expect (served.serve(1_100)[last] - 50).abs() <= 2
+}
+
+test "a request that costs as much as the withdrawn one goes just when that would have" {
+  var kept = crowd_with(cost: 100, has_been_served: each(false, true))
+  costly = kept.sent[last] - 1
+  kept.send(last, 1, cost: each(100, 1_000))
+  var rig = copy kept
+  _ = rig.withdraw(last, number => number == costly)
+  while kept.pull()?.client is some(client) {
+    expect rig.pull()?.client == client
+    if client == last { return }
+  }
+
+  panic("the last client is served")
+}
+
+// If it were put off afresh each time, it would fall further and further behind.
+test "a client that waits for costly requests, and then withdraws them, stays within five turns" {
+  var rig = crowd_with(cost: 20, has_been_served: true), lead = 0
+  for _ in 0..300 {
+    costly = rig.sent[last] - 1
+    rig.send(last, 1)
+    got = rig.serve(21)
+    lead += got[0] - got[last]
+    _ = rig.withdraw(last, number => number == costly)
+    rig.send(last, 1, cost: 20)
+    while rig.queue.waiting(last) != 1 {
+      more = rig.serve(1)
+      lead += more[0] - more[last]
+    }
+
+    expect lead.abs() <= 5 * 20
+    for client in 0..last { rig.send(client, 20) }
+  }
+}
