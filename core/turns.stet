@@ -123,7 +123,13 @@ pub fn ShareClock.serve(edit self, edit turns: Turns, tag: i128, cost: Count) {
   // It was tagged before the last lull, and a charge could leave its client behind the others.
   if tag < @since { return }
   turns.next += i128(cost) * turns.step
-  if turns.is_out_of_phase { @move_to_phase(edit turns, cost) }
+  if turns.is_out_of_phase {
+    @move_to_phase(edit turns, cost)
+  } else if cost > turns.phased_for {
+    // It took over a cheaper request's turn, so it wasn't put off itself.
+    @stretch_phase(edit turns, cost)
+  }
+
   if tag > @now { @moved_up = 0 }
   @now = max(@now, tag)
   turns.served_at = @now

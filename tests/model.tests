@@ -204,11 +204,7 @@ fn Client.tag_front(edit self, edit race: Race, on_time: Int, now: Int, was_idle
     race.moves.push(race.lead)
   }
 
-  if not @is_out_of_phase and cost > @costliest {
-    @place += @phase_in(cost - @costliest)
-    @costliest = cost
-  }
-
+  if not @is_out_of_phase { @stretch_phase(cost) }
   @delay = @place - undelayed
   @turn = Turn { race: race.number, place: @place }
 }
@@ -277,6 +273,11 @@ fn Client.put_in_phase(edit self, cost: Int) {
   @costliest = cost
 }
 
+fn Client.stretch_phase(edit self, cost: Int) {
+  @place += @phase_in(max(cost - @costliest, 0))
+  @costliest = max(@costliest, cost)
+}
+
 fn Client.serve(edit self, reason: Reason, edit race: Race, on_time: Int, now: Int) {
   cost = @line.remove(0).cost
   @local.push(Stretch { start: now, count: 1 - @terms.burst })
@@ -288,6 +289,7 @@ fn Client.serve(edit self, reason: Reason, edit race: Race, on_time: Int, now: I
       @place += cost * stride(@terms.share)
       if @is_out_of_phase { @put_in_phase(cost) }
       @is_out_of_phase = false
+      @stretch_phase(cost)
       if @turn.race == race.number {
         race.lead = max(race.lead, @turn.place)
         @last_lead = race.lead

@@ -1,6 +1,6 @@
 // In a crowd, a request is put off by a part of its own cost, which is its client's phase.
 import mclock { Profile, Report }
-import ./rig { Rig }
+import ./rig { Rig, at_most }
 
 const last = 7
 
@@ -74,4 +74,35 @@ test "a client that waits for costly requests, and then withdraws them, stays wi
     expect lead.abs() <= 5 * 20
     for client in 0..last { rig.send(client, 20) }
   }
+}
+
+// Each job's requests are served at a cost of 100, but the one before each is withdrawn.
+test "a tenant with one request out gets its half beside a crowd that withdraws" {
+  withdrawn_cost = each(1, 100, 10_000)
+  leaves_nothing = each(false, true)
+  var rig = Rig.new(List.filled(101, Profile {})), got = 0
+  rig.change(0, Profile { share: 100, ceiling: at_most(600, burst: 200) })
+  for job in 1..=100 { rig.send(job, 1) }
+  rig.send(0, 1)
+
+  // The server takes a millisecond for each unit, and the first 20 seconds are for settling.
+  start = rig.now
+  while rig.now < start + 40s {
+    served = rig.pull() else panic("the crowd is always waiting")
+    client = served.client
+    if client == 0 {
+      if rig.now >= start + 20s { got += 1 }
+      rig.send(0, 1)
+    } else {
+      unwanted = rig.sent[client]
+      rig.send(client, 1, withdrawn_cost)
+      if not leaves_nothing { rig.send(client, 1, cost: 100) }
+      expect rig.withdraw(client, number => number == unwanted) == [unwanted]
+      if leaves_nothing { rig.send(client, 1, cost: 100) }
+    }
+
+    rig.now += served.cost * 1ms
+  }
+
+  expect (got - 10_000).abs() <= 300
 }
