@@ -152,9 +152,7 @@ pub fn Account.hand_over(edit self, clock: ShareClock, arrival: Arrival, cost: C
 // Forgets the request at the front, which is withdrawn and has none behind it.
 pub fn Account.give_up_turn(edit self, clock: ShareClock) {
   tags = @front.take() else panic("only a client with a request withdraws one")
-
-  // Its next request may be as cheap as any, and is put off again if it isn't.
-  _ = clock.hand_over(edit @turns, tags.share, cost: 1)
+  _ = clock.hand_over(edit @turns, tags.share, cost: 0)
 }
 
 // A request should be served within one turn of its floor, which is the time that the floor takes

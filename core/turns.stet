@@ -37,7 +37,7 @@ pub type Turns {
   // How far into each of its turns its tags fall, in parts of 2^32.
   phase: u32 = 0,
   // The cost of the longest turn that it has been put off for, since it was last moved up.
-  pub readonly phased_for: Count = 1,
+  pub readonly phased_for: Size = 1,
   // It has been moved up, and takes its next turn before it moves to its phase.
   pub readonly is_out_of_phase: Bool = false,
   // What it gets back if its request is withdrawn.
@@ -158,11 +158,11 @@ fn ShareClock.stretch_phase(edit self, edit turns: Turns, cost: Count) {
 }
 
 // Returns the tag for a request of this cost that takes over a withdrawn one's. That's the same
-// tag, less any delay that only the withdrawn one's cost called for.
+// tag, less any delay that only the withdrawn one's cost called for. The cost is 0 if none is left.
 //
 // What the client has already waited stays part of its phase. Otherwise it could be put off afresh
 // for each request that it withdrew, and fall behind without limit.
-pub fn ShareClock.hand_over(self, edit turns: Turns, tag: i128, cost: Count) -> i128 {
+pub fn ShareClock.hand_over(self, edit turns: Turns, tag: i128, cost: Size) -> i128 {
   Delay { length, units } = turns.delay
   spare = min(units, turns.phased_for - cost)
   if spare <= 0 or length == 0 or tag <= @now { return tag }

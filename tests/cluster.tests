@@ -92,3 +92,31 @@ test "a ceiling holds for the total in units, for a client that reports at each 
 
   expect (total - 30_000).abs() <= 600
 }
+
+test "withdrawing doesn't get a client past its reports" {
+  var rigs = List.filled(3, Rig.new([Profile { ceiling: at_most(300, burst: 4) }]))
+  var tracker = Tracker<Int>.new(), total = 0
+  withdrawn = each(1, 2)
+  for _ in 0..10_000 {
+    for server, edit rig in rigs {
+      while (rig.queue.waiting(0) else 0) < 2 {
+        rig.report(0, tracker.report_for(server))
+        rig.send(0, 1)
+      }
+
+      // That's its oldest request, or all of them.
+      newest = rig.sent[0] - 1
+      expect rig.withdraw(0, number => withdrawn == 2 or number < newest).size == withdrawn
+      rig.report(0, tracker.report_for(server))
+      rig.send(0, 1)
+      if rig.pull() is some(served) {
+        tracker.record(server, served.reason)
+        total += 1
+      }
+
+      rig.now += 1ms
+    }
+  }
+
+  expect is_near([total], [3_000])
+}

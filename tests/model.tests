@@ -244,7 +244,7 @@ fn Client.withdraw(edit self, numbers: [Int], race: Race, now: Int) {
   @line.retain(request => not numbers.has(request.number))
   if not numbers.has(front) { return }
   if not @line.is_empty() { @time_front(now) }
-  if @turn.race == race.number { @shorten_delay(@line.first()?.cost else 1, race.lead) }
+  if @turn.race == race.number { @shorten_delay(@line.first()?.cost else 0, race.lead) }
 }
 
 // The delay shrinks in proportion to the units that it's for, but doesn't take the turn back past

@@ -21,7 +21,15 @@ data Terms { share: Amount, floor: Digit?, headroom: Amount? }
 // The first two clients are the ones that are compared.
 type Client = Int where 0 <= it <= 4
 type Pulls = Int where 0 <= it <= 30
-type Call = set(Client, Terms) | send(Client, Amount) | report(Client, Amount)
+type Few = Int where 1 <= it <= 3
+
+type Call =
+  | set(Client, Terms)
+  | send(Client, Amount)
+  | report(Client, Amount)
+  // It may send one more request, and then withdraws its oldest few.
+  | withdraw(Client, Amount?, Few)
+
 type Past = call(Call) | serve(Pulls, Bool)
 
 // A queue in which every amount but a share is multiplied by `unit`.
@@ -66,6 +74,24 @@ fn Trial.make(edit self, call: Call) {
     :report(client, units) => if client >= 2 {
       @rig.report(client, Report { by_share: u32(units.value() * @unit) })
     }
+    :withdraw(client, next_cost, count) => {
+      if next_cost is some(cost) { @send(client, cost.value()) }
+      var left = Int(count)
+      withdrawn = @rig.withdraw(client, _ => replace(edit left, left - 1) > 0)
+      for _ in withdrawn { _ = @lines[client].pop_front() }
+    }
+  }
+}
+
+// The same, but the first two keep their profiles, and never have an empty line.
+fn Trial.make_during_run(edit self, call: Call) {
+  match call {
+    :set(0 | 1, _) => {}
+    :withdraw(client, next_cost, count) if client < 2 => {
+      for _ in 0..count { @send(client, next_cost?.value() else 1) }
+      @make(:withdraw(client, none, count))
+    }
+    else => @make(call)
   }
 }
 
@@ -114,7 +140,7 @@ test "whatever the costs, two waiting clients stay within five turns of the smal
   second = rivals[1].share.value()
   var lead = 0, least = 0, most = 0
   for (between, next_cost) in run {
-    if between is some(call) and call is not :set(0 | 1, _) { trial.make(call) }
+    if between is some(call) { trial.make_during_run(call) }
     served = trial.pull() else panic("two clients are waiting under their ceilings")
     if served.reason == :share {
       lead += served.cost * (Int(served.client == 0) * second - Int(served.client == 1) * first)
