@@ -1,6 +1,7 @@
 # Notes
 
 ## Open questions
+- Should the cheap requests behind a withdrawn costly one go ahead of other clients' floors? They're owed the floor's turns that they waited through, so they can be overdue at once, by up to the withdrawn request's cost. The rule for deadlines is as it was, and README.md's advice on keeping a floor asks for more waiting when other clients that have floors withdraw, as it does when they have ceilings.
 - Should a cheap request that takes over a costly one's turn wait out the costly one's phase? In a crowd, that can put a turn off by nearly the costly request's whole cost, which would charge the client for a request that it withdrew. So that delay is given back, and the turn can come earlier than it would have, though never later.
 
 ## Rules that must always hold
@@ -33,7 +34,7 @@ Each request has a cost, and floors, ceilings, bursts, shares and reports all co
 - A client that its ceiling held back keeps the turn of its front request, and may make up one more by share. If its share is larger than any other that has had a request tagged since the last lull, including one that it had itself, it may make up as many as it gets in one turn of the next largest. Those turns are the size of the request that's being tagged, so an earlier costly one adds nothing.
 - Clients' turns by share are staggered, so that a crowd's don't come in a row. Each has a phase, by the order in which they've had a request tagged since the last lull. A client that's new, or has lost turns, takes its first without waiting for its phase, and its second is put off by less than a turn. But only four may do that before the share clock moves, and the rest wait for their phases.
 - A phase is a fraction of the client's longest turn since it was last new or lost turns. So a request that's costlier than those before it is put off by that fraction of the difference. One that takes over a turn isn't, and the client's next turn is put off instead.
-- If a request was put off for its phase and is then withdrawn, its client gets back what it hasn't yet waited of that delay, apart from what the next request's own cost accounts for.
+- If a request was put off for its phase and is then withdrawn, its client gets back what it hasn't yet waited of that delay, apart from what the next request's own cost accounts for. What it has waited stays part of its phase, rounded up to a whole unit of cost.
 - A lull is a pull that serves nothing or empties the queue. After one, all clients are level by share, and a client's reports don't count against its share until it next has a request tagged. A request that its ceiling held through the lull keeps its tag, so it goes before newer ones by share, and isn't charged to the share.
 - Reported service counts against the ceiling, except in the first report since the client was given one, which may cover any length of time.
 - Changing a profile keeps how many units the client is ahead or behind under its floor and its ceiling, and how far ahead it is by share. So a new rate isn't owed for the past, and a new burst doesn't give back what was used of the old one. A client that had no floor is due at once, and one that had no ceiling starts with its whole burst.

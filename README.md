@@ -59,13 +59,13 @@ Pick a unit that follows your server's time, so that a request that takes twice 
 - The queue doesn't know your server's speed, so keep the sum of the floors below it. Otherwise shares get nothing. Clients with long lines then divide the server in proportion to their floors, but those that send a request for each reply are served roughly in order of arrival.
 
 ## Keeping a floor
-A request that's due can't interrupt one that's being served, so a client needs enough in hand to make up for the wait. Call the *hold-up* the time that your server takes for the costliest request that anyone sends, plus the costliest of each client that has both a floor and a ceiling. If the floors fit the server and it works at a steady pace, a client gets its floor provided that:
-- At every pull, its `waiting_cost` is at least its own costliest request plus **floor × hold-up**.
+A request that's due can't interrupt one that's being served, so a client needs enough in hand to make up for the wait. Call the *hold-up* the time that your server takes for the costliest request that anyone sends, plus the costliest of each client that has a floor and either has a ceiling or withdraws requests. If the floors fit the server and it works at a steady pace, a client gets its floor provided that:
+- At every pull, its `waiting_cost` is at least its own costliest request plus **floor × hold-up**, not counting requests that it goes on to withdraw.
 - Any ceiling that it has comes with a burst of at least twice its own costliest request plus **ceiling × hold-up**.
 
-Say that a server gives 1,000 units a second, no other client has a ceiling, and the costliest request is 100. A client with a floor of 200 and requests of 1 then needs 21 waiting. With a ceiling of 400, it needs 22 waiting and a burst of 43.
+Say that a server gives 1,000 units a second, no other client has a ceiling or withdraws, and the costliest request is 100. A client with a floor of 200 and requests of 1 then needs 21 waiting. With a ceiling of 400, it needs 22 waiting and a burst of 43.
 
-The second part of the hold-up is there because a request that its ceiling has kept overdue can go ahead of others. With many such clients it's cautious: leaving it out cost a client under 3% of its floor, in the worst of 4,000 crowds that were drawn to provoke that. If every request costs 1, two waiting requests and a burst of 3 are always enough.
+The second part of the hold-up is there because a request that its ceiling has kept overdue can go ahead of others. With many such clients it's cautious: leaving it out cost a client under 3% of its floor, in the worst of 4,000 crowds that were drawn to provoke that. Cheap requests that waited behind a costly one can also be overdue once it's withdrawn. When eight clients did that at once, on a server that the floors filled, leaving them out cost another client 0.4 seconds of its floor. If every request costs 1, two waiting requests and a burst of 3 are always enough.
 
 ## Several servers
 Give a client the same profile on each server. The client keeps a `Tracker`, and reports to each server what the others have given it, so that its floor, ceiling and share apply to its total. It sends a report with each request, and **goes on reporting while it has requests waiting there**, even if it has no more to send.

@@ -94,3 +94,78 @@ test "if the floors fit the server, every client that keeps enough waiting gets 
       >= seconds * member.floor - during(hold_up, member.floor) - member.costliest()
   }
 }
+
+// Whether it means to withdraw this request, which then has the first of its costs.
+fn Member.gives_up_on(self, number: Int) -> Bool {
+  @group.period > 1 and number % @group.period == 0
+}
+
+// Returns how many units each member got. After each `sweep`, they withdraw what they've given up
+// on, and they don't count that in what they keep waiting.
+fn with_sweeps(members: [Member], hold_up: Int, sweep: Duration) -> List<Int> {
+  var rig = Rig.new(members.map(member => member.profile(hold_up)) + [Profile { share: 1_000_000 }])
+  var wanted = List.filled(members.size, 0), got = List.filled(members.size, 0)
+  rig.send(members.size, 2)
+  end = rig.now + seconds * 1s
+  var next_sweep = rig.now + sweep
+  while rig.now < end {
+    for client, member in members {
+      while wanted[client] < member.costliest() + during(hold_up, member.floor) {
+        is_wanted = not member.gives_up_on(rig.sent[client])
+        rig.send(client, 1, member.group.costs[Int(is_wanted)])
+        if is_wanted { wanted[client] += member.group.costs[1] }
+      }
+
+      if rig.now >= next_sweep {
+        _ = rig.withdraw(client, number => member.gives_up_on(number))
+      }
+    }
+
+    if rig.now >= next_sweep { next_sweep = rig.now + sweep }
+    served = rig.pull() else panic("a client without a ceiling is always waiting")
+    client = served.client
+    if members.get(client) is some(member) {
+      got[client] += served.cost
+      if not member.gives_up_on(served.request) { wanted[client] -= served.cost }
+    } else {
+      rig.send(client, 1)
+    }
+
+    rig.now += served.cost * 1ms
+  }
+
+  got
+}
+
+type Sweep = Int where 1 <= it <= 2_000
+
+test "so does each that keeps enough that it doesn't withdraw" (groups: [Group; 3], sweep: Sweep) {
+  members = members_of(groups)
+  overdue = members.filter(member => member.group.headroom is not none or member.group.period > 1)
+  hold_up = (members.map(member => member.costliest()).max() else 1)
+    + overdue.sum(member => member.costliest())
+  got = with_sweeps(members, hold_up, sweep * 1ms)
+  for client, member in members {
+    expect got[client]
+      >= seconds * member.floor - during(hold_up, member.floor) - member.costliest()
+  }
+}
+
+// Eight clients' costly requests wait for eight others' earlier deadlines, and are then withdrawn.
+// With only the 21 waiting that it would need otherwise, the first client loses about 80 units.
+test "a client keeps its floor when the requests behind withdrawn ones are suddenly overdue" {
+  crowd = List.filled(16, Profile { floor: Rate.per_second(50) })
+  var rig = Rig.new([Profile { floor: Rate.per_second(200) }] + crowd)
+  rig.send(0, 1 + during(hold_up: 100 + 8 * 100, rate: 200))
+  for client in 1..=8 {
+    rig.send(client, 2, cost: 99)
+    rig.send(8 + client, 1, cost: 100)
+    rig.send(8 + client, 200)
+  }
+
+  start = rig.now
+  before = rig.work(900ms, (client, _) => if client is 1..=8 { 99 } else { 1 })
+  for client in 9..=16 { expect rig.withdraw(client, number => number == 0) == [0] }
+  after = rig.work(start + 3.9s - rig.now, (client, _) => if client is 1..=8 { 99 } else { 1 })
+  expect before[0] + after[0] >= 780 - during(hold_up: 100, rate: 200)
+}
