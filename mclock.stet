@@ -109,10 +109,43 @@ fn Line.pop(edit self) -> Waiting<Request>? {
 
 // Takes out the requests that pass the test. Returns them, and whether the oldest was one of them.
 fn Line.withdraw(edit self, is_unwanted: fn(Request) -> Bool) -> (List<Request>, Bool) {
+  spec before = (old @waiting).items()
+
+  claim @client == old @client
+  claim identical(@waiting.items(), before.filter(waiting => not is_unwanted(waiting.request)))
+  claim identical(
+    result.0,
+    before.map(waiting => waiting.request).filter(request => is_unwanted(request)),
+  )
+  claim identical(
+    @waiting.items().map(waiting => waiting.request),
+    before.map(waiting => waiting.request).filter(request => not is_unwanted(request)),
+  )
+
+  claim result.0.size + @waiting.size == before.size
+  claim result.1 == (before.size > 0 and is_unwanted(before[0].request))
+
   var withdrawn = List<Request>(), lost_front = false
 
   // The line goes round once, so that what's kept ends up in the same order.
   for at in 0..@waiting.size {
+    invariant identical(
+      @waiting.items(),
+      before[at..] + before[..at].filter(waiting => not is_unwanted(waiting.request)),
+    )
+    invariant identical(
+      withdrawn,
+      before[..at].map(waiting => waiting.request).filter(request => is_unwanted(request)),
+    )
+    invariant identical(
+      before[..at]
+        .filter(waiting => not is_unwanted(waiting.request))
+        .map(waiting => waiting.request),
+      before[..at].map(waiting => waiting.request).filter(request => not is_unwanted(request)),
+    )
+    invariant withdrawn.size + @waiting.size == before.size
+    invariant lost_front == (at > 0 and is_unwanted(before[0].request))
+
     waiting = @pop() else panic("each request is looked at once")
     if is_unwanted(waiting.request) {
       withdrawn.push(take waiting.request)
@@ -346,18 +379,67 @@ pub fn Queue.withdraw(
   is_unwanted: fn(Request) -> Bool,
   now: MonotonicTime,
 ) -> List<Request> fails Problem {
+  spec line = (old self).line(client)
+  spec loses_front = line.size > 0 and is_unwanted(line[0].request)
+
+  claim if (old self).profile(client) is none { fails :unknown_client } else { succeeds }
+  claim if fails { identical(self, old self) }
+  claim if succeeds {
+    @time() == max((old self).time(), time_of(now))
+      and identical(result, (old self).requests(client).filter(request => is_unwanted(request)))
+      and identical(
+        @requests(client),
+        (old self).requests(client).filter(request => not is_unwanted(request)),
+      )
+      and identical(@line(client), line.filter(waiting => not is_unwanted(waiting.request)))
+  }
+
+  claim every other: Client { other == client or @leaves_alone(old self, other) }
+  claim if not loses_front { identical(@account(client), (old self).account(client)) }
+
+  // Nothing is charged. The floor gives up only the turns from before the oldest that's left
+  // arrived, and that request's turn by share is no later than the withdrawn one's.
+  claim @keeps_floor_turn(old self, client)
+  claim if (old self).account(client) is some(before) {
+    @account(client) is some(account)
+      and account.is_uncharged_since(before, @line(client).first()?.arrival)
+  }
+
   slot = @slots.get(client) else fail :unknown_client
   @scheduler.advance(time_of(now))
+  prove every other, each in @lines { each.fits(@scheduler.accounts[other], @scheduler.now) }
   (withdrawn, lost_front) = @lines[slot].withdraw(is_unwanted)
+  spec left = @lines[slot].waiting.items()
+  prove every each in left {
+    @scheduler.accounts[slot].floor.has_seen(each.arrival, @scheduler.now)
+  }
+
+  prove if not lost_front { @lines[slot].fits(@scheduler.accounts[slot], @scheduler.now) }
   @size -= withdrawn.size
   if lost_front {
     if @lines[slot].waiting.first() is some(front) {
+      spec floor = @scheduler.accounts[slot].floor
+      prove front.arrival.earned <= floor.given(@scheduler.now)
+      prove every time: Time {
+        if time >= @scheduler.now { front.arrival.earned <= floor.given(time) }
+      }
+
       @scheduler.hand_over(slot, front.arrival, front.cost)
+      prove every time: Time {
+        if time >= @scheduler.now and floor.allows(time) {
+          @scheduler.accounts[slot].floor.allows(time)
+        }
+      }
     } else {
       @scheduler.give_up_turn(slot)
     }
   }
 
+  prove every each in left {
+    @scheduler.accounts[slot].floor.has_seen(each.arrival, @scheduler.now)
+  }
+
+  prove @lines[slot].fits(@scheduler.accounts[slot], @scheduler.now)
   withdrawn
 }
 

@@ -11,6 +11,8 @@ pub type Call =
   | remove_client(Int)
   | report(Int, Report, Time)
   | push(Int, Int, Count, Time)
+  // It withdraws the requests that are in the list.
+  | withdraw(Int, List<Int>, Time)
   | pull(Time)
 
 fn at(time: Time) -> MonotonicTime { MonotonicTime.distant_past() + time * 1us }
@@ -18,6 +20,7 @@ fn at(time: Time) -> MonotonicTime { MonotonicTime.distant_past() + time * 1us }
 fn Call.time(self) -> Time {
   match self {
     :set_client(_, _, time) | :report(_, _, time) | :push(_, _, _, time) | :pull(time) => time
+    :withdraw(_, _, time) => time
     :remove_client(_) => 0
   }
 }
@@ -45,30 +48,94 @@ fn Call.make(self, edit queue: Queue<Int, Int>) -> Served<Int, Int>? {
     :remove_client(client) => _ = queue.remove_client(client)
     :report(client, report, time) => queue.report(client, report, at(time))
     :push(client, request, cost, time) => queue.push(client, request, at(time), cost)
+    :withdraw(client, unwanted, time) => _ = withdraw_listed(edit queue, client, unwanted, time)
     :pull(time) => if queue.pull(at(time)) is :serve(served) { return served }
   }
 
   none
 }
 
-// What has been pushed for a client, and what has been served or handed back.
-pub data Traffic { pushed: List<Int>, returned: List<Int> }
+fn withdraw_listed(
+  edit queue: Queue<Int, Int>,
+  client: Int,
+  unwanted: [Int],
+  time: Time,
+) -> List<Int> {
+  spec before = (old queue).requests(client)
 
-// Whatever the calls, a client's requests come out in the order that they went in, once each, apart
-// from those that are still waiting.
+  claim if succeeds {
+    result == before.filter(request => unwanted.has(request))
+      and queue.requests(client) == apart_from(before, unwanted)
+  }
+
+  claim if fails { identical(queue, old queue) }
+  claim every other: Int {
+    other == client or queue.requests(other) == (old queue).requests(other)
+  }
+
+  queue.withdraw(client, request => unwanted.has(request), at(time))
+}
+
+// What has been pushed for a client, what has been served or handed back, and what was withdrawn.
+pub data Traffic { pushed: List<Int>, returned: List<Int>, withdrawn: List<Int> }
+
+spec fn apart_from(requests: [Int], ignored: [Int]) -> [Int] {
+  requests.filter(request => not ignored.has(request))
+}
+
+// Withdrawing splits a line in two, and leaves the order of the rest.
+proof fn splits(line: [Int], unwanted: [Int], ignored: [Int]) {
+  spec taken = line.filter(request => unwanted.has(request))
+
+  claim every request: Int {
+    line.count_of(request) == taken.count_of(request) + apart_from(line, unwanted).count_of(request)
+  }
+
+  claim if every request in taken { ignored.has(request) } {
+    apart_from(apart_from(line, unwanted), ignored) == apart_from(line, ignored)
+  }
+
+  decreases line.size
+
+  if line.size > 0 { splits(line[..line.size - 1], unwanted, ignored) }
+}
+
+// Whatever the calls, a client's requests come out once each, apart from those that are still
+// waiting. Those that aren't withdrawn come out in the order that they went in, which is said of
+// any list that has all the withdrawn ones.
 pub fn requests_come_out_once_and_in_order(
   edit queue: Queue<Int, Int>,
   client: Int,
   calls: [Call],
+  ignored: [Int],
 ) -> Traffic {
   spec at_first = (old queue).requests(client)
 
-  claim at_first + result.pushed == result.returned + queue.requests(client)
+  claim every request: Int {
+    (at_first + result.pushed).count_of(request)
+      == (result.returned + result.withdrawn + queue.requests(client)).count_of(request)
+  }
 
-  var pushed = List<Int>(), returned = List<Int>()
+  claim if every request in result.withdrawn { ignored.has(request) } {
+    apart_from(at_first + result.pushed, ignored)
+      == apart_from(result.returned + queue.requests(client), ignored)
+  }
+
+  var pushed = List<Int>(), returned = List<Int>(), withdrawn = List<Int>()
   for call in calls {
-    invariant at_first + pushed == returned + queue.requests(client)
+    invariant every request: Int {
+      at_first.count_of(request) + pushed.count_of(request)
+        == returned.count_of(request)
+          + withdrawn.count_of(request)
+          + queue.requests(client).count_of(request)
+    }
 
+    invariant if every request in withdrawn { ignored.has(request) } {
+      apart_from(at_first + pushed, ignored)
+        == apart_from(returned + queue.requests(client), ignored)
+    }
+
+    spec before = queue.requests(client)
     match call {
       :set_client(who, profile, time) => queue.set_client(who, profile, at(time)) catch _ {}
       :remove_client(who) => {
@@ -80,13 +147,25 @@ pub fn requests_come_out_once_and_in_order(
         queue.push(who, request, at(time), cost) catch _ { continue }
         if who == client { pushed.push(request) }
       }
+      :withdraw(who, unwanted, time) => {
+        requests = withdraw_listed(edit queue, who, unwanted, time) catch _ { continue }
+        proof splits(before, unwanted, ignored)
+        if who == client { withdrawn.append(requests) }
+        prove if who != client { queue.requests(client) == before }
+      }
       :pull(time) => if queue.pull(at(time)) is :serve(served) and served.client == client {
+        prove before == [served.request] + queue.requests(client)
+        prove every request: Int {
+          before.count_of(request)
+            == Int(request == served.request) + queue.requests(client).count_of(request)
+        }
+
         returned.push(served.request)
       }
     }
   }
 
-  Traffic { pushed, returned }
+  Traffic { pushed, returned, withdrawn }
 }
 
 pub type ByShare = here(Count, Time) | elsewhere(u32, Time)
@@ -153,7 +232,7 @@ fn Call.touches_floor(self, client: Int) -> Bool {
   match self {
     :set_client(who, _, _) | :remove_client(who) => who == client
     :report(who, report, _) => who == client and report.by_floor > 0
-    :push(_, _, _, _) | :pull(_) => false
+    :push(_, _, _, _) | :withdraw(_, _, _) | :pull(_) => false
   }
 }
 
@@ -203,15 +282,28 @@ pub fn Rival.new(share: Count) -> Rival {
 }
 
 // What an Account does with the clock, apart from reports. `stamp` gives the request's cost, and
-// says whether the client was idle.
-pub type Move = stamp(Count, Bool) | serve | set_share(Count)
+// says whether the client was idle. `withdraw` gives the cost of the oldest that's left, if any.
+pub type Move = stamp(Count, Bool) | serve | serve_by_floor | withdraw(Count?) | set_share(Count)
+
+// Between lulls, each of the clock's readings only moves one way.
+spec fn follows(clock: ShareClock, before: ShareClock) -> Bool {
+  clock.since == before.since
+    and clock.now >= before.now
+    and clock.highest >= before.highest
+    and clock.shortest <= before.shortest
+    and clock.second_shortest <= before.second_shortest
+}
 
 fn Rival.make(edit self, edit clock: ShareClock, move: Move) {
   claim if (old self).is_near(old clock) { @is_near(clock) }
+  claim follows(clock, old clock)
+  claim clock.now == old clock.now or (move == :serve and old @tag == clock.now)
 
   match move {
     :stamp(cost, was_idle) => @stamp(edit clock, cost, was_idle)
     :serve => @serve(edit clock)
+    :serve_by_floor => @serve_by_floor()
+    :withdraw(cost) => @withdraw(clock, cost)
     :set_share(share) => @set_share(edit clock, share)
   }
 }
@@ -220,9 +312,18 @@ fn Rival.stamp(edit self, edit clock: ShareClock, cost: Count, was_idle: Bool) {
   spec before = old self
 
   claim if before.is_near(old clock) { @is_near(clock) }
-  claim @turns.next >= before.turns.next
+  claim @tag is not none and @cost == cost and @costliest == max(before.costliest, cost)
+  claim @turns.step == before.turns.step
+    and follows(clock, old clock)
+    and clock.now == old clock.now
+  claim if before.turns.next < clock.since {
+    clock.second_shortest <= max((old clock).shortest, @turns.step)
+  }
+
+  claim @turns.next >= before.turns.next and @undelayed() >= before.undelayed()
   claim if before.turns.next < clock.since { @turns.next >= clock.now }
-  claim @turns.next >= clock.now - @costliest * max(@turns.step, (old clock).second_shortest)
+  claim @turns.next - @turns.delay.length + before.turns.delay.length
+    >= clock.now - @costliest * max(@turns.step, (old clock).second_shortest)
   claim @turns.next - @reach() <= max(before.turns.next - before.reach(), clock.now - @turn())
   claim if before.turns.next >= clock.now {
     @turns.next - @reach() <= before.turns.next - before.reach()
@@ -243,10 +344,51 @@ fn Rival.serve(edit self, edit clock: ShareClock) {
   claim @turns.next - @reach() <= before.turns.next - before.reach() + @cost * @turns.step
   claim if before.tag is some(tag) and tag >= clock.since {
     @turns.next >= before.turns.next + @cost * @turns.step
+      and @undelayed() >= before.undelayed() + @cost * @turns.step
   }
 
+  claim if before.tag is not none { @turns.delay.length == 0 }
+  claim follows(clock, old clock) and (clock.now == old clock.now or before.tag == clock.now)
+
   proof mul_monotonic(@cost, @costliest, @turns.step)
-  if @tag.take() is some(tag) { clock.serve(edit @turns, tag, @cost) }
+  if @tag.take() is some(tag) {
+    clock.serve(edit @turns, tag, @cost)
+    @turns.keep_phase()
+  }
+}
+
+fn Rival.serve_by_floor(edit self) {
+  claim every clock: ShareClock {
+    if (old self).is_near(clock) { @is_near(clock) }
+  }
+
+  claim @undelayed() >= (old self).undelayed()
+  claim @turns.next == old @turns.next and (old self).reach() <= @reach()
+
+  if @tag.take() is not none { @turns.keep_phase() }
+}
+
+fn Rival.withdraw(edit self, clock: ShareClock, cost: Count?) {
+  spec before = old self
+
+  claim if before.is_near(clock) { @is_near(clock) }
+  claim if before.tag is not none and cost is some(next_cost) {
+    @tag is not none and @costliest == max(before.costliest, next_cost)
+  }
+
+  claim @undelayed() == before.undelayed() and @turns.step == before.turns.step
+  claim @turns.next - @reach() <= before.turns.next - before.reach()
+  claim min(before.turns.next, clock.now) <= @turns.next <= before.turns.next
+
+  tag = @tag.take() else return
+  handed = clock.hand_over(edit @turns, tag, cost else 0)
+  if cost is some(next_cost) {
+    @tag = handed
+    @cost = next_cost
+    @costliest = max(@costliest, next_cost)
+  }
+
+  proof mul_monotonic(before.costliest, @costliest, @turns.step)
 }
 
 fn Rival.set_share(edit self, edit clock: ShareClock, share: Count) {
@@ -257,13 +399,12 @@ fn Rival.set_share(edit self, edit clock: ShareClock, share: Count) {
   clock.set_share(edit @turns, share)
   @share = share
   proof keeps_lead(
-    before.turns.next - clock.now,
+    before.undelayed() - clock.now,
     before.turns.step,
-    @turns.next - clock.now,
+    @undelayed() - clock.now,
     @turns.step,
-    @costliest + @turns.phased_for,
+    @costliest + @turns.phased_for - @turns.delay.units,
   )
-  prove if before.reach() <= 2 * before.turn() { @reach() <= 2 * @turn() }
 }
 
 // A lead of at most so many units is still that after it's scaled to a new step.
@@ -295,8 +436,12 @@ spec fn Rival.turn(self) -> Int { @costliest * @turns.step }
 
 // One turn, and the most that its phase has put it off by.
 spec fn Rival.reach(self) -> Int {
-  @turn() + if @turns.is_out_of_phase { 0 } else { @turns.phased_for * @turns.step }
+  kept = (@turns.phased_for - @turns.delay.units) * @turns.step
+  @turn() + @turns.delay.length + if @turns.is_out_of_phase { 0 } else { kept }
 }
+
+// The earliest that withdrawals could make its next tag.
+spec fn Rival.undelayed(self) -> Int { @turns.next - @turns.delay.length }
 
 // No report has put it back, so it's at most two turns ahead of the clock. One that's out of
 // phase is about to be put off by up to a turn.
@@ -305,7 +450,10 @@ spec fn Rival.is_near(self, clock: ShareClock) -> Bool {
     and @turns.next <= clock.highest
     and (@tag is none or @tag == @turns.next)
     and @turns.next <= clock.now + if @turns.is_out_of_phase { 0 } else { @reach() }
-    and (@turns.next < clock.since or (clock.shortest <= @turns.step and @reach() <= 2 * @turn()))
+    and (@turns.next < clock.since or @reach() <= 2 * @turn())
+    and (@turns.next < clock.since
+      or (clock.shortest <= @turns.step
+        and (@turns.is_out_of_phase or @turns.phased_for <= @costliest)))
 }
 
 // Both are near the clock, and it lets neither make up more than a turn of the smaller share.
@@ -365,7 +513,9 @@ pub fn waiting_clients_stay_within_five_turns(
   (at_start, first_at_start, second_at_start) = after(history)
   var clock = copy at_start, first = copy first_at_start, second = copy second_at_start
   if first.tag is none { first.stamp(edit clock, first.cost, was_idle: true) }
+  prove are_close(clock, first, second)
   if second.tag is none { second.stamp(edit clock, second.cost, was_idle: true) }
+  prove first.is_near(clock) and second.is_near(clock)
 
   var firsts: i128 = 0, seconds: i128 = 0
   spec start = clock.now
@@ -381,8 +531,8 @@ pub fn waiting_clients_stay_within_five_turns(
 
     // After one turn with whatever tag it had, the first starts at most a turn behind the clock.
     invariant if firsts > 0 {
-      first.turns.next
-        >= max(clock.since, start + firsts * first_step - 2 * first.costliest * longer)
+      first.turns.next >= clock.since
+        and first.undelayed() >= start + firsts * first_step - 2 * first.costliest * longer
     }
 
     // The second starts at most two turns ahead of the clock, which doesn't pass it.
@@ -411,16 +561,27 @@ pub fn waiting_clients_stay_within_five_turns(
         )
         first.stamp(edit clock, cost, was_idle: false)
         prove first.costliest * longer >= costliest * longer
-        prove first.turns.next >= max(clock.since, start - first.costliest * longer)
-        prove first.turns.next >= start + had + charged - 2 * first.costliest * longer
+        prove first.turns.next >= clock.since
+          and first.undelayed() >= start - first.costliest * longer
+        prove first.undelayed() >= start + had + charged - 2 * first.costliest * longer
       }
       :second(:serve) => if second.may_go_before(first) {
         seconds += second.cost
         second.serve(edit clock)
         second.stamp(edit clock, cost, was_idle: false)
       }
+      :first(:serve_by_floor) => {
+        first.serve_by_floor()
+        first.stamp(edit clock, cost, was_idle: false)
+      }
+      :second(:serve_by_floor) => {
+        second.serve_by_floor()
+        second.stamp(edit clock, cost, was_idle: false)
+      }
+      :first(:withdraw(_)) => first.withdraw(clock, cost)
+      :second(:withdraw(_)) => second.withdraw(clock, cost)
 
-      // It's served by floor, or its floor or its ceiling is changed.
+      // Its floor or its ceiling is changed.
       :first(_) => first.stamp(edit clock, cost, was_idle: false)
       :second(_) => second.stamp(edit clock, cost, was_idle: false)
       :other(rival, move) => {

@@ -3,17 +3,19 @@ import ./mclock { Rate }
 
 const second = 1_000_000
 
-test "the law of order sees what's served and what's handed back" {
+test "the law of order sees what's served, what's withdrawn and what's handed back" {
   var queue = Queue<Int, Int>.new()
   calls: List<Call> = [
     :set_client(7, Profile {}, 0),
     :push(7, 1, 1, 0),
     :push(7, 2, 9, 0),
+    :push(7, 3, 1, 0),
+    :withdraw(7, [3], 0),
     :pull(0),
     :remove_client(7),
   ]
-  traffic = requests_come_out_once_and_in_order(edit queue, 7, calls)
-  expect traffic == Traffic { pushed: [1, 2], returned: [1, 2] }
+  traffic = requests_come_out_once_and_in_order(edit queue, 7, calls, ignored: [3])
+  expect traffic == Traffic { pushed: [1, 2, 3], returned: [1, 2], withdrawn: [3] }
 }
 
 test "the law of the ceiling sees when each request is served" {
@@ -68,4 +70,10 @@ test "the law of shares forgets a cost at a lull, unless that request is held th
   ]
   scores = waiting_clients_stay_within_five_turns(history, [])
   expect scores.0.costliest == 50 and scores.1.costliest == 1
+}
+
+test "the law of shares sees a request take over a withdrawn one's turn" {
+  run: List<(Event, Count)> = [(:first(:withdraw(none)), 9), (:first(:serve), 1)]
+  expect waiting_clients_stay_within_five_turns([], run).0
+    == Score { share: 1, units: 9, costliest: 9 }
 }

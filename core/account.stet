@@ -58,8 +58,13 @@ pub spec fn Account.is_due(self, now: Int) -> Bool {
 
 // Whether the request at the front was tagged for this arrival, and no later than its turn.
 pub spec fn Account.is_tagged_for(self, arrival: Arrival, now: Int) -> Bool {
+  @front?.floor is none or (arrival.earned <= @floor.spent() and @is_on_turn(now))
+}
+
+// Whether the request at the front is due by the floor's next turn.
+pub spec fn Account.is_on_turn(self, now: Int) -> Bool {
   tag = @front?.floor else return true
-  arrival.earned <= @floor.spent() and (tag <= now or not @floor.allows(tag - 1))
+  tag <= now or not @floor.allows(tag - 1)
 }
 
 pub spec fn Account.front_cost(self) -> Count { @front?.cost else 1 }
@@ -85,6 +90,18 @@ pub spec fn Account.is_level_with(self, before: Account, now: Int) -> Bool {
     } else {
       true
     }
+}
+
+// Whether it has been charged nothing since `before`, and its turn by share is no later. Its floor
+// may have given up the turns from before its oldest request arrived.
+pub spec fn Account.is_uncharged_since(self, before: Account, oldest: Arrival?) -> Bool {
+  spent = before.floor.spent()
+  @profile == before.profile
+    and identical(@limiter, before.limiter)
+    and @floor.earns_like(before.floor)
+    and (@profile.floor is none or @floor.spent() == max(spent, oldest?.earned else spent))
+    and @turns.next <= before.turns.next
+    and (@front is none or @share_tag() <= before.share_tag())
 }
 
 pub fn Account.new(profile: Profile) -> Account {
@@ -135,6 +152,15 @@ pub fn Account.stamp(
 // Gives the turn of the request at the front, which is withdrawn, to the oldest one that's left.
 pub fn Account.hand_over(edit self, clock: ShareClock, arrival: Arrival, cost: Count) {
   proved require not @profile.has_burst_below(cost)
+  claim @front?.cost == cost and @is_uncharged_since(old self, arrival)
+
+  // It's due when the withdrawn one was, or else as soon as it has arrived.
+  claim if (old @front)?.floor is some(was_due) {
+    @front?.floor is some(due)
+      and due >= max(was_due, arrival.time)
+      and @floor.given(due) >= arrival.earned
+      and (due == was_due or due == arrival.time or @floor.given(due - 1) < arrival.earned)
+  }
 
   tags = @front else panic("only a client with a request withdraws one")
   floor = if tags.floor is some(due) { @floor.hand_over(due, arrival) } else { none }

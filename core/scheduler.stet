@@ -114,6 +114,18 @@ pub fn Scheduler.hand_over(edit self, slot: Size, arrival: Arrival, cost: Count)
   require slot < @accounts.size
   proved require not @accounts[slot].profile.has_burst_below(cost)
 
+  spec before = (old @accounts)[slot]
+
+  claim @now == old @now and @accounts.size == (old @accounts).size
+  claim every other, account in old @accounts {
+    other == slot or identical(@accounts[other], account)
+  }
+
+  claim @accounts[slot].front?.cost == cost and @accounts[slot].is_uncharged_since(before, arrival)
+  claim if before.floor.has_seen(arrival, @now) and before.is_on_turn(@now) {
+    @accounts[slot].is_tagged_for(arrival, @now)
+  }
+
   @accounts[slot].hand_over(@share_clock, arrival, cost)
   @standings.place(slot, @accounts[slot].front, @now)
 }
@@ -121,6 +133,14 @@ pub fn Scheduler.hand_over(edit self, slot: Size, arrival: Arrival, cost: Count)
 // Call it when all of a client's requests have been withdrawn.
 pub fn Scheduler.give_up_turn(edit self, slot: Size) {
   require slot < @accounts.size
+
+  claim @now == old @now and @accounts.size == (old @accounts).size
+  claim every other, account in old @accounts {
+    other == slot or identical(@accounts[other], account)
+  }
+
+  claim @accounts[slot].front is none
+  claim @accounts[slot].is_uncharged_since((old @accounts)[slot], none)
 
   @accounts[slot].give_up_turn(@share_clock)
   @standings.place(slot, @accounts[slot].front, @now)

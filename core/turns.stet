@@ -45,6 +45,8 @@ pub type Turns {
   // The clock's reading after it was last served by share.
   served_at: i128 = 0,
 } where step >= 1
+  claim 0 <= @delay.length <= @delay.units * @step and @delay.units <= @phased_for
+  claim if @is_out_of_phase { @delay.units == 0 }
 
 pub fn ShareClock.new() -> ShareClock { ShareClock.starting_at(1) }
 
@@ -80,13 +82,10 @@ pub fn ShareClock.stamp(edit self, edit turns: Turns, cost: Count, was_idle: Boo
 
   if turns.next < earliest {
     turns.next = earliest
+    turns.delay = Delay {}
     turns.is_out_of_phase = true
-    turns.keep_phase()
     @moved_up += 1
-    if @moved_up > most_out_of_phase {
-      @move_to_phase(edit turns, cost)
-      turns.delay = Delay { length: turns.next - earliest, units: cost }
-    }
+    if @moved_up > most_out_of_phase { @move_to_phase(edit turns, cost) }
   } else if cost > turns.phased_for and not turns.is_out_of_phase {
     @stretch_phase(edit turns, cost)
   }
@@ -139,9 +138,11 @@ pub fn ShareClock.serve(edit self, edit turns: Turns, tag: i128, cost: Count) {
 // Puts the client's next turn off by less than a turn at this cost.
 fn ShareClock.move_to_phase(edit self, edit turns: Turns, cost: Count) {
   first_in_phase = @since + i128(cost) * turns.phase_per_unit()
-  turns.next += (first_in_phase - turns.next).floor_mod(i128(cost) * turns.step)
+  length = (first_in_phase - turns.next).floor_mod(i128(cost) * turns.step)
+  turns.next += length
   turns.is_out_of_phase = false
   turns.phased_for = cost
+  turns.delay = Delay { length, units: cost }
   @highest = max(@highest, turns.next)
 }
 
@@ -149,6 +150,8 @@ fn ShareClock.move_to_phase(edit self, edit turns: Turns, cost: Count) {
 // be spread over one short turn, and its costly ones would all come in a row. Together with
 // `move_to_phase`, this puts a client off by less than its longest turn.
 fn ShareClock.stretch_phase(edit self, edit turns: Turns, cost: Count) {
+  proved require cost > turns.phased_for and not turns.is_out_of_phase
+
   units = cost - turns.phased_for
   length = i128(units) * turns.phase_per_unit()
   turns.next += length
@@ -163,15 +166,38 @@ fn ShareClock.stretch_phase(edit self, edit turns: Turns, cost: Count) {
 // What the client has already waited stays part of its phase. Otherwise it could be put off afresh
 // for each request that it withdrew, and fall behind without limit.
 pub fn ShareClock.hand_over(self, edit turns: Turns, tag: i128, cost: Size) -> i128 {
+  spec before = old turns
+
+  // It only gives back delay, and never takes a tag behind the clock.
+  claim min(tag, @now) <= result <= tag
+  claim tag - result == before.next - turns.next == before.delay.length - turns.delay.length
+  claim turns.phased_for - turns.delay.units == before.phased_for - before.delay.units
+  claim turns.phased_for <= before.phased_for
+  claim if cost >= before.phased_for { result == tag }
+
   Delay { length, units } = turns.delay
   spare = min(units, turns.phased_for - cost)
   if spare <= 0 or length == 0 or tag <= @now { return tag }
   refund = min(length - length * (units - spare) / units, tag - @now)
   freed = Size(min(refund * units / length, spare))
+  proof leaves_enough_units(length, units, turns.step, refund, freed)
   turns.next -= refund
   turns.phased_for -= freed
   turns.delay = Delay { length: length - refund, units: units - freed }
   tag - refund
+}
+
+// A delay of at most a step for each unit is still that, if its units shrink no faster than it
+// does.
+proof fn leaves_enough_units(length: Int, units: Int, step: Int, refund: Int, freed: Int) {
+  require 0 < length <= units * step,
+    0 <= freed <= units,
+    freed * length <= refund * units,
+    units > 0
+  claim length - refund <= (units - freed) * step
+
+  mul_monotonic(length, units * step, units - freed)
+  prove (length - refund) * units <= (units - freed) * step * units
 }
 
 // Counts units that other servers served by share. A client that hasn't competed here since the
@@ -193,6 +219,8 @@ pub fn ShareClock.set_share(edit self, edit turns: Turns, share: Count) {
   } else {
     (turns.next - @now) * old turns.step <= (old turns.next - @now) * turns.step
   }
+
+  claim turns.delay.length * old turns.step >= old turns.delay.length * turns.step
 
   step = Turns.new(share).step
   if step != turns.step and turns.next >= @since { @note_step(step) }
