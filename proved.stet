@@ -332,9 +332,6 @@ fn Rival.stamp(edit self, edit clock: ShareClock, cost: Count, was_idle: Bool) {
   @tag = clock.stamp(edit @turns, cost, was_idle)
   @cost = cost
   @costliest = max(@costliest, cost)
-  proof mul_monotonic(before.costliest, @costliest, @turns.step)
-  proof mul_monotonic(cost, @costliest, @turns.step)
-  proof mul_monotonic(cost, @costliest, max(@turns.step, (old clock).second_shortest))
 }
 
 fn Rival.serve(edit self, edit clock: ShareClock) {
@@ -387,8 +384,6 @@ fn Rival.withdraw(edit self, clock: ShareClock, cost: Count?) {
     @cost = next_cost
     @costliest = max(@costliest, next_cost)
   }
-
-  proof mul_monotonic(before.costliest, @costliest, @turns.step)
 }
 
 fn Rival.set_share(edit self, edit clock: ShareClock, share: Count) {
@@ -513,7 +508,6 @@ pub fn waiting_clients_stay_within_five_turns(
   (at_start, first_at_start, second_at_start) = after(history)
   var clock = copy at_start, first = copy first_at_start, second = copy second_at_start
   if first.tag is none { first.stamp(edit clock, first.cost, was_idle: true) }
-  prove are_close(clock, first, second)
   if second.tag is none { second.stamp(edit clock, second.cost, was_idle: true) }
   prove first.is_near(clock) and second.is_near(clock)
 
@@ -524,7 +518,6 @@ pub fn waiting_clients_stay_within_five_turns(
   spec longer = max(first_step, second_step)
   for (event, cost) in run {
     invariant are_close(clock, first, second) and first.tag is not none and second.tag is not none
-    invariant first.turns.step == first_step and second.turns.step == second_step
     invariant firsts >= 0 and seconds >= 0
     invariant firsts * first_step - seconds * second_step
       <= 3 * first.costliest * longer + 2 * second.turn()
@@ -546,24 +539,14 @@ pub fn waiting_clients_stay_within_five_turns(
     proof mul_monotonic(second.costliest, max(second.costliest, cost), second_step)
     match event {
       :first(:serve) => if first.may_go_before(second) {
-        spec charged = first.cost * first_step
         spec had = firsts * first_step
         spec is_first_turn = firsts == 0
         firsts += first.cost
-        prove firsts * first_step == had + charged and charged <= costliest * longer
         prove if is_first_turn { had == 0 }
         first.serve(edit clock)
-        proof product_grows(
-          max(costliest, cost),
-          max(first_step, clock.second_shortest),
-          max(costliest, cost),
-          longer,
-        )
         first.stamp(edit clock, cost, was_idle: false)
-        prove first.costliest * longer >= costliest * longer
         prove first.turns.next >= clock.since
           and first.undelayed() >= start - first.costliest * longer
-        prove first.undelayed() >= start + had + charged - 2 * first.costliest * longer
       }
       :second(:serve) => if second.may_go_before(first) {
         seconds += second.cost
@@ -600,7 +583,6 @@ pub fn waiting_clients_stay_within_five_turns(
 
   spec turn = max(first.costliest, second.costliest)
   proof mul_monotonic(first.costliest, turn, longer)
-  proof product_grows(second.costliest, second_step, turn, longer)
   (first.score(firsts), second.score(seconds))
 }
 

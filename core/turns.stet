@@ -195,9 +195,6 @@ proof fn leaves_enough_units(length: Int, units: Int, step: Int, refund: Int, fr
     freed * length <= refund * units,
     units > 0
   claim length - refund <= (units - freed) * step
-
-  mul_monotonic(length, units * step, units - freed)
-  prove (length - refund) * units <= (units - freed) * step * units
 }
 
 // Counts units that other servers served by share. A client that hasn't competed here since the
