@@ -26,7 +26,7 @@ Each request has a cost, and floors, ceilings, bursts, shares and reports all co
 - Reports may put a client back by share without limit, until a lull.
 - A request gets its tags when it reaches the front of its client's line. A later report doesn't change them, so reports can't put it off forever. A change of profile tags it again.
 - Due requests go in the order of their deadlines, where the paper takes the most overdue. A deadline is one turn of the client's floor after the request is both due and under its ceiling. That turn is the time that the floor takes to give the request's cost (half a second, for 5 units at 10 a second). The ceiling is left out of that if the server is behind: when the request is tagged, no pull for a whole turn has found every deadline met. One costly request can be enough to make it so.
-- If a client's oldest request is withdrawn, the oldest that's left takes over its turn under the floor, under the ceiling and by share, whatever reports or lulls have come since it was tagged. The ceiling still has to allow the new request's own cost, and its deadline goes by that cost. It isn't due before it arrived, and the floor's turns from before then are given up.
+- If a client's oldest request is withdrawn, the oldest that's left takes over its turn under the floor, under the ceiling and by share, whatever reports or lulls have come since it was tagged. The ceiling still has to allow the new request's own cost, and its deadline goes by that cost and by whether the server was behind when the turn was first tagged. It isn't due before it arrived, and the floor's turns from before then are given up.
 - Withdrawing any other request changes no turn. A client that's left with nothing is idle, and withdrawing is never a lull, even if it empties the queue.
 - A time that's earlier than one that the queue has been given counts as that later one. That includes the time of a withdrawal that found nothing. A `:wait` counts from the time that was passed.
 - A client is idle whenever its line is empty, however briefly, and saves up neither floor nor share. It keeps the turns that its ceiling has left it owed by share, but only if the share clock hasn't moved since its last turn by share, as when it's back by the next pull. A client's first request is due at once if it has a floor, and it starts with its whole burst.

@@ -36,16 +36,51 @@ That prints `web 1, 4 kB by floor` and then the others by share, with pauses bef
 | `remove_client(client)` | Forgets a client, and returns its waiting requests. |
 | `push(client, request, now, cost)` | Adds a request to its client's line. The cost is 1 if you leave it out. It fails with `:cost_above_burst` if the ceiling could never let it go. |
 | `pull(now)` | Returns `:serve` with a request and its cost, `:wait` until some client's ceiling allows its next request, or `:empty`. |
+| `withdraw(client, is_unwanted, now)` | Takes out a client's waiting requests that pass a test, and returns them, oldest first. |
 | `report(client, report, now)` | Charges a client for service at other servers. |
 | `profile(client)`, `waiting(client)`, `size` | A client's profile, its number of waiting requests, and everyone's. |
 | `waiting_cost(client)` | The total cost of a client's waiting requests. |
 
-`remove_client`, `push` and `report` fail with `:unknown_client` until the client has been set. A call that fails changes nothing. Lines have no limit, so test `waiting` or `waiting_cost` before a push if you need one.
+`remove_client`, `push`, `withdraw` and `report` fail with `:unknown_client` until the client has been set. A call that fails changes nothing. Lines have no limit, so test `waiting` or `waiting_cost` before a push if you need one.
+
+## Dropping requests that have timed out
+Keep each caller's deadline in its request, and withdraw the late ones on a timer. A withdrawn request is never served, and its client isn't charged for it.
+
+```stet
+import qos/mclock { Profile, Queue }
+
+data Job { id: Int, deadline: MonotonicTime }
+
+const sweep = 100ms
+
+// Call this once in each `sweep`. It also drops what could time out before the next call.
+fn drop_late(edit queue: Queue<Text, Job>, tenants: [Text], now: MonotonicTime) {
+  for tenant in tenants {
+    for job in queue.withdraw(tenant, job => job.deadline < now + sweep, now) {
+      Console.print("{tenant} {job.id} timed out")
+    }
+  }
+}
+
+fn main() {
+  var queue = Queue<Text, Job>.new()
+  start = Clock.monotonic()
+  queue.set_client("web", Profile {}, start)
+  queue.push("web", Job { id: 1, deadline: start + 1s }, start)
+  queue.push("web", Job { id: 2, deadline: start + 5s }, start)
+  drop_late(edit queue, ["web"], start + 950ms)  // This prints "web 1 timed out".
+}
+```
+
+To cancel one request, test for its id. Each call looks through the client's whole line, so with long lines, sweep on a timer and not before every pull. A withdrawal should also end a `:wait`, since a cheaper request may now be able to go.
+
+- The requests that are left keep their order and their costs. If the oldest is withdrawn, the oldest that's left takes over its turn, even if reports have come since. Its ceiling still has to allow its own cost, and it's owed nothing under the floor for the time before it arrived.
+- A client that's left with nothing is idle, and keeps its profile and what it has been charged. Withdrawing is never a lull.
 
 ## Choosing a unit
 Pick a unit that follows your server's time, so that a request that takes twice as long costs twice as much. Kilobytes suit a store that's limited by bandwidth. If each request also has a fixed overhead, add that in, as in `16 + bytes.ceil_div(1_024)`. Use the same unit for every client, on every server.
 
-- Make it small enough that rounding up doesn't overcharge your cheapest requests, and large enough that your largest cost, rate and burst are under 2^32. In bytes, no rate could be above 4.3 GB a second. Within that, its size doesn't matter: you can multiply every cost, rate, burst and report by the same number.
+- Make it small enough that rounding up doesn't overcharge your cheapest requests, and large enough that your largest cost, rate and burst are under 2^32. In bytes, no rate could be above 4.3 GB a second. Within that, its size doesn't matter: you can multiply every cost, rate, burst and report by the same number. Only rounding, at a change of share or a withdrawal, can then change the order.
 - A request is never split, and never overtakes another in its line. A client's burst is also the most that it may push at once, and everyone may have to wait while the costliest request is served. So split very large jobs before you push them.
 
 ## Choosing a profile
@@ -90,30 +125,32 @@ Reports are in units, and `record` counts 1 if it isn't given a cost. A server o
 Reports can put a client back by share **without limit**, until a lull. That matters after a failover. A client that has had 60,000 more units by share than an equal one gets only its floor here for the other's next 60,000, even if its other servers have since gone.
 
 ## Speed
-A call takes time that's logarithmic in the number of clients, and a pull takes that again for each client whose ceiling has just let it go or whose request has just fallen due. `set_client` also looks through the client's line if its burst is new or lower. In bench/main.stet, a pull and a push together took about 0.2 µs with 10 busy clients, 0.5 µs with 1,000 and 1.5 µs with a million, at about 750 bytes a client.
+A call takes time that's logarithmic in the number of clients, and a pull takes that again for each client whose ceiling has just let it go or whose request has just fallen due. `set_client` also looks through the client's line if its burst is new or lower, and `withdraw` always does, at about 5 ns a request. In bench/main.stet, a pull and a push together took about 0.2 µs with 10 busy clients, 0.5 µs with 1,000 and 1.5 µs with a million, at about 800 bytes a client.
 
 ## What's proved
 - If any request is due under its floor, and its client is under its ceiling, `pull` serves one of those, with the earliest deadline. (That's the time that its floor takes to give its cost, after it's due or at the latest after its ceiling lets it go.) Otherwise it serves the lowest share tag among the clients that are under their ceilings. It only says to wait if no request's ceiling tag has come, and only says `:empty` if nothing is waiting.
 - Between any two requests that one queue serves for a client, the client gets no more units than its ceiling gives in that time plus its burst. That holds for any costs and through any sequence of calls, for as long as the client isn't removed and keeps the same ceiling.
 - No waiting request costs more than its client's burst. `push` and `set_client` refuse just what the table above says and, for `push`, an unknown client. Their refusals change nothing.
-- A request that's served by floor is charged to the floor in full. Service by share, here or reported, is never charged to a client's floor. If the floor has a turn for a client by some time, its oldest request's floor tag is no later, whatever it's given by share and whatever the other clients do. That holds until it's served by floor, here or elsewhere, or is set again or removed. Service by share does count against the ceiling, which may hold that request back (see NOTES.md).
-- If the lowest share tag goes first, then of two clients that stay waiting under their ceilings and keep their shares, neither gets ahead in units by more than five turns of the smaller share, give or take the rounding of a share. A turn is the costliest request that either has had at the front of its line since the last lull. That holds for any costs, whatever happened before and whatever the others do, if neither of the two has reported service elsewhere. It's proved of the share clock that makes the tags, and not through `Queue`'s calls.
-- Through any sequence of calls, a client's requests come out of `pull` or `remove_client` in the order that they were pushed. None is repeated, and any that hasn't come out is still waiting. `report` refuses only an unknown client.
+- A request that's served by floor is charged to the floor in full. Service by share, here or reported, is never charged to a client's floor. If the floor has a turn for a client by some time, its oldest request's floor tag is no later, whatever it's given by share, whatever it withdraws and whatever the other clients do. That holds until it's served by floor, here or elsewhere, or is set again or removed. Service by share does count against the ceiling, which may hold that request back (see NOTES.md).
+- If the lowest share tag goes first, then of two clients that stay waiting under their ceilings and keep their shares, neither gets ahead in units by more than five turns of the smaller share, give or take the rounding of a share. A turn is the costliest request that either has had at the front of its line since the last lull. That holds for any costs and withdrawals, whatever happened before and whatever the others do, if neither of the two has reported service elsewhere. It's proved of the share clock that makes the tags, and not through `Queue`'s calls.
+- Through any sequence of calls, each of a client's requests comes out of `pull`, `withdraw` or `remove_client` at most once, and any that hasn't come out is still waiting. Those that aren't withdrawn come out in the order that they were pushed. `report` refuses only an unknown client.
+- `withdraw` refuses only an unknown client, and then changes nothing. It returns just the requests that pass the test, oldest first, and the rest keep their order and their costs. It charges nothing to the ceiling, the floor or the share, though the floor gives up its turns from before the oldest that's left arrived. That request's share tag is no later than the withdrawn one's. No other client's tags change, and nor do this one's unless its oldest request is withdrawn.
 - `pull` gives each request the cost that it was pushed with, and `waiting_cost` is the sum of those that are waiting.
 - A change of profile leaves a client as many units ahead or behind under its floor and its ceiling, if it has one both before and after.
 
-The proofs stop at one queue and its tags, and don't say how soon a request is served. They're in microseconds and units a day, and cover the calls that don't panic. Those of `Queue` are checked for clients named by Int or Text, with Int requests, and those of `waiting_cost` and about sequences of calls, in proved.stet, for Int clients.
+The proofs stop at one queue and its tags, and don't say how soon a request is served. They're in microseconds and units a day, and cover the calls that don't panic. Those of `Queue` are checked for clients named by Int or Text, with Int requests, and those of `waiting_cost` and `withdraw` and about sequences of calls, in proved.stet, for Int clients. The test that `withdraw` is given there is whether a request is in some list.
 
 ## What's only tested
 - That those tags add up to the right rates: busy clients get their floors and their shares of the rest, and a ceiling holds nobody back for longer than it has to.
 - That the limit of five turns holds through `Queue`'s own calls.
 - That turns are spread out well enough for a large share with few requests out to get its part, that the size of a unit makes no difference, and that an earlier costly request doesn't let a held client save up more.
-- When a ceiling puts a deadline off, and that deadlines keep every floor in a crowd of clients whose floors fit the server: with costs, for clients that follow "Keeping a floor", and without them, also once the server has made up for a stall.
+- When a ceiling puts a deadline off, and that deadlines keep every floor in a crowd of clients whose floors fit the server: with costs, for clients that follow "Keeping a floor", with or without withdrawals, and without costs, also once the server has made up for a stall.
 - The rest of how share tags are made, including what an idle spell, a lull, a report or a new share does to them, and which of two equal tags goes first.
+- That a request that takes over a turn isn't held by its ceiling for reports that have come since, that a client gets back the delay that a withdrawn request's cost put on its turn (see NOTES.md), and that withdrawing isn't a lull.
 - That reports after the first count against the ceiling, that a floor isn't saved up while a client is idle, that a change of floor leaves the same requests due, and the length of a `:wait`.
 - Everything about several servers: the `Tracker`, that totals are fair over three servers, and the limit on a client that reports on a timer.
 - The units of rates, which profiles are refused, and sharing a queue between tasks.
 
-tests/model.tests makes random calls, with costs and with changes to every part of a profile, and checks each answer against every client's whole history.
+tests/model.tests makes random calls, with costs, withdrawals and changes to every part of a profile, and checks each answer against every client's whole history.
 
 Indexes and sums are checked at run time where they aren't proved. Tags have 128 bits, which even the largest costs and reports would take trillions of calls to overflow. A line's total cost is an Int, which holds two billion of the costliest requests.

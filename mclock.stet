@@ -52,7 +52,7 @@ pub data Served<Client: Owned, Request: Owned> {
 }
 
 // `wait` means that every client with a request is at its ceiling. Pull again after that long, or
-// after the next `push` or `set_client` if that's sooner.
+// after the next `push`, `withdraw` or `set_client` if that's sooner.
 pub type Next<Client: Owned, Request: Owned> =
   | serve(Served<Client, Request>)
   | wait(Duration)
