@@ -122,8 +122,15 @@ fn Line.withdraw(edit self, is_unwanted: fn(Request) -> Bool) -> (List<Request>,
     before.map(waiting => waiting.request).filter(request => not is_unwanted(request)),
   )
 
-  claim result.0.size + @waiting.size == before.size
   claim result.1 == (before.size > 0 and is_unwanted(before[0].request))
+
+  // A claim can't call a test that edits something, so the queue's own claims rest on these.
+  claim result.0.size + @waiting.size == before.size and are_among(@waiting.items(), before)
+  claim if before.size == 0 {
+    not result.1
+  } else {
+    result.1 or (@waiting.size > 0 and identical(@waiting[0], before[0]))
+  }
 
   var withdrawn = List<Request>(), lost_front = false
 
@@ -143,8 +150,16 @@ fn Line.withdraw(edit self, is_unwanted: fn(Request) -> Bool) -> (List<Request>,
         .map(waiting => waiting.request),
       before[..at].map(waiting => waiting.request).filter(request => not is_unwanted(request)),
     )
-    invariant withdrawn.size + @waiting.size == before.size
     invariant lost_front == (at > 0 and is_unwanted(before[0].request))
+    invariant withdrawn.size + @waiting.size == before.size and withdrawn.size <= at
+    invariant every i in at..before.size { identical(@waiting.items()[i - at], before[i]) }
+    invariant are_among(@waiting.items(), before)
+    invariant if at == 0 {
+      not lost_front
+    } else {
+      lost_front
+        or (withdrawn.size < at and identical(@waiting.items()[before.size - at], before[0]))
+    }
 
     waiting = @pop() else panic("each request is looked at once")
     if is_unwanted(waiting.request) {
@@ -156,6 +171,12 @@ fn Line.withdraw(edit self, is_unwanted: fn(Request) -> Bool) -> (List<Request>,
   }
 
   (withdrawn, lost_front)
+}
+
+spec fn are_among<Request: Owned>(kept: [Waiting<Request>], all: [Waiting<Request>]) -> Bool {
+  every each in kept {
+    any other in all { identical(each, other) }
+  }
 }
 
 spec fn Line.fits(self, account: Account, now: Int) -> Bool {

@@ -43,6 +43,19 @@ fn Call.make(self, edit queue: Queue<Int, Int>) -> Served<Int, Int>? {
     }
   }
 
+  claim if succeeds {
+    every client: Int {
+      every due: Time {
+        if queue.time() <= due
+            and (old queue).has_floor_turn(client, due)
+            and not @touches_floor(client) {
+          queue.has_floor_turn(client, due)
+            or (result?.client == client and result?.reason == :floor)
+        }
+      }
+    }
+  }
+
   match self {
     :set_client(client, profile, time) => queue.set_client(client, profile, at(time))
     :remove_client(client) => _ = queue.remove_client(client)
