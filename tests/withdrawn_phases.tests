@@ -27,6 +27,15 @@ test "a client isn't put off for a costly request that it has withdrawn" {
   expect (rig.serve(100 * (last + share))[last] - 100 * share).abs() <= 2
 }
 
+test "one that's left with nothing keeps none of the delay, so its next request goes at once" {
+  var rig = Rig.new(List.filled(last, Profile { share: 1_000 }) + [Profile {}])
+  for client in 0..=last { rig.send(client, 100) }
+  _ = rig.withdraw(last, _ => true)
+  _ = rig.serve(20)
+  rig.send(last, 1, cost: 1_000)
+  expect rig.serve(1)[last] == 1_000
+}
+
 test "what it gets back doesn't include its reports, or the phase of a request that was served" {
   var rig = crowd_with(cost: 1_000, has_been_served: true)
   rig.report(last, Report { by_share: 50 })
