@@ -128,28 +128,31 @@ Reports can put a client back by share **without limit**, until a lull. That mat
 A call takes time that's logarithmic in the number of clients, and a pull takes that again for each client whose ceiling has just let it go or whose request has just fallen due. `set_client` also looks through the client's line if its burst is new or lower, and `withdraw` always does, at about 5 ns a request. In bench/main.stet, a pull and a push together took about 0.2 µs with 10 busy clients, 0.5 µs with 1,000 and 1.5 µs with a million, at about 800 bytes a client.
 
 ## What's proved
-- If any request is due under its floor, and its client is under its ceiling, `pull` serves one of those, with the earliest deadline. (That's the time that its floor takes to give its cost, after it's due or at the latest after its ceiling lets it go.) Otherwise it serves the lowest share tag among the clients that are under their ceilings. It only says to wait if no request's ceiling tag has come, and only says `:empty` if nothing is waiting.
-- Between any two requests that one queue serves for a client, the client gets no more units than its ceiling gives in that time plus its burst. That holds for any costs and through any sequence of calls, for as long as the client isn't removed and keeps the same ceiling.
-- No waiting request costs more than its client's burst. `push` and `set_client` refuse just what the table above says and, for `push`, an unknown client. Their refusals change nothing.
-- A request that's served by floor is charged to the floor in full. Service by share, here or reported, is never charged to a client's floor. If the floor has a turn for a client by some time, its oldest request's floor tag is no later, whatever it's given by share, whatever it withdraws and whatever the other clients do. That holds until it's served by floor, here or elsewhere, or is set again or removed. Service by share does count against the ceiling, which may hold that request back (see NOTES.md).
-- If the lowest share tag goes first, then of two clients that stay waiting under their ceilings and keep their shares, neither gets ahead in units by more than five turns of the smaller share, give or take the rounding of a share. A turn is the costliest request that either has had at the front of its line since the last lull. That holds for any costs and withdrawals, whatever happened before and whatever the others do, if neither of the two has reported service elsewhere. It's proved of the share clock that makes the tags, and not through `Queue`'s calls.
-- Through any sequence of calls, each of a client's requests comes out of `pull`, `withdraw` or `remove_client` at most once, and any that hasn't come out is still waiting. Those that aren't withdrawn come out in the order that they were pushed. `report` refuses only an unknown client.
-- `withdraw` refuses only an unknown client, and then changes nothing. It returns just the requests that pass the test, oldest first, and the rest keep their order and their costs. It charges nothing to the ceiling, the floor or the share, though the floor gives up its turns from before the oldest that's left arrived. That request's share tag is no later than the withdrawn one's. No other client's tags change, and nor do this one's unless its oldest request is withdrawn.
-- `pull` gives each request the cost that it was pushed with, and `waiting_cost` is the sum of those that are waiting.
-- A change of profile leaves a client as many units ahead or behind under its floor and its ceiling, if it has one both before and after.
+Each client's oldest request has up to three tags: when it's due under the floor, when the ceiling lets it go, and its turn by share. The proofs cover how one queue chooses by those tags, and what it charges. **It isn't proved that a client gets its floor's rate, or how soon any request is served,** and nothing is proved about totals over several servers. REVIEWS.md has cases in which a client doesn't get its floor or its ceiling.
 
-The proofs stop at one queue and its tags, and don't say how soon a request is served. They're in microseconds and units a day, and cover the calls that don't panic. Those of `Queue` are checked for clients named by Int or Text, with Int requests, and those of `waiting_cost` and `withdraw` and about sequences of calls, in proved.stet, for Int clients. The test that `withdraw` is given there is whether a request is in some list.
+- **Floors go first.** If any request is due and its ceiling lets it go, `pull` serves the one of those with the earliest deadline. Otherwise it serves the earliest turn by share among those that their ceilings let go. It only says to wait if ceilings hold them all, and only says `:empty` if nothing is waiting.
+- **No client exceeds its ceiling.** From any request that the queue serves for a client to any later one, the client gets at most what its ceiling gives in that time, plus its burst. That holds through any calls, until the client is removed or its ceiling is changed. The time is the latest that you've passed to the queue.
+- **Service by share doesn't use up a floor.** A request that's served by floor is charged to the floor in full, and service by share, here or reported, isn't charged to it. Nor is a client's next turn under its floor put off by its withdrawals, or by other clients' calls. A request that's due may still wait for its ceiling, which counts all service, and for others that are due.
+- **Shares are fair to within five turns.** While two clients stay waiting under their ceilings and keep their shares, they get units by share in proportion, to within five turns of the smaller share and the rounding of a share. A turn is the costliest request that either has had at the front of its line since the last lull. That holds whatever happened before, if neither has ever reported service elsewhere. It's proved of the code that makes the share tags, and only tested through `Queue`'s calls.
+- **No request is lost or comes out twice.** Each is still waiting, or has come out of `pull`, `withdraw` or `remove_client` just once. A client's requests come out in the order that they were pushed, apart from those that are withdrawn.
+- **Costs are kept.** `pull` gives each request the cost that it was pushed with, and `waiting_cost` is the sum of a client's waiting requests' costs. None of those costs more than its client's burst.
+- **A withdrawal takes just the requests that pass the test,** and returns them oldest first. The rest keep their order and their costs. It charges nothing to the ceiling, the floor or the share, though the floor gives up its turns from before the oldest that's left arrived. If the oldest is withdrawn, the next one's turn by share is no later than that one's was. No other client's tags change, and nor do this one's if its oldest request stays.
+- **A change of profile leaves a client as many units ahead or behind** under its floor and its ceiling, if it has one both before and after.
+- **Calls are refused only for the reasons that are given with the table of calls,** and a refused `set_client`, `push` or `withdraw` changes nothing. Telling whether a floor is above a ceiling is only tested.
+
+The proofs are in microseconds and units a day, and cover the calls that don't panic. They're checked for a `Queue<Int, Int>`, whose withdrawals test whether a request is in some list. Those of `set_client`, `push` and `pull` are also checked for clients named by Text.
 
 ## What's only tested
-- That those tags add up to the right rates: busy clients get their floors and their shares of the rest, and a ceiling holds nobody back for longer than it has to.
+- That the tags add up to the right rates: busy clients get their floors and their shares of the rest, and a ceiling holds nobody back for longer than it has to.
 - That the limit of five turns holds through `Queue`'s own calls.
 - That turns are spread out well enough for a large share with few requests out to get its part, that the size of a unit makes no difference, and that an earlier costly request doesn't let a held client save up more.
-- When a ceiling puts a deadline off, and that deadlines keep every floor in a crowd of clients whose floors fit the server: with costs, for clients that follow "Keeping a floor", with or without withdrawals, and without costs, also once the server has made up for a stall.
+- When a ceiling puts a deadline off. A request's deadline is the time that its floor takes to give its cost, counted from when it's due, or at the latest from when its ceiling lets it go.
+- That every client gets its floor in a crowd whose floors fit the server, if nobody reports. With costs, that's tested only when *every* client that has a floor follows "Keeping a floor", with or without withdrawals. Without costs, it's also tested once the server has made up for a stall.
 - The rest of how share tags are made, including what an idle spell, a lull, a report or a new share does to them, and which of two equal tags goes first.
 - That a request that takes over a turn isn't held by its ceiling for reports that have come since, that a client gets back the delay that a withdrawn request's cost put on its turn (see NOTES.md), and that withdrawing isn't a lull.
 - That reports after the first count against the ceiling, that a floor isn't saved up while a client is idle, that a change of floor leaves the same requests due, and the length of a `:wait`.
 - Everything about several servers: the `Tracker`, that totals are fair over three servers, and the limit on a client that reports on a timer.
-- The units of rates, which profiles are refused, and sharing a queue between tasks.
+- The units of rates, and sharing a queue between tasks.
 
 tests/model.tests makes random calls, with costs, withdrawals and changes to every part of a profile, and checks each answer against every client's whole history.
 
