@@ -34,3 +34,31 @@ README.md or NOTES.md allows each of these, but they could hurt a user.
 - **If the floors don't fit, a short line gets less and less.** Beside a long line with a floor of 1,000, on a server of 1,000 a second, a client with a floor of 100 and two requests waiting fell to 3 a second within 100 s.
 - **Withdrawing a costly request can hold up other floors,** which is NOTES.md's first open question. When a client with a floor and a ceiling of 100 withdrew a request of 1,000 that had waited 9 s, a bystander with a floor of 600 and two waiting got nothing for 0.5 s.
 - **Canceling requests one at a time takes quadratic time.** It took 4.6 s to cancel each of a line of 50,000 by its id.
+
+## 2027-01-07, of f378d82
+I called the library from a project of my own, looked where the review above didn't, and found two more bugs. The code hasn't changed since that review. Unless a case says otherwise, each server pulls once a millisecond, and costs and shares are 1.
+
+These showed nothing wrong:
+- 10,000 random runs of 1,000 calls, beside the library as it was before withdrawals (f3196ff). Every answer was the same. That also held with a later clock, and with extra requests that were pushed behind another and withdrawn at once. The benchmark is within about 10% of what it was.
+- 1,500 random crowds on 2, 3 or 12 servers of different speeds, and 1,200 on one server. Every client got its floor. In all but four crowds, each also got at least 95% of its floor plus its share. One of the four led to bug 5, and I didn't trace the other three.
+- Replies that take up to 200 ms to reach a client of three servers. It got its floor, its ceiling and its share just once.
+
+### Bugs
+**4. A stall that was made up long ago costs a client its floor at a failover.**
+- Input: on both east and west, A has a floor of 100, and B has a share of 1,000,000 and keeps two requests waiting. A keeps 10,000 waiting at east and two at west. It sends its `Tracker`'s report with each request, at each reply and every 100 ms. Neither server pulls for the first 60 s, and both then work steadily. At 3,600 s, east stops for good.
+- Right answer: west gives A 6,000 in the next minute, by rules 6 and 7. A has had just its floor (360,004 in the hour), it has kept both servers told, and neither has been behind for 58 minutes. It does get 5,999 if there's no stall, or if it keeps only two waiting at east.
+- What it did: A got **4 requests in that minute**. In the hour before, west had served only 69 of A's, against 204,003 with no stall.
+- West needn't stall. Let only east stall, and let A send west a single request at 59 s, and no more until it moves there at 3,600 s. It then got nothing by floor for 59 s. Without that one request, it got its 6,001. After a stall of 10 s, with the request at 9 s, it lost 9 s.
+
+**5. A client that follows the advice on bursts loses over a third of its share beside a crowd that started together.**
+- Input: there's one server, with no floors or reports. A has a ceiling of 300 with a burst of 8, B has no ceiling, and 500 others each have a ceiling of 1 with a burst of 8. Everyone keeps two requests waiting, from time 0.
+- Right answer: the crowd takes 500 a second, and A and B get 250 each. "Choosing a profile" says that a burst of 8 times the costliest request is enough for a ceiling that's close to the share, and puts the loss at 2% for a ceiling a fifth above it, even with a burst of 2. They do get 250 each if the crowd's starts are spread at random over a second.
+- What it did: A got **157 a second and B got 343**, over a whole hour, and A went up to 503 ms with nothing. With the crowd's starts spread over 100 ms, A got 162. It took a burst of about 100 to get 250.
+- A also got 157 when the crowd had floors of 1 in place of ceilings, and A and B had shares of 1,000,000. There rule 1 forces the order, so it's only the advice that's wrong.
+
+### Gaps for the owner to decide
+README.md or NOTES.md allows each of these, or doesn't rule it out, but they could hurt a user.
+- **Two waiting requests don't keep a floor if workers finish together.** Eight workers that each took 8 ms, and pulled at the same instant, gave a client with a floor of 600 only 374 a second, beside a share of 1,000,000. Sixteen that took 16 ms gave it 187. It had two waiting at every pull, which README.md says is "always enough" at a steady pace, and a user may well think that such a pool is steady.
+- **A lower rate that reaches one server a second late is charged at the next failover.** A client with two waiting at each server had its floor lowered from 900 to 10 at west, and a second later at east. When east stopped ten minutes later, the client got 2 requests in the next minute, against 599 if both changes came at once. A ceiling did the same, on an idle server.
+- **A client with a floor that's removed and added again can shut out every share.** One with a floor of 1 and a ceiling of 10 was added for each request and removed after it, as a server might do for each connection. It got all of 60,000 pulls, and a busy client with a share of 1,000 got none.
+- **A line keeps the memory of its longest backlog.** Each of 200 clients in turn had 100,000 Ints waiting, which were all served. The process then held 1.3 GB, with the queue empty.
