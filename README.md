@@ -94,13 +94,15 @@ Pick a unit that follows your server's time, so that a request that takes twice 
 - The queue doesn't know your server's speed, so keep the sum of the floors below it. Otherwise shares get nothing. Clients with long lines then divide the server in proportion to their floors, but those that send a request for each reply are served roughly in order of arrival.
 
 ## Keeping a floor
-A request that's due can't interrupt one that's being served, so a client needs enough in hand to make up for the wait. Call the *hold-up* the time that your server takes for the costliest request that anyone sends, plus the costliest of each client that has a floor and either has a ceiling or withdraws requests. If the floors fit the server and it works at a steady pace, a client gets its floor provided that:
+A request that's due can't interrupt one that's being served, so a client needs enough in hand to make up for the wait. Call the *hold-up* the time that your server takes for the costliest request that anyone sends, plus the costliest of each client that has a floor and either has a ceiling or withdraws requests. If the floors fit the server and it works at a steady pace, a client gets its floor, whether or not the others follow this advice, provided that:
 - At every pull, its `waiting_cost` is at least its own costliest request plus **floor × hold-up**, not counting requests that it goes on to withdraw.
 - Any ceiling that it has comes with a burst of at least twice its own costliest request plus **ceiling × hold-up**.
 
 Say that a server gives 1,000 units a second, no other client has a ceiling or withdraws, and the costliest request is 100. A client with a floor of 200 and requests of 1 then needs 21 waiting. With a ceiling of 400, it needs 22 waiting and a burst of 43.
 
 The second part of the hold-up is there because a request that its ceiling has kept overdue can go ahead of others. With many such clients it's cautious: leaving it out cost a client under 3% of its floor, in the worst of 4,000 crowds that were drawn to provoke that. Cheap requests that waited behind a costly one can also be overdue once it's withdrawn. When eight clients did that at once, on a server that the floors filled, leaving them out cost another client 0.4 seconds of its floor. If every request costs 1, two waiting requests and a burst of 3 are always enough.
+
+A client that its ceiling or its reports hold back falls into *arrears* on its floor. What it's owed is kept, and is served after the other clients' floors and before anything by share. After a stall, it's the server that's behind, and long lines divide it in proportion to their floors, as far as their ceilings allow.
 
 ## Several servers
 Give a client the same profile on each server. The client keeps a `Tracker`, and reports to each server what the others have given it, so that its floor, ceiling and share apply to its total. It sends a report with each request, and **goes on reporting while it has requests waiting there**, even if it has no more to send.
@@ -130,7 +132,7 @@ A call takes time that's logarithmic in the number of clients, and a pull takes 
 ## What's proved
 Each client's oldest request has up to three tags: when it's due under the floor, when the ceiling lets it go, and its turn by share. The proofs cover how one queue chooses by those tags, and what it charges. **It isn't proved that a client gets its floor's rate, or how soon any request is served,** and nothing is proved about totals over several servers. REVIEWS.md has cases in which a client doesn't get its floor or its ceiling.
 
-- **Floors go first.** If any request is due and its ceiling lets it go, `pull` serves the one of those with the earliest deadline. Otherwise it serves the earliest turn by share among those that their ceilings let go. It only says to wait if ceilings hold them all, and only says `:empty` if nothing is waiting.
+- **Floors go first.** If any request is due and its ceiling lets it go, `pull` serves one of those. Those whose turns under their floors have started go first, by their deadlines, and then arrears, the most overdue first. If none is due, it serves the earliest turn by share among those that their ceilings let go. It only says to wait if ceilings hold them all, and only says `:empty` if nothing is waiting.
 - **No client exceeds its ceiling.** From any request that the queue serves for a client to any later one, the client gets at most what its ceiling gives in that time, plus its burst. That holds through any calls, until the client is removed or its ceiling is changed. The time is the latest that you've passed to the queue.
 - **Service by share doesn't use up a floor.** A request that's served by floor is charged to the floor in full, and service by share, here or reported, isn't charged to it. Nor is a client's next turn under its floor put off by its withdrawals, or by other clients' calls. A request that's due may still wait for its ceiling, which counts all service, and for others that are due.
 - **Shares are fair to within five turns.** While two clients stay waiting under their ceilings and keep their shares, they get units by share in proportion, to within five turns of the smaller share and the rounding of a share. A turn is the costliest request that either has had at the front of its line since the last lull. That holds whatever happened before, if neither has ever reported service elsewhere. It's proved of the code that makes the share tags, and only tested through `Queue`'s calls.
@@ -146,8 +148,8 @@ The proofs are in microseconds and units a day, and cover the calls that don't p
 - That the tags add up to the right rates: busy clients get their floors and their shares of the rest, and a ceiling holds nobody back for longer than it has to.
 - That the limit of five turns holds through `Queue`'s own calls.
 - That turns are spread out well enough for a large share with few requests out to get its part, that the size of a unit makes no difference, and that an earlier costly request doesn't let a held client save up more.
-- When a ceiling puts a deadline off. A request's deadline is the time that its floor takes to give its cost, counted from when it's due, or at the latest from when its ceiling lets it go.
-- That every client gets its floor in a crowd whose floors fit the server, if nobody reports. With costs, that's tested only when *every* client that has a floor follows "Keeping a floor", with or without withdrawals. Without costs, it's also tested once the server has made up for a stall.
+- When a ceiling puts a turn under the floor off, and so what counts as arrears. That includes telling whether the server is behind, and dividing one that is in proportion to the floors.
+- That a client that follows "Keeping a floor" gets its floor in a crowd whose floors fit the server. That's tested beside others that withdraw, and beside others that have small bursts, report service by share, or have their ceilings taken away. Without costs, it's also tested once the server has made up for a stall.
 - The rest of how share tags are made, including what an idle spell, a lull, a report or a new share does to them, and which of two equal tags goes first.
 - That a request that takes over a turn isn't held by its ceiling for reports that have come since, that a client gets back the delay that a withdrawn request's cost put on its turn (see NOTES.md), and that withdrawing isn't a lull.
 - That reports after the first count against the ceiling, that a floor isn't saved up while a client is idle, that a change of floor leaves the same requests due, and the length of a `:wait`.

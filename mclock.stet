@@ -475,12 +475,13 @@ pub fn Queue.pull(edit self, now: MonotonicTime) -> Next<Client, Request> {
     (served.reason == :floor) == any account in accounts { account.is_due(@scheduler.now) }
   }
 
-  // Of the clients that could have been chosen for that reason, it has the earliest deadline or
-  // the lowest share tag.
+  // Of the clients that could have been chosen for that reason, it's the first of those that are
+  // due, or has the lowest share tag.
   claim if result is :serve(served) and (old @slots).get(served.client) is some(slot) {
     every other in accounts {
       match served.reason {
-        :floor => not other.is_due(@scheduler.now) or accounts[slot].deadline() <= other.deadline()
+        :floor =>
+          not other.is_due(@scheduler.now) or accounts[slot].may_go_before(other, @scheduler.now)
         :share =>
           not other.may_go(@scheduler.now) or accounts[slot].share_tag() <= other.share_tag()
       }

@@ -204,7 +204,7 @@ pub fn share_keeps_the_floor(
       :here(cost, now) => if now <= due and not account.profile.has_burst_below(cost) {
         account.stamp(edit clock, account.floor.arrival(now), cost, was_idle: false, late_for: 0)
         if account.front is some(tags) and tags.ceiling <= now {
-          account.serve(edit clock, :share, now)
+          account.serve(edit clock, :share, now, on_time: now)
         }
       }
       :elsewhere(by_share, now) => account.report(edit clock, Report { by_share }, now)

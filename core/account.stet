@@ -9,7 +9,8 @@ import ./turns { ShareClock, Turns }
 pub data Tags {
   // When it's due, if its client has a floor.
   floor: i128?,
-  // Due requests go in the order of their deadlines. It's 0 if its client has no floor.
+  // When its turn under the floor starts and ends. Both are 0 if its client has no floor.
+  start: i128,
   deadline: i128,
   // When it may be served at all. That's 0 if its client has no ceiling.
   ceiling: i128,
@@ -20,6 +21,15 @@ pub data Tags {
   // How things stood when it was tagged, for a request that takes over its turn.
   spent_everywhere: i128,
   late_for: Int,
+}
+
+// Later than the deadline of any turn that has started.
+pub const after_deadlines: i128 = 1 << 100
+
+// Due requests go in this order. Those whose turns have started go first, by their deadlines. The
+// rest are making up arrears, and the most overdue of them goes first.
+pub fn Tags.rank(self, now: Time) -> i128 {
+  if @start <= now { @deadline } else { after_deadlines + (@floor else 0) }
 }
 
 pub type Account {
@@ -36,9 +46,14 @@ pub type Account {
     limiter.allows(tags.ceiling, tags.cost)
   }
 
-  // A request has one turn of its floor, from when it's due or at the latest from when it may go.
+  // A request has one turn of its floor. That starts once it's due and its client's last turn has
+  // ended, or at the latest once it may go too.
   claim if @front is some(tags) and tags.floor is some(due) and @profile.floor is some(rate) {
-    due <= tags.deadline - tags.cost * 86_400_000_000 / rate.per_day <= max(due, tags.ceiling)
+    tags.deadline == tags.start + tags.cost * 86_400_000_000 / rate.per_day
+      and tags.deadline - tags.start < 1 << 70
+      and 0 <= due <= tags.start
+      and @floor.is_between_turns(tags.start)
+      and (tags.start <= max(due, tags.ceiling) or not @floor.is_between_turns(tags.start - 1))
   }
 
   // However it has been called, the client has never been over its ceiling by more than its burst.
@@ -67,9 +82,14 @@ pub spec fn Account.is_on_turn(self, now: Int) -> Bool {
   tag <= now or not @floor.allows(tag - 1)
 }
 
-pub spec fn Account.front_cost(self) -> Count { @front?.cost else 1 }
-
-pub spec fn Account.deadline(self) -> i128 { @front?.deadline else 0 }
+// Whether its due request may go before the other's. Arrears never go before a turn that has
+// started.
+pub spec fn Account.may_go_before(self, other: Account, now: Int) -> Bool {
+  own = @front else return false
+  others = other.front else return true
+  if others.start <= now { return own.start <= now and own.deadline <= others.deadline }
+  own.start <= now or (own.floor else 0) <= (others.floor else 0)
+}
 
 pub spec fn Account.share_tag(self) -> i128 { @front?.share else 0 }
 
@@ -114,8 +134,15 @@ pub fn Account.new(profile: Profile) -> Account {
   }
 }
 
-// Tags the request that has reached the front. It's `late_for` microseconds since a pull last found
-// that no deadline had been missed.
+pub fn Account.front_cost(self) -> Count { @front?.cost else 1 }
+
+// Its floor in units a day, or 0 if it has no floor or nothing waiting.
+pub fn Account.waiting_floor(self) -> Int {
+  if @front is none { 0 } else { @profile.floor?.per_day else 0 }
+}
+
+// Tags the request that has reached the front. The server has been behind for `late_for`
+// microseconds.
 pub fn Account.stamp(
   edit self,
   edit clock: ShareClock,
@@ -138,9 +165,11 @@ pub fn Account.stamp(
 
   floor = @floor.stamp(arrival)
   ceiling = @limiter?.tag(cost) else 0
+  (start, deadline) = turn(@floor, @profile.floor, floor, ceiling, cost, late_for) else (0, 0)
   @front = Tags {
     floor,
-    deadline: deadline(@profile.floor, floor, ceiling, cost, late_for) else 0,
+    start,
+    deadline,
     ceiling,
     share: clock.stamp(edit @turns, cost, was_idle),
     cost,
@@ -165,10 +194,12 @@ pub fn Account.hand_over(edit self, clock: ShareClock, arrival: Arrival, cost: C
   tags = @front else panic("only a client with a request withdraws one")
   floor = if tags.floor is some(due) { @floor.hand_over(due, arrival) } else { none }
   ceiling = @limiter?.tag_as_of(tags.spent_everywhere, cost) else 0
+  (start, deadline) = turn(@floor, @profile.floor, floor, ceiling, cost, tags.late_for) else (0, 0)
   @front = Tags {
     ..tags,
     floor,
-    deadline: deadline(@profile.floor, floor, ceiling, cost, tags.late_for) else 0,
+    start,
+    deadline,
     ceiling,
     share: clock.hand_over(edit @turns, tags.share, cost),
     cost,
@@ -185,20 +216,43 @@ pub fn Account.give_up_turn(edit self, clock: ShareClock) {
 // to give its cost. The paper serves the most overdue first, so that a crowd of slow floors can go
 // in a row, and hold up a fast one for many of its turns.
 //
-// The turn starts once the ceiling lets the request go, or a client that its ceiling keeps overdue
-// would always go first. But a server that's behind has to go by the floors alone, or that client
-// would wait for all the others to catch up.
-fn deadline(floor: Rate?, due: i128?, ceiling: i128, cost: Count, late_for: Int) -> i128? {
-  turn = i128(cost) * parts_per_unit / (try floor).per_day
-  turn + if late_for > turn { try due } else { max(try due, ceiling) }
+// A client's turns don't overlap, so that however much it's owed, they take no more of the server
+// than its floor. One starts only once the ceiling lets the request go, or a crowd that its
+// ceilings keep overdue would all go first. But a server that's behind has to go by the floors
+// alone, or those clients would wait for all the others to catch up.
+fn turn(
+  floor: Floor,
+  rate: Rate?,
+  due: i128?,
+  ceiling: i128,
+  cost: Count,
+  late_for: Int,
+) -> (i128, i128)? {
+  length = i128(cost) * parts_per_unit / (try rate).per_day
+  earliest = max(try due, try floor.next_turn())
+  start = if late_for > length { earliest } else { max(earliest, ceiling) }
+  (start, start + length)
+}
+
+// The turns that the ceiling kept a request from aren't the server's to make up, as far as it has
+// been on time since. So they become arrears.
+fn skip_held_turns(edit floor: Floor, tags: Tags, on_time: Time) {
+  if tags.ceiling > 0 { floor.skip_turns(until: Time(min(tags.ceiling, on_time))) }
 }
 
 // Charges the client for the request at the front. The paper charges every request to the floor,
-// and then refunds those that were served by share, which comes to the same.
-pub fn Account.serve(edit self, edit clock: ShareClock, reason: Reason, now: Time) {
+// and then refunds those that were served by share, which comes to the same. `on_time` is when a
+// pull last found the server on time.
+pub fn Account.serve(edit self, edit clock: ShareClock, reason: Reason, now: Time, on_time: Time) {
   proved require @may_go(now)
   claim @floor_moved_by(old self, Int(reason == :floor) * (old self).front_cost())
   claim @profile == old @profile and @front is none
+
+  // A turn that's taken lasts until its deadline, give or take the rounding to a microsecond.
+  claim if reason == :floor and old @front is some(tags) and 0 < tags.start <= now {
+    @profile.floor is none or not @floor.is_between_turns(tags.deadline - 2)
+  }
+
   claim if @profile.ceiling is not none {
     @served() == (old self).served() + [Service { time: now, cost: (old self).front_cost() }]
   }
@@ -206,7 +260,13 @@ pub fn Account.serve(edit self, edit clock: ShareClock, reason: Reason, now: Tim
   tags = @front.take() else panic("only a client with a request is served")
   if edit @limiter is some(limiter) { limiter.serve(now, tags.cost) }
   match reason {
-    :floor => @floor.charge(u32(tags.cost))
+    :floor => {
+      @floor.charge(u32(tags.cost))
+
+      // Making up arrears takes no turn, or the client would later have to go without.
+      if tags.start <= now { @floor.take_turn(Time(tags.start), tags.cost) }
+      skip_held_turns(edit @floor, tags, on_time)
+    }
     :share => clock.serve(edit @turns, tags.share, tags.cost)
   }
 
@@ -224,15 +284,21 @@ pub fn Account.report(edit self, edit clock: ShareClock, report: Report, now: Ti
 }
 
 // Any request at the front loses its tags, and has to be stamped again.
-pub fn Account.set_profile(edit self, edit clock: ShareClock, profile: Profile, now: Time) {
+pub fn Account.set_profile(
+  edit self,
+  edit clock: ShareClock,
+  profile: Profile,
+  now: Time,
+  on_time: Time,
+) {
   claim @profile == profile and @front is none and @is_level_with(old self, now)
   claim if profile.ceiling == old @profile.ceiling { @served() == (old self).served() }
 
+  if @front.take() is some(tags) { skip_held_turns(edit @floor, tags, on_time) }
   @floor.set_rate(profile.floor, now)
   @limiter = profile.ceiling.map(ceiling => changed_limiter(@limiter, ceiling, now))
   clock.set_share(edit @turns, profile.share)
   @profile = profile
-  @front = none
 }
 
 fn changed_limiter(before: Limiter?, ceiling: Ceiling, now: Time) -> Limiter {

@@ -1,6 +1,6 @@
 // A client's floor, which may be changed or taken away while its requests wait.
-import ./pace { Pace, Time }
-import ./profile { Rate }
+import ./pace { Pace, Time, parts_per_unit }
+import ./profile { Count, Rate }
 
 // When a request arrived, and how many parts its client's floor had earned by then. The time alone
 // wouldn't do, since the floor may have another rate by the time that the request is tagged.
@@ -11,6 +11,9 @@ pub type Floor {
   // A Pace counts as if it had always had its present rate. Adding this gives a count that only
   // time moves, whatever the changes of rate.
   offset: i128,
+  // Where the last turn that the client took ended, by that count. It's beyond what has been spent
+  // if its ceiling has cost it turns, and the difference is its arrears.
+  turns_end: i128,
 }
 
 pub spec fn Floor.rate(self) -> Rate? { @pace?.rate }
@@ -31,13 +34,16 @@ pub spec fn Floor.allows(self, time: Int) -> Bool {
   @rate() is not none and @spent() <= @given(time)
 }
 
+// Whether the last turn that the client took has ended by this time.
+pub spec fn Floor.is_between_turns(self, time: Int) -> Bool { @turns_end <= @given(time) }
+
 // Whether this arrival is in the past, by the clock and by the floor's own count.
 pub spec fn Floor.has_seen(self, arrival: Arrival, now: Int) -> Bool {
   arrival.time <= now and arrival.earned <= @given(now)
 }
 
 pub fn Floor.new(rate: Rate?) -> Floor {
-  Floor { pace: rate.map(each => Pace.new(each)), offset: 0 }
+  Floor { pace: rate.map(each => Pace.new(each)), offset: 0, turns_end: 0 }
 }
 
 pub fn Floor.arrival(self, now: Time) -> Arrival {
@@ -69,6 +75,20 @@ pub fn Floor.charge(edit self, units: u32) {
   if edit @pace is some(pace) { pace.charge(units) }
 }
 
+// Returns when the last turn that the client took ends, if there's a floor.
+pub fn Floor.next_turn(self) -> i128? { (try @pace).time_to_earn(@turns_end - @offset) }
+
+pub fn Floor.take_turn(edit self, start: Time, cost: Count) {
+  @skip_turns(until: start)
+  @turns_end += i128(cost) * parts_per_unit
+}
+
+// What's owed for them is still owed. Tags are rounded up, so this stops a microsecond short, or
+// each turn would start a little later than the last one ended.
+pub fn Floor.skip_turns(edit self, until: Time) {
+  if until > 0 { @turns_end = max(@turns_end, @earned(until - 1)) }
+}
+
 // Leaves the client as many units ahead or behind as it is at `now`.
 pub fn Floor.set_rate(edit self, rate: Rate?, now: Time) {
   claim @rate() == rate and @given(now) == (old self).given(now)
@@ -77,6 +97,7 @@ pub fn Floor.set_rate(edit self, rate: Rate?, now: Time) {
   }
 
   earned = @earned(now)
+  if @pace is none { @turns_end = earned }
   @pace = rate.map(each => changed_pace(@pace, each, now))
   @offset += earned - @earned(now)
 }

@@ -1,8 +1,9 @@
 // Decides which client goes next. It knows each client by a slot number, and sees only the request
 // at the front of its line.
-import ./account { Account, Tags }
+import ./account { Account, Tags, after_deadlines }
 import ./floor { Arrival }
 import ./limiter { Service }
+import ./load { Load }
 import ./pace { Time }
 import ./profile { Count, Profile, Reason, Report }
 import ./ranking { Ranking, one_key_fewer }
@@ -13,19 +14,20 @@ pub type Decision = serve(Size, Reason) | wait_until(i128) | empty
 pub type Scheduler {
   // The latest time that it has been told.
   pub readonly now: Time,
-  // When it last made a decision with no deadline missed.
-  last_on_time: Time,
+  load: Load,
   pub readonly accounts: List<Account>,
   share_clock: ShareClock,
   standings: Standings,
 }
   claim @standings.match_up(@accounts, @now)
+  claim @load.floors == @accounts.sum(account => account.waiting_floor())
 
 // The clients that have a request.
 type Standings {
-  // Those whose ceiling tag is still to come, by that tag, or else those whose floor tag is.
+  // Those whose ceiling tag is still to come, by that tag, or else those whose floor tag is, or
+  // else those that are due before their turns start.
   upcoming: Ranking,
-  // Those that are due, by their deadlines.
+  // Those that are due, by their ranks.
   by_floor: Ranking,
   // Those that are under their ceilings, by their share tags.
   by_share: Ranking,
@@ -34,7 +36,7 @@ type Standings {
 pub fn Scheduler.new() -> Scheduler {
   Scheduler {
     now: 0,
-    last_on_time: 0,
+    load: Load.new(),
     accounts: [],
     share_clock: ShareClock.new(),
     standings: Standings {
@@ -46,7 +48,11 @@ pub fn Scheduler.new() -> Scheduler {
 }
 
 // Time never goes back, since callers who read the clock in one order may call in another.
-pub fn Scheduler.advance(edit self, now: Time) { @now = max(@now, now) }
+pub fn Scheduler.advance(edit self, now: Time) {
+  if now <= @now { return }
+  @load.pass_time(now - @now)
+  @now = now
+}
 
 // Adds a client, whose slot is the number of clients before it.
 pub fn Scheduler.add(edit self, profile: Profile) {
@@ -60,7 +66,7 @@ pub fn Scheduler.add(edit self, profile: Profile) {
 pub fn Scheduler.remove(edit self, slot: Size) {
   require slot < @accounts.size
 
-  _ = @accounts.swap_remove(slot)
+  @load.remove_floor(@accounts.swap_remove(slot).waiting_floor())
   @standings.upcoming.remove_last_slot()
   @standings.by_floor.remove_last_slot()
   @standings.by_share.remove_last_slot()
@@ -71,7 +77,8 @@ pub fn Scheduler.remove(edit self, slot: Size) {
 pub fn Scheduler.set_profile(edit self, slot: Size, profile: Profile) {
   require slot < @accounts.size
 
-  @accounts[slot].set_profile(edit @share_clock, profile, @now)
+  @load.remove_floor(@accounts[slot].waiting_floor())
+  @accounts[slot].set_profile(edit @share_clock, profile, @now, @load.on_time)
   @standings.place(slot, @accounts[slot].front, @now)
 }
 
@@ -104,8 +111,12 @@ pub fn Scheduler.offer(edit self, slot: Size, arrival: Arrival, cost: Count, was
   claim @accounts[slot].front?.cost == cost
   claim if arrival.time <= @now { @accounts[slot].is_tagged_for(arrival, @now) }
   claim @accounts[slot].floor.earns_like((old @accounts)[slot].floor)
+  claim @accounts[slot].profile.floor is none
+    or @accounts[slot].floor.spent() == max((old @accounts)[slot].floor.spent(), arrival.earned)
 
-  @accounts[slot].stamp(edit @share_clock, arrival, cost, was_idle, late_for: @now - @last_on_time)
+  @load.remove_floor(@accounts[slot].waiting_floor())
+  @accounts[slot].stamp(edit @share_clock, arrival, cost, was_idle, @load.late_for)
+  @load.add_floor(@accounts[slot].waiting_floor())
   @standings.place(slot, @accounts[slot].front, @now)
 }
 
@@ -142,6 +153,7 @@ pub fn Scheduler.give_up_turn(edit self, slot: Size) {
   claim @accounts[slot].front is none
   claim @accounts[slot].is_uncharged_since((old @accounts)[slot], none)
 
+  @load.remove_floor(@accounts[slot].waiting_floor())
   @accounts[slot].give_up_turn(@share_clock)
   @standings.place(slot, @accounts[slot].front, @now)
 }
@@ -150,11 +162,11 @@ pub fn Scheduler.give_up_turn(edit self, slot: Size) {
 pub fn Scheduler.decide(edit self) -> Decision {
   spec before = old @accounts
 
-  // The floor goes first, the earliest deadline before the others.
+  // The floor goes first, the earliest deadline before the others, and arrears last.
   claim (result is :serve(_, :floor)) == any account in before { account.is_due(@now) }
   claim if result is :serve(slot, :floor) {
     slot < before.size and before[slot].is_due(@now) and every other in before {
-      if other.is_due(@now) { before[slot].deadline() <= other.deadline() }
+      if other.is_due(@now) { before[slot].may_go_before(other, @now) }
     }
   }
 
@@ -198,12 +210,14 @@ pub fn Scheduler.decide(edit self) -> Decision {
   }
 
   @standings.release(@accounts, @now)
-  if not @standings.has_missed_deadline(@now) { @last_on_time = @now }
+  @load.note_pull(@standings.first_deadline(), @now)
   (slot, reason) = @standings.choose() else {
     return if @standings.upcoming.first() is some(first) { :wait_until(first.key) } else { :empty }
   }
 
-  @accounts[slot].serve(edit @share_clock, reason, @now)
+  @load.remove_floor(@accounts[slot].waiting_floor())
+  @load.note_service(@accounts[slot].front_cost())
+  @accounts[slot].serve(edit @share_clock, reason, @now, @load.on_time)
   @standings.place(slot, @accounts[slot].front, @now)
   :serve(slot, reason)
 }
@@ -217,8 +231,10 @@ pub fn Scheduler.prefetch_next(self) -> Size? {
   slot
 }
 
-fn Standings.has_missed_deadline(self, now: Time) -> Bool {
-  @by_floor.first() is some(first) and first.key < now
+// Returns the earliest deadline of the turns that have started.
+fn Standings.first_deadline(self) -> i128? {
+  rank = (try @by_floor.first()).key
+  if rank < after_deadlines { rank } else { none }
 }
 
 fn Standings.choose(self) -> (Size, Reason)? {
@@ -226,7 +242,7 @@ fn Standings.choose(self) -> (Size, Reason)? {
   ((try @by_share.first()).slot, :share)
 }
 
-// Moves on the clients whose ceiling tags or floor tags have come.
+// Moves on the clients whose ceiling tags, floor tags or turns have come.
 fn Standings.release(edit self, accounts: [Account], now: Time) {
   proved require @match_up(accounts, now)
   claim @match_up(accounts, now)
@@ -246,8 +262,19 @@ fn Standings.release(edit self, accounts: [Account], now: Time) {
 fn Standings.place(edit self, slot: Size, front: Tags?, now: Time) {
   is_held = front is some(tags) and tags.ceiling > now
   is_due = not is_held and front?.floor is some(due) and due <= now
-  @upcoming.set(slot, if is_held { front?.ceiling } else if is_due { none } else { front?.floor })
-  @by_floor.set(slot, if is_due { front?.deadline } else { none })
+  is_early = front is some(tags) and tags.start > now
+  upcoming = if is_held {
+    front?.ceiling
+  } else if not is_due {
+    front?.floor
+  } else if is_early {
+    front?.start
+  } else {
+    none
+  }
+
+  @upcoming.set(slot, upcoming)
+  @by_floor.set(slot, if is_due { front?.rank(now) } else { none })
   @by_share.set(slot, if is_held { none } else { front?.share })
 }
 
@@ -267,5 +294,8 @@ spec fn Standings.ranks(self, slot: Int, front: Tags?, now: Int) -> Bool {
   if by_share is none { return upcoming == tags.ceiling and by_floor is none }
   if tags.ceiling > now or by_share != tags.share { return false }
   if by_floor is none { return upcoming == tags.floor }
-  upcoming is none and by_floor == tags.deadline and tags.floor is some(due) and due <= now
+  due = tags.floor else return false
+  if due > now { return false }
+  if upcoming is none { return tags.start <= now and by_floor == tags.deadline }
+  upcoming == tags.start and by_floor == after_deadlines + due
 }

@@ -88,3 +88,14 @@ test "a server that's too slow for the floors goes by arrival if lines are short
   _ = rig.serve_and_resend(1_000)
   expect rig.serve_and_resend(3_200) == [1_600, 1_600]
 }
+
+// Each time that its ceiling holds the first client, the crowd's deadlines have all been met.
+test "a server that's too slow is divided in proportion beside a crowd that started together" {
+  (floor, ceiling) = each((652, at_most(725, burst: 38)), (500, at_most(550, burst: 4)))
+  crowd = List.filled(300, Profile { floor: Rate.per_second(2), ceiling: at_most(4, burst: 3) })
+  var rig = Rig.keeping(50, [Profile { floor: Rate.per_second(floor), ceiling }] + crowd)
+  rig.send(0, 20_000)
+
+  // The run may end partway through a round of the crowd's turns.
+  expect (rig.serve(20_000)[0] - 20_000 * floor / (floor + 600)).abs() <= 300
+}

@@ -116,9 +116,20 @@ fn Turn.is_no_later(self, other: Turn) -> Bool {
 
 data Request { number: Int, cost: Int, arrival: Int }
 
-// What a client had been given when a request reached the front, and for how long deadlines had
-// been missed.
+// What a client had been given when a request reached the front, and for how long the server had
+// been behind.
 data Standing { floored: List<Stretch> = [], capped: List<Stretch> = [], late_for: Int = 0 }
+
+data Pulls {
+  // When the last one was, whether it served anything, and when one last found the server on time.
+  last: Int = 0,
+  has_served: Bool = false,
+  on_time: Int = 0,
+  // Since one last found no turn that had started: the units that were served, and how many
+  // millionths the waiting clients' floors gave in the time after those that served something.
+  served: Int = 0,
+  floors_gave: Int = 0,
+}
 
 data Client {
   terms: Terms,
@@ -131,6 +142,8 @@ data Client {
   global: List<Stretch> = [],
   // One for each request that has reached the front, from its arrival, counting service by floor.
   floored: List<Stretch> = [],
+  // How many millionths of a unit its floors will have given when its last turn ends.
+  turns_end: Int = 0,
   // Its place in the last race in which it had a request tagged.
   place: i128 = 0,
   // How many entered that race before it, and whether its next turn is out of phase.
@@ -145,9 +158,11 @@ data Client {
   // The race's lead after that turn, if it has had one in this race.
   last_lead: i128? = none,
   standing: Standing = Standing {},
-  // When the front request may go, when it's due, its deadline, and its turn by share.
+  // When the front request may go, when it's due, when its turn under the floor starts and ends,
+  // and its turn by share.
   allowed: Int = 0,
   due: Int? = none,
+  start: Int = 0,
   deadline: Int = 0,
   turn: Turn = Turn { race: -1, place: 0 },
 }
@@ -173,15 +188,26 @@ fn Client.time_front(edit self, now: Int) {
   @allowed = if @terms.ceiling > 0 { caught_up(capped, @ceilings, now) } else { 0 }
   if @due is some(due) {
     period = cost * second / @terms.floor
-    @deadline = due + period
-    if @standing.late_for <= period { @deadline = max(@deadline, @allowed + period) }
+    @start = max(due, now + (@turns_end - given_since(@floors, 0, now)).ceil_div(@terms.floor))
+    if @standing.late_for <= period { @start = max(@start, @allowed) }
+    @deadline = @start + period
   }
 }
 
-// `on_time` is when a pull last found that no deadline had been missed.
-fn Client.tag_front(edit self, edit race: Race, on_time: Int, now: Int, was_idle: Bool = false) {
+// Its next turn under the floor starts no sooner than the microsecond before `time`.
+fn Client.skip_turns(edit self, time: Int, now: Int) {
+  @turns_end = max(@turns_end, given_since(@floors, 0, now) - @terms.floor * (now - time + 1))
+}
+
+// It loses the turns that its ceiling kept it from, up to when the server was last on time.
+fn Client.skip_held_turns(edit self, pulls: Pulls, now: Int) {
+  @skip_turns(min(@allowed, pulls.on_time), now)
+}
+
+fn Client.tag_front(edit self, edit race: Race, pulls: Pulls, now: Int, was_idle: Bool = false) {
   cost = @line.first()?.cost else return
-  @standing = Standing { floored: @floored, capped: @local + @global, late_for: now - on_time }
+  late_for = pulls.last - pulls.on_time
+  @standing = Standing { floored: @floored, capped: @local + @global, late_for }
   @time_front(now)
 
   is_new = @turn.race != race.number
@@ -209,11 +235,17 @@ fn Client.tag_front(edit self, edit race: Race, on_time: Int, now: Int, was_idle
   @turn = Turn { race: race.number, place: @place }
 }
 
-fn Client.set_terms(edit self, terms: Terms, edit race: Race, on_time: Int, now: Int) {
+fn Client.set_terms(edit self, terms: Terms, edit race: Race, pulls: Pulls, now: Int) {
   if terms.profile() == @terms.profile() { return }
 
   // A new floor isn't owed for the past, and a new ceiling starts with its whole burst.
-  if @terms.floor == 0 { @floored = [Stretch { start: now, count: 0 }] }
+  if @terms.floor == 0 {
+    @floored = [Stretch { start: now, count: 0 }]
+    @turns_end = given_since(@floors, 0, now)
+  } else if not @line.is_empty() {
+    @skip_held_turns(pulls, now)
+  }
+
   if @terms.ceiling == 0 {
     @local = []
     @global = []
@@ -228,7 +260,7 @@ fn Client.set_terms(edit self, terms: Terms, edit race: Race, on_time: Int, now:
   @terms = terms
   @floors.push(Setting { time: now, rate: terms.floor })
   @ceilings.push(Setting { time: now, rate: terms.ceiling })
-  @tag_front(edit race, on_time, now)
+  @tag_front(edit race, pulls, now)
 }
 
 fn Client.report(edit self, by_floor: Int, by_share: Int, now: Int) {
@@ -278,13 +310,21 @@ fn Client.stretch_phase(edit self, cost: Int) {
   @costliest = max(@costliest, cost)
 }
 
-fn Client.serve(edit self, reason: Reason, edit race: Race, on_time: Int, now: Int) {
+fn Client.serve(edit self, reason: Reason, edit race: Race, pulls: Pulls, now: Int) {
   cost = @line.remove(0).cost
   @local.push(Stretch { start: now, count: 1 - @terms.burst })
   count_in(edit @local, cost)
   count_in(edit @global, cost)
   match reason {
-    :floor => count_in(edit @floored, cost)
+    :floor => {
+      count_in(edit @floored, cost)
+      if @start <= now {
+        @skip_turns(@start, now)
+        @turns_end += cost * second
+      }
+
+      @skip_held_turns(pulls, now)
+    }
     :share => {
       @place += cost * stride(@terms.share)
       if @is_out_of_phase { @put_in_phase(cost) }
@@ -299,14 +339,14 @@ fn Client.serve(edit self, reason: Reason, edit race: Race, on_time: Int, now: I
 
   @delay = 0
   @costliest_served = @costliest
-  @tag_front(edit race, on_time, now)
+  @tag_front(edit race, pulls, now)
 }
 
 // `given` is the time that the call was given, and `now` is the latest that any call was.
 fn check_pull(
   edit clients: Map<Name, Client>,
   edit race: Race,
-  edit on_time: Int,
+  edit pulls: Pulls,
   next: Next<Name, Int>,
   given: Int,
   now: Int,
@@ -314,7 +354,14 @@ fn check_pull(
   waiting = clients.values().filter(client => not client.line.is_empty())
   free = waiting.filter(client => client.allowed <= now)
   due = free.filter(client => client.due is some(time) and time <= now)
-  if due.all(client => client.deadline >= now) { on_time = now }
+  in_turn = due.filter(client => client.start <= now)
+  pulls.last = now
+  pulls.has_served = next is :serve(_)
+  if in_turn.is_empty() { pulls = Pulls { ..pulls, served: 0, floors_gave: 0 } }
+  if in_turn.all(client => client.deadline >= now) and pulls.served * second >= pulls.floors_gave {
+    pulls.on_time = now
+  }
+
   match next {
     :empty => expect waiting.is_empty()
     :wait(delay) => {
@@ -329,12 +376,17 @@ fn check_pull(
       match served.reason {
         :floor => {
           expect client.due is some(time) and time <= now
-          expect due.all(other => client.deadline <= other.deadline)
+          if in_turn.is_empty() {
+            expect due.all(other => (client.due else 0) <= (other.due else 0))
+          } else {
+            expect client.start <= now and in_turn.all(other => client.deadline <= other.deadline)
+          }
         }
         :share => expect free.all(other => client.turn.is_no_later(other.turn))
       }
 
-      client.serve(served.reason, edit race, on_time, now)
+      pulls.served += served.cost
+      client.serve(served.reason, edit race, pulls, now)
     }
   }
 
@@ -346,12 +398,16 @@ fn check_pull(
 fn check_run(first: [Terms], steps: [Step]) {
   origin = Clock.monotonic()
   var queue = Queue<Name, Int>.new(), clients = Map<Name, Client>(), sent = 0
-  var race = Race { number: 0 }, on_time = 0
+  var race = Race { number: 0 }, pulls = Pulls {}
 
   // It starts late, so that 0 is before any time that a call is given.
   var given = 1_000_000 * second, now = 0
   for step in Name.all.map(name => Step.set(name, :all(first[Int(name)]))) + steps {
     time = origin + given * 1us
+    floors = clients.values().sum(client => Int(not client.line.is_empty()) * client.terms.floor)
+    before = now
+    if step is :pull(_) { now = max(now, given) }
+    if pulls.has_served { pulls.floors_gave += floors * (now - before) }
     match step {
       :set(name, change) => {
         terms = (clients.get(name)?.terms else plain).after(change)
@@ -367,8 +423,7 @@ fn check_run(first: [Terms], steps: [Step]) {
 
         now = max(now, given)
         queue.set_client(name, terms.profile(), time)
-        clients.get_or_insert(name, Client.new(terms, now))
-          .set_terms(terms, edit race, on_time, now)
+        clients.get_or_insert(name, Client.new(terms, now)).set_terms(terms, edit race, pulls, now)
       }
       :leave(name) => if clients.swap_remove(name) is some(client) {
         expect queue.remove_client(name) == client.line.map(request => request.number)
@@ -384,7 +439,7 @@ fn check_run(first: [Terms], steps: [Step]) {
           sent += 1
           queue.push(name, sent, time, cost)
           client.line.push(Request { number: sent, cost, arrival: now })
-          if client.line.size == 1 { client.tag_front(edit race, on_time, now, was_idle: true) }
+          if client.line.size == 1 { client.tag_front(edit race, pulls, now, was_idle: true) }
         }
       }
       :report(name, by_floor, by_share) => if edit clients.get(name) is some(client) {
@@ -407,15 +462,13 @@ fn check_run(first: [Terms], steps: [Step]) {
         expect queue.withdraw(name, number => numbers.has(number), time) == numbers
         client.withdraw(numbers, race, now)
       }
-      :pull(count) => {
-        now = max(now, given)
-        for _ in 0..count {
-          check_pull(edit clients, edit race, edit on_time, queue.pull(time), given, now)
-        }
+      :pull(count) => for _ in 0..count {
+        check_pull(edit clients, edit race, edit pulls, queue.pull(time), given, now)
       }
       :pause(micros) => given += micros
     }
 
+    if pulls.has_served and step is not :pull(_) { pulls.floors_gave += floors * (now - before) }
     expect queue.size == clients.values().sum(client => client.line.size)
     for name in Name.all {
       expect queue.waiting(name) == clients.get(name)?.line.size
