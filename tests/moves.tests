@@ -1,0 +1,59 @@
+// A client that moves from the server "east" to "west". Each pulls once a millisecond.
+import mclock { Count, Profile, Rate, Reason, Tracker }
+import ./rig { Rig, at_most }
+
+const a = 0
+const b = 1
+const greedy = Profile { share: 1_000_000 }
+
+// A server, and the client A's count of what all servers have given it.
+data Move { west: Rig, tracker: Tracker<Text> }
+
+// A reports to west, and then spends an hour at east, which serves it 100 requests a second.
+fn after_an_hour_at_east(profile: Profile, reason: Reason, cost: Count) -> Move {
+  var move = Move { west: Rig.new([profile, greedy]), tracker: Tracker.new() }
+  move.report()
+  for _ in 0..360_000 { move.tracker.record("east", reason, cost) }
+  move.west.now += 1h
+  move
+}
+
+fn Move.report(edit self) { @west.report(a, @tracker.report_for("west")) }
+
+fn Move.send(edit self, cost: Count) {
+  @report()
+  @west.send(a, 1, cost)
+}
+
+// A and B each keep two waiting at west. Returns how many of A's it serves by floor in a minute.
+fn Move.by_floor_in_a_minute(edit self, cost: Count) -> Int {
+  var count = 0
+  for _ in 0..60_000 {
+    while (@west.queue.waiting(a) else 0) < 2 { @send(cost) }
+    while (@west.queue.waiting(b) else 0) < 2 { @west.send(b, 1, cost) }
+    if @west.pull() is some(served) and served.client == a {
+      @tracker.record("west", served.reason, served.cost)
+      count += Int(served.reason == :floor)
+    }
+
+    @west.now += 1ms
+  }
+
+  count
+}
+
+test "a client keeps its ceiling after a move, in kilobytes or in bytes" {
+  megabyte = each(1_000, 1_000_000)
+  profile = Profile { ceiling: at_most(100 * megabyte, burst: 4 * megabyte) }
+  var move = after_an_hour_at_east(profile, :share, megabyte)
+  for _ in 0..100 { move.send(megabyte) }
+  expect move.west.serve(100, pause: 0s)[a] == 4 * megabyte
+  expect move.west.queue.pull(move.west.now) == :wait(10ms)
+}
+
+test "it keeps its floor too" {
+  megabyte = each(1_000, 1_000_000)
+  profile = Profile { floor: Rate.per_second(100 * megabyte) }
+  var move = after_an_hour_at_east(profile, :floor, megabyte)
+  expect (move.by_floor_in_a_minute(megabyte) - 6_000).abs() <= 2
+}
