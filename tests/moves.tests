@@ -57,3 +57,50 @@ test "it keeps its floor too" {
   var move = after_an_hour_at_east(profile, :floor, megabyte)
   expect (move.by_floor_in_a_minute(megabyte) - 6_000).abs() <= 2
 }
+
+type Small = Int where 1 <= it <= 100
+type Millis = Int where 0 <= it <= 5_000
+type Scale = Int where 1 <= it <= 0xffff_ffff / 200
+
+data Terms { floor: Small?, headroom: Small?, share: Small }
+
+fn Terms.profile(self, scale: Scale) -> Profile {
+  Profile {
+    floor: @floor.map(floor => Rate.per_second(floor * scale)),
+    ceiling: @headroom.map(more => at_most(((@floor else 0) + more) * scale, burst: 100 * scale)),
+    share: @share,
+  }
+}
+
+// East serves some requests of one cost, and time passes. A and B then each send west a request of
+// that cost, and it pulls twice.
+data Round { reason: Reason, count: Small, cost: Small, pause: Millis }
+
+// Returns west's answers, with every amount multiplied by `scale`.
+fn answers(terms: Terms, rounds: [Round], scale: Scale) -> List<Text> {
+  var move = Move { west: Rig.new([terms.profile(scale), Profile {}]), tracker: Tracker.new() }
+  var given = List<Text>()
+  for Round { reason, count, cost, pause } in rounds {
+    for _ in 0..count { move.tracker.record("east", reason, cost * scale) }
+    move.west.now += pause * 1ms
+    move.send(cost * scale)
+    move.west.send(b, 1, cost * scale)
+    for _ in 0..2 {
+      given.push(match move.west.queue.pull(move.west.now) {
+        :serve(served) => "{served.client} by {served.reason}"
+        :wait(delay) => "wait {delay}"
+        :empty => "empty"
+      })
+    }
+  }
+
+  given
+}
+
+test "the size of a unit makes no difference to what a server makes of a Tracker's reports" (
+  terms: Terms,
+  rounds: List<Round>,
+  scale: Scale,
+) {
+  expect answers(terms, rounds, each(scale, 0xffff_ffff / 200)) == answers(terms, rounds, 1)
+}
