@@ -16,13 +16,15 @@ Each request has a cost, and floors, ceilings, bursts, shares and reports all co
 8. In any run of pulls, two clients that keep their shares, are under their ceilings at each pull and never have an empty line get units by share in proportion, to within five turns of the smaller share. A turn is the costliest request that either has had waiting since the last lull. That holds whatever happened before, and whatever shares and costs the others have or had, unless reports have put one of the two back. Shares are rounded by a few parts in a million.
 9. No waiting request costs more than its client's burst. A push or a change of profile that would break that is refused, after any other reason to refuse it, and a refusal changes nothing.
 10. A withdrawn request is never served, and its client is never charged for it.
+11. In units of any size, a client that has kept within its ceiling still gets it after a move to another server.
 
 ## Other rules
 - A client gets its floor *plus* its share of the rest, where the paper gives the greater of the two. With 300 units a second, equal shares and one floor of 100, this queue gives 200 and 100, and the paper gives 150 and 150.
 - A client is under its ceiling when that allows the whole cost of its front request. Cheaper ones behind it wait too, but other clients don't.
 - A request is due once the floor has paid for the client's earlier service by floor, whatever its own cost. If it's served by floor, all of its cost is charged to the floor.
 - The ceiling wins over a due floor: a request isn't due until its client is under its ceiling. That's so after a stall, and also when it's reports that put the client over, so service by share elsewhere can put off a floor. What its waiting requests are owed is kept, and is served as fast as the ceiling and the other floors allow, before anything by share.
-- Reports may put a client back by share without limit, until a lull.
+- Reports may put a client back by share until a lull, with no limit but the size of a tag. That's 2^63 units, or 2^32 once more than 10,000 of the largest reports have used up half of the share clock.
+- A `Tracker` drops whatever doesn't fit in a report.
 - A request gets its tags when it reaches the front of its client's line. A later report doesn't change them, so reports can't put it off forever. A change of profile tags it again.
 - A due request has a turn of its client's floor, which lasts the time that the floor takes to give its cost (half a second, for 5 units at 10 a second), and ends at its deadline. The turn starts once the request is due, its ceiling lets it go, and the last turn that its client took has ended. The ceiling is left out of that if, at the last pull before the request was tagged, the server had been behind for more than that turn.
 - Due requests whose turns have started go in the order of their deadlines, where the paper takes the most overdue. The other due requests are arrears. They go next, the most overdue first, and take no turn.

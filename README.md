@@ -122,7 +122,7 @@ if queue.pull(now) is :serve(next) {
 }
 ```
 
-Reports are in units, and `record` counts 1 if it isn't given a cost. A server only knows what it has been told, and takes that on trust. A client with a ceiling of 100 a second that sends 2,000 units to each of three servers, and then stops reporting, gets 300 a second. If it reports to a server at each of its replies, as above, it gets 100. It can report on a timer instead. If it does so every `p` seconds, each server may add up to `rate × p + burst` units and one more request to what the ceiling gives in any stretch of time.
+Reports are in units, and `record` counts 1 if it isn't given a cost. Each of the two numbers can be up to 2^63 - 1, so send them in 64 bits, and check one from outside with `Units.of(n)`. A server only knows what it has been told, and takes that on trust. A client with a ceiling of 100 a second that sends 2,000 units to each of three servers, and then stops reporting, gets 300 a second. If it reports to a server at each of its replies, as above, it gets 100. It can report on a timer instead. If it does so every `p` seconds, each server may add up to `rate × p + burst` units and one more request to what the ceiling gives in any stretch of time.
 
 Reports can put a client back by share **without limit**, until a lull. That matters after a failover. A client that has had 60,000 more units by share than an equal one gets only its floor here for the other's next 60,000, even if its other servers have since gone.
 
@@ -158,4 +158,4 @@ The proofs are in microseconds and units a day, and cover the calls that don't p
 
 tests/model.tests makes random calls, with costs, withdrawals and changes to every part of a profile, and checks each answer against every client's whole history.
 
-Indexes and sums are checked at run time where they aren't proved. Tags have 128 bits, which even the largest costs and reports would take trillions of calls to overflow. A line's total cost is an Int, which holds two billion of the costliest requests.
+Indexes and sums are checked at run time where they aren't proved. Tags have 128 bits, which even the largest costs and reports would take trillions of calls to overflow (NOTES.md says how far a report counts). A line's total cost is an Int, which holds two billion of the costliest requests.

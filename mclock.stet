@@ -14,6 +14,9 @@ import ./core/tracker
 // A whole number from 1 to 2^32 - 1. Check a number from outside with `Count.of(n)`.
 pub type Count = terms.Count
 
+// A whole number from 0 to 2^63 - 1, in a report. Check one from outside with `Units.of(n)`.
+pub type Units = terms.Units
+
 // Make one with `Rate.per_second(n)`, `Rate.per_minute(n)` or `Rate.per_hour(n)`.
 pub type Rate = terms.Rate
 

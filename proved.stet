@@ -3,7 +3,7 @@ import ./core/account { Account }
 import ./core/limiter { Service, stays_under }
 import ./core/pace { Time }
 import ./core/turns { ShareClock, Turns }
-import ./mclock { Ceiling, Count, Profile, Queue, Report, Served }
+import ./mclock { Ceiling, Count, Profile, Queue, Report, Served, Units }
 
 // A call that a user may make. Its time is in microseconds, and may be earlier than the last one's.
 pub type Call =
@@ -181,7 +181,7 @@ pub fn requests_come_out_once_and_in_order(
   Traffic { pushed, returned, withdrawn }
 }
 
-pub type ByShare = here(Count, Time) | elsewhere(u32, Time)
+pub type ByShare = here(Count, Time) | elsewhere(Units, Time)
 
 // If a client's floor has a turn for it at `due`, then a request that has arrived by then is due by
 // then, however much the client is given by share in the meantime.
@@ -423,7 +423,9 @@ proof fn keeps_lead(lead: Int, step: Int, new_lead: Int, new_step: Int, units: I
   }
 }
 
-fn Rival.report(edit self, edit clock: ShareClock, units: u32) { clock.report(edit @turns, units) }
+fn Rival.report(edit self, edit clock: ShareClock, units: Units) {
+  clock.report(edit @turns, units)
+}
 
 // Forgets what its requests have cost, apart from one that's held through the lull.
 fn Rival.note_lull(edit self) {
@@ -437,7 +439,12 @@ fn Rival.may_go_before(self, other: Rival) -> Bool {
 }
 
 // Two clients are compared. Any other may be in any state, and do anything.
-pub type Event = first(Move) | second(Move) | other(Rival, Move) | other_reports(Rival, u32) | lull
+pub type Event =
+  | first(Move)
+  | second(Move)
+  | other(Rival, Move)
+  | other_reports(Rival, Units)
+  | lull
 
 // How long its longest turn is.
 spec fn Rival.turn(self) -> Int { @costliest * @turns.step }

@@ -261,7 +261,7 @@ pub fn Account.serve(edit self, edit clock: ShareClock, reason: Reason, now: Tim
   if edit @limiter is some(limiter) { limiter.serve(now, tags.cost) }
   match reason {
     :floor => {
-      @floor.charge(u32(tags.cost))
+      @floor.charge(tags.cost)
 
       // Making up arrears takes no turn, or the client would later have to go without.
       if tags.start <= now { @floor.take_turn(Time(tags.start), tags.cost) }

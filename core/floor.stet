@@ -1,6 +1,6 @@
 // A client's floor, which may be changed or taken away while its requests wait.
 import ./pace { Pace, Time, parts_per_unit }
-import ./profile { Count, Rate }
+import ./profile { Count, Rate, Units }
 
 // When a request arrived, and how many parts its client's floor had earned by then. The time alone
 // wouldn't do, since the floor may have another rate by the time that the request is tagged.
@@ -71,7 +71,7 @@ pub fn Floor.hand_over(edit self, due: i128, arrival: Arrival) -> i128? {
   max(due, max(pace.time_to_earn(unowed), arrival.time))
 }
 
-pub fn Floor.charge(edit self, units: u32) {
+pub fn Floor.charge(edit self, units: Units) {
   if edit @pace is some(pace) { pace.charge(units) }
 }
 

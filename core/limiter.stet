@@ -2,6 +2,9 @@
 import ./pace { Pace, Time, parts_per_unit }
 import ./profile { Ceiling, Count, Report }
 
+// More parts than any rate earns by the last Time. Counting further could only overflow.
+const never_earned: i128 = 1 << 120
+
 // A request that was served.
 pub data Service { time: Time, cost: Count }
 
@@ -80,11 +83,12 @@ pub fn Limiter.serve(edit self, now: Time, cost: Count) {
 
   @served = proof_only(@served + [Service { time: now, cost }])
   @here.forfeit(now, keep: @ceiling.burst)
-  @here.charge(u32(cost))
-  @everywhere.charge(u32(cost))
+  @here.charge(cost)
+  @everywhere.charge(cost)
 }
 
 pub fn Limiter.report(edit self, report: Report, now: Time) {
+  if @everywhere.spent > never_earned { return }
   @everywhere.charge(report.by_floor)
   @everywhere.charge(report.by_share)
   @everywhere.forfeit(now, keep: @ceiling.burst)

@@ -2,15 +2,15 @@
 //
 // Service is measured in parts, and a unit has as many parts as a day has microseconds. So a rate
 // in units a day is also one in parts a microsecond, and no rounding error can build up.
-import ./profile { Count, Rate }
+import ./profile { Count, Rate, Units }
 
 pub const parts_per_unit = 86_400_000_000
 
 // Microseconds since `MonotonicTime.distant_past()`.
 pub type Time = Int where 0 <= it <= 1 << 60
 
-// Earlier than any Time, by more than any burst.
-const long_ago: i128 = -(1 << 100)
+// Earlier than any Time, by more than any burst or report.
+const long_ago: i128 = -(1 << 110)
 
 // Spaces units out at a rate. By a given time, `rate.per_day * time` parts have been earned, and
 // the next unit's turn comes when that reaches `spent`.
@@ -35,7 +35,7 @@ pub fn Pace.tag(self, units: Count = 1) -> i128 {
 // Returns the first microsecond by which this many parts have been earned.
 pub fn Pace.time_to_earn(self, parts: i128) -> i128 { -(-parts).floor_div(@rate.per_day) }
 
-pub fn Pace.charge(edit self, units: u32) { @spent += i128(units) * parts_per_unit }
+pub fn Pace.charge(edit self, units: Units) { @spent += i128(units) * parts_per_unit }
 
 // Gives up unused turns, so that at most `keep` units could go at once at `time`.
 pub fn Pace.forfeit(edit self, time: Time, keep: Count = 1) {

@@ -35,5 +35,8 @@ pub fn Profile.has_burst_below(self, cost: Count) -> Bool {
 // Why a request was served: it was due under its client's floor, or it was chosen by share.
 pub type Reason = floor | share
 
+// The highest rate would take 68 years to give more than this can hold.
+pub type Units = Int where it >= 0
+
 // How many units other servers have served for a client since its last report to this one.
-pub data Report { by_floor: u32 = 0, by_share: u32 = 0 }
+pub data Report { by_floor: Units = 0, by_share: Units = 0 }

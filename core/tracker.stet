@@ -1,7 +1,7 @@
 // The client's side of using several servers.
-import ./profile { Count, Reason, Report }
+import ./profile { Count, Reason, Report, Units }
 
-// These are units, which a few million of the costliest requests would take past a Size.
+// These are units, which two billion of the costliest requests would take past an Int.
 type Tally { by_floor: i128 = 0, by_share: i128 = 0 }
 
 pub type Tracker<Server: Key + Copy + Owned> {
@@ -20,16 +20,15 @@ pub fn Tracker.record(edit self, server: Server, reason: Reason, cost: Count = 1
 }
 
 // Returns what the other servers have served since the last report to this one. A server's first
-// report is empty, and whatever doesn't fit in a report goes in the next.
+// report is empty. Whatever doesn't fit is dropped, since in a later report it would look recent.
 pub fn Tracker.report_for(edit self, server: Server) -> Report {
   edit known = @known.get_or_insert(server, @total)
   report = Report {
-    by_floor: u32(min(@total.by_floor - known.by_floor, 0xffff_ffff)),
-    by_share: u32(min(@total.by_share - known.by_share, 0xffff_ffff)),
+    by_floor: Units(min(@total.by_floor - known.by_floor, Int.max_value())),
+    by_share: Units(min(@total.by_share - known.by_share, Int.max_value())),
   }
 
-  known.by_floor += report.by_floor
-  known.by_share += report.by_share
+  known = @total
   report
 }
 

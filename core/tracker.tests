@@ -21,12 +21,13 @@ test "a forgotten server starts afresh, and its service still counts" {
   expect tracker.report_for("west") == Report {}
 }
 
-test "what doesn't fit in a report goes in the next" {
+test "what doesn't fit in a report is dropped" {
   var tracker = Tracker<Text>.new()
   _ = tracker.report_for("east")
-  tracker.total = Tally { by_floor: 1 << 32, by_share: (1 << 32) + 1 }
-  expect tracker.report_for("east") == Report { by_floor: 0xffff_ffff, by_share: 0xffff_ffff }
-  expect tracker.report_for("east") == Report { by_floor: 1, by_share: 2 }
+  tracker.total = Tally { by_floor: i128(1) << 63, by_share: i128(1) << 64 }
+  most = Int.max_value()
+  expect tracker.report_for("east") == Report { by_floor: most, by_share: most }
+  expect tracker.report_for("east") == Report {}
 }
 
 test "a report is in units" {
@@ -43,9 +44,8 @@ test "the costliest requests are reported in full, however much has been served"
   tracker.total = Tally { by_floor: i128(1) << 64, by_share: i128(1) << 64 }
   _ = tracker.report_for("east")
   for cost in [0xffff_ffff, 0xffff_ffff, 3] { tracker.record("west", :share, cost) }
-  for units in [0xffff_ffff, 0xffff_ffff, 3, 0] {
-    expect tracker.report_for("east") == Report { by_share: u32(units) }
-  }
+  expect tracker.report_for("east") == Report { by_share: 2 * 0xffff_ffff + 3 }
+  expect tracker.report_for("east") == Report {}
 }
 
 type Server = east | west | north
@@ -66,7 +66,7 @@ test "a Tracker agrees with a count of what each server hasn't been told" (steps
         report = tracker.report_for(server)
         edit units = untold.get_or_insert(server, Map())
         for (reason, told) in [(Reason.floor, report.by_floor), (Reason.share, report.by_share)] {
-          expect told == min(units.get_or_insert(reason, 0), 0xffff_ffff)
+          expect told == units.get_or_insert(reason, 0)
           units[reason] -= told
         }
       }

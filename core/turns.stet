@@ -1,7 +1,7 @@
 // Share tags, which are times on a virtual clock that moves only as requests are served by share.
 // Each such request moves its client's tag on by a turn, which is a step for each unit of its cost.
 // A step is inversely proportional to the client's share.
-import ./profile { Count }
+import ./profile { Count, Units }
 
 // The step of a share of 1. Everyday shares divide it exactly, and any other is off by less than
 // six parts in a million.
@@ -200,10 +200,18 @@ proof fn leaves_enough_units(length: Int, units: Int, step: Int, refund: Int, fr
 // Counts units that other servers served by share. A client that hasn't competed here since the
 // last lull isn't charged, or one that came back from a long time elsewhere would be shut out for
 // service that nobody here was waiting for.
-pub fn ShareClock.report(edit self, edit turns: Turns, units: u32) {
+pub fn ShareClock.report(edit self, edit turns: Turns, units: Units) {
   if turns.next < @since { return }
-  turns.next += i128(units) * turns.step
+  furthest = @now + @longest_lead() * turns.step
+  turns.next = max(turns.next, min(turns.next + i128(units) * turns.step, furthest))
   @highest = max(@highest, turns.next)
+}
+
+// How many units reports may put a client ahead of the clock, which is more than it could ever wait
+// out. But the clock jumps that far if nobody else is waiting, and some thousands of the largest
+// reports would overflow it. So they count for less once half of its range is gone.
+fn ShareClock.longest_lead(self) -> i128 {
+  if @now < 1 << 126 { 1 << 63 } else { 1 << 32 }
 }
 
 // Starts every client level again. Call it in a lull, when nobody is waiting for a turn.

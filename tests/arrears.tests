@@ -76,7 +76,7 @@ fn Neighbor.profile(self) -> Profile {
 fn Neighbor.act(self, edit rig: Rig, client: Int, ms: Int) {
   if @group.reported is some(time) and ms % @group.period == 0 {
     rig.report(client, Report {})
-    rig.report(client, Report { by_share: u32(during(time, @ceiling())) })
+    rig.report(client, Report { by_share: during(time, @ceiling()) })
   }
 
   if ms == 0 { rig.send(client, 10 * @floor / @group.cost + 2, @group.cost) }

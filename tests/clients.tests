@@ -178,8 +178,12 @@ test "no change of floor adds to or takes from the requests that are due" (phase
 
 test "a share can be changed after the largest reports" {
   var rig = Rig.busy([Profile {}, Profile {}])
-  for _ in 0..1_000 { rig.report(0, Report { by_share: 0xffff_ffff }) }
-  for share in [2, 0xffff_ffff, 1] { rig.change(0, Profile { share }) }
+  for _ in 0..1_000 { rig.report(0, Report { by_share: Int.max_value() }) }
+  for share in [2, 0xffff_ffff, 1] {
+    rig.change(0, Profile { share })
+    for _ in 0..30_000 { rig.report(0, Report { by_share: Int.max_value() }) }
+  }
+
   expect rig.serve(100) == [0, 100]
 }
 

@@ -444,7 +444,7 @@ fn check_run(first: [Terms], steps: [Step]) {
       }
       :report(name, by_floor, by_share) => if edit clients.get(name) is some(client) {
         now = max(now, given)
-        queue.report(name, Report { by_floor: u32(by_floor), by_share: u32(by_share) }, time)
+        queue.report(name, Report { by_floor, by_share }, time)
         client.report(by_floor, by_share, now)
       }
       :withdraw(name, choice) => {

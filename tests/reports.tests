@@ -84,7 +84,7 @@ test "the largest reports hurt only the client that sends them" {
   var rig = Rig.new([slow, Profile {}, Profile { share: 3 }])
   rig.send(0, 2)
   for _ in 0..10_000 {
-    rig.report(0, Report { by_floor: 0xffff_ffff, by_share: 0xffff_ffff })
+    rig.report(0, Report { by_floor: Int.max_value(), by_share: Int.max_value() })
   }
 
   expect rig.serve(2) == [1, 0, 0]
@@ -92,6 +92,20 @@ test "the largest reports hurt only the client that sends them" {
   rig.send(1, 100)
   rig.send(2, 100)
   expect rig.serve(100) == [0, 25, 75]
+}
+
+// Each is followed by a lull, which moves the share clock past it.
+test "a stream of the largest reports doesn't overflow the share clock" {
+  var rig = Rig.new([Profile {}, Profile {}])
+  for _ in 0..30_000 {
+    rig.send(0, 1)
+    rig.report(0, Report { by_share: Int.max_value() })
+    expect rig.serve(1) == [1, 0]
+  }
+
+  for client in 0..2 { rig.send(client, 100) }
+  rig.report(0, Report { by_share: 40 })
+  expect rig.serve(100) == [30, 70]
 }
 
 test "a report from an unknown client is refused" {
@@ -102,6 +116,7 @@ test "a report from an unknown client is refused" {
 // It may cover any length of time, as it does when a server has restarted.
 test "the first report since a client had a ceiling doesn't count against it" {
   var rig = Rig.busy([Profile { ceiling: at_most(100, burst: 1) }])
-  rig.report(0, Report { by_share: 1_000 })
+  units = each(1_000, Int.max_value())
+  rig.report(0, Report { by_floor: each(0, units), by_share: units })
   expect rig.serve(1_000) == [100]
 }
