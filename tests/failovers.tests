@@ -1,6 +1,6 @@
 // The client A has a floor at several servers, each of which pulls once a millisecond. At each, B
 // takes all that it can.
-import mclock { Count, Profile, Rate, Tracker }
+import mclock { Count, Profile, Rate, Report, Tracker, Units }
 import ./rig { Rig }
 
 const a = 0
@@ -97,4 +97,50 @@ test "a client that goes on reporting gets its floor once from twelve servers" {
   )
   var cluster = Cluster.new(floor, depths: List.filled(12, 0), habit)
   expect 60 * floor <= from_backlogs(edit cluster, backlog: 7_000, 60s) <= most
+}
+
+type Floor = Int where 1 <= it <= 500
+type Cost = Int where 1 <= it <= 20
+type Millis = Int where 0 <= it <= 5_000
+type Few = Int where 0 <= it <= 5
+
+// What a server sees of A before it's the only one left.
+data Spell { reported: Units, sent: Few, pulls: Few, pause: Millis }
+
+// README.md gives this limit. A request that has its tags already may add one more, and the end of
+// the run may cut off another.
+test "whatever was reported, a client loses at most 2 seconds and 32 requests of its floor" (
+  floor: Floor,
+  cost: Cost,
+  history: List<Spell>,
+) {
+  var cluster = Cluster.new(floor, depths: [2], Habit {}, cost)
+  for spell in history {
+    edit rig = cluster.rigs[0]
+    rig.now += spell.pause * 1ms
+    rig.report(a, Report { by_floor: spell.reported })
+    rig.send(a, spell.sent, cost)
+    for _ in 0..spell.pulls { cluster.pull(0) }
+  }
+
+  expect cluster.run(10s, working: [0]) * cost >= 8 * floor - (32 + 2) * cost
+}
+
+type Servers = Int where 2 <= it <= 16
+type Percent = Int where 1 <= it <= 100
+
+// At the end, each server may have served two requests, and a period's worth, that the others
+// haven't yet made up for.
+test "a client that reports as README.md asks gets its floor just once" (
+  floor: Floor,
+  cost: Cost,
+  servers: Servers,
+  timer: Percent?,
+) {
+  period = timer.map(percent => 20 * percent / (servers - 1))
+  habit = Habit { at_each_reply: period is none, every_ms: period }
+  var cluster = Cluster.new(floor, depths: List.filled(servers, 0), habit, cost)
+  got = cost * from_backlogs(edit cluster, backlog: 10 * floor / cost + 2, 10s)
+  ahead = 2 * servers * cost + (servers - 1) * (period else 0) * floor / 1_000
+  expect 10 * floor - cost <= got <= 10 * floor + ahead
 }
