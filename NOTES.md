@@ -11,12 +11,13 @@ Each request has a cost, and floors, ceilings, bursts, shares and reports all co
 3. What a client gets by share, here or elsewhere, never uses up its floor.
 4. What the floors leave is divided by share among the clients that are waiting and under their ceilings. The server is never told to wait while one of them could be served.
 5. Every request comes out exactly once: served, withdrawn, or returned when its client is removed. Those that aren't withdrawn come out whole and with their costs, in the order that their client sent them.
-6. A client that keeps its servers told gets its floor, its ceiling and its share once in total, and not once for each server. It has to report with each request, and go on reporting for as long as it has requests waiting at a server, even if it has no more to send: at each of that server's replies, or on a timer.
+6. A client that keeps its servers told gets its floor, its ceiling and its share once in total, and not once for each server. It has to report with each request, and go on reporting for as long as it has requests waiting at a server, even if it has no more to send: at each of that server's replies, or on a timer. For its floor, README.md says how often, and to how many servers at most. Beyond that, a floor is given twice and not withheld.
 7. If the floors fit the server, and it works at a steady pace and isn't making up for a stall, a client gets its floor however many others there are, whatever their requests cost, and however their ceilings or reports have held them back. It alone has to keep enough waiting that it doesn't go on to withdraw, and any ceiling that it has needs a large enough burst. README.md says how much. If every request costs 1, that's two requests and a burst of 3.
 8. In any run of pulls, two clients that keep their shares, are under their ceilings at each pull and never have an empty line get units by share in proportion, to within five turns of the smaller share. A turn is the costliest request that either has had waiting since the last lull. That holds whatever happened before, and whatever shares and costs the others have or had, unless reports have put one of the two back. Shares are rounded by a few parts in a million.
 9. No waiting request costs more than its client's burst. A push or a change of profile that would break that is refused, after any other reason to refuse it, and a refusal changes nothing.
 10. A withdrawn request is never served, and its client is never charged for it.
 11. In units of any size, a client that has kept within its ceiling still gets it after a move to another server.
+12. No report takes a client more than 2 seconds of its floor and 32 requests ahead of that floor. Those requests are the size of the last that this server gave it by floor, and there are none before the first.
 
 ## Other rules
 - A client gets its floor *plus* its share of the rest, where the paper gives the greater of the two. With 300 units a second, equal shares and one floor of 100, this queue gives 200 and 100, and the paper gives 150 and 150.

@@ -124,6 +124,10 @@ if queue.pull(now) is :serve(next) {
 
 Reports are in units, and `record` counts 1 if it isn't given a cost. Each of the two numbers can be up to 2^63 - 1, so send them in 64 bits, and check one from outside with `Units.of(n)`. A server only knows what it has been told, and takes that on trust. A client with a ceiling of 100 a second that sends 2,000 units to each of three servers, and then stops reporting, gets 300 a second. If it reports to a server at each of its replies, as above, it gets 100. It can report on a timer instead. If it does so every `p` seconds, each server may add up to `rate × p + burst` units and one more request to what the ceiling gives in any stretch of time.
 
+Reports can put a floor off by at most **2 seconds, plus the time that it takes to give 32 requests** like the last that this server gave the client by floor. Anything more that's reported isn't charged to the floor, since a server can't tell how long ago it was given. So a client that has kept within its ceiling loses no more of its floor than that at a failover, give or take a request. For a floor of 100 requests a second, it's 2.32 seconds. (A floor that's then lowered stays as many units ahead.)
+
+To get its floor just once, a client should use **at most 16 servers**, and report to each **at each of its replies, or at least every 2 ÷ (servers − 1) seconds**. Every 100 ms is enough for all 16. If its requests differ in cost, it should report at each reply, and also use no more servers than `(floor × 1 s + 16 × cheapest) ÷ costliest`. Beyond those limits, it may get its floor more than once.
+
 Reports can put a client back by share **without limit**, until a lull. That matters after a failover. A client that has had 60,000 more units by share than an equal one gets only its floor here for the other's next 60,000, even if its other servers have since gone.
 
 ## Speed
@@ -134,7 +138,7 @@ Each client's oldest request has up to three tags: when it's due under the floor
 
 - **Floors go first.** If any request is due and its ceiling lets it go, `pull` serves one of those. Those whose turns under their floors have started go first, by their deadlines, and then arrears, the most overdue first. If none is due, it serves the earliest turn by share among those that their ceilings let go. It only says to wait if ceilings hold them all, and only says `:empty` if nothing is waiting.
 - **No client exceeds its ceiling.** From any request that the queue serves for a client to any later one, the client gets at most what its ceiling gives in that time, plus its burst. That holds through any calls, until the client is removed or its ceiling is changed. The time is the latest that you've passed to the queue.
-- **Service by share doesn't use up a floor.** A request that's served by floor is charged to the floor in full, and service by share, here or reported, isn't charged to it. Nor is a client's next turn under its floor put off by its withdrawals, or by other clients' calls. A request that's due may still wait for its ceiling, which counts all service, and for others that are due.
+- **Service by share doesn't use up a floor.** A request that's served by floor is charged to the floor in full, and service by share, here or reported, isn't charged to it. Reported service by floor is charged in full, except for what would put the floor more than 2 seconds and 32 requests ahead. Nor is a client's next turn under its floor put off by its withdrawals, or by other clients' calls. A request that's due may still wait for its ceiling, which counts all service, and for others that are due.
 - **Shares are fair to within five turns.** While two clients stay waiting under their ceilings and keep their shares, they get units by share in proportion, to within five turns of the smaller share and the rounding of a share. A turn is the costliest request that either has had at the front of its line since the last lull. That holds whatever happened before, if neither has ever reported service elsewhere. It's proved of the code that makes the share tags, and only tested through `Queue`'s calls.
 - **No request is lost or comes out twice.** Each is still waiting, or has come out of `pull`, `withdraw` or `remove_client` just once. A client's requests come out in the order that they were pushed, apart from those that are withdrawn.
 - **Costs are kept.** `pull` gives each request the cost that it was pushed with, and `waiting_cost` is the sum of a client's waiting requests' costs. None of those costs more than its client's burst.
@@ -153,7 +157,7 @@ The proofs are in microseconds and units a day, and cover the calls that don't p
 - The rest of how share tags are made, including what an idle spell, a lull, a report or a new share does to them, and which of two equal tags goes first.
 - That a request that takes over a turn isn't held by its ceiling for reports that have come since, that a client gets back the delay that a withdrawn request's cost put on its turn (see NOTES.md), and that withdrawing isn't a lull.
 - That reports after the first count against the ceiling, that a floor isn't saved up while a client is idle, that a change of floor leaves the same requests due, and the length of a `:wait`.
-- Everything about several servers: the `Tracker`, that totals are fair over three servers, and the limit on a client that reports on a timer.
+- Everything about several servers: the `Tracker`, that totals are fair over three servers, the limit on a client that reports on a timer, what a client gets after a move or a failover, and that it gets its floor just once from up to 16 servers.
 - The units of rates, and sharing a queue between tasks.
 
 tests/model.tests makes random calls, with costs, withdrawals and changes to every part of a profile, and checks each answer against every client's whole history.

@@ -345,10 +345,11 @@ pub fn Queue.report(edit self, client: Client, report: Report, now: MonotonicTim
   claim identical(@line(client), (old self).line(client))
   claim every other: Client { other == client or @leaves_alone(old self, other) }
 
-  // Only the service by floor is charged to the floor, and the front request keeps its tags.
+  // Only the service by floor is charged to the floor, up to its limit, and the front request keeps
+  // its tags.
   claim if (old self).account(client) is some(before) {
     @account(client) is some(account)
-      and account.floor_moved_by(before, report.by_floor)
+      and account.floor_moved_by_report(before, report.by_floor, @time())
       and account.front == before.front
   }
 

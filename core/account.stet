@@ -99,6 +99,16 @@ pub spec fn Account.floor_moved_by(self, before: Account, units: Int) -> Bool {
   @floor.rate() is not none and @floor.spent() == before.floor.spent() + units * parts_per_unit
 }
 
+// Whether its floor has been charged for this many more units than in `before`, apart from any that
+// would put it more than 2 seconds and 32 requests ahead.
+pub spec fn Account.floor_moved_by_report(self, before: Account, units: Int, now: Int) -> Bool {
+  if before.floor.rate() is none { return @floor.rate() is none }
+  limit = before.floor.given(now + 2_000_000) + 32 * before.floor.last_cost * parts_per_unit
+  room = max(limit - before.floor.spent(), 0)
+  @floor.earns_like(before.floor)
+    and @floor.spent() == before.floor.spent() + min(units * parts_per_unit, room)
+}
+
 // Whether it's as far ahead or behind as in `before`, under a floor or a ceiling that both have.
 pub spec fn Account.is_level_with(self, before: Account, now: Int) -> Bool {
   keeps_floor = @floor.rate() is none
@@ -247,6 +257,8 @@ pub fn Account.serve(edit self, edit clock: ShareClock, reason: Reason, now: Tim
   proved require @may_go(now)
   claim @floor_moved_by(old self, Int(reason == :floor) * (old self).front_cost())
   claim @profile == old @profile and @front is none
+  claim @floor.last_cost
+    == if reason == :floor { (old self).front_cost() } else { old @floor.last_cost }
 
   // A turn that's taken lasts until its deadline, give or take the rounding to a microsecond.
   claim if reason == :floor and old @front is some(tags) and 0 < tags.start <= now {
@@ -276,9 +288,9 @@ pub fn Account.serve(edit self, edit clock: ShareClock, reason: Reason, now: Tim
 // Charges the client for service elsewhere. A request at the front keeps its tags, so that a stream
 // of reports can't put it off forever.
 pub fn Account.report(edit self, edit clock: ShareClock, report: Report, now: Time) {
-  claim @floor_moved_by(old self, report.by_floor) and @front == old @front
+  claim @floor_moved_by_report(old self, report.by_floor, now) and @front == old @front
 
-  @floor.charge(report.by_floor)
+  @floor.report(report.by_floor, now)
   if edit @limiter is some(limiter) { limiter.report(report, now) }
   clock.report(edit @turns, report.by_share)
 }

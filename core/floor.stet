@@ -6,6 +6,13 @@ import ./profile { Count, Rate, Units }
 // wouldn't do, since the floor may have another rate by the time that the request is tagged.
 pub data Arrival { time: Time, earned: i128 }
 
+// Reports may put a floor off by this many microseconds, and this many requests more. A server
+// can't tell when reported service was given, and it may have made up for turns that were given up
+// here. The time covers a client that reports on a timer, and the requests cover the two that each
+// of 16 servers may serve before it hears of the others'.
+const longest_put_off = 2_000_000
+const most_requests_ahead = 32
+
 pub type Floor {
   pace: Pace?,
   // A Pace counts as if it had always had its present rate. Adding this gives a count that only
@@ -14,6 +21,8 @@ pub type Floor {
   // Where the last turn that the client took ended, by that count. It's beyond what has been spent
   // if its ceiling has cost it turns, and the difference is its arrears.
   turns_end: i128,
+  // The cost of the last request that was served by floor here, or 0 if none has been.
+  pub readonly last_cost: Size,
 }
 
 pub spec fn Floor.rate(self) -> Rate? { @pace?.rate }
@@ -43,7 +52,7 @@ pub spec fn Floor.has_seen(self, arrival: Arrival, now: Int) -> Bool {
 }
 
 pub fn Floor.new(rate: Rate?) -> Floor {
-  Floor { pace: rate.map(each => Pace.new(each)), offset: 0, turns_end: 0 }
+  Floor { pace: rate.map(each => Pace.new(each)), offset: 0, turns_end: 0, last_cost: 0 }
 }
 
 pub fn Floor.arrival(self, now: Time) -> Arrival {
@@ -71,8 +80,15 @@ pub fn Floor.hand_over(edit self, due: i128, arrival: Arrival) -> i128? {
   max(due, max(pace.time_to_earn(unowed), arrival.time))
 }
 
-pub fn Floor.charge(edit self, units: Units) {
-  if edit @pace is some(pace) { pace.charge(units) }
+pub fn Floor.charge(edit self, cost: Count) {
+  if edit @pace is some(pace) { pace.charge(cost) }
+  @last_cost = cost
+}
+
+pub fn Floor.report(edit self, units: Units, now: Time) {
+  edit pace = @pace else return
+  lead = pace.earned(longest_put_off) + i128(most_requests_ahead * @last_cost) * parts_per_unit
+  pace.charge_within(units, limit: pace.earned(now) + lead)
 }
 
 // Returns when the last turn that the client took ends, if there's a floor.

@@ -37,6 +37,11 @@ pub fn Pace.time_to_earn(self, parts: i128) -> i128 { -(-parts).floor_div(@rate.
 
 pub fn Pace.charge(edit self, units: Units) { @spent += i128(units) * parts_per_unit }
 
+// The same, but leaves out whatever would take the parts that are spent beyond `limit`.
+pub fn Pace.charge_within(edit self, units: Units, limit: i128) {
+  @spent = max(@spent, min(@spent + i128(units) * parts_per_unit, limit))
+}
+
 // Gives up unused turns, so that at most `keep` units could go at once at `time`.
 pub fn Pace.forfeit(edit self, time: Time, keep: Count = 1) {
   @forfeit_parts(@earned(time) - i128(keep - 1) * parts_per_unit)

@@ -15,36 +15,37 @@ data Cluster {
   rigs: List<Rig>,
   tracker: Tracker<Int>,
   habit: Habit,
-  cost: Count,
+  // Its requests have these costs by turns.
+  costs: [Count; 2],
   // How many requests A keeps waiting at each server.
   depths: List<Int>,
-  // How many of its requests have been served by floor.
+  // How many units it has been served by floor.
   by_floor: Int = 0,
   ms: Int = 0,
 }
 
-fn Cluster.new(floor: Count, depths: [Int], habit: Habit, cost: Count = 1) -> Cluster {
+fn Cluster.new(floor: Count, depths: [Int], habit: Habit, costs: [Count; 2] = [1, 1]) -> Cluster {
   var rig = Rig.new([Profile { floor: Rate.per_second(floor) }, Profile { share: 1_000_000 }])
-  rig.send(b, 2, cost)
-  Cluster { rigs: List.filled(depths.size, rig), tracker: Tracker.new(), habit, cost, depths }
+  rig.send(b, 2)
+  Cluster { rigs: List.filled(depths.size, rig), tracker: Tracker.new(), habit, costs, depths }
 }
 
 fn Cluster.report(edit self, server: Int) { @rigs[server].report(a, @tracker.report_for(server)) }
 
 fn Cluster.send(edit self, server: Int) {
   @report(server)
-  @rigs[server].send(a, 1, @cost)
+  @rigs[server].send(a, 1, @costs[@rigs[server].sent[a] % 2])
 }
 
 fn Cluster.pull(edit self, server: Int) {
   served = @rigs[server].pull() else panic("B is always waiting")
-  if served.client == b { return @rigs[server].send(b, 1, @cost) }
+  if served.client == b { return @rigs[server].send(b, 1) }
   @tracker.record(server, served.reason, served.cost)
-  @by_floor += Int(served.reason == :floor)
+  if served.reason == :floor { @by_floor += served.cost }
   if @habit.at_each_reply { @report(server) }
 }
 
-// Only the servers in `working` pull. Returns how many of A's requests they serve by floor.
+// Only the servers in `working` pull. Returns how many units they give A by floor.
 fn Cluster.run(edit self, time: Duration, working: [Int]) -> Int {
   before = @by_floor
   for _ in 0..time.ms() {
@@ -79,7 +80,7 @@ test "nor does one at another server, during which this one served a single requ
   expect cluster.run(60s, working: [west]) >= 5_700
 }
 
-// A sends all its requests at the start. Returns how many are served by floor in `time`.
+// A sends all its requests at the start. Returns how many units it gets by floor in `time`.
 fn from_backlogs(edit cluster: Cluster, backlog: Int, time: Duration) -> Int {
   servers = List.filled_by(cluster.rigs.size, server => server)
   for server in servers {
@@ -99,6 +100,12 @@ test "a client that goes on reporting gets its floor once from twelve servers" {
   expect 60 * floor <= from_backlogs(edit cluster, backlog: 7_000, 60s) <= most
 }
 
+test "so does one with a slow floor, from sixteen" {
+  habit = each(Habit { at_each_reply: true }, Habit { every_ms: 133 })
+  var cluster = Cluster.new(1, depths: List.filled(16, 0), habit)
+  expect 200 <= from_backlogs(edit cluster, backlog: 200, 200s) <= 200 + 2 * 16
+}
+
 type Floor = Int where 1 <= it <= 500
 type Cost = Int where 1 <= it <= 20
 type Millis = Int where 0 <= it <= 5_000
@@ -114,7 +121,7 @@ test "whatever was reported, a client loses at most 2 seconds and 32 requests of
   cost: Cost,
   history: List<Spell>,
 ) {
-  var cluster = Cluster.new(floor, depths: [2], Habit {}, cost)
+  var cluster = Cluster.new(floor, depths: [2], Habit {}, [cost, cost])
   for spell in history {
     edit rig = cluster.rigs[0]
     rig.now += spell.pause * 1ms
@@ -123,7 +130,7 @@ test "whatever was reported, a client loses at most 2 seconds and 32 requests of
     for _ in 0..spell.pulls { cluster.pull(0) }
   }
 
-  expect cluster.run(10s, working: [0]) * cost >= 8 * floor - (32 + 2) * cost
+  expect cluster.run(10s, working: [0]) >= 8 * floor - (32 + 2) * cost
 }
 
 type Servers = Int where 2 <= it <= 16
@@ -139,8 +146,18 @@ test "a client that reports as README.md asks gets its floor just once" (
 ) {
   period = timer.map(percent => 20 * percent / (servers - 1))
   habit = Habit { at_each_reply: period is none, every_ms: period }
-  var cluster = Cluster.new(floor, depths: List.filled(servers, 0), habit, cost)
-  got = cost * from_backlogs(edit cluster, backlog: 10 * floor / cost + 2, 10s)
+  var cluster = Cluster.new(floor, depths: List.filled(servers, 0), habit, [cost, cost])
+  got = from_backlogs(edit cluster, backlog: 10 * floor / cost + 2, 10s)
   ahead = 2 * servers * cost + (servers - 1) * (period else 0) * floor / 1_000
   expect 10 * floor - cost <= got <= 10 * floor + ahead
+}
+
+test "so does one whose requests differ in cost" (floor: Floor, costs: [Cost; 2], most: Servers) {
+  costliest = max(costs[0], costs[1])
+  servers = min(most, (floor + 16 * min(costs[0], costs[1])) / costliest)
+  if servers == 0 { return }
+  habit = Habit { at_each_reply: true }
+  var cluster = Cluster.new(floor, List.filled(servers, 0), habit, [costs[0], costs[1]])
+  got = from_backlogs(edit cluster, backlog: 20 * floor / costliest + 2, 10s)
+  expect 10 * floor - costliest <= got <= 10 * floor + 2 * servers * costliest
 }

@@ -57,8 +57,9 @@ fn Terms.after(self, change: Change) -> Terms {
   }
 }
 
-// How many units a client has had from some time on, beyond any burst that it was allowed then.
-data Stretch { start: Int, count: Int }
+// How many units a client has had from some time on, beyond any burst that it was allowed then,
+// and how many millionths of them it isn't charged for.
+data Stretch { start: Int, count: Int, forgiven: Int = 0 }
 
 fn count_in(edit stretches: List<Stretch>, count: Int) {
   for edit stretch in stretches { stretch.count += count }
@@ -78,10 +79,17 @@ fn given_since(settings: [Setting], start: Int, now: Int) -> Int {
   given
 }
 
+// The most millionths by which any stretch has had more than it has been given.
+fn ahead_by(stretches: [Stretch], settings: [Setting], now: Int) -> Int? {
+  stretches
+    .map(each => each.count * second - each.forgiven - given_since(settings, each.start, now))
+    .max()
+}
+
 // The time at which no stretch has more than it has been given, going by the latest rate.
 fn caught_up(stretches: [Stretch], settings: [Setting], now: Int) -> Int {
-  ahead = stretches.map(each => each.count * second - given_since(settings, each.start, now)).max()
-  now + (ahead else return 0).ceil_div(settings[settings.size - 1].rate)
+  ahead = ahead_by(stretches, settings, now) else return 0
+  now + ahead.ceil_div(settings[settings.size - 1].rate)
 }
 
 // How far a unit that's served by share moves its client on. It's on the queue's own scale,
@@ -142,6 +150,8 @@ data Client {
   global: List<Stretch> = [],
   // One for each request that has reached the front, from its arrival, counting service by floor.
   floored: List<Stretch> = [],
+  // The cost of its last request that was served by floor.
+  last_by_floor: Int = 0,
   // How many millionths of a unit its floors will have given when its last turn ends.
   turns_end: Int = 0,
   // Its place in the last race in which it had a request tagged.
@@ -264,7 +274,13 @@ fn Client.set_terms(edit self, terms: Terms, edit race: Race, pulls: Pulls, now:
 }
 
 fn Client.report(edit self, by_floor: Int, by_share: Int, now: Int) {
+  // It may be put 2 seconds of its floor and 32 requests ahead, unless it's further already.
+  most =
+    max((2 * @terms.floor + 32 * @last_by_floor) * second, ahead_by(@floored, @floors, now) else 0)
   count_in(edit @floored, by_floor)
+  excess = max((ahead_by(@floored, @floors, now) else 0) - most, 0)
+  for edit stretch in @floored { stretch.forgiven += excess }
+
   count_in(edit @global, by_floor + by_share)
   @global.push(Stretch { start: now, count: 1 - @terms.burst })
   @place += by_share * stride(@terms.share)
@@ -318,6 +334,7 @@ fn Client.serve(edit self, reason: Reason, edit race: Race, pulls: Pulls, now: I
   match reason {
     :floor => {
       count_in(edit @floored, cost)
+      @last_by_floor = cost
       if @start <= now {
         @skip_turns(@start, now)
         @turns_end += cost * second

@@ -1,5 +1,5 @@
 // What one server does with reports of service elsewhere.
-import mclock { Ceiling, Profile, Rate, Report }
+import mclock { Ceiling, Count, Profile, Rate, Report }
 import ./rig { Rig, at_most }
 
 test "service by share elsewhere counts against the share" {
@@ -12,6 +12,23 @@ test "service by floor elsewhere counts against the floor" {
   var rig = Rig.busy([Profile { floor: Rate.per_second(100) }, Profile { share: 1_000_000 }])
   rig.report(0, Report { by_floor: 40 })
   expect rig.serve(1_000) == [61, 939]  // One of those is its first turn by share.
+}
+
+test "it puts the floor off by at most 2 seconds, and 32 of the last request served by floor" {
+  costs: [Count; 2] = each([1, 1], [1, 5], [50, 1])
+  var rig = Rig.new([Profile { floor: Rate.per_second(100) }])
+  for cost in costs {
+    rig.send(0, 1, cost)
+    expect rig.pull()?.reason == :floor
+    rig.now += 1s
+  }
+
+  for _ in 0..3 { rig.report(0, Report { by_floor: 1_000_000 }) }
+  rig.send(0, 1)
+  rig.now += 2s + 32 * costs[1] * 10ms - 1us
+  expect rig.due(0) == 0
+  rig.now += 1us
+  expect rig.due(0) == 1
 }
 
 test "service by share elsewhere doesn't use up the floor" {
