@@ -58,6 +58,15 @@ test "it keeps its floor too" {
   expect (move.by_floor_in_a_minute(megabyte) - 6_000).abs() <= 2
 }
 
+test "a floor that's taken away and given back isn't charged for the hour before" {
+  profile = Profile { floor: Rate.per_second(100) }
+  var move = after_an_hour_at_east(profile, :floor, cost: 1)
+  move.west.change(a, Profile {})
+  move.west.now += 1s
+  move.west.change(a, profile)
+  expect (move.by_floor_in_a_minute(cost: 1) - 6_000).abs() <= 2
+}
+
 type Small = Int where 1 <= it <= 100
 type Millis = Int where 0 <= it <= 5_000
 type Scale = Int where 1 <= it <= 0xffff_ffff / 200
