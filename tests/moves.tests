@@ -25,10 +25,10 @@ fn Move.send(edit self, cost: Count) {
   @west.send(a, 1, cost)
 }
 
-// A and B each keep two waiting at west. Returns how many of A's it serves by floor in a minute.
-fn Move.by_floor_in_a_minute(edit self, cost: Count) -> Int {
+// A and B each keep two waiting at west. Returns how many of A's it serves by floor in `time`.
+fn Move.by_floor_in(edit self, time: Duration, cost: Count) -> Int {
   var count = 0
-  for _ in 0..60_000 {
+  for _ in 0..time.ms() {
     while (@west.queue.waiting(a) else 0) < 2 { @send(cost) }
     while (@west.queue.waiting(b) else 0) < 2 { @west.send(b, 1, cost) }
     if @west.pull() is some(served) and served.client == a {
@@ -55,7 +55,7 @@ test "it keeps its floor too" {
   megabyte = each(1_000, 1_000_000)
   profile = Profile { floor: Rate.per_second(100 * megabyte) }
   var move = after_an_hour_at_east(profile, :floor, megabyte)
-  expect (move.by_floor_in_a_minute(megabyte) - 6_000).abs() <= 2
+  expect (move.by_floor_in(60s, megabyte) - 6_000).abs() <= 2
 }
 
 test "a floor that's taken away and given back isn't charged for the hour before" {
@@ -64,7 +64,7 @@ test "a floor that's taken away and given back isn't charged for the hour before
   move.west.change(a, Profile {})
   move.west.now += 1s
   move.west.change(a, profile)
-  expect (move.by_floor_in_a_minute(cost: 1) - 6_000).abs() <= 2
+  expect (move.by_floor_in(60s, cost: 1) - 6_000).abs() <= 2
 }
 
 type Small = Int where 1 <= it <= 100
@@ -112,4 +112,39 @@ test "the size of a unit makes no difference to what a server makes of a Tracker
   scale: Scale,
 ) {
   expect answers(terms, rounds, each(scale, 0xffff_ffff / 200)) == answers(terms, rounds, 1)
+}
+
+type Many = Int where 0 <= it <= 2_000
+
+// What may happen before A is given a floor. East's service is by floor.
+type Event = east(Many) | report | send | pull | pause(Millis) | set_floor(Small?)
+
+test "whatever came before, a client gets a floor from the moment that it's given one" (
+  history: List<Event>,
+  without: List<Event>,
+  floor: Small,
+) {
+  var move = Move { west: Rig.new([Profile {}, greedy]), tracker: Tracker.new() }
+  move.report()
+  for event in history
+      + [Event.set_floor(none)]
+      + without.filter(each => each is not :set_floor(_)) {
+    match event {
+      :east(count) => for _ in 0..count { move.tracker.record("east", :floor) }
+      :report => move.report()
+      :send => move.send(cost: 1)
+      :pull => if move.west.pull() is some(served) { move.tracker.record("west", served.reason) }
+      :pause(ms) => move.west.now += ms * 1ms
+      :set_floor(rate) =>
+        move.west.change(a, Profile { floor: rate.map(each => Rate.per_second(each)) })
+    }
+  }
+
+  profile = Profile { floor: Rate.per_second(floor) }
+  move.west.change(a, profile)
+  expect move.by_floor_in(3s, cost: 1) == 3 * floor
+
+  // What east gives it from then on still counts.
+  for _ in 0..floor { move.tracker.record("east", :floor) }
+  expect move.by_floor_in(4s, cost: 1) <= 3 * floor + 2
 }
