@@ -17,7 +17,8 @@ Each request has a cost, and floors, ceilings, bursts, shares and reports all co
 9. No waiting request costs more than its client's burst. A push or a change of profile that would break that is refused, after any other reason to refuse it, and a refusal changes nothing.
 10. A withdrawn request is never served, and its client is never charged for it.
 11. In units of any size, a client that has kept within its ceiling still gets it after a move to another server.
-12. No report takes a client more than 2 seconds of its floor and 32 requests ahead of that floor. Those requests are the size of the last that this server gave it by floor, and there are none before the first.
+12. A client that's given a floor gets it from that moment, whatever it had elsewhere before.
+13. No report takes a client more than 2 seconds of its floor and 32 requests ahead of that floor. Those requests are the size of the last that this server gave it by floor, and there are none before the first.
 
 ## Other rules
 - A client gets its floor *plus* its share of the rest, where the paper gives the greater of the two. With 300 units a second, equal shares and one floor of 100, this queue gives 200 and 100, and the paper gives 150 and 150.
@@ -43,6 +44,7 @@ Each request has a cost, and floors, ceilings, bursts, shares and reports all co
 - If a request was put off for its phase and is then withdrawn, its client gets back what it hasn't yet waited of that delay, apart from what the next request's own cost accounts for. So its turn can come earlier than it would have, though never later. What it has waited stays part of its phase, rounded up to a whole unit of cost.
 - A lull is a pull that serves nothing or empties the queue. After one, all clients are level by share, and a client's reports don't count against its share until it next has a request tagged. A request that its ceiling held through the lull keeps its tag, so it goes before newer ones by share, and isn't charged to the share.
 - Reported service counts against the ceiling, except in the first report since the client was given one, which may cover any length of time.
+- When a client that had no floor is given one, its next report doesn't count against that floor, since it may cover the time before. That's not so for a client that's added with a floor, but its reports count only once it has had a request tagged.
 - Changing a profile keeps how many units the client is ahead or behind under its floor and its ceiling, and how far ahead it is by share. So a new rate isn't owed for the past, and a new burst doesn't give back what was used of the old one. A client that had no floor is due at once, and one that had no ceiling starts with its whole burst.
 - A change of floor leaves the same requests due, but their deadlines are then worked out at the new rate. So they may change places with other clients' due requests, though none counts as due before it arrived.
 - A client is kept until it's removed. If it's then added again, it's a new client, with a new burst.

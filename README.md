@@ -138,7 +138,7 @@ Each client's oldest request has up to three tags: when it's due under the floor
 
 - **Floors go first.** If any request is due and its ceiling lets it go, `pull` serves one of those. Those whose turns under their floors have started go first, by their deadlines, and then arrears, the most overdue first. If none is due, it serves the earliest turn by share among those that their ceilings let go. It only says to wait if ceilings hold them all, and only says `:empty` if nothing is waiting.
 - **No client exceeds its ceiling.** From any request that the queue serves for a client to any later one, the client gets at most what its ceiling gives in that time, plus its burst. That holds through any calls, until the client is removed or its ceiling is changed. The time is the latest that you've passed to the queue.
-- **Service by share doesn't use up a floor.** A request that's served by floor is charged to the floor in full, and service by share, here or reported, isn't charged to it. Reported service by floor is charged in full, except for what would put the floor more than 2 seconds and 32 requests ahead. Nor is a client's next turn under its floor put off by its withdrawals, or by other clients' calls. A request that's due may still wait for its ceiling, which counts all service, and for others that are due.
+- **Service by share doesn't use up a floor.** A request that's served by floor is charged to the floor in full, and service by share, here or reported, isn't charged to it. Reported service by floor is charged in full, except for what would put the floor more than 2 seconds and 32 requests ahead, and except in the first report after a client that had no floor is given one. Which report that is, is only tested. Nor is a client's next turn under its floor put off by its withdrawals, or by other clients' calls. A request that's due may still wait for its ceiling, which counts all service, and for others that are due.
 - **Shares are fair to within five turns.** While two clients stay waiting under their ceilings and keep their shares, they get units by share in proportion, to within five turns of the smaller share and the rounding of a share. A turn is the costliest request that either has had at the front of its line since the last lull. That holds whatever happened before, if neither has ever reported service elsewhere. It's proved of the code that makes the share tags, and only tested through `Queue`'s calls.
 - **No request is lost or comes out twice.** Each is still waiting, or has come out of `pull`, `withdraw` or `remove_client` just once. A client's requests come out in the order that they were pushed, apart from those that are withdrawn.
 - **Costs are kept.** `pull` gives each request the cost that it was pushed with, and `waiting_cost` is the sum of a client's waiting requests' costs. None of those costs more than its client's burst.
@@ -156,7 +156,7 @@ The proofs are in microseconds and units a day, and cover the calls that don't p
 - That a client that follows "Keeping a floor" gets its floor in a crowd whose floors fit the server. That's tested beside others that withdraw, and beside others that have small bursts, report service by share, or have their ceilings taken away. Without costs, it's also tested once the server has made up for a stall.
 - The rest of how share tags are made, including what an idle spell, a lull, a report or a new share does to them, and which of two equal tags goes first.
 - That a request that takes over a turn isn't held by its ceiling for reports that have come since, that a client gets back the delay that a withdrawn request's cost put on its turn (see NOTES.md), and that withdrawing isn't a lull.
-- That reports after the first count against the ceiling, that a floor isn't saved up while a client is idle, that a change of floor leaves the same requests due, and the length of a `:wait`.
+- That reports after the first count against the ceiling, that a floor that's given back isn't charged for the past, that a floor isn't saved up while a client is idle, that a change of floor leaves the same requests due, and the length of a `:wait`.
 - Everything about several servers: the `Tracker`, that totals are fair over three servers, the limit on a client that reports on a timer, what a client gets after a move or a failover, and that it gets its floor just once from up to 16 servers.
 - The units of rates, and sharing a queue between tasks.
 

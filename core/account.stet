@@ -100,12 +100,13 @@ pub spec fn Account.floor_moved_by(self, before: Account, units: Int) -> Bool {
 }
 
 // Whether its floor has been charged for this many more units than in `before`, apart from any that
-// would put it more than 2 seconds and 32 requests ahead.
+// would put it more than 2 seconds and 32 requests ahead, or that may be from before it was given.
 pub spec fn Account.floor_moved_by_report(self, before: Account, units: Int, now: Int) -> Bool {
   if before.floor.rate() is none { return @floor.rate() is none }
   limit = before.floor.given(now + 2_000_000) + 32 * before.floor.last_cost * parts_per_unit
-  room = max(limit - before.floor.spent(), 0)
+  room = if before.floor.skips_report { 0 } else { max(limit - before.floor.spent(), 0) }
   @floor.earns_like(before.floor)
+    and not @floor.skips_report
     and @floor.spent() == before.floor.spent() + min(units * parts_per_unit, room)
 }
 

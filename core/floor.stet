@@ -23,6 +23,9 @@ pub type Floor {
   turns_end: i128,
   // The cost of the last request that was served by floor here, or 0 if none has been.
   pub readonly last_cost: Size,
+  // The client has been without a floor since its last report, so its next may be of service from
+  // before this floor was given.
+  pub readonly skips_report: Bool,
 }
 
 pub spec fn Floor.rate(self) -> Rate? { @pace?.rate }
@@ -52,7 +55,13 @@ pub spec fn Floor.has_seen(self, arrival: Arrival, now: Int) -> Bool {
 }
 
 pub fn Floor.new(rate: Rate?) -> Floor {
-  Floor { pace: rate.map(each => Pace.new(each)), offset: 0, turns_end: 0, last_cost: 0 }
+  Floor {
+    pace: rate.map(each => Pace.new(each)),
+    offset: 0,
+    turns_end: 0,
+    last_cost: 0,
+    skips_report: false,
+  }
 }
 
 pub fn Floor.arrival(self, now: Time) -> Arrival {
@@ -86,6 +95,7 @@ pub fn Floor.charge(edit self, cost: Count) {
 }
 
 pub fn Floor.report(edit self, units: Units, now: Time) {
+  if replace(edit @skips_report, false) { return }
   edit pace = @pace else return
   lead = pace.earned(longest_put_off) + i128(most_requests_ahead * @last_cost) * parts_per_unit
   pace.charge_within(units, limit: pace.earned(now) + lead)
@@ -113,7 +123,11 @@ pub fn Floor.set_rate(edit self, rate: Rate?, now: Time) {
   }
 
   earned = @earned(now)
-  if @pace is none { @turns_end = earned }
+  if @pace is none {
+    @turns_end = earned
+    @skips_report = true
+  }
+
   @pace = rate.map(each => changed_pace(@pace, each, now))
   @offset += earned - @earned(now)
 }

@@ -152,6 +152,8 @@ data Client {
   floored: List<Stretch> = [],
   // The cost of its last request that was served by floor.
   last_by_floor: Int = 0,
+  // It has been given a floor, where it had none, and hasn't reported since.
+  has_new_floor: Bool = false,
   // How many millionths of a unit its floors will have given when its last turn ends.
   turns_end: Int = 0,
   // Its place in the last race in which it had a request tagged.
@@ -252,6 +254,7 @@ fn Client.set_terms(edit self, terms: Terms, edit race: Race, pulls: Pulls, now:
   if @terms.floor == 0 {
     @floored = [Stretch { start: now, count: 0 }]
     @turns_end = given_since(@floors, 0, now)
+    @has_new_floor = true
   } else if not @line.is_empty() {
     @skip_held_turns(pulls, now)
   }
@@ -277,7 +280,8 @@ fn Client.report(edit self, by_floor: Int, by_share: Int, now: Int) {
   // It may be put 2 seconds of its floor and 32 requests ahead, unless it's further already.
   most =
     max((2 * @terms.floor + 32 * @last_by_floor) * second, ahead_by(@floored, @floors, now) else 0)
-  count_in(edit @floored, by_floor)
+  if not @has_new_floor { count_in(edit @floored, by_floor) }
+  @has_new_floor = false
   excess = max((ahead_by(@floored, @floors, now) else 0) - most, 0)
   for edit stretch in @floored { stretch.forgiven += excess }
 

@@ -144,7 +144,9 @@ test "whatever came before, a client gets a floor from the moment that it's give
   move.west.change(a, profile)
   expect move.by_floor_in(3s, cost: 1) == 3 * floor
 
-  // What east gives it from then on still counts.
+  // What east gives it from then on still counts. With a long line, it may not have reported yet.
+  move.report()
   for _ in 0..floor { move.tracker.record("east", :floor) }
+  move.report()
   expect move.by_floor_in(4s, cost: 1) <= 3 * floor + 2
 }
