@@ -1,15 +1,24 @@
 // The client A has a ceiling that's a little above what its share gives, and the burst that
 // README.md advises. The server takes a millisecond for each unit.
-import mclock { Count, Profile, Rate }
+import mclock { Ceiling, Count, Profile, Rate }
 import ./rig { Rig, at_most }
 
 const a = 0
 const b = 1
+const capacity = 1_000
 
 // A client beside A. Its requests have these costs by turns.
 data Neighbor { profile: Profile, costs: [Count; 2] = [1, 1] }
 
 fn Neighbor.costliest(self) -> Count { max(@costs[0], @costs[1]) }
+
+// Its ceiling, or else its floor.
+fn Neighbor.rate(self) -> Rate? { @profile.ceiling?.rate else @profile.floor }
+
+// What those rates leave of the server, in units a second.
+fn spare_speed(neighbors: [Neighbor]) -> Int {
+  capacity - neighbors.sum(neighbor => neighbor.rate()?.per_day else 0).ceil_div(86_400)
+}
 
 // `cost` is that of A's own requests.
 fn advised_burst(cost: Count, neighbors: [Neighbor]) -> Count {
@@ -29,4 +38,92 @@ test "a client keeps its share beside a crowd with ceilings or floors that start
   _ = rig.serve_and_resend(20_000)
   got = rig.serve_and_resend(60_000)
   for client in [a, b] { expect (got[client] - 60 * 250).abs() <= 60 * 5 }
+}
+
+type Percent = Int where 1 <= it <= 100
+type Members = Int where 1 <= it <= 500
+type Cost = Int where 1 <= it <= 10
+type Share = Int where 1 <= it <= 5
+
+// What sets a client's pace.
+type Kind = ceiling | floor | both
+
+// Clients that are alike, and that start together.
+data Group {
+  kind: Kind,
+  // How much of the server they may take, of what the groups before them have left.
+  part: Percent,
+  members: Members,
+  costs: [Cost; 2],
+  // Their bursts, in their costliest requests.
+  burst: Cost,
+  // How long after the group before them they start, in hundredths of a second.
+  pause: Percent,
+}
+
+fn Group.member(self, per_second: Count) -> Neighbor {
+  floor = Rate.per_second(per_second)
+  ceiling = at_most(per_second, @burst * max(@costs[0], @costs[1]))
+  profile = match @kind {
+    :ceiling => Profile { ceiling, share: 1_000_000 }
+    :floor => Profile { floor }
+    :both => Profile { floor: Rate.per_minute(30 * per_second), ceiling, share: 1_000_000 }
+  }
+
+  Neighbor { profile, costs: [@costs[0], @costs[1]] }
+}
+
+// Returns each group's members. They leave at least a tenth of the server.
+fn members_of(groups: [Group]) -> List<List<Neighbor>> {
+  var members = List<List<Neighbor>>(), left = capacity * 9 / 10
+  for group in groups {
+    total = left * group.part / 100
+    count = min(group.members, total)
+    members.push(List.filled_by(count, _ => group.member(total / count)))
+    left -= total
+  }
+
+  members
+}
+
+// A or B.
+data Tenant { share: Share, cost: Cost }
+
+fn Tenant.profile(self) -> Profile { Profile { share: @share * 1_000_000 } }
+
+data Scene { a: Tenant, b: Tenant, groups: [Group; 3] }
+
+fn Scene.neighbors(self) -> List<Neighbor> {
+  [Neighbor { profile: @b.profile(), costs: [@b.cost, @b.cost] }] + members_of(@groups).join([])
+}
+
+// Returns how many units A gets in a minute, once the others have spent their first bursts.
+fn Scene.served_under(self, ceiling: Ceiling) -> Int {
+  own = Neighbor { profile: Profile { ..@a.profile(), ceiling }, costs: [@a.cost, @a.cost] }
+  clients = [own] + @neighbors()
+  var rig = Rig.new(clients.map(client => client.profile)), started = 2
+  for client in [a, b] { rig.send(client, 2, clients[client].costs[0]) }
+  for at, members in members_of(@groups) {
+    _ = rig.work(@groups[at].pause * 10ms, (client, number) => clients[client].costs[number % 2])
+    for member in members {
+      for cost in member.costs { rig.send(started, 1, cost) }
+      started += 1
+    }
+  }
+
+  bursts = @neighbors().sum(neighbor => neighbor.profile.ceiling?.burst else 0)
+  _ = rig.work(bursts * 10ms, (client, number) => clients[client].costs[number % 2])
+  rig.work(60s, (client, number) => clients[client].costs[number % 2])[a]
+}
+
+// The run may end partway through a round of the others' turns.
+test "whatever the crowd, a ceiling just above a client's share costs it none of that share" (
+  scene: Scene,
+) {
+  neighbors = scene.neighbors()
+  owed = spare_speed(neighbors) * scene.a.share / (scene.a.share + scene.b.share)
+  rate = (owed * 104).ceil_div(100)
+  burst = advised_burst(scene.a.cost, neighbors)
+  round = neighbors.sum(neighbor => neighbor.costliest())
+  expect scene.served_under(at_most(rate, burst)) >= 60 * owed - round - scene.a.cost
 }
