@@ -90,7 +90,7 @@ Pick a unit that follows your server's time, so that a request that takes twice 
 - To be sure of its floor, a client has to keep enough waiting, and have a large enough burst. The next section says how much.
 - In any `t` seconds, a client gets at most `rate × t + burst` units. Make the burst at least the client's costliest request plus what the rate gives between two pulls. With less, a late pull costs the client turns, which can take it below a floor that's near its ceiling.
 - Shares may be any distance apart. For as long as two clients are waiting and under their ceilings, they get units by share in proportion, to within five turns of the smaller share, unless reports have put one back. A turn is the costliest request that either has had waiting since the last lull, which is a pull that serves nothing or empties the queue.
-- A client needs no long line to get its share, only a request waiting at each pull. But if its ceiling is close to what its share gives, make its burst at least 8 times the costliest request that anyone sends. With a burst of 2 requests, all of one cost, once a share as large as its own had been waiting too, a client lost up to 2% with a ceiling a fifth above its share, and up to 7% with one 4% above.
+- A client needs no long line to get its share, only a request waiting at each pull. But if it has a ceiling, it needs the burst that "Keeping a share" gives.
 - The queue doesn't know your server's speed, so keep the sum of the floors below it. Otherwise shares get nothing. Clients with long lines then divide the server in proportion to their floors, but those that send a request for each reply are served roughly in order of arrival.
 
 ## Keeping a floor
@@ -103,6 +103,15 @@ Say that a server gives 1,000 units a second, no other client has a ceiling or w
 The second part of the hold-up is there because a request that its ceiling has kept overdue can go ahead of others. With many such clients it's cautious: leaving it out cost a client under 3% of its floor, in the worst of 4,000 crowds that were drawn to provoke that. Cheap requests that waited behind a costly one can also be overdue once it's withdrawn. When eight clients did that at once, on a server that the floors filled, leaving them out cost another client 0.4 seconds of its floor. If every request costs 1, two waiting requests and a burst of 3 are always enough.
 
 A client that its ceiling or its reports hold back falls into *arrears* on its floor. What it's owed is kept, and is served after the other clients' floors and before anything by share. After a stall, it's the server that's behind, and long lines divide it in proportion to their floors, as far as their ceilings allow.
+
+## Keeping a share
+Clients with floors or ceilings can all come up together, and be served in a row. A client with a ceiling then has to get its share in the gaps, which takes a large enough burst. Count just the *other* clients that have a floor or a ceiling, and work out:
+- The *rush*: the sum of each one's costliest request.
+- The *spare speed*: the server's speed, less each one's ceiling, or its floor if it has no ceiling. If that leaves less than your client's ceiling, use that ceiling instead.
+
+Make the burst at least **rush × ceiling ÷ spare speed, plus 8 times the costliest request that anyone sends**. The client then keeps its share, on a steady server where the others stay busy. If it has a floor too, use the larger of this and what "Keeping a floor" asks for.
+
+Say that a server gives 1,000 units a second, every request costs 1, and 500 clients each have a ceiling or a floor of 1. The rush is 500, and so is the spare speed. A client with a ceiling of 300 should then have a burst of 500 × 300 ÷ 500 + 8 = 308. Beside an equal that has no ceiling, it gets its 250 a second with that, and 157 with a burst of 8. The advice is cautious, since 166 would do here.
 
 ## Several servers
 Give a client the same profile on each server. The client keeps a `Tracker`, and reports to each server what the others have given it, so that its floor, ceiling and share apply to its total. It sends a report with each request, and **goes on reporting while it has requests waiting there**, even if it has no more to send.
@@ -154,6 +163,7 @@ The proofs are in microseconds and units a day, and cover the calls that don't p
 - That turns are spread out well enough for a large share with few requests out to get its part, that the size of a unit makes no difference, and that an earlier costly request doesn't let a held client save up more.
 - When a ceiling puts a turn under the floor off, and so what counts as arrears. That includes telling whether the server is behind, and dividing one that is in proportion to the floors.
 - That a client that follows "Keeping a floor" gets its floor in a crowd whose floors fit the server. That's tested beside others that withdraw, and beside others that have small bursts, report service by share, or have their ceilings taken away. Without costs, it's also tested once the server has made up for a stall.
+- That the burst in "Keeping a share" keeps a client's share, beside crowds with ceilings, floors or both.
 - The rest of how share tags are made, including what an idle spell, a lull, a report or a new share does to them, and which of two equal tags goes first.
 - That a request that takes over a turn isn't held by its ceiling for reports that have come since, that a client gets back the delay that a withdrawn request's cost put on its turn (see NOTES.md), and that withdrawing isn't a lull.
 - That reports after the first count against the ceiling, that a floor that's given back isn't charged for the past, that a floor isn't saved up while a client is idle, that a change of floor leaves the same requests due, and the length of a `:wait`.

@@ -20,9 +20,11 @@ fn spare_speed(neighbors: [Neighbor]) -> Int {
   capacity - neighbors.sum(neighbor => neighbor.rate()?.per_day else 0).ceil_div(86_400)
 }
 
-// `cost` is that of A's own requests.
-fn advised_burst(cost: Count, neighbors: [Neighbor]) -> Count {
-  8 * max(cost, neighbors.map(neighbor => neighbor.costliest()).max() else 1)
+// What "Keeping a share" advises for a ceiling of `rate`, if A's own requests have this cost.
+fn advised_burst(rate: Count, cost: Count, neighbors: [Neighbor]) -> Count {
+  costliest = max(cost, neighbors.map(neighbor => neighbor.costliest()).max() else 1)
+  rush = neighbors.sum(neighbor => if neighbor.rate() is none { 0 } else { neighbor.costliest() })
+  8 * costliest + (rush * rate).ceil_div(max(spare_speed(neighbors), rate))
 }
 
 test "a client keeps its share beside a crowd with ceilings or floors that started together" {
@@ -32,12 +34,25 @@ test "a client keeps its share beside a crowd with ceilings or floors that start
   )
   neighbors =
     [Neighbor { profile: Profile { share } }] + List.filled(500, Neighbor { profile: small })
-  burst = advised_burst(cost: 1, neighbors)
+  burst = advised_burst(rate: 300, cost: 1, neighbors)
+  expect burst == 308
   profile = Profile { ceiling: at_most(300, burst), share }
   var rig = Rig.keeping(2, [profile] + neighbors.map(neighbor => neighbor.profile))
   _ = rig.serve_and_resend(20_000)
   got = rig.serve_and_resend(60_000)
   for client in [a, b] { expect (got[client] - 60 * 250).abs() <= 60 * 5 }
+}
+
+// The crowd's requests would take a tenth of a second by themselves, and here take half of one.
+test "so it does when a fast floor leaves the crowd little of the server" {
+  greedy = Profile { share: 1_000_000 }
+  others = [greedy, Profile { floor: Rate.per_second(800) }]
+    + List.filled(100, Profile { floor: Rate.per_second(1) })
+  burst = advised_burst(rate: 55, cost: 1, others.map(profile => Neighbor { profile }))
+  var rig = Rig.keeping(2, [Profile { ..greedy, ceiling: at_most(55, burst) }] + others)
+  _ = rig.serve_and_resend(20_000)
+  got = rig.serve_and_resend(60_000)
+  for client in [a, b] { expect (got[client] - 60 * 50).abs() <= 10 }
 }
 
 type Percent = Int where 1 <= it <= 100
@@ -97,8 +112,8 @@ fn Scene.neighbors(self) -> List<Neighbor> {
   [Neighbor { profile: @b.profile(), costs: [@b.cost, @b.cost] }] + members_of(@groups).join([])
 }
 
-// Returns how many units A gets in a minute, once the others have spent their first bursts.
-fn Scene.served_under(self, ceiling: Ceiling) -> Int {
+// Returns how many units each client gets in a minute, after some time to spend its first burst.
+fn Scene.served_under(self, ceiling: Ceiling) -> List<Int> {
   own = Neighbor { profile: Profile { ..@a.profile(), ceiling }, costs: [@a.cost, @a.cost] }
   clients = [own] + @neighbors()
   var rig = Rig.new(clients.map(client => client.profile)), started = 2
@@ -113,17 +128,20 @@ fn Scene.served_under(self, ceiling: Ceiling) -> Int {
 
   bursts = @neighbors().sum(neighbor => neighbor.profile.ceiling?.burst else 0)
   _ = rig.work(bursts * 10ms, (client, number) => clients[client].costs[number % 2])
-  rig.work(60s, (client, number) => clients[client].costs[number % 2])[a]
+  rig.work(60s, (client, number) => clients[client].costs[number % 2])
 }
 
-// The run may end partway through a round of the others' turns.
 test "whatever the crowd, a ceiling just above a client's share costs it none of that share" (
   scene: Scene,
 ) {
   neighbors = scene.neighbors()
   owed = spare_speed(neighbors) * scene.a.share / (scene.a.share + scene.b.share)
   rate = (owed * 104).ceil_div(100)
-  burst = advised_burst(scene.a.cost, neighbors)
-  round = neighbors.sum(neighbor => neighbor.costliest())
-  expect scene.served_under(at_most(rate, burst)) >= 60 * owed - round - scene.a.cost
+  got = scene.served_under(at_most(rate, advised_burst(rate, scene.a.cost, neighbors)))
+
+  // The run may end partway through a round of the others' turns. And any that are still spending
+  // their first bursts leave less, of which A gets its part to within five turns.
+  round = neighbors.sum(neighbor => neighbor.costliest()) + scene.a.cost
+  part = (got[a] + got[b]) * scene.a.share / (scene.a.share + scene.b.share)
+  expect got[a] >= min(60 * owed - round, part - 5 * max(scene.a.cost, scene.b.cost))
 }
