@@ -16,7 +16,7 @@ Each request has a cost, and floors, ceilings, bursts, shares and reports all co
 8. In any run of pulls, two clients that keep their shares, are under their ceilings at each pull and never have an empty line get units by share in proportion, to within five turns of the smaller share. A turn is the costliest request that either has had waiting since the last lull. That holds whatever happened before, and whatever shares and costs the others have or had, unless reports have put one of the two back. Shares are rounded by a few parts in a million.
 9. No waiting request costs more than its client's burst. A push or a change of profile that would break that is refused, after any other reason to refuse it, and a refusal changes nothing.
 10. A withdrawn request is never served, and its client is never charged for it.
-11. In units of any size, a client that has kept within its ceiling still gets it after a move to another server.
+11. In units of any size, a client that has kept within its ceiling still gets it after a move to another server, and loses no more of its floor than rule 13 allows.
 12. A client that's given a floor gets it from that moment, whatever it had elsewhere before.
 13. No report takes a client more than 2 seconds of its floor and 32 requests ahead of that floor. Those requests are the size of the last that this server gave it by floor, and there are none before the first.
 

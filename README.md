@@ -133,7 +133,7 @@ if queue.pull(now) is :serve(next) {
 
 Reports are in units, and `record` counts 1 if it isn't given a cost. Each of the two numbers can be up to 2^63 - 1, so send them in 64 bits, and check one from outside with `Units.of(n)`. A server only knows what it has been told, and takes that on trust. A client with a ceiling of 100 a second that sends 2,000 units to each of three servers, and then stops reporting, gets 300 a second. If it reports to a server at each of its replies, as above, it gets 100. It can report on a timer instead. If it does so every `p` seconds, each server may add up to `rate × p + burst` units and one more request to what the ceiling gives in any stretch of time.
 
-Reports can put a floor off by at most **2 seconds, plus the time that it takes to give 32 requests** like the last that this server gave the client by floor. Anything more that's reported isn't charged to the floor, since a server can't tell how long ago it was given. So a client that has kept within its ceiling loses no more of its floor than that at a failover, give or take a request. For a floor of 100 requests a second, it's 2.32 seconds. (A floor that's then lowered stays as many units ahead.)
+Reports can put a floor off by at most **2 seconds, plus the time that it takes to give 32 requests** like the last that this server had given the client by floor when the report came. Anything more that's reported isn't charged to the floor, since a server can't tell how long ago it was given. So a client that has kept within its ceiling loses no more of its floor than that at a failover, give or take a request. For a floor of 100 requests a second, it's 2.32 seconds. (A floor that's then lowered stays as many units ahead.)
 
 To get its floor just once, a client should use **at most 16 servers**, and report to each **at each of its replies, or at least every 2 ÷ (servers − 1) seconds**. Every 100 ms is enough for all 16. If its requests differ in cost, it should report at each reply, and also use no more servers than `(floor × 1 s + 16 × cheapest) ÷ costliest`. Beyond those limits, it may get its floor more than once.
 
@@ -143,11 +143,11 @@ Reports can put a client back by share **without limit**, until a lull. That mat
 A call takes time that's logarithmic in the number of clients, and a pull takes that again for each client whose ceiling has just let it go or whose request has just fallen due. `set_client` also looks through the client's line if its burst is new or lower, and `withdraw` always does, at about 5 ns a request. In bench/main.stet, a pull and a push together took about 0.2 µs with 10 busy clients, 0.5 µs with 1,000 and 1.5 µs with a million, at about 800 bytes a client.
 
 ## What's proved
-Each client's oldest request has up to three tags: when it's due under the floor, when the ceiling lets it go, and its turn by share. The proofs cover how one queue chooses by those tags, and what it charges. **It isn't proved that a client gets its floor's rate, or how soon any request is served,** and nothing is proved about totals over several servers. REVIEWS.md has cases in which a client doesn't get its floor or its ceiling.
+Each client's oldest request has up to three tags: when it's due under the floor, when the ceiling lets it go, and its turn by share. The proofs cover how one queue chooses by those tags, and what it charges. **It isn't proved that a client gets its floor's rate, or how soon any request is served,** and nothing is proved about totals over several servers. The gaps in REVIEWS.md include cases in which a client doesn't get its floor or its ceiling.
 
 - **Floors go first.** If any request is due and its ceiling lets it go, `pull` serves one of those. Those whose turns under their floors have started go first, by their deadlines, and then arrears, the most overdue first. If none is due, it serves the earliest turn by share among those that their ceilings let go. It only says to wait if ceilings hold them all, and only says `:empty` if nothing is waiting.
 - **No client exceeds its ceiling.** From any request that the queue serves for a client to any later one, the client gets at most what its ceiling gives in that time, plus its burst. That holds through any calls, until the client is removed or its ceiling is changed. The time is the latest that you've passed to the queue.
-- **Service by share doesn't use up a floor.** A request that's served by floor is charged to the floor in full, and service by share, here or reported, isn't charged to it. Reported service by floor is charged in full, except for what would put the floor more than 2 seconds and 32 requests ahead, and except in the first report after a client that had no floor is given one. Which report that is, is only tested. Nor is a client's next turn under its floor put off by its withdrawals, or by other clients' calls. A request that's due may still wait for its ceiling, which counts all service, and for others that are due.
+- **Service by share doesn't use up a floor.** A request that's served by floor is charged to the floor in full, and service by share, here or reported, isn't charged to it. Reported service by floor is charged in full, except for what would put the floor more than 2 seconds and 32 requests ahead, and except in the first report after a client that had no floor is given one. Telling which report that is, and the size of those 32 requests, is only tested. Nor do a client's withdrawals, or other clients' calls, put off when its floor next lets a request fall due. A request that's due may still wait for its ceiling, which counts all service, and for others that are due.
 - **Shares are fair to within five turns.** While two clients stay waiting under their ceilings and keep their shares, they get units by share in proportion, to within five turns of the smaller share and the rounding of a share. A turn is the costliest request that either has had at the front of its line since the last lull. That holds whatever happened before, if neither has ever reported service elsewhere. It's proved of the code that makes the share tags, and only tested through `Queue`'s calls.
 - **No request is lost or comes out twice.** Each is still waiting, or has come out of `pull`, `withdraw` or `remove_client` just once. A client's requests come out in the order that they were pushed, apart from those that are withdrawn.
 - **Costs are kept.** `pull` gives each request the cost that it was pushed with, and `waiting_cost` is the sum of a client's waiting requests' costs. None of those costs more than its client's burst.

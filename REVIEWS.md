@@ -1,4 +1,5 @@
 # Reviews
+Each review describes the commit that it names. Bugs 1 to 5 have since been fixed.
 
 ## 2027-01-07, of 538bc8c
 I called the library from a project of my own, and found three bugs. Rates are in units a second, and the rules are NOTES.md's.
