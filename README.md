@@ -86,7 +86,7 @@ Pick a unit that follows your server's time, so that a request that takes twice 
 ## Choosing a profile
 `Profile {}` has no floor, no ceiling and a share of 1. A rate is `Rate.per_second(n)`, `per_minute(n)` or `per_hour(n)`, and counts units. Costs, rates, bursts and shares are from 1 to 2^32 - 1, and `Count.of(n)` checks a number from outside.
 
-- A busy client gets its floor **plus** its share of the rest, up to its ceiling. (In the paper it gets the greater of the two. See NOTES.md.)
+- A busy client gets its floor **plus** its share of the rest, up to its ceiling. In the paper it gets the greater of the two. With 300 units a second, equal shares and one floor of 100, this queue gives 200 and 100, and the paper gives 150 and 150.
 - To be sure of its floor, a client has to keep enough waiting, and have a large enough burst. The next section says how much.
 - In any `t` seconds, a client gets at most `rate × t + burst` units. Make the burst at least the client's costliest request plus what the rate gives between two pulls. With less, a late pull costs the client turns, which can take it below a floor that's near its ceiling.
 - Shares may be any distance apart. For as long as two clients are waiting and under their ceilings, they get units by share in proportion, to within five turns of the smaller share, unless reports have put one back. A turn is the costliest request that either has had waiting since the last lull, which is a pull that serves nothing or empties the queue.
