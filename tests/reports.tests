@@ -8,6 +8,14 @@ test "service by share elsewhere counts against the share" {
   expect rig.serve(100) == [30, 70]
 }
 
+test "a report of many of the costliest requests counts against the share in full" {
+  cost = 0xffff_ffff
+  var rig = Rig.new([Profile {}, Profile {}])
+  for client in 0..2 { rig.send(client, 100, cost) }
+  rig.report(0, Report { by_share: 40 * cost })
+  expect rig.serve(100, pause: 0s) == [30 * cost, 70 * cost]
+}
+
 test "service by floor elsewhere counts against the floor" {
   var rig = Rig.busy([Profile { floor: Rate.per_second(100) }, Profile { share: 1_000_000 }])
   rig.report(0, Report { by_floor: 40 })
@@ -29,6 +37,41 @@ test "it puts the floor off by at most 2 seconds, and 32 of the last request ser
   expect rig.due(0) == 0
   rig.now += 1us
   expect rig.due(0) == 1
+}
+
+const floor_of_100 = Profile { floor: Rate.per_second(100) }
+
+fn a_second_after_5_by_floor() -> Rig {
+  var rig = Rig.new([floor_of_100])
+  rig.send(0, 1, cost: 5)
+  expect rig.pull()?.reason == :floor
+  rig.now += 1s
+  rig
+}
+
+// Sends a request, and expects it to go by floor after this long, and by share any sooner.
+fn Rig.expect_due_after(edit self, time: Duration) {
+  @send(0, 1)
+  var earlier = copy self
+  earlier.now += time - 1us
+  @now += time
+  expect earlier.pull()?.reason == :share and @pull()?.reason == :floor
+}
+
+test "the 32 requests keep their size when a floor is taken away and given back" {
+  var rig = a_second_after_5_by_floor()
+  rig.change(0, Profile {})
+  rig.change(0, floor_of_100)
+  rig.report(0, Report {})
+  rig.report(0, Report { by_floor: 1_000_000 })
+  rig.expect_due_after(3.6s)
+}
+
+test "a floor that reports have put off, and that's then lowered, stays as many units ahead" {
+  var rig = a_second_after_5_by_floor()
+  rig.report(0, Report { by_floor: 1_000_000 })
+  rig.change(0, Profile { floor: Rate.per_second(10) })
+  rig.expect_due_after(36s)
 }
 
 test "service by share elsewhere doesn't use up the floor" {

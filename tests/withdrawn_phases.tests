@@ -1,5 +1,5 @@
 // In a crowd, a request is put off by a part of its own cost, which is its client's phase.
-import mclock { Profile, Report }
+import mclock { Profile, Rate, Report, Served }
 import ./rig { Rig, at_most }
 
 const last = 7
@@ -49,6 +49,20 @@ test "what it gets back doesn't include its reports, or the phase of a request t
   _ = served.withdraw(last, _ => true)
   served.send(last, 5_000)
   expect (served.serve(1_100)[last] - 50).abs() <= 2
+}
+
+test "a withdrawal doesn't give back the phase of a request that was served by floor" {
+  var rig = Rig.keeping(1_000, List.filled(last, Profile {}))
+  expect rig.add(Profile { floor: Rate.per_second(1) }) == last
+  rig.send(last, 1, cost: 100)
+  expect rig.pull() == Served { client: last, request: 0, reason: :floor, cost: 100 }
+  if each(false, true) {
+    rig.send(last, 1, cost: 100)
+    expect rig.withdraw(last, _ => true) == [1]
+  }
+
+  rig.send(last, 1_000)
+  expect rig.serve(800, pause: 0s)[last] == 38
 }
 
 test "a request that costs as much as the withdrawn one goes just when that would have" {
