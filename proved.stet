@@ -2,7 +2,7 @@
 import ./core/account { Account }
 import ./core/limiter { Service, stays_under }
 import ./core/pace { Time }
-import ./core/turns { ShareClock, Turns }
+import ./core/share_clock { ShareClock, SharePosition }
 import ./mclock { Ceiling, Count, Profile, Queue, Report, Served, Units }
 
 // A call that a user may make. Its time is in microseconds, and may be earlier than the last one's.
@@ -277,21 +277,21 @@ pub fn the_floor_keeps_its_turn(
 // A client as the ShareClock sees it.
 pub type Rival {
   share: Count,
-  turns: Turns,
+  position: SharePosition,
   // The tag of its front request, if it has one, and what that costs.
   tag: i128?,
   cost: Count,
   // The costliest request that it has had at the front since the last lull.
   costliest: Count,
 }
-  claim @turns.step == step_of(@share) and if @tag is some(tag) { tag <= @turns.next }
+  claim @position.step == step_of(@share) and if @tag is some(tag) { tag <= @position.next }
   claim @cost <= @costliest
 
 // How long one unit of a share is, rounded down.
 spec fn step_of(share: Count) -> Int { 720_720_000_000_000 / share }
 
 pub fn Rival.new(share: Count) -> Rival {
-  Rival { share, turns: Turns.new(share), tag: none, cost: 1, costliest: 1 }
+  Rival { share, position: SharePosition.new(share), tag: none, cost: 1, costliest: 1 }
 }
 
 // What an Account does with the clock, apart from reports. `stamp` gives the request's cost, and
@@ -326,23 +326,23 @@ fn Rival.stamp(edit self, edit clock: ShareClock, cost: Count, was_idle: Bool) {
 
   claim if before.is_near(old clock) { @is_near(clock) }
   claim @tag is not none and @cost == cost and @costliest == max(before.costliest, cost)
-  claim @turns.step == before.turns.step
+  claim @position.step == before.position.step
     and follows(clock, old clock)
     and clock.now == old clock.now
-  claim if before.turns.next < clock.since {
-    clock.second_shortest <= max((old clock).shortest, @turns.step)
+  claim if before.position.next < clock.since {
+    clock.second_shortest <= max((old clock).shortest, @position.step)
   }
 
-  claim @turns.next >= before.turns.next and @undelayed() >= before.undelayed()
-  claim if before.turns.next < clock.since { @turns.next >= clock.now }
-  claim @turns.next - @turns.delay.length + before.turns.delay.length
-    >= clock.now - @costliest * max(@turns.step, (old clock).second_shortest)
-  claim @turns.next - @reach() <= max(before.turns.next - before.reach(), clock.now - @turn())
-  claim if before.turns.next >= clock.now {
-    @turns.next - @reach() <= before.turns.next - before.reach()
+  claim @position.next >= before.position.next and @undelayed() >= before.undelayed()
+  claim if before.position.next < clock.since { @position.next >= clock.now }
+  claim @position.next - @position.delay.length + before.position.delay.length
+    >= clock.now - @costliest * max(@position.step, (old clock).second_shortest)
+  claim @position.next - @reach() <= max(before.position.next - before.reach(), clock.now - @turn())
+  claim if before.position.next >= clock.now {
+    @position.next - @reach() <= before.position.next - before.reach()
   }
 
-  @tag = clock.stamp(edit @turns, cost, was_idle)
+  @tag = clock.stamp(edit @position, cost, was_idle)
   @cost = cost
   @costliest = max(@costliest, cost)
 }
@@ -351,19 +351,19 @@ fn Rival.serve(edit self, edit clock: ShareClock) {
   spec before = old self
 
   claim if before.is_near(old clock) { @is_near(clock) }
-  claim @turns.next - @reach() <= before.turns.next - before.reach() + @cost * @turns.step
+  claim @position.next - @reach() <= before.position.next - before.reach() + @cost * @position.step
   claim if before.tag is some(tag) and tag >= clock.since {
-    @turns.next >= before.turns.next + @cost * @turns.step
-      and @undelayed() >= before.undelayed() + @cost * @turns.step
+    @position.next >= before.position.next + @cost * @position.step
+      and @undelayed() >= before.undelayed() + @cost * @position.step
   }
 
-  claim if before.tag is not none { @turns.delay.length == 0 }
+  claim if before.tag is not none { @position.delay.length == 0 }
   claim follows(clock, old clock) and (clock.now == old clock.now or before.tag == clock.now)
 
-  proof mul_monotonic(@cost, @costliest, @turns.step)
+  proof mul_monotonic(@cost, @costliest, @position.step)
   if @tag.take() is some(tag) {
-    clock.serve(edit @turns, tag, @cost)
-    @turns.keep_phase()
+    clock.serve(edit @position, tag, @cost)
+    @position.keep_phase()
   }
 }
 
@@ -373,9 +373,9 @@ fn Rival.serve_by_floor(edit self) {
   }
 
   claim @undelayed() >= (old self).undelayed()
-  claim @turns.next == old @turns.next and (old self).reach() <= @reach()
+  claim @position.next == old @position.next and (old self).reach() <= @reach()
 
-  if @tag.take() is not none { @turns.keep_phase() }
+  if @tag.take() is not none { @position.keep_phase() }
 }
 
 fn Rival.withdraw(edit self, clock: ShareClock, cost: Count?) {
@@ -386,12 +386,12 @@ fn Rival.withdraw(edit self, clock: ShareClock, cost: Count?) {
     @tag is not none and @costliest == max(before.costliest, next_cost)
   }
 
-  claim @undelayed() == before.undelayed() and @turns.step == before.turns.step
-  claim @turns.next - @reach() <= before.turns.next - before.reach()
-  claim min(before.turns.next, clock.now) <= @turns.next <= before.turns.next
+  claim @undelayed() == before.undelayed() and @position.step == before.position.step
+  claim @position.next - @reach() <= before.position.next - before.reach()
+  claim min(before.position.next, clock.now) <= @position.next <= before.position.next
 
   tag = @tag.take() else return
-  handed = clock.hand_over(edit @turns, tag, cost else 0)
+  handed = clock.hand_over(edit @position, tag, cost else 0)
   if cost is some(next_cost) {
     @tag = handed
     @cost = next_cost
@@ -404,14 +404,14 @@ fn Rival.set_share(edit self, edit clock: ShareClock, share: Count) {
 
   spec before = old self
   @tag = none
-  clock.set_share(edit @turns, share)
+  clock.set_share(edit @position, share)
   @share = share
   proof keeps_lead(
     before.undelayed() - clock.now,
-    before.turns.step,
+    before.position.step,
     @undelayed() - clock.now,
-    @turns.step,
-    @costliest + @turns.phased_for - @turns.delay.units,
+    @position.step,
+    @costliest + @position.phased_for - @position.delay.units,
   )
 }
 
@@ -424,7 +424,7 @@ proof fn keeps_lead(lead: Int, step: Int, new_lead: Int, new_step: Int, units: I
 }
 
 fn Rival.report(edit self, edit clock: ShareClock, units: Units) {
-  clock.report(edit @turns, units)
+  clock.report(edit @position, units)
 }
 
 // Forgets what its requests have cost, apart from one that's held through the lull.
@@ -447,36 +447,36 @@ pub type Event =
   | lull
 
 // How long its longest turn is.
-spec fn Rival.turn(self) -> Int { @costliest * @turns.step }
+spec fn Rival.turn(self) -> Int { @costliest * @position.step }
 
 // One turn, and the most that its phase has put it off by.
 spec fn Rival.reach(self) -> Int {
-  kept = (@turns.phased_for - @turns.delay.units) * @turns.step
-  @turn() + @turns.delay.length + if @turns.is_out_of_phase { 0 } else { kept }
+  kept = (@position.phased_for - @position.delay.units) * @position.step
+  @turn() + @position.delay.length + if @position.is_out_of_phase { 0 } else { kept }
 }
 
 // The earliest that withdrawals could make its next tag.
-spec fn Rival.undelayed(self) -> Int { @turns.next - @turns.delay.length }
+spec fn Rival.undelayed(self) -> Int { @position.next - @position.delay.length }
 
 // No report has put it back, so it's at most two turns ahead of the clock. One that's out of
 // phase is about to be put off by up to a turn.
 spec fn Rival.is_near(self, clock: ShareClock) -> Bool {
   0 < clock.since <= clock.now <= clock.highest
-    and @turns.next <= clock.highest
-    and (@tag is none or @tag == @turns.next)
-    and @turns.next <= clock.now + if @turns.is_out_of_phase { 0 } else { @reach() }
-    and (@turns.next < clock.since or @reach() <= 2 * @turn())
-    and (@turns.next < clock.since
-      or (clock.shortest <= @turns.step
-        and (@turns.is_out_of_phase or @turns.phased_for <= @costliest)))
+    and @position.next <= clock.highest
+    and (@tag is none or @tag == @position.next)
+    and @position.next <= clock.now + if @position.is_out_of_phase { 0 } else { @reach() }
+    and (@position.next < clock.since or @reach() <= 2 * @turn())
+    and (@position.next < clock.since
+      or (clock.shortest <= @position.step
+        and (@position.is_out_of_phase or @position.phased_for <= @costliest)))
 }
 
 // Both are near the clock, and it lets neither make up more than a turn of the smaller share.
 spec fn are_close(clock: ShareClock, first: Rival, second: Rival) -> Bool {
   first.is_near(clock)
     and second.is_near(clock)
-    and (min(first.turns.next, second.turns.next) < clock.since
-      or clock.second_shortest <= max(first.turns.step, second.turns.step))
+    and (min(first.position.next, second.position.next) < clock.since
+      or clock.second_shortest <= max(first.position.step, second.position.step))
 }
 
 // Returns the clock and the two clients, which begin with shares of 1, after any events.
@@ -533,8 +533,8 @@ pub fn waiting_clients_stay_within_five_turns(
 
   var firsts: i128 = 0, seconds: i128 = 0
   spec start = clock.now
-  spec first_step = first.turns.step
-  spec second_step = second.turns.step
+  spec first_step = first.position.step
+  spec second_step = second.position.step
   spec longer = max(first_step, second_step)
   for (event, cost) in run {
     invariant are_close(clock, first, second) and first.tag is not none and second.tag is not none
@@ -544,13 +544,13 @@ pub fn waiting_clients_stay_within_five_turns(
 
     // After one turn with whatever tag it had, the first starts at most a turn behind the clock.
     invariant if firsts > 0 {
-      first.turns.next >= clock.since
+      first.position.next >= clock.since
         and first.undelayed() >= start + firsts * first_step - 2 * first.costliest * longer
     }
 
     // The second starts at most two turns ahead of the clock, which doesn't pass it.
-    invariant start <= clock.now <= max(start, second.turns.next)
-    invariant second.turns.next <= start + seconds * second_step + second.reach()
+    invariant start <= clock.now <= max(start, second.position.next)
+    invariant second.position.next <= start + seconds * second_step + second.reach()
 
     spec costliest = first.costliest
     proof mul_monotonic(first.cost, costliest, first_step)
@@ -565,7 +565,7 @@ pub fn waiting_clients_stay_within_five_turns(
         prove if is_first_turn { had == 0 }
         first.serve(edit clock)
         first.stamp(edit clock, cost, was_idle: false)
-        prove first.turns.next >= clock.since
+        prove first.position.next >= clock.since
           and first.undelayed() >= start - first.costliest * longer
       }
       :second(:serve) => if second.may_go_before(first) {

@@ -3,7 +3,7 @@ import ./floor { Arrival, Floor }
 import ./limiter { Limiter, Service, stays_under }
 import ./pace { Time, parts_per_unit }
 import ./profile { Ceiling, Count, Profile, Rate, Reason, Report }
-import ./turns { ShareClock, Turns }
+import ./share_clock { ShareClock, SharePosition }
 
 // A request gets its tags when it reaches the front of its client's line.
 pub data Tags {
@@ -38,7 +38,7 @@ pub type Account {
   pub readonly front: Tags?,
   pub readonly floor: Floor,
   limiter: Limiter?,
-  turns: Turns,
+  position: SharePosition,
 }
   claim @floor.rate() == @profile.floor and @limiter?.ceiling == @profile.ceiling
   claim if @front is some(tags) { (tags.floor is none) == (@profile.floor is none) }
@@ -131,7 +131,7 @@ pub spec fn Account.is_uncharged_since(self, before: Account, oldest: Arrival?) 
     and identical(@limiter, before.limiter)
     and @floor.earns_like(before.floor)
     and (@profile.floor is none or @floor.spent() == max(spent, oldest?.earned else spent))
-    and @turns.next <= before.turns.next
+    and @position.next <= before.position.next
     and (@front is none or @share_tag() <= before.share_tag())
 }
 
@@ -141,7 +141,7 @@ pub fn Account.new(profile: Profile) -> Account {
     front: none,
     floor: Floor.new(profile.floor),
     limiter: profile.ceiling.map(ceiling => Limiter.new(ceiling)),
-    turns: Turns.new(profile.share),
+    position: SharePosition.new(profile.share),
   }
 }
 
@@ -182,7 +182,7 @@ pub fn Account.stamp(
     start,
     deadline,
     ceiling,
-    share: clock.stamp(edit @turns, cost, was_idle),
+    share: clock.stamp(edit @position, cost, was_idle),
     cost,
     spent_everywhere: @limiter?.spent_everywhere() else 0,
     late_for,
@@ -212,7 +212,7 @@ pub fn Account.hand_over(edit self, clock: ShareClock, arrival: Arrival, cost: C
     start,
     deadline,
     ceiling,
-    share: clock.hand_over(edit @turns, tags.share, cost),
+    share: clock.hand_over(edit @position, tags.share, cost),
     cost,
   }
 }
@@ -220,7 +220,7 @@ pub fn Account.hand_over(edit self, clock: ShareClock, arrival: Arrival, cost: C
 // Forgets the request at the front, which is withdrawn and has none behind it.
 pub fn Account.give_up_turn(edit self, clock: ShareClock) {
   tags = @front.take() else panic("only a client with a request withdraws one")
-  _ = clock.hand_over(edit @turns, tags.share, cost: 0)
+  _ = clock.hand_over(edit @position, tags.share, cost: 0)
 }
 
 // A request should be served within one turn of its floor, which is the time that the floor takes
@@ -280,10 +280,10 @@ pub fn Account.serve(edit self, edit clock: ShareClock, reason: Reason, now: Tim
       if tags.start <= now { @floor.take_turn(Time(tags.start), tags.cost) }
       skip_held_turns(edit @floor, tags, on_time)
     }
-    :share => clock.serve(edit @turns, tags.share, tags.cost)
+    :share => clock.serve(edit @position, tags.share, tags.cost)
   }
 
-  @turns.keep_phase()
+  @position.keep_phase()
 }
 
 // Charges the client for service elsewhere. A request at the front keeps its tags, so that a stream
@@ -293,7 +293,7 @@ pub fn Account.report(edit self, edit clock: ShareClock, report: Report, now: Ti
 
   @floor.report(report.by_floor, now)
   if edit @limiter is some(limiter) { limiter.report(report, now) }
-  clock.report(edit @turns, report.by_share)
+  clock.report(edit @position, report.by_share)
 }
 
 // Any request at the front loses its tags, and has to be stamped again.
@@ -310,7 +310,7 @@ pub fn Account.set_profile(
   if @front.take() is some(tags) { skip_held_turns(edit @floor, tags, on_time) }
   @floor.set_rate(profile.floor, now)
   @limiter = profile.ceiling.map(ceiling => changed_limiter(@limiter, ceiling, now))
-  clock.set_share(edit @turns, profile.share)
+  clock.set_share(edit @position, profile.share)
   @profile = profile
 }
 

@@ -7,7 +7,7 @@ import ./load { Load }
 import ./pace { Time }
 import ./profile { Count, Profile, Reason, Report }
 import ./ranking { Ranking, one_key_fewer }
-import ./turns { ShareClock }
+import ./share_clock { ShareClock }
 
 pub type Decision = serve(Size, Reason) | wait_until(i128) | empty
 

@@ -31,7 +31,7 @@ pub type ShareClock {
 pub data Delay { length: i128 = 0, units: Size = 0 }
 
 // One client's place on the ShareClock.
-pub type Turns {
+pub type SharePosition {
   pub readonly step: Int,
   pub readonly next: i128,
   // How far into each of its turns its tags fall, in parts of 2^32.
@@ -62,35 +62,42 @@ fn ShareClock.starting_at(now: i128) -> ShareClock {
   }
 }
 
-pub fn Turns.new(share: Count) -> Turns { Turns { step: whole_step / share, next: 0 } }
+pub fn SharePosition.new(share: Count) -> SharePosition {
+  SharePosition { step: whole_step / share, next: 0 }
+}
 
 // This is rounded for each unit and not for each turn, so that ties fall alike in units of any
 // size.
-fn Turns.phase_per_unit(self) -> i128 { (i128(@step) * @phase) >> 32 }
+fn SharePosition.phase_per_unit(self) -> i128 { (i128(@step) * @phase) >> 32 }
 
 // Call it when the client's request is served, for whatever reason.
-pub fn Turns.keep_phase(edit self) { @delay = Delay {} }
+pub fn SharePosition.keep_phase(edit self) { @delay = Delay {} }
 
 // Returns the tag of the client's next request.
-pub fn ShareClock.stamp(edit self, edit turns: Turns, cost: Count, was_idle: Bool) -> i128 {
-  earliest = @now - @allowance(turns, cost, was_idle)
-  if turns.next < @since {
-    turns.phase = phase_of(@entrants)
+pub fn ShareClock.stamp(
+  edit self,
+  edit position: SharePosition,
+  cost: Count,
+  was_idle: Bool,
+) -> i128 {
+  earliest = @now - @allowance(position, cost, was_idle)
+  if position.next < @since {
+    position.phase = phase_of(@entrants)
     @entrants += 1
-    @note_step(turns.step)
+    @note_step(position.step)
   }
 
-  if turns.next < earliest {
-    turns.next = earliest
-    turns.delay = Delay {}
-    turns.is_out_of_phase = true
+  if position.next < earliest {
+    position.next = earliest
+    position.delay = Delay {}
+    position.is_out_of_phase = true
     @moved_up += 1
-    if @moved_up > most_out_of_phase { @move_to_phase(edit turns, cost) }
-  } else if cost > turns.phased_for and not turns.is_out_of_phase {
-    @stretch_phase(edit turns, cost)
+    if @moved_up > most_out_of_phase { @move_to_phase(edit position, cost) }
+  } else if cost > position.phased_for and not position.is_out_of_phase {
+    @stretch_phase(edit position, cost)
   }
 
-  turns.next
+  position.next
 }
 
 // How far behind the clock a client's next request may be tagged.
@@ -102,9 +109,9 @@ pub fn ShareClock.stamp(edit self, edit turns: Turns, cost: Count, was_idle: Boo
 //
 // Both turns are at the cost of the request that's being tagged. So the size of a unit makes no
 // difference, and neither does an earlier costly request or another client's.
-fn ShareClock.allowance(self, turns: Turns, cost: Count, was_idle: Bool) -> i128 {
-  if turns.next < @since or (was_idle and @now > turns.served_at) { return 0 }
-  i128(cost) * max(turns.step, @second_shortest)
+fn ShareClock.allowance(self, position: SharePosition, cost: Count, was_idle: Bool) -> i128 {
+  if position.next < @since or (was_idle and @now > position.served_at) { return 0 }
+  i128(cost) * max(position.step, @second_shortest)
 }
 
 // With the same phase, a crowd's turns would all come in a row. So would a large share's, which
@@ -118,46 +125,50 @@ fn ShareClock.note_step(edit self, step: Int) {
 }
 
 // Counts a request that was served by share.
-pub fn ShareClock.serve(edit self, edit turns: Turns, tag: i128, cost: Count) {
+pub fn ShareClock.serve(edit self, edit position: SharePosition, tag: i128, cost: Count) {
   // It was tagged before the last lull, and a charge could leave its client behind the others.
   if tag < @since { return }
-  turns.next += i128(cost) * turns.step
-  if turns.is_out_of_phase {
-    @move_to_phase(edit turns, cost)
-  } else if cost > turns.phased_for {
+  position.next += i128(cost) * position.step
+  if position.is_out_of_phase {
+    @move_to_phase(edit position, cost)
+  } else if cost > position.phased_for {
     // It took over a cheaper request's turn, so it wasn't put off itself.
-    @stretch_phase(edit turns, cost)
+    @stretch_phase(edit position, cost)
   }
 
   if tag > @now { @moved_up = 0 }
   @now = max(@now, tag)
-  turns.served_at = @now
-  @highest = max(@highest, turns.next)
+  position.served_at = @now
+  @highest = max(@highest, position.next)
 }
 
 // Puts the client's next turn off by less than a turn at this cost.
-fn ShareClock.move_to_phase(edit self, edit turns: Turns, cost: Count) {
-  first_in_phase = @since + i128(cost) * turns.phase_per_unit()
-  length = (first_in_phase - turns.next).floor_mod(i128(cost) * turns.step)
-  turns.next += length
-  turns.is_out_of_phase = false
-  turns.phased_for = cost
-  turns.delay = Delay { length, units: cost }
-  @highest = max(@highest, turns.next)
+fn ShareClock.move_to_phase(edit self, edit position: SharePosition, cost: Count) {
+  first_in_phase = @since + i128(cost) * position.phase_per_unit()
+  length = (first_in_phase - position.next).floor_mod(i128(cost) * position.step)
+  position.next += length
+  position.is_out_of_phase = false
+  position.phased_for = cost
+  position.delay = Delay { length, units: cost }
+  @highest = max(@highest, position.next)
 }
 
 // Gives a client its phase in a longer turn. Otherwise a crowd that began with cheap requests would
 // be spread over one short turn, and its costly ones would all come in a row. Together with
 // `move_to_phase`, this puts a client off by less than its longest turn.
-fn ShareClock.stretch_phase(edit self, edit turns: Turns, cost: Count) {
-  proved require cost > turns.phased_for and not turns.is_out_of_phase
+fn ShareClock.stretch_phase(edit self, edit position: SharePosition, cost: Count) {
+  proved require cost > position.phased_for and not position.is_out_of_phase
 
-  units = cost - turns.phased_for
-  length = i128(units) * turns.phase_per_unit()
-  turns.next += length
-  turns.phased_for = cost
-  turns.delay = Delay { length: turns.delay.length + length, units: turns.delay.units + units }
-  @highest = max(@highest, turns.next)
+  units = cost - position.phased_for
+  length = i128(units) * position.phase_per_unit()
+  position.next += length
+  position.phased_for = cost
+  position.delay = Delay {
+    length: position.delay.length + length,
+    units: position.delay.units + units,
+  }
+
+  @highest = max(@highest, position.next)
 }
 
 // Returns the tag for a request of this cost that takes over a withdrawn one's. That's the same
@@ -165,25 +176,25 @@ fn ShareClock.stretch_phase(edit self, edit turns: Turns, cost: Count) {
 //
 // What the client has already waited stays part of its phase. Otherwise it could be put off afresh
 // for each request that it withdrew, and fall behind without limit.
-pub fn ShareClock.hand_over(self, edit turns: Turns, tag: i128, cost: Size) -> i128 {
-  spec before = old turns
+pub fn ShareClock.hand_over(self, edit position: SharePosition, tag: i128, cost: Size) -> i128 {
+  spec before = old position
 
   // It only gives back delay, and never takes a tag behind the clock.
   claim min(tag, @now) <= result <= tag
-  claim tag - result == before.next - turns.next == before.delay.length - turns.delay.length
-  claim turns.phased_for - turns.delay.units == before.phased_for - before.delay.units
-  claim turns.phased_for <= before.phased_for
+  claim tag - result == before.next - position.next == before.delay.length - position.delay.length
+  claim position.phased_for - position.delay.units == before.phased_for - before.delay.units
+  claim position.phased_for <= before.phased_for
   claim if cost >= before.phased_for { result == tag }
 
-  Delay { length, units } = turns.delay
-  spare = min(units, turns.phased_for - cost)
+  Delay { length, units } = position.delay
+  spare = min(units, position.phased_for - cost)
   if spare <= 0 or length == 0 or tag <= @now { return tag }
   refund = min(length - length * (units - spare) / units, tag - @now)
   freed = Size(min(refund * units / length, spare))
-  proof leaves_enough_units(length, units, turns.step, refund, freed)
-  turns.next -= refund
-  turns.phased_for -= freed
-  turns.delay = Delay { length: length - refund, units: units - freed }
+  proof leaves_enough_units(length, units, position.step, refund, freed)
+  position.next -= refund
+  position.phased_for -= freed
+  position.delay = Delay { length: length - refund, units: units - freed }
   tag - refund
 }
 
@@ -200,11 +211,11 @@ proof fn leaves_enough_units(length: Int, units: Int, step: Int, refund: Int, fr
 // Counts units that other servers served by share. A client that hasn't competed here since the
 // last lull isn't charged, or one that came back from a long time elsewhere would be shut out for
 // service that nobody here was waiting for.
-pub fn ShareClock.report(edit self, edit turns: Turns, units: Units) {
-  if turns.next < @since { return }
-  furthest = @now + @longest_lead() * turns.step
-  turns.next = max(turns.next, min(turns.next + i128(units) * turns.step, furthest))
-  @highest = max(@highest, turns.next)
+pub fn ShareClock.report(edit self, edit position: SharePosition, units: Units) {
+  if position.next < @since { return }
+  furthest = @now + @longest_lead() * position.step
+  position.next = max(position.next, min(position.next + i128(units) * position.step, furthest))
+  @highest = max(@highest, position.next)
 }
 
 // How many units reports may put a client ahead of the clock, which is more than it could ever wait
@@ -218,24 +229,25 @@ fn ShareClock.longest_lead(self) -> i128 {
 pub fn ShareClock.restart(edit self) { self = ShareClock.starting_at(@highest + 1) }
 
 // Leaves the client as many units ahead of the clock as it was.
-pub fn ShareClock.set_share(edit self, edit turns: Turns, share: Count) {
-  claim if old turns.next <= @now {
-    turns.next == old turns.next
+pub fn ShareClock.set_share(edit self, edit position: SharePosition, share: Count) {
+  claim if old position.next <= @now {
+    position.next == old position.next
   } else {
-    (turns.next - @now) * old turns.step <= (old turns.next - @now) * turns.step
+    (position.next - @now) * old position.step <= (old position.next - @now) * position.step
   }
 
-  claim turns.delay.length * old turns.step >= old turns.delay.length * turns.step
+  claim position.delay.length * old position.step >= old position.delay.length * position.step
 
-  step = Turns.new(share).step
-  if step != turns.step and turns.next >= @since { @note_step(step) }
-  if turns.next > @now {
-    lead = (turns.next - @now).mul_div(step, turns.step, :floor) else panic("a lead fits in a tag")
-    turns.next = @now + lead
-    @highest = max(@highest, turns.next)
+  step = SharePosition.new(share).step
+  if step != position.step and position.next >= @since { @note_step(step) }
+  if position.next > @now {
+    lead =
+      (position.next - @now).mul_div(step, position.step, :floor) else panic("a lead fits in a tag")
+    position.next = @now + lead
+    @highest = max(@highest, position.next)
   }
 
-  turns.delay.length =
-    turns.delay.length.mul_div(step, turns.step, :ceiling) else panic("a delay fits in a tag")
-  turns.step = step
+  position.delay.length =
+    position.delay.length.mul_div(step, position.step, :ceiling) else panic("a delay fits in a tag")
+  position.step = step
 }
