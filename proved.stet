@@ -195,7 +195,7 @@ pub fn share_keeps_the_floor(
   require not account.profile.has_burst_below(last_cost)
   spec has_turn = (old account.floor).allows(due)
 
-  claim if has_turn { account.front?.floor is some(tag) and tag <= due }
+  claim if has_turn { account.front?.floor is some(turn) and turn.due <= due }
 
   for each in service {
     invariant if has_turn { account.floor.allows(due) }
@@ -261,7 +261,7 @@ pub fn the_floor_keeps_its_turn(
   spec has_turn = (old queue).time() <= due and (old queue).has_floor_turn(client, due)
 
   claim if has_turn and not result and queue.requests(client).size > 0 {
-    queue.account(client)?.front?.floor is some(tag) and tag <= due
+    queue.account(client)?.front?.floor is some(turn) and turn.due <= due
   }
 
   for call in calls {

@@ -1,35 +1,22 @@
 // What one client has been given, and the tags that follow from that.
-import ./floor { Arrival, Floor }
+import ./floor { Arrival, Floor, FloorTurn }
 import ./limiter { Limiter, Service, stays_under }
 import ./pace { Time, parts_per_unit }
-import ./profile { Ceiling, Count, Profile, Rate, Reason, Report }
+import ./profile { Ceiling, Count, Profile, Reason, Report }
 import ./share_clock { ShareClock, SharePosition }
 
 // A request gets its tags when it reaches the front of its client's line.
 pub data Tags {
-  // When it's due, if its client has a floor.
-  floor: i128?,
-  // When its turn under the floor starts and ends. Both are 0 if its client has no floor.
-  start: i128,
-  deadline: i128,
+  // Its turn under the floor, if its client has one.
+  floor: FloorTurn?,
   // When it may be served at all. That's 0 if its client has no ceiling.
   ceiling: i128,
   // Its turn on the ShareClock.
   share: i128,
   // What its client will be charged for it.
   cost: Count,
-  // How things stood when it was tagged, for a request that takes over its turn.
+  // What its client had used of its ceiling by then, for a request that takes over its turn.
   spent_everywhere: i128,
-  late_for: Int,
-}
-
-// Later than the deadline of any turn that has started.
-pub const after_deadlines: i128 = 1 << 100
-
-// Due requests go in this order. Those whose turns have started go first, by their deadlines. The
-// rest are making up arrears, and the most overdue of them goes first.
-pub fn Tags.rank(self, now: Time) -> i128 {
-  if @start <= now { @deadline } else { after_deadlines + (@floor else 0) }
 }
 
 pub type Account {
@@ -48,12 +35,12 @@ pub type Account {
 
   // A request has one turn of its floor. That starts once it's due and its client's last turn has
   // ended, or at the latest once it may go too.
-  claim if @front is some(tags) and tags.floor is some(due) and @profile.floor is some(rate) {
-    tags.deadline == tags.start + tags.cost * 86_400_000_000 / rate.per_day
-      and tags.deadline - tags.start < 1 << 70
-      and 0 <= due <= tags.start
-      and @floor.is_between_turns(tags.start)
-      and (tags.start <= max(due, tags.ceiling) or not @floor.is_between_turns(tags.start - 1))
+  claim if @front is some(tags) and tags.floor is some(turn) and @profile.floor is some(rate) {
+    turn.deadline == turn.start + tags.cost * 86_400_000_000 / rate.per_day
+      and turn.deadline - turn.start < 1 << 70
+      and 0 <= turn.due <= turn.start
+      and @floor.is_between_turns(turn.start)
+      and (turn.start <= max(turn.due, tags.ceiling) or not @floor.is_between_turns(turn.start - 1))
   }
 
   // However it has been called, the client has never been over its ceiling by more than its burst.
@@ -68,7 +55,7 @@ pub spec fn Account.served(self) -> [Service] {
 pub spec fn Account.may_go(self, now: Int) -> Bool { @front is some(tags) and tags.ceiling <= now }
 
 pub spec fn Account.is_due(self, now: Int) -> Bool {
-  @may_go(now) and @front?.floor is some(tag) and tag <= now
+  @may_go(now) and @front?.floor is some(turn) and turn.due <= now
 }
 
 // Whether the request at the front was tagged for this arrival, and no later than its turn.
@@ -78,17 +65,17 @@ pub spec fn Account.is_tagged_for(self, arrival: Arrival, now: Int) -> Bool {
 
 // Whether the request at the front is due by the floor's next turn.
 pub spec fn Account.is_on_turn(self, now: Int) -> Bool {
-  tag = @front?.floor else return true
-  tag <= now or not @floor.allows(tag - 1)
+  turn = @front?.floor else return true
+  turn.due <= now or not @floor.allows(turn.due - 1)
 }
 
 // Whether its due request may go before the other's. Arrears never go before a turn that has
 // started.
 pub spec fn Account.may_go_before(self, other: Account, now: Int) -> Bool {
-  own = @front else return false
-  others = other.front else return true
+  own = @front?.floor else return false
+  others = other.front?.floor else return true
   if others.start <= now { return own.start <= now and own.deadline <= others.deadline }
-  own.start <= now or (own.floor else 0) <= (others.floor else 0)
+  own.start <= now or own.due <= others.due
 }
 
 pub spec fn Account.share_tag(self) -> i128 { @front?.share else 0 }
@@ -167,25 +154,20 @@ pub fn Account.stamp(
 
   // It's due as soon as it has arrived and the floor's turn has come.
   claim @front is some(tags) and (tags.floor is none) == (@profile.floor is none)
-  claim if @front?.floor is some(due) {
+  claim if @front?.floor?.due is some(due) {
     @floor.spent() == max((old @floor).spent(), arrival.earned)
       and due >= arrival.time
       and @floor.allows(due)
       and (due == arrival.time or not @floor.allows(due - 1))
   }
 
-  floor = @floor.stamp(arrival)
   ceiling = @limiter?.tag(cost) else 0
-  (start, deadline) = turn(@floor, @profile.floor, floor, ceiling, cost, late_for) else (0, 0)
   @front = Tags {
-    floor,
-    start,
-    deadline,
+    floor: @floor.stamp(arrival, cost, ceiling, late_for),
     ceiling,
     share: clock.stamp(edit @position, cost, was_idle),
     cost,
     spent_everywhere: @limiter?.spent_everywhere() else 0,
-    late_for,
   }
 }
 
@@ -195,22 +177,24 @@ pub fn Account.hand_over(edit self, clock: ShareClock, arrival: Arrival, cost: C
   claim @front?.cost == cost and @is_uncharged_since(old self, arrival)
 
   // It's due when the withdrawn one was, or else as soon as it has arrived.
-  claim if (old @front)?.floor is some(was_due) {
-    @front?.floor is some(due)
+  claim if (old @front)?.floor?.due is some(was_due) {
+    @front?.floor?.due is some(due)
       and due >= max(was_due, arrival.time)
       and @floor.given(due) >= arrival.earned
       and (due == was_due or due == arrival.time or @floor.given(due - 1) < arrival.earned)
   }
 
   tags = @front else panic("only a client with a request withdraws one")
-  floor = if tags.floor is some(due) { @floor.hand_over(due, arrival) } else { none }
   ceiling = @limiter?.tag_as_of(tags.spent_everywhere, cost) else 0
-  (start, deadline) = turn(@floor, @profile.floor, floor, ceiling, cost, tags.late_for) else (0, 0)
+  floor = if tags.floor is some(turn) {
+    @floor.hand_over(turn, arrival, cost, ceiling)
+  } else {
+    none
+  }
+
   @front = Tags {
     ..tags,
     floor,
-    start,
-    deadline,
     ceiling,
     share: clock.hand_over(edit @position, tags.share, cost),
     cost,
@@ -221,34 +205,6 @@ pub fn Account.hand_over(edit self, clock: ShareClock, arrival: Arrival, cost: C
 pub fn Account.give_up_turn(edit self, clock: ShareClock) {
   tags = @front.take() else panic("only a client with a request withdraws one")
   _ = clock.hand_over(edit @position, tags.share, cost: 0)
-}
-
-// A request should be served within one turn of its floor, which is the time that the floor takes
-// to give its cost. The paper serves the most overdue first, so that a crowd of slow floors can go
-// in a row, and hold up a fast one for many of its turns.
-//
-// A client's turns don't overlap, so that however much it's owed, they take no more of the server
-// than its floor. One starts only once the ceiling lets the request go, or a crowd that its
-// ceilings keep overdue would all go first. But a server that's behind has to go by the floors
-// alone, or those clients would wait for all the others to catch up.
-fn turn(
-  floor: Floor,
-  rate: Rate?,
-  due: i128?,
-  ceiling: i128,
-  cost: Count,
-  late_for: Int,
-) -> (i128, i128)? {
-  length = i128(cost) * parts_per_unit / (try rate).per_day
-  earliest = max(try due, try floor.next_turn())
-  start = if late_for > length { earliest } else { max(earliest, ceiling) }
-  (start, start + length)
-}
-
-// The turns that the ceiling kept a request from aren't the server's to make up, as far as it has
-// been on time since. So they become arrears.
-fn skip_held_turns(edit floor: Floor, tags: Tags, on_time: Time) {
-  if tags.ceiling > 0 { floor.skip_turns(until: Time(min(tags.ceiling, on_time))) }
 }
 
 // Charges the client for the request at the front. The paper charges every request to the floor,
@@ -262,8 +218,8 @@ pub fn Account.serve(edit self, edit clock: ShareClock, reason: Reason, now: Tim
     == if reason == :floor { (old self).front_cost() } else { old @floor.last_cost }
 
   // A turn that's taken lasts until its deadline, give or take the rounding to a microsecond.
-  claim if reason == :floor and old @front is some(tags) and 0 < tags.start <= now {
-    @profile.floor is none or not @floor.is_between_turns(tags.deadline - 2)
+  claim if reason == :floor and (old @front)?.floor is some(turn) and 0 < turn.start <= now {
+    not @floor.is_between_turns(turn.deadline - 2)
   }
 
   claim if @profile.ceiling is not none {
@@ -275,10 +231,8 @@ pub fn Account.serve(edit self, edit clock: ShareClock, reason: Reason, now: Tim
   match reason {
     :floor => {
       @floor.charge(tags.cost)
-
-      // Making up arrears takes no turn, or the client would later have to go without.
-      if tags.start <= now { @floor.take_turn(Time(tags.start), tags.cost) }
-      skip_held_turns(edit @floor, tags, on_time)
+      if tags.floor is some(turn) { @floor.take_turn(turn, tags.cost, now) }
+      @floor.skip_held_turns(tags.ceiling, on_time)
     }
     :share => clock.serve(edit @position, tags.share, tags.cost)
   }
@@ -307,7 +261,7 @@ pub fn Account.set_profile(
   claim @profile == profile and @front is none and @is_level_with(old self, now)
   claim if profile.ceiling == old @profile.ceiling { @served() == (old self).served() }
 
-  if @front.take() is some(tags) { skip_held_turns(edit @floor, tags, on_time) }
+  if @front.take() is some(tags) { @floor.skip_held_turns(tags.ceiling, on_time) }
   @floor.set_rate(profile.floor, now)
   @limiter = profile.ceiling.map(ceiling => changed_limiter(@limiter, ceiling, now))
   clock.set_share(edit @position, profile.share)

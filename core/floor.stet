@@ -2,6 +2,8 @@
 import ./pace { Pace, Time, parts_per_unit }
 import ./profile { Count, Rate, Units }
 
+part floor_turn
+
 // When a request arrived, and how many parts its client's floor had earned by then. The time alone
 // wouldn't do, since the floor may have another rate by the time that the request is tagged.
 pub data Arrival { time: Time, earned: i128 }
@@ -46,9 +48,6 @@ pub spec fn Floor.allows(self, time: Int) -> Bool {
   @rate() is not none and @spent() <= @given(time)
 }
 
-// Whether the last turn that the client took has ended by this time.
-pub spec fn Floor.is_between_turns(self, time: Int) -> Bool { @turns_end <= @given(time) }
-
 // Whether this arrival is in the past, by the clock and by the floor's own count.
 pub spec fn Floor.has_seen(self, arrival: Arrival, now: Int) -> Bool {
   arrival.time <= now and arrival.earned <= @given(now)
@@ -70,25 +69,6 @@ pub fn Floor.arrival(self, now: Time) -> Arrival {
   Arrival { time: now, earned: @earned(now) }
 }
 
-// Returns when the request that has reached the front is due, if there's a floor. Its own cost
-// doesn't come into that, and is paid for after it's served.
-pub fn Floor.stamp(edit self, arrival: Arrival) -> i128? {
-  edit pace = @pace else return none
-
-  // A floor can't be saved up while the client has nothing waiting.
-  pace.forfeit_parts(arrival.earned - @offset)
-  max(pace.tag(), arrival.time)
-}
-
-// Returns when a request is due if it takes over a turn that was due at `due`. Whatever has been
-// charged since then only puts off the turns after it.
-pub fn Floor.hand_over(edit self, due: i128, arrival: Arrival) -> i128? {
-  edit pace = @pace else return none
-  unowed = arrival.earned - @offset
-  pace.forfeit_parts(unowed)
-  max(due, max(pace.time_to_earn(unowed), arrival.time))
-}
-
 pub fn Floor.charge(edit self, cost: Count) {
   if edit @pace is some(pace) { pace.charge(cost) }
   @last_cost = cost
@@ -99,20 +79,6 @@ pub fn Floor.report(edit self, units: Units, now: Time) {
   edit pace = @pace else return
   lead = pace.earned(longest_put_off) + i128(most_requests_ahead * @last_cost) * parts_per_unit
   pace.charge_within(units, limit: pace.earned(now) + lead)
-}
-
-// Returns when the last turn that the client took ends, if there's a floor.
-pub fn Floor.next_turn(self) -> i128? { (try @pace).time_to_earn(@turns_end - @offset) }
-
-pub fn Floor.take_turn(edit self, start: Time, cost: Count) {
-  @skip_turns(until: start)
-  @turns_end += i128(cost) * parts_per_unit
-}
-
-// What's owed for them is still owed. Tags are rounded up, so this stops a microsecond short, or
-// each turn would start a little later than the last one ended.
-pub fn Floor.skip_turns(edit self, until: Time) {
-  if until > 0 { @turns_end = max(@turns_end, @earned(until - 1)) }
 }
 
 // Leaves the client as many units ahead or behind as it is at `now`.

@@ -1,6 +1,6 @@
 // Decides which client goes next. It knows each client by a slot number, and sees only the request
 // at the front of its line.
-import ./account { Account, Tags, after_deadlines }
+import ./account { Account, Tags }
 import ./floor { Arrival }
 import ./limiter { Service }
 import ./load { Load }
@@ -22,12 +22,15 @@ pub type Scheduler {
   claim @standings.match_up(@accounts, @now)
   claim @load.floors == @accounts.sum(account => account.waiting_floor())
 
+// Later than the deadline of any turn that has started.
+const after_deadlines: i128 = 1 << 100
+
 // The clients that have a request.
 type Standings {
   // Those whose ceiling tag is still to come, by that tag, or else those whose floor tag is, or
   // else those that are due before their turns start.
   upcoming: Ranking,
-  // Those that are due, by their ranks.
+  // Those that are due: first those whose turns have started, by their deadlines, and then arrears.
   by_floor: Ranking,
   // Those that are under their ceilings, by their share tags.
   by_share: Ranking,
@@ -260,22 +263,34 @@ fn Standings.release(edit self, accounts: [Account], now: Time) {
 }
 
 fn Standings.place(edit self, slot: Size, front: Tags?, now: Time) {
-  is_held = front is some(tags) and tags.ceiling > now
-  is_due = not is_held and front?.floor is some(due) and due <= now
-  is_early = front is some(tags) and tags.start > now
-  upcoming = if is_held {
-    front?.ceiling
-  } else if not is_due {
-    front?.floor
-  } else if is_early {
-    front?.start
-  } else {
-    none
+  keys = keys_for(front, now)
+  @upcoming.set(slot, keys.upcoming)
+  @by_floor.set(slot, keys.by_floor)
+  @by_share.set(slot, keys.by_share)
+}
+
+// A client's key in each ranking that it's in.
+data Keys { upcoming: i128? = none, by_floor: i128? = none, by_share: i128? = none }
+
+// As time passes, a request goes through these stages in order, though it may skip any of them.
+fn keys_for(front: Tags?, now: Time) -> Keys {
+  tags = front else return Keys {}
+
+  // Its ceiling holds it.
+  if tags.ceiling > now { return Keys { upcoming: tags.ceiling } }
+
+  // It may go by share, but isn't due.
+  by_share = tags.share
+  turn = tags.floor else return Keys { by_share }
+  if turn.due > now { return Keys { upcoming: turn.due, by_share } }
+
+  // It's arrears.
+  if not turn.has_started(now) {
+    return Keys { upcoming: turn.start, by_floor: after_deadlines + turn.due, by_share }
   }
 
-  @upcoming.set(slot, upcoming)
-  @by_floor.set(slot, if is_due { front?.rank(now) } else { none })
-  @by_share.set(slot, if is_held { none } else { front?.share })
+  // It's in its turn.
+  Keys { by_floor: turn.deadline, by_share }
 }
 
 // Every client is ranked by the tags of its front request, and one without a request isn't ranked.
@@ -293,9 +308,9 @@ spec fn Standings.ranks(self, slot: Int, front: Tags?, now: Int) -> Bool {
   tags = front else return upcoming is none and by_floor is none and by_share is none
   if by_share is none { return upcoming == tags.ceiling and by_floor is none }
   if tags.ceiling > now or by_share != tags.share { return false }
-  if by_floor is none { return upcoming == tags.floor }
-  due = tags.floor else return false
-  if due > now { return false }
-  if upcoming is none { return tags.start <= now and by_floor == tags.deadline }
-  upcoming == tags.start and by_floor == after_deadlines + due
+  if by_floor is none { return upcoming == tags.floor?.due }
+  turn = tags.floor else return false
+  if turn.due > now { return false }
+  if upcoming is none { return turn.start <= now and by_floor == turn.deadline }
+  upcoming == turn.start and by_floor == after_deadlines + turn.due
 }
