@@ -1,13 +1,13 @@
 // Decides which client goes next. It knows each client by a slot number, and sees only the request
 // at the front of its line.
-import ./account { Account, Tags }
+import ./account { Account }
 import ./floor { Arrival }
 import ./limiter { Service }
 import ./load { Load }
 import ./pace { Time }
 import ./profile { Count, Profile, Reason, Report }
-import ./ranking { Ranking, one_key_fewer }
 import ./share_clock { ShareClock }
+import ./standings { Standings }
 
 pub type Decision = serve(Size, Reason) | wait_until(i128) | empty
 
@@ -22,31 +22,13 @@ pub type Scheduler {
   claim @standings.match_up(@accounts, @now)
   claim @load.floors == @accounts.sum(account => account.waiting_floor())
 
-// Later than the deadline of any turn that has started.
-const after_deadlines: i128 = 1 << 100
-
-// The clients that have a request.
-type Standings {
-  // Those whose ceiling tag is still to come, by that tag, or else those whose floor tag is, or
-  // else those that are due before their turns start.
-  upcoming: Ranking,
-  // Those that are due: first those whose turns have started, by their deadlines, and then arrears.
-  by_floor: Ranking,
-  // Those that are under their ceilings, by their share tags.
-  by_share: Ranking,
-}
-
 pub fn Scheduler.new() -> Scheduler {
   Scheduler {
     now: 0,
     load: Load.new(),
     accounts: [],
     share_clock: ShareClock.new(),
-    standings: Standings {
-      upcoming: Ranking.new(),
-      by_floor: Ranking.new(),
-      by_share: Ranking.new(),
-    },
+    standings: Standings.new(),
   }
 }
 
@@ -60,19 +42,16 @@ pub fn Scheduler.advance(edit self, now: Time) {
 // Adds a client, whose slot is the number of clients before it.
 pub fn Scheduler.add(edit self, profile: Profile) {
   @accounts.push(Account.new(profile))
-  @standings.upcoming.add_slot()
-  @standings.by_floor.add_slot()
-  @standings.by_share.add_slot()
+  @standings.add_slot()
 }
 
 // Removes a client. The last one moves into its slot.
 pub fn Scheduler.remove(edit self, slot: Size) {
   require slot < @accounts.size
 
-  @load.remove_floor(@accounts.swap_remove(slot).waiting_floor())
-  @standings.upcoming.remove_last_slot()
-  @standings.by_floor.remove_last_slot()
-  @standings.by_share.remove_last_slot()
+  removed = @accounts.swap_remove(slot)
+  @load.remove_floor(removed.waiting_floor())
+  @standings.remove_last_slot()
   if slot < @accounts.size { @standings.place(slot, @accounts[slot].front, @now) }
 }
 
@@ -80,9 +59,8 @@ pub fn Scheduler.remove(edit self, slot: Size) {
 pub fn Scheduler.set_profile(edit self, slot: Size, profile: Profile) {
   require slot < @accounts.size
 
-  @load.remove_floor(@accounts[slot].waiting_floor())
-  @accounts[slot].set_profile(edit @share_clock, profile, @now, @load.on_time)
-  @standings.place(slot, @accounts[slot].front, @now)
+  (now, on_time) = (@now, @load.on_time)
+  @change_front(slot, (account, clock) => account.set_profile(edit clock, profile, now, on_time))
 }
 
 pub fn Scheduler.report(edit self, slot: Size, report: Report) {
@@ -117,10 +95,11 @@ pub fn Scheduler.offer(edit self, slot: Size, arrival: Arrival, cost: Count, was
   claim @accounts[slot].profile.floor is none
     or @accounts[slot].floor.spent() == max((old @accounts)[slot].floor.spent(), arrival.earned)
 
-  @load.remove_floor(@accounts[slot].waiting_floor())
-  @accounts[slot].stamp(edit @share_clock, arrival, cost, was_idle, @load.late_for)
-  @load.add_floor(@accounts[slot].waiting_floor())
-  @standings.place(slot, @accounts[slot].front, @now)
+  late_for = @load.late_for
+  @change_front(
+    slot,
+    (account, clock) => account.stamp(edit clock, arrival, cost, was_idle, late_for),
+  )
 }
 
 // Takes the request that has reached the front because those before it were withdrawn.
@@ -140,8 +119,7 @@ pub fn Scheduler.hand_over(edit self, slot: Size, arrival: Arrival, cost: Count)
     @accounts[slot].is_tagged_for(arrival, @now)
   }
 
-  @accounts[slot].hand_over(@share_clock, arrival, cost)
-  @standings.place(slot, @accounts[slot].front, @now)
+  @change_front(slot, (account, clock) => account.hand_over(clock, arrival, cost))
 }
 
 // Call it when all of a client's requests have been withdrawn.
@@ -156,9 +134,7 @@ pub fn Scheduler.give_up_turn(edit self, slot: Size) {
   claim @accounts[slot].front is none
   claim @accounts[slot].is_uncharged_since((old @accounts)[slot], none)
 
-  @load.remove_floor(@accounts[slot].waiting_floor())
-  @accounts[slot].give_up_turn(@share_clock)
-  @standings.place(slot, @accounts[slot].front, @now)
+  @change_front(slot, (account, clock) => account.give_up_turn(clock))
 }
 
 // Chooses a client, and charges it for its request. The caller then offers its next one.
@@ -215,14 +191,24 @@ pub fn Scheduler.decide(edit self) -> Decision {
   @standings.release(@accounts, @now)
   @load.note_pull(@standings.first_deadline(), @now)
   (slot, reason) = @standings.choose() else {
-    return if @standings.upcoming.first() is some(first) { :wait_until(first.key) } else { :empty }
+    return if @standings.next_change() is some(time) { :wait_until(time) } else { :empty }
   }
 
-  @load.remove_floor(@accounts[slot].waiting_floor())
   @load.note_service(@accounts[slot].front_cost())
-  @accounts[slot].serve(edit @share_clock, reason, @now, @load.on_time)
-  @standings.place(slot, @accounts[slot].front, @now)
+  (now, on_time) = (@now, @load.on_time)
+  @change_front(slot, (account, clock) => account.serve(edit clock, reason, now, on_time))
   :serve(slot, reason)
+}
+
+// Whatever tags a client's front request or takes it away goes through here, which keeps the load
+// and the standings in step with the accounts.
+fn Scheduler.change_front(edit self, slot: Size, change: fn(edit Account, edit ShareClock)) {
+  require slot < @accounts.size
+
+  @load.remove_floor(@accounts[slot].waiting_floor())
+  change(edit @accounts[slot], edit @share_clock)
+  @load.add_floor(@accounts[slot].waiting_floor())
+  @standings.place(slot, @accounts[slot].front, @now)
 }
 
 // Starts loading the client that's likely to go next, and returns its slot. Turns by share are
@@ -230,87 +216,6 @@ pub fn Scheduler.decide(edit self) -> Decision {
 pub fn Scheduler.prefetch_next(self) -> Size? {
   (slot, _) = try @standings.choose()
   @accounts.prefetch(slot)
-  @standings.by_share.prefetch(slot)
+  @standings.prefetch(slot)
   slot
-}
-
-// Returns the earliest deadline of the turns that have started.
-fn Standings.first_deadline(self) -> i128? {
-  rank = (try @by_floor.first()).key
-  if rank < after_deadlines { rank } else { none }
-}
-
-fn Standings.choose(self) -> (Size, Reason)? {
-  if @by_floor.first() is some(first) { return (first.slot, :floor) }
-  ((try @by_share.first()).slot, :share)
-}
-
-// Moves on the clients whose ceiling tags, floor tags or turns have come.
-fn Standings.release(edit self, accounts: [Account], now: Time) {
-  proved require @match_up(accounts, now)
-  claim @match_up(accounts, now)
-  claim every slot in 0..accounts.size {
-    if @upcoming.key(slot) is some(key) { key > now }
-  }
-
-  while @upcoming.first() is some(first) and first.key <= now {
-    decreases @upcoming.keys_up_to(now, accounts.size)
-
-    spec before = @upcoming
-    @place(first.slot, accounts[first.slot].front, now)
-    proof one_key_fewer(before, @upcoming, first.slot, now, accounts.size)
-  }
-}
-
-fn Standings.place(edit self, slot: Size, front: Tags?, now: Time) {
-  keys = keys_for(front, now)
-  @upcoming.set(slot, keys.upcoming)
-  @by_floor.set(slot, keys.by_floor)
-  @by_share.set(slot, keys.by_share)
-}
-
-// A client's key in each ranking that it's in.
-data Keys { upcoming: i128? = none, by_floor: i128? = none, by_share: i128? = none }
-
-// As time passes, a request goes through these stages in order, though it may skip any of them.
-fn keys_for(front: Tags?, now: Time) -> Keys {
-  tags = front else return Keys {}
-
-  // Its ceiling holds it.
-  if tags.ceiling > now { return Keys { upcoming: tags.ceiling } }
-
-  // It may go by share, but isn't due.
-  by_share = tags.share
-  turn = tags.floor else return Keys { by_share }
-  if turn.due > now { return Keys { upcoming: turn.due, by_share } }
-
-  // It's arrears.
-  if not turn.has_started(now) {
-    return Keys { upcoming: turn.start, by_floor: after_deadlines + turn.due, by_share }
-  }
-
-  // It's in its turn.
-  Keys { by_floor: turn.deadline, by_share }
-}
-
-// Every client is ranked by the tags of its front request, and one without a request isn't ranked.
-spec fn Standings.match_up(self, accounts: [Account], now: Int) -> Bool {
-  @upcoming.size() == accounts.size
-    and @by_floor.size() == accounts.size
-    and @by_share.size() == accounts.size
-    and every slot in 0..accounts.size { @ranks(slot, accounts[slot].front, now) }
-}
-
-spec fn Standings.ranks(self, slot: Int, front: Tags?, now: Int) -> Bool {
-  upcoming = @upcoming.key(slot)
-  by_floor = @by_floor.key(slot)
-  by_share = @by_share.key(slot)
-  tags = front else return upcoming is none and by_floor is none and by_share is none
-  if by_share is none { return upcoming == tags.ceiling and by_floor is none }
-  if tags.ceiling > now or by_share != tags.share { return false }
-  if by_floor is none { return upcoming == tags.floor?.due }
-  turn = tags.floor else return false
-  if turn.due > now { return false }
-  if upcoming is none { return turn.start <= now and by_floor == turn.deadline }
-  upcoming == turn.start and by_floor == after_deadlines + turn.due
 }
