@@ -6,8 +6,8 @@ pub module
 import ./core/account { Account }
 import ./core/floor { Arrival }
 import ./core/limiter { Service }
-import ./core/pace { Time, parts_per_unit }
 import ./core/profile as terms
+import ./core/scales { Time, parts_per_unit }
 import ./core/scheduler { Scheduler }
 import ./core/tracker
 

@@ -1,7 +1,7 @@
 // Laws about several calls. This file is only here for its proofs, and users can't import it.
 import ./core/account { Account }
 import ./core/limiter { Service, stays_under }
-import ./core/pace { Time }
+import ./core/scales { Time }
 import ./core/share_clock { ShareClock, SharePosition }
 import ./mclock { Ceiling, Count, Profile, Queue, Report, Served, Units }
 

@@ -1,8 +1,8 @@
 // What one client has been given, and the tags that follow from that.
 import ./floor { Arrival, Floor, FloorTurn }
 import ./limiter { Limiter, Service, stays_under }
-import ./pace { Time, parts_per_unit }
 import ./profile { Ceiling, Count, Profile, Reason, Report }
+import ./scales { Time, longest_floor_turn, parts_per_unit }
 import ./share_clock { ShareClock, SharePosition }
 
 // A request gets its tags when it reaches the front of its client's line.
@@ -37,7 +37,7 @@ pub type Account {
   // ended, or at the latest once it may go too.
   claim if @front is some(tags) and tags.floor is some(turn) and @profile.floor is some(rate) {
     turn.deadline == turn.start + tags.cost * 86_400_000_000 / rate.per_day
-      and turn.deadline - turn.start < 1 << 70
+      and turn.deadline - turn.start < longest_floor_turn
       and 0 <= turn.due <= turn.start
       and @floor.is_between_turns(turn.start)
       and (turn.start <= max(turn.due, tags.ceiling) or not @floor.is_between_turns(turn.start - 1))

@@ -1,6 +1,7 @@
 // A client's floor, which may be changed or taken away while its requests wait.
-import ./pace { Pace, Time, parts_per_unit }
+import ./pace { Pace }
 import ./profile { Count, Rate, Units }
+import ./scales { Time, parts_per_unit }
 
 part floor_turn
 

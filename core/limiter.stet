@@ -1,9 +1,7 @@
 // Holds a client to its ceiling.
-import ./pace { Pace, Time, parts_per_unit }
+import ./pace { Pace }
 import ./profile { Ceiling, Count, Report }
-
-// More parts than any rate earns by the last Time. Counting further could only overflow.
-const never_earned: i128 = 1 << 120
+import ./scales { Time, never_earned, parts_per_unit }
 
 // A request that was served.
 pub data Service { time: Time, cost: Count }

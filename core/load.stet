@@ -1,7 +1,7 @@
 // Whether the server is keeping up with the floors. If it is, a client that falls behind on its
 // floor was held back by its own ceiling, and mustn't make that up at the others' expense.
-import ./pace { Time, parts_per_unit }
 import ./profile { Count }
+import ./scales { Time, parts_per_unit }
 
 pub type Load {
   // When a pull last found the server on time, and how long that was before the last pull.

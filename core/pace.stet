@@ -1,16 +1,6 @@
 // Exact arithmetic on rates, from which the floor and ceiling tags come.
-//
-// Service is measured in parts, and a unit has as many parts as a day has microseconds. So a rate
-// in units a day is also one in parts a microsecond, and no rounding error can build up.
 import ./profile { Count, Rate, Units }
-
-pub const parts_per_unit = 86_400_000_000
-
-// Microseconds since `MonotonicTime.distant_past()`.
-pub type Time = Int where 0 <= it <= 1 << 60
-
-// Earlier than any Time, by more than any burst or report.
-const long_ago: i128 = -(1 << 110)
+import ./scales { Time, long_ago, parts_per_unit }
 
 // Spaces units out at a rate. By a given time, `rate.per_day * time` parts have been earned, and
 // the next unit's turn comes when that reaches `spent`.

@@ -4,8 +4,8 @@ import ./account { Account }
 import ./floor { Arrival }
 import ./limiter { Service }
 import ./load { Load }
-import ./pace { Time }
 import ./profile { Count, Profile, Reason, Report }
+import ./scales { Time }
 import ./share_clock { ShareClock }
 import ./standings { Standings }
 

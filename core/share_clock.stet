@@ -2,10 +2,7 @@
 // Each such request moves its client's tag on by a turn, which is a step for each unit of its cost.
 // A step is inversely proportional to the client's share.
 import ./profile { Count, Units }
-
-// The step of a share of 1. Everyday shares divide it exactly, and any other is off by less than
-// six parts in a million.
-const whole_step = 720_720 * 1_000_000_000
+import ./scales { half_of_share_clock, longest_early_lead, longest_late_lead, whole_step }
 
 // How many clients may take a turn out of phase at one reading of the clock. That lets a lone
 // request go at once, and keeps a crowd that wakes together from going in a row.
@@ -218,11 +215,9 @@ pub fn ShareClock.report(edit self, edit position: SharePosition, units: Units) 
   @highest = max(@highest, position.next)
 }
 
-// How many units reports may put a client ahead of the clock, which is more than it could ever wait
-// out. But the clock jumps that far if nobody else is waiting, and some thousands of the largest
-// reports would overflow it. So they count for less once half of its range is gone.
+// How many units reports may put a client ahead of the clock.
 fn ShareClock.longest_lead(self) -> i128 {
-  if @now < 1 << 126 { 1 << 63 } else { 1 << 32 }
+  if @now < half_of_share_clock { longest_early_lead } else { longest_late_lead }
 }
 
 // Starts every client level again. Call it in a lull, when nobody is waiting for a turn.

@@ -1,11 +1,8 @@
 // Ranks the clients that have a request by its tags, so that a pull needn't look at them all.
 import ./account { Account, Tags }
-import ./pace { Time }
 import ./profile { Reason }
 import ./ranking { Ranking, one_key_fewer }
-
-// Later than the deadline of any turn that has started.
-const after_deadlines: i128 = 1 << 100
+import ./scales { Time, after_deadlines }
 
 pub type Standings {
   // When each client's request reaches its next stage, and has to be placed again.
