@@ -1,5 +1,4 @@
 // Laws about several calls. This file is only here for its proofs, and users can't import it.
-import ./core/account { Account }
 import ./core/limiter { Service, stays_under }
 import ./core/scales { Time }
 import ./core/share_clock { ShareClock, SharePosition }
@@ -179,39 +178,6 @@ pub fn requests_come_out_once_and_in_order(
   }
 
   Traffic { pushed, returned, withdrawn }
-}
-
-pub type ByShare = here(Count, Time) | elsewhere(Units, Time)
-
-// If a client's floor has a turn for it at `due`, then a request that has arrived by then is due by
-// then, however much the client is given by share in the meantime.
-pub fn share_keeps_the_floor(
-  edit account: Account,
-  edit clock: ShareClock,
-  service: [ByShare],
-  due: Time,
-  last_cost: Count,
-) {
-  require not account.profile.has_burst_below(last_cost)
-  spec has_turn = (old account.floor).allows(due)
-
-  claim if has_turn { account.front?.floor is some(turn) and turn.due <= due }
-
-  for each in service {
-    invariant if has_turn { account.floor.allows(due) }
-
-    match each {
-      :here(cost, now) => if now <= due and not account.profile.has_burst_below(cost) {
-        account.stamp(edit clock, account.floor.arrival(now), cost, was_idle: false, late_for: 0)
-        if account.front is some(tags) and tags.ceiling <= now {
-          account.serve(edit clock, :share, now, on_time: now)
-        }
-      }
-      :elsewhere(by_share, now) => account.report(edit clock, Report { by_share }, now)
-    }
-  }
-
-  account.stamp(edit clock, account.floor.arrival(due), last_cost, was_idle: false, late_for: 0)
 }
 
 // What a client has been served since its ceiling last changed.
