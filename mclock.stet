@@ -4,8 +4,8 @@
 pub module
 
 import ./core/account { Account }
-import ./core/floor { Arrival }
 import ./core/limiter { Service }
+import ./core/line { Line, Waiting }
 import ./core/profile as terms
 import ./core/scales { Time, parts_per_unit }
 import ./core/scheduler { Scheduler }
@@ -90,165 +90,6 @@ pub type Queue<Client: Key + Copy + Owned, Request: Owned> {
   claim every method except [pull] { @keeps_histories(old self) }
   claim every method except [set_client, remove_client] { @keeps_profiles(old self) }
 
-type Line<Client: Owned, Request: Owned> {
-  client: Client,
-  waiting: Deque<Waiting<Request>>,
-  cost: Int = 0,
-}
-  claim @cost == @waiting.items().sum(each => each.cost)
-
-type Waiting<Request: Owned> { request: Request, cost: Count, arrival: Arrival }
-
-fn Line.push(edit self, take waiting: Waiting<Request>) {
-  @cost += waiting.cost
-  @waiting.push_back(waiting)
-}
-
-fn Line.pop(edit self) -> Waiting<Request>? {
-  front = try @waiting.pop_front()
-  @cost -= front.cost
-  front
-}
-
-// Takes out the requests that pass the test. Returns them, and whether the oldest was one of them.
-fn Line.withdraw(edit self, is_unwanted: fn(Request) -> Bool) -> (List<Request>, Bool) {
-  spec before = (old @waiting).items()
-
-  claim @client == old @client
-  claim identical(@waiting.items(), before.filter(waiting => not is_unwanted(waiting.request)))
-  claim identical(
-    result.0,
-    before.map(waiting => waiting.request).filter(request => is_unwanted(request)),
-  )
-  claim identical(
-    @waiting.items().map(waiting => waiting.request),
-    before.map(waiting => waiting.request).filter(request => not is_unwanted(request)),
-  )
-
-  claim result.1 == (before.size > 0 and is_unwanted(before[0].request))
-
-  // A claim can't call a test that edits something, so the queue's own claims rest on these.
-  claim result.0.size + @waiting.size == before.size and are_among(@waiting.items(), before)
-  claim if before.size == 0 {
-    not result.1
-  } else {
-    result.1 or (@waiting.size > 0 and identical(@waiting[0], before[0]))
-  }
-
-  var withdrawn = List<Request>(), lost_front = false
-
-  // The line goes round once, so that what's kept ends up in the same order.
-  for at in 0..@waiting.size {
-    invariant identical(
-      @waiting.items(),
-      before[at..] + before[..at].filter(waiting => not is_unwanted(waiting.request)),
-    )
-    invariant identical(
-      withdrawn,
-      before[..at].map(waiting => waiting.request).filter(request => is_unwanted(request)),
-    )
-    invariant identical(
-      before[..at]
-        .filter(waiting => not is_unwanted(waiting.request))
-        .map(waiting => waiting.request),
-      before[..at].map(waiting => waiting.request).filter(request => not is_unwanted(request)),
-    )
-    invariant lost_front == (at > 0 and is_unwanted(before[0].request))
-    invariant withdrawn.size + @waiting.size == before.size and withdrawn.size <= at
-    invariant every i in at..before.size { identical(@waiting.items()[i - at], before[i]) }
-    invariant are_among(@waiting.items(), before)
-    invariant if at == 0 {
-      not lost_front
-    } else {
-      lost_front
-        or (withdrawn.size < at and identical(@waiting.items()[before.size - at], before[0]))
-    }
-
-    waiting = @pop() else panic("each request is looked at once")
-    if is_unwanted(waiting.request) {
-      withdrawn.push(take waiting.request)
-      if at == 0 { lost_front = true }
-    } else {
-      @push(waiting)
-    }
-  }
-
-  (withdrawn, lost_front)
-}
-
-spec fn are_among<Request: Owned>(kept: [Waiting<Request>], all: [Waiting<Request>]) -> Bool {
-  every each in kept {
-    any other in all { identical(each, other) }
-  }
-}
-
-spec fn Line.fits(self, account: Account, now: Int) -> Bool {
-  waiting = @waiting.items()
-  (waiting.size == 0 or account.is_tagged_for(waiting[0].arrival, now))
-    and every each in waiting { account.floor.has_seen(each.arrival, now) }
-}
-
-spec fn Line.is_affordable(self, account: Account) -> Bool {
-  waiting = @waiting.items()
-  (waiting.size == 0 or account.front_cost() == waiting[0].cost)
-    and every each in waiting { not account.profile.has_burst_below(each.cost) }
-}
-
-// The time that the queue goes by, which is the latest that it has been given.
-internal spec fn Queue.time(self) -> Time { @scheduler.now }
-
-internal spec fn Queue.account(self, client: Client) -> Account? {
-  @scheduler.accounts[try @slots.get(client)]
-}
-
-spec fn Queue.line(self, client: Client) -> [Waiting<Request>] {
-  if @slots.get(client) is some(slot) { @lines[slot].waiting.items() } else { [] }
-}
-
-// A client's waiting requests, oldest first.
-internal spec fn Queue.requests(self, client: Client) -> [Request] {
-  @line(client).map(waiting => waiting.request)
-}
-
-// What each of those costs.
-spec fn Queue.costs(self, client: Client) -> [Count] { @line(client).map(waiting => waiting.cost) }
-
-// The requests that were served for a client, if it has a ceiling, since that was last changed.
-internal spec fn Queue.served(self, client: Client) -> [Service] {
-  if @account(client) is some(account) { account.served() } else { [] }
-}
-
-internal spec fn Queue.has_floor_turn(self, client: Client, time: Int) -> Bool {
-  @account(client) is some(account) and account.floor.allows(time)
-}
-
-// Whether a client's next turn under its floor comes no later than it would have in `before`.
-spec fn Queue.keeps_floor_turn(self, before: Queue<Client, Request>, client: Client) -> Bool {
-  every time: Time {
-    if time >= @time() and before.has_floor_turn(client, time) { @has_floor_turn(client, time) }
-  }
-}
-
-spec fn Queue.keeps_profiles(self, before: Queue<Client, Request>) -> Bool {
-  every client: Client { @profile(client) == before.profile(client) }
-}
-
-spec fn Queue.keeps_histories(self, before: Queue<Client, Request>) -> Bool {
-  every client: Client {
-    if @profile(client)?.ceiling == before.profile(client)?.ceiling {
-      @served(client) == before.served(client)
-    } else {
-      @served(client).size == 0
-    }
-  }
-}
-
-// Whether a client has the same requests, profile, tags and history as in `before`.
-spec fn Queue.leaves_alone(self, before: Queue<Client, Request>, client: Client) -> Bool {
-  identical(@line(client), before.line(client))
-    and identical(@account(client), before.account(client))
-}
-
 pub fn Queue.new() -> Queue<Client, Request> {
   claim result.time() == 0 and every client: Client { result.account(client) is none }
 
@@ -284,7 +125,7 @@ pub fn Queue.set_client(edit self, client: Client, profile: Profile, now: Monoto
   @scheduler.advance(time_of(now))
   slot = @slots.get(client) else {
     @slots[client] = @lines.size
-    @lines.push(Line { client, waiting: Deque() })
+    @lines.push(Line.new(client))
     @scheduler.add(profile)
     return
   }
@@ -292,19 +133,6 @@ pub fn Queue.set_client(edit self, client: Client, profile: Profile, now: Monoto
   if profile == @scheduler.accounts[slot].profile { return }
   @scheduler.set_profile(slot, profile)
   @lines[slot].offer_front(edit @scheduler, slot, was_idle: false)
-}
-
-// Whether a waiting request would cost more than this profile's burst.
-fn Queue.would_strand(self, client: Client, profile: Profile) -> Bool {
-  slot = @slots.get(client) else return false
-  burst = profile.ceiling?.burst else return false
-
-  // The line is only searched if the burst is new or lower.
-  if @scheduler.accounts[slot].profile.ceiling is some(before) and before.burst <= burst {
-    return false
-  }
-
-  @lines[slot].waiting.any(waiting => waiting.cost > burst)
 }
 
 // Forgets a client and what it has been given, and returns its waiting requests, oldest first.
@@ -550,13 +378,17 @@ pub fn Queue.pull(edit self, now: MonotonicTime) -> Next<Client, Request> {
   next
 }
 
-fn Line.offer_front(self, edit scheduler: Scheduler, slot: Size, was_idle: Bool) {
-  require slot < scheduler.accounts.size
-  proved require if @waiting.first() is some(front) {
-    not scheduler.accounts[slot].profile.has_burst_below(front.cost)
+// Whether a waiting request would cost more than this profile's burst.
+fn Queue.would_strand(self, client: Client, profile: Profile) -> Bool {
+  slot = @slots.get(client) else return false
+  burst = profile.ceiling?.burst else return false
+
+  // The line is only searched if the burst is new or lower.
+  if @scheduler.accounts[slot].profile.ceiling is some(before) and before.burst <= burst {
+    return false
   }
 
-  if @waiting.first() is some(front) { scheduler.offer(slot, front.arrival, front.cost, was_idle) }
+  @lines[slot].waiting.any(waiting => waiting.cost > burst)
 }
 
 fn time_of(time: MonotonicTime) -> Time { (time - MonotonicTime.distant_past()).micros() }
@@ -564,4 +396,61 @@ fn time_of(time: MonotonicTime) -> Time { (time - MonotonicTime.distant_past()).
 // A huge report can put a tag further off than a Duration reaches, which is as good as forever.
 fn time_until(tag: i128, now: MonotonicTime) -> Duration {
   (Int.of(tag - time_of(now)) else Int.max_value()) * 1us
+}
+
+// The rest of this file defines the terms that the claims above, and those in laws/, are stated in.
+
+// The time that the queue goes by, which is the latest that it has been given.
+internal spec fn Queue.time(self) -> Time { @scheduler.now }
+
+internal spec fn Queue.account(self, client: Client) -> Account? {
+  @scheduler.accounts[try @slots.get(client)]
+}
+
+spec fn Queue.line(self, client: Client) -> [Waiting<Request>] {
+  if @slots.get(client) is some(slot) { @lines[slot].waiting.items() } else { [] }
+}
+
+// A client's waiting requests, oldest first.
+internal spec fn Queue.requests(self, client: Client) -> [Request] {
+  @line(client).map(waiting => waiting.request)
+}
+
+// What each of those costs.
+spec fn Queue.costs(self, client: Client) -> [Count] { @line(client).map(waiting => waiting.cost) }
+
+// The requests that were served for a client, if it has a ceiling, since that was last changed.
+internal spec fn Queue.served(self, client: Client) -> [Service] {
+  if @account(client) is some(account) { account.served() } else { [] }
+}
+
+internal spec fn Queue.has_floor_turn(self, client: Client, time: Int) -> Bool {
+  @account(client) is some(account) and account.floor.allows(time)
+}
+
+// Whether a client's next turn under its floor comes no later than it would have in `before`.
+spec fn Queue.keeps_floor_turn(self, before: Queue<Client, Request>, client: Client) -> Bool {
+  every time: Time {
+    if time >= @time() and before.has_floor_turn(client, time) { @has_floor_turn(client, time) }
+  }
+}
+
+spec fn Queue.keeps_profiles(self, before: Queue<Client, Request>) -> Bool {
+  every client: Client { @profile(client) == before.profile(client) }
+}
+
+spec fn Queue.keeps_histories(self, before: Queue<Client, Request>) -> Bool {
+  every client: Client {
+    if @profile(client)?.ceiling == before.profile(client)?.ceiling {
+      @served(client) == before.served(client)
+    } else {
+      @served(client).size == 0
+    }
+  }
+}
+
+// Whether a client has the same requests, profile, tags and history as in `before`.
+spec fn Queue.leaves_alone(self, before: Queue<Client, Request>, client: Client) -> Bool {
+  identical(@line(client), before.line(client))
+    and identical(@account(client), before.account(client))
 }
