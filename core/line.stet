@@ -53,7 +53,9 @@ pub fn Line.withdraw(edit self, is_unwanted: fn(Request) -> Bool) -> (List<Reque
 
   claim result.1 == (before.size > 0 and is_unwanted(before[0].request))
 
-  // A claim can't call a test that edits something, so the queue's own claims rest on these.
+  // These two look redundant, but they have to stay, with the last four invariants that prove them.
+  // A claim can't call a test that edits a local, so an importer that passes one gets none of the
+  // four above. `withdraw_oldest` in laws/queue_calls.stet stands in for that importer.
   claim result.0.size + @waiting.size == before.size and are_among(@waiting.items(), before)
   claim if before.size == 0 {
     not result.1

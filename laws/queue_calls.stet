@@ -239,3 +239,20 @@ pub fn the_floor_keeps_its_turn(
 
   false
 }
+
+// Withdraws by a test that edits a local, as an importer may. It's here so that the claims on Queue
+// have to be proved for such a test too, without any claim that calls the test.
+pub fn withdraw_oldest(
+  edit queue: Queue<Int, Int>,
+  client: Int,
+  count: Size,
+  time: Time,
+) -> List<Int> {
+  claim if succeeds { queue.size + result.size == old queue.size }
+
+  var seen = 0
+  queue.withdraw(client, _ => {
+    seen += 1
+    seen <= count
+  }, at(time))
+}

@@ -47,3 +47,10 @@ test "the law of the floor sees service by share, and then by floor" {
   expect queue.waiting(7) == 1
   expect the_floor_keeps_its_turn(edit queue, 7, [:pull(second)], due: second)
 }
+
+test "the test that edits a local withdraws the oldest requests" {
+  var queue = Queue<Int, Int>.new()
+  queue.set_client(7, Profile {}, at(0))
+  for request in 1..=3 { queue.push(7, request, at(0)) }
+  expect withdraw_oldest(edit queue, 7, count: 2, time: 0) == [1, 2]
+}
