@@ -1,7 +1,9 @@
 // Floors beside clients that their ceilings have left behind on their own. The server takes a
 // millisecond for each unit.
 import mclock { Count, Profile, Rate, Report }
-import ./rig { Rig, at_most }
+import ./helpers/advice { Advised, Sender, during, hold_up_among }
+import ./helpers/crowd { Member, Percent, members_of }
+import ./helpers/rig { Rig, at_most, greedy }
 
 const a = 0
 const b = 1
@@ -38,7 +40,6 @@ test "so it does beside one that reports have left behind, which still gets all 
 
 const capacity = 1_000
 
-type Percent = Int where 1 <= it <= 100
 type Members = Int where 1 <= it <= 30
 type Headroom = Int where 0 <= it <= 700
 type Cost = Int where 1 <= it <= 60
@@ -61,67 +62,53 @@ data Careless {
   freed: Millis?,
 }
 
-data Neighbor { floor: Count, group: Careless }
-
-fn Neighbor.ceiling(self) -> Count { @floor + @group.headroom }
-
-fn Neighbor.profile(self) -> Profile {
+fn Careless.profile(self, floor: Count) -> Profile {
   Profile {
-    floor: Rate.per_second(@floor),
-    ceiling: at_most(@ceiling(), burst: @group.cost + @group.spare),
+    floor: Rate.per_second(floor),
+    ceiling: at_most(floor + @headroom, burst: @cost + @spare),
   }
 }
 
-// Does what it does in this millisecond.
-fn Neighbor.act(self, edit rig: Rig, client: Int, ms: Int) {
-  if @group.reported is some(time) and ms % @group.period == 0 {
+// Does what a member with this floor does in this millisecond.
+fn Careless.act(self, edit rig: Rig, client: Int, floor: Count, ms: Int) {
+  if @reported is some(time) and ms % @period == 0 {
     rig.report(client, Report {})
-    rig.report(client, Report { by_share: during(time, @ceiling()) })
+    rig.report(client, Report { by_share: during(time, floor + @headroom) })
   }
 
-  if ms == 0 { rig.send(client, 10 * @floor / @group.cost + 2, @group.cost) }
-  if ms == @group.freed { rig.change(client, Profile { ..@profile(), ceiling: none }) }
-}
-
-fn neighbors_of(groups: [Careless], room: Int) -> List<Neighbor> {
-  var neighbors = List<Neighbor>(), left = room
-  for group in groups {
-    total = Count.of(left * group.part / 100) else continue
-    count = min(group.members, total)
-    neighbors.grow_by(count, Neighbor { floor: total / count, group })
-    left -= total / count * count
+  if ms == 0 { rig.send(client, 10 * floor / @cost + 2, @cost) }
+  if ms == @freed {
+    rig.change(client, Profile { ..@profile(floor), ceiling: none })
   }
-
-  neighbors
 }
-
-// How many units a rate gives in this many milliseconds.
-fn during(ms: Int, rate: Int) -> Int { (rate * ms).ceil_div(1_000) }
 
 // A client that follows "Keeping a floor".
 data Careful { part: Percent, headroom: Headroom?, cost: Cost }
 
 fn Careful.floor(self) -> Count { 9 * @part }
 
+fn Careful.advised(self) -> Advised {
+  Advised { floor: @floor(), headroom: @headroom, costliest: @cost }
+}
+
+// Their floors fit in what its own leaves of the server.
+fn Careful.neighbors(self, groups: [Careless]) -> List<Member<Careless>> {
+  members_of(groups, room: capacity - @floor(), group => (group.part, group.members))
+}
+
 // Runs it for ten seconds beside the neighbors, and a client that takes all that it can in requests
 // of `bulk`. Returns the most units by which it fell short of its floor in any stretch of time.
-fn Careful.worst_shortfall(self, neighbors: [Neighbor], bulk: Cost, hold_up: Int) -> Int {
-  rate = @headroom.map(headroom => @floor() + headroom)
-  profile = Profile {
-    floor: Rate.per_second(@floor()),
-    ceiling: rate.map(each => at_most(each, burst: 2 * @cost + during(hold_up, each))),
-  }
-
-  var rig = Rig.new([profile, Profile { share: 1_000_000 }] + neighbors.map(each => each.profile()))
+fn Careful.worst_shortfall(self, neighbors: [Member<Careless>], bulk: Cost, hold_up: Int) -> Int {
+  others = neighbors.map(neighbor => neighbor.group.profile(neighbor.rate))
+  var rig = Rig.new([@advised().profile(hold_up), greedy] + others)
+  enough = @advised().enough_waiting(hold_up)
   rig.send(1, 2, bulk)
 
   // These are in thousandths of a unit.
   var shortfall = 0, worst = 0, free_at = 0
   for ms in 0..10_000 {
-    for at, neighbor in neighbors { neighbor.act(edit rig, 2 + at, ms) }
-    while rig.queue.waiting_cost(0) is some(cost) and cost < @cost + during(hold_up, @floor()) {
-      rig.send(0, 1, @cost)
-    }
+    for at, neighbor in neighbors { neighbor.group.act(edit rig, 2 + at, neighbor.rate, ms) }
+    while rig.queue.waiting_cost(0) is some(cost) and cost < enough { rig.send(0, 1, @cost) }
 
     if ms == free_at {
       served = rig.pull() else panic("a client without a ceiling is always waiting")
@@ -148,11 +135,9 @@ test "a client that follows the advice gets its floor, whatever holds the others
   groups: [Careless; 2],
   bulk: Cost,
 ) {
-  neighbors = neighbors_of(groups, room: capacity - careful.floor())
-  costs = neighbors.map(neighbor => neighbor.group.cost)
-  hold_up = max(max(bulk, careful.cost), costs.max() else 1)
-    + costs.sum()
-    + if careful.headroom is none { 0 } else { careful.cost }
+  neighbors = careful.neighbors(groups)
+  others = neighbors.map(each => Sender { costliest: each.group.cost, may_be_overdue: true })
+  hold_up = hold_up_among([careful.advised().sender(), Sender { costliest: bulk }] + others)
   expect careful.worst_shortfall(neighbors, bulk, hold_up)
     <= during(hold_up, careful.floor()) + 2 * careful.cost
 }
@@ -162,6 +147,6 @@ test "if every request costs 1, two waiting and a burst of 3 are enough for that
   groups: [Careless; 2],
 ) {
   cheap = groups.map(group => Careless { ..group, cost: 1 })
-  neighbors = neighbors_of(cheap, room: capacity - careful.floor())
+  neighbors = careful.neighbors(cheap)
   expect Careful { ..careful, cost: 1 }.worst_shortfall(neighbors, bulk: 1, hold_up: 1) <= 3
 }

@@ -1,7 +1,7 @@
 // Clients that send all their requests at the start, to three servers that each serve 1,000 a
 // second. They have no later requests to send reports with, so they have to send them alone.
 import mclock { Count, Profile, Rate, Tracker }
-import ./rig { Rig, at_most }
+import ./helpers/rig { Rig, at_most, greedy }
 
 // When a client reports to a server, besides with each request.
 type Reporting = not_again | at_each_reply | every_ms(Int)
@@ -61,7 +61,7 @@ test "a client that goes on reporting gets its ceiling once" {
 test "a client that goes on reporting gets its floor once" {
   tenants = [
     Tenant { profile: Profile { floor: Rate.per_second(100) } },
-    Tenant { profile: Profile { share: 1_000_000 } },
+    Tenant { profile: greedy },
   ]
   expect totals(tenants, :not_again) == [3_003, 26_997]
   expect totals(tenants, :at_each_reply) == [1_007, 28_993]
@@ -79,11 +79,10 @@ test "a client that goes on reporting gets its share once" {
 test "a client that goes on reporting gets its floor and its share once, in units" {
   costs: [Count; 2] = [1, 9]
   floored = Tenant { profile: Profile { floor: Rate.per_second(100) }, costs }
-  greedy = Tenant { profile: Profile { share: 1_000_000 } }
 
   // Each server may have served two requests that the others haven't heard of.
   slack = 3 * 2 * 9
-  expect (totals([floored, greedy], :at_each_reply)[0] - 1_000).abs() <= slack
+  expect (totals([floored, Tenant { profile: greedy }], :at_each_reply)[0] - 1_000).abs() <= slack
 
   locals = [0, 1, 2].map(server => Tenant { profile: Profile {}, servers: [server] })
   got = totals([Tenant { profile: Profile {}, costs }] + locals, :at_each_reply)

@@ -1,7 +1,8 @@
 // The client A has a ceiling that's a little above what its share gives, and the burst that
 // README.md advises. The server takes a millisecond for each unit.
 import mclock { Ceiling, Count, Profile, Rate }
-import ./rig { Rig, at_most }
+import ./helpers/crowd { Percent, members_by_group }
+import ./helpers/rig { Rig, at_most, greedy }
 
 const a = 0
 const b = 1
@@ -30,7 +31,7 @@ fn advised_burst(rate: Count, cost: Count, neighbors: [Neighbor]) -> Count {
 test "a client keeps its share beside a crowd with ceilings or floors that started together" {
   (small, share) = each(
     (Profile { ceiling: at_most(1, burst: 8) }, 1),
-    (Profile { floor: Rate.per_second(1) }, 1_000_000),
+    (Profile { floor: Rate.per_second(1) }, greedy.share),
   )
   neighbors =
     [Neighbor { profile: Profile { share } }] + List.filled(500, Neighbor { profile: small })
@@ -45,7 +46,6 @@ test "a client keeps its share beside a crowd with ceilings or floors that start
 
 // The crowd's requests would take a tenth of a second by themselves, and here take half of one.
 test "so it does when a fast floor leaves the crowd little of the server" {
-  greedy = Profile { share: 1_000_000 }
   others = [greedy, Profile { floor: Rate.per_second(800) }]
     + List.filled(100, Profile { floor: Rate.per_second(1) })
   burst = advised_burst(rate: 55, cost: 1, others.map(profile => Neighbor { profile }))
@@ -55,7 +55,6 @@ test "so it does when a fast floor leaves the crowd little of the server" {
   for client in [a, b] { expect (got[client] - 60 * 50).abs() <= 10 }
 }
 
-type Percent = Int where 1 <= it <= 100
 type Members = Int where 1 <= it <= 500
 type Cost = Int where 1 <= it <= 10
 type Share = Int where 1 <= it <= 5
@@ -80,25 +79,12 @@ fn Group.member(self, per_second: Count) -> Neighbor {
   floor = Rate.per_second(per_second)
   ceiling = at_most(per_second, @burst * max(@costs[0], @costs[1]))
   profile = match @kind {
-    :ceiling => Profile { ceiling, share: 1_000_000 }
+    :ceiling => Profile { ceiling, share: greedy.share }
     :floor => Profile { floor }
-    :both => Profile { floor: Rate.per_minute(30 * per_second), ceiling, share: 1_000_000 }
+    :both => Profile { floor: Rate.per_minute(30 * per_second), ceiling, share: greedy.share }
   }
 
   Neighbor { profile, costs: [@costs[0], @costs[1]] }
-}
-
-// Returns each group's members. They leave at least a tenth of the server.
-fn members_of(groups: [Group]) -> List<List<Neighbor>> {
-  var members = List<List<Neighbor>>(), left = capacity * 9 / 10
-  for group in groups {
-    total = left * group.part / 100
-    count = min(group.members, total)
-    members.push(List.filled_by(count, _ => group.member(total / count)))
-    left -= total
-  }
-
-  members
 }
 
 // A or B.
@@ -108,8 +94,14 @@ fn Tenant.profile(self) -> Profile { Profile { share: @share * 1_000_000 } }
 
 data Scene { a: Tenant, b: Tenant, groups: [Group; 3] }
 
+// Returns each group's members. They leave at least a tenth of the server.
+fn Scene.members(self) -> List<List<Neighbor>> {
+  members_by_group(@groups, room: capacity * 9 / 10, group => (group.part, group.members))
+    .map(alike => alike.map(each => each.group.member(each.rate)))
+}
+
 fn Scene.neighbors(self) -> List<Neighbor> {
-  [Neighbor { profile: @b.profile(), costs: [@b.cost, @b.cost] }] + members_of(@groups).join([])
+  [Neighbor { profile: @b.profile(), costs: [@b.cost, @b.cost] }] + @members().join([])
 }
 
 // Returns how many units each client gets in a minute, after some time to spend its first burst.
@@ -118,7 +110,7 @@ fn Scene.served_under(self, ceiling: Ceiling) -> List<Int> {
   clients = [own] + @neighbors()
   var rig = Rig.new(clients.map(client => client.profile)), started = 2
   for client in [a, b] { rig.send(client, 2, clients[client].costs[0]) }
-  for at, members in members_of(@groups) {
+  for at, members in @members() {
     _ = rig.work(@groups[at].pause * 10ms, (client, number) => clients[client].costs[number % 2])
     for member in members {
       for cost in member.costs { rig.send(started, 1, cost) }

@@ -1,5 +1,5 @@
 import mclock { Ceiling, Profile, Queue, Rate }
-import ./rig { Rig, at_most }
+import ./helpers/rig { Rig, at_most, greedy }
 
 test "an idle server gives a client its burst, and then only its ceiling" {
   var rig = Rig.busy([Profile { ceiling: at_most(100, burst: 5) }])
@@ -33,20 +33,16 @@ test "neither a stall nor a rest lets a client past its burst" (is_stall: Bool) 
 }
 
 test "what a stall kept from a client is made up at its ceiling" {
-  var rig = Rig.busy([
-    Profile { floor: Rate.per_second(50), ceiling: at_most(100, burst: 1) },
-    Profile { share: 1_000_000 },
-  ])
+  var rig =
+    Rig.busy([Profile { floor: Rate.per_second(50), ceiling: at_most(100, burst: 1) }, greedy])
   rig.now += 2s
   expect rig.serve(2_000) == [200, 1_800]
   expect rig.serve(1_000) == [51, 949]
 }
 
 test "a burst that was served by share doesn't put off the floor" {
-  var rig = Rig.new([
-    Profile { floor: Rate.per_second(10), ceiling: at_most(10, burst: 500) },
-    Profile { share: 1_000_000 },
-  ])
+  var rig =
+    Rig.new([Profile { floor: Rate.per_second(10), ceiling: at_most(10, burst: 500) }, greedy])
   rig.send(0, 1_000)
   expect rig.serve(1_000, pause: 0s) == [500, 0]
   rig.send(1, 2_000)

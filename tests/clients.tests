@@ -1,6 +1,6 @@
 // Changing and removing clients.
 import mclock { Ceiling, Profile, Queue, Rate, Report }
-import ./rig { Rig, at_most }
+import ./helpers/rig { Rig, at_most, greedy }
 
 test "a removed client's requests are handed back, and the others carry on" {
   var rig = Rig.new([Profile {}, Profile {}, Profile { share: 3 }])
@@ -75,7 +75,7 @@ test "changing a profile doesn't renew the burst or the floor" {
 
 test "a new or raised floor isn't owed for the past" (had_floor: Bool) {
   floor: Rate? = if had_floor { Rate.per_hour(1) } else { none }
-  var rig = Rig.new([Profile { share: 1_000_000 }, Profile { floor }])
+  var rig = Rig.new([greedy, Profile { floor }])
   rig.send(1, 1_000)
   expect rig.serve(2) == [0, 2]
   rig.send(0, 2_000)

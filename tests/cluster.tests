@@ -1,6 +1,6 @@
 // Three servers, each of which serves 1,000 requests a second.
 import mclock { Profile, Rate, Served, Tracker }
-import ./rig { Rig, at_most }
+import ./helpers/rig { Rig, at_most, greedy }
 
 data Tenant { profile: Profile, servers: List<Int>, sends_reports: Bool = true }
 
@@ -49,7 +49,7 @@ test "a floor is given once, and not by each server" {
   got = totals(
     [
       Tenant { profile: Profile { floor: Rate.per_second(300) }, servers: [0, 1, 2] },
-      Tenant { profile: Profile { share: 1_000_000 }, servers: [0, 1, 2] },
+      Tenant { profile: greedy, servers: [0, 1, 2] },
     ],
     each(2, 32),
   )

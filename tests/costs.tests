@@ -1,6 +1,6 @@
 // Requests that cost more than one unit.
 import mclock { Ceiling, Count, Profile, Rate, Served }
-import ./rig { Rig, at_most }
+import ./helpers/rig { Rig, at_most, greedy }
 
 const most = 0xffff_ffff
 
@@ -130,7 +130,7 @@ test "a deadline leaves the time that the floor takes to give the request's cost
 
 test "a client gets its floor beside much costlier requests, or much cheaper ones" {
   costs: [Count; 2] = each([1, 100], [100, 1])
-  var rig = Rig.new([Profile { floor: Rate.per_second(200) }, Profile { share: 1_000_000 }])
+  var rig = Rig.new([Profile { floor: Rate.per_second(200) }, greedy])
   rig.send(0, 100, costs[0])
   rig.send(1, 2, costs[1])
   expect (rig.work(100s, (client, _) => costs[client])[0] - 20_000).abs() <= 300

@@ -1,8 +1,7 @@
 // Floors among many clients whose turns come together, and who send a request for each reply.
 import mclock { Count, Profile, Rate }
-import ./rig { Rig, at_most }
-
-const greedy = Profile { share: 1_000_000 }
+import ./helpers/crowd { Member, Percent, members_of }
+import ./helpers/rig { Rig, at_most, greedy }
 
 // The floors add up to 900 of the server's 1,000 a second.
 test "a crowd of small floors doesn't keep a client from its large one" {
@@ -36,7 +35,6 @@ test "nor does a crowd that a stall has left behind" {
 const capacity = 200
 const pause = 5ms
 
-type Percent = Int where 1 <= it <= 100
 type Members = Int where 1 <= it <= 200
 type Headroom = Int where 0 <= it <= 20
 type Burst = Int where 1 <= it <= 6
@@ -58,35 +56,20 @@ data Group {
   start: Start,
 }
 
-data Member { floor: Count, group: Group }
-
-fn Member.profile(self) -> Profile {
+fn Group.profile(self, floor: Count) -> Profile {
   Profile {
-    floor: Rate.per_second(@floor),
-    ceiling: @group.headroom.map(headroom => at_most(@floor + headroom, @group.burst)),
-    share: @group.share,
+    floor: Rate.per_second(floor),
+    ceiling: @headroom.map(headroom => at_most(floor + headroom, @burst)),
+    share: @share,
   }
 }
 
 // README.md promises no floor to a client whose ceiling has a smaller burst.
-fn Member.is_guaranteed(self) -> Bool { @group.headroom is none or @group.burst >= 3 }
-
-// Their floors add up to at most `room` requests a second.
-fn members_of(groups: [Group], room: Int) -> List<Member> {
-  var members = List<Member>(), left = room
-  for group in groups {
-    total = Count.of(left * group.part / 100) else continue
-    count = min(group.members, total)
-    members.grow_by(count, Member { floor: total / count, group })
-    left -= total / count * count
-  }
-
-  members
-}
+fn Group.is_guaranteed(self) -> Bool { @headroom is none or @burst >= 3 }
 
 // Starts each member at its time in the first second, beside a client that takes all that it can.
-fn start_up(members: [Member]) -> Rig {
-  var rig = Rig.new(members.map(member => member.profile()) + [greedy])
+fn start_up(members: [Member<Group>]) -> Rig {
+  var rig = Rig.new(members.map(member => member.group.profile(member.rate)) + [greedy])
   rig.send(members.size, 2)
   for pull in 0..capacity {
     for client, member in members {
@@ -100,17 +83,17 @@ fn start_up(members: [Member]) -> Rig {
 }
 
 // Either end of the run may cut off a turn.
-fn expect_floors(edit rig: Rig, members: [Member], seconds: Int) {
+fn expect_floors(edit rig: Rig, members: [Member<Group>], seconds: Int) {
   got = rig.serve_and_resend(seconds * capacity, pause)
   for client, member in members {
-    if member.is_guaranteed() { expect got[client] >= seconds * member.floor - 1 }
+    if member.group.is_guaranteed() { expect got[client] >= seconds * member.rate - 1 }
   }
 }
 
 test "if the floors fit the server, every client that keeps two waiting gets its own" (
   groups: [Group; 4],
 ) {
-  members = members_of(groups, room: capacity)
+  members = members_of(groups, room: capacity, group => (group.part, group.members))
   var rig = start_up(members)
   expect_floors(edit rig, members, seconds: 5)
 }
@@ -122,7 +105,7 @@ test "once the server has made up for a stall, every client gets its floor again
   groups: [Group; 4],
   stall: Millis,
 ) {
-  members = members_of(groups, room: capacity * 4 / 5)
+  members = members_of(groups, room: capacity * 4 / 5, group => (group.part, group.members))
   var rig = start_up(members)
   rig.now += stall * 1ms
   _ = rig.serve_and_resend(15 * capacity, pause)

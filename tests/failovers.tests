@@ -1,7 +1,7 @@
 // The client A has a floor at several servers, each of which pulls once a millisecond. At each, B
 // takes all that it can.
 import mclock { Count, Profile, Rate, Report, Tracker, Units }
-import ./rig { Rig }
+import ./helpers/rig { Rig, greedy }
 
 const a = 0
 const b = 1
@@ -25,7 +25,7 @@ data Cluster {
 }
 
 fn Cluster.new(floor: Count, depths: [Int], habit: Habit, costs: [Count; 2] = [1, 1]) -> Cluster {
-  var rig = Rig.new([Profile { floor: Rate.per_second(floor) }, Profile { share: 1_000_000 }])
+  var rig = Rig.new([Profile { floor: Rate.per_second(floor) }, greedy])
   rig.send(b, 2)
   Cluster { rigs: List.filled(depths.size, rig), tracker: Tracker.new(), habit, costs, depths }
 }

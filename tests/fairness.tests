@@ -1,7 +1,7 @@
 // Two clients that stay waiting and under their ceilings are served by share in proportion, to
 // within five turns of the smaller share.
 import mclock { Count, Profile, Rate, Report }
-import ./rig { Rig, at_most }
+import ./helpers/rig { Rig, at_most }
 
 const tenant = Profile { share: 1_000 }
 const capped = Profile { ..tenant, ceiling: at_most(100, burst: 2) }
@@ -104,7 +104,7 @@ fn Call.make(self, edit rig: Rig) {
       rig.change(client, profile)
     }
     :send(client, count) => rig.send(client, count)
-    :report(client, count) => if client >= 2 { rig.report(client, Report { by_share: u32(count) }) }
+    :report(client, count) => if client >= 2 { rig.report(client, Report { by_share: count }) }
   }
 }
 

@@ -1,8 +1,5 @@
 import mclock { Profile, Rate }
-import ./rig { Rig, at_most }
-
-// A client with this share leaves next to nothing for one with a share of 1.
-const greedy = Profile { share: 1_000_000 }
+import ./helpers/rig { Rig, at_most, greedy }
 
 test "a client gets its floor, however small its share" {
   var rig = Rig.busy([greedy, Profile { floor: Rate.per_second(100) }])

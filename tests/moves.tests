@@ -1,10 +1,9 @@
 // A client that moves from the server "east" to "west". Each pulls once a millisecond.
 import mclock { Count, Profile, Rate, Reason, Tracker }
-import ./rig { Rig, at_most }
+import ./helpers/rig { Rig, at_most, greedy }
 
 const a = 0
 const b = 1
-const greedy = Profile { share: 1_000_000 }
 
 // A server, and the client A's count of what all servers have given it.
 data Move { west: Rig, tracker: Tracker<Text> }

@@ -1,6 +1,6 @@
 // What one server does with reports of service elsewhere.
 import mclock { Ceiling, Count, Profile, Rate, Report }
-import ./rig { Rig, at_most }
+import ./helpers/rig { Rig, at_most, greedy }
 
 test "service by share elsewhere counts against the share" {
   var rig = Rig.busy([Profile {}, Profile {}])
@@ -17,7 +17,7 @@ test "a report of many of the costliest requests counts against the share in ful
 }
 
 test "service by floor elsewhere counts against the floor" {
-  var rig = Rig.busy([Profile { floor: Rate.per_second(100) }, Profile { share: 1_000_000 }])
+  var rig = Rig.busy([Profile { floor: Rate.per_second(100) }, greedy])
   rig.report(0, Report { by_floor: 40 })
   expect rig.serve(1_000) == [61, 939]  // One of those is its first turn by share.
 }
@@ -75,7 +75,7 @@ test "a floor that reports have put off, and that's then lowered, stays as many 
 }
 
 test "service by share elsewhere doesn't use up the floor" {
-  var rig = Rig.busy([Profile { floor: Rate.per_second(100) }, Profile { share: 1_000_000 }])
+  var rig = Rig.busy([Profile { floor: Rate.per_second(100) }, greedy])
   rig.report(0, Report { by_share: 1_000_000 })
   expect rig.serve(1_000) == [100, 900]
 }

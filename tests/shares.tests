@@ -1,5 +1,5 @@
 import mclock { Profile, Queue, Rate, Report, Served }
-import ./rig { Rig, at_most }
+import ./helpers/rig { Rig, at_most, greedy }
 
 test "a client's requests come out once each, in order" {
   now = Clock.monotonic()
@@ -59,7 +59,7 @@ test "nor does it beside a crowd, or gain from what a client at its ceiling is o
 }
 
 test "a lone request with a small share doesn't wait for its phase" {
-  var rig = Rig.busy(List.filled(each(1..6), Profile { share: 1_000_000 }))
+  var rig = Rig.busy(List.filled(each(1..6), greedy))
   _ = rig.serve(100)
   job = rig.add(Profile {})
   rig.send(job, 1)
@@ -87,7 +87,7 @@ test "whatever a third client does, two busy ones stay within a turn each of the
     match event {
       :pull => {}
       :send(count) => rig.send(2, count)
-      :report(count) => rig.report(2, Report { by_share: u32(count) })
+      :report(count) => rig.report(2, Report { by_share: count })
       :set_share(share) => rig.change(2, Profile { share })
       :rejoin => {
         _ = rig.queue.remove_client(2)

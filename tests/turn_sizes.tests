@@ -1,7 +1,7 @@
 // Drawn histories with costs. These don't look at tags, so they don't depend on the rules that
 // model.tests shares with the code.
 import mclock { Count, Profile, Rate, Report, Served }
-import ./rig { Rig, at_most }
+import ./helpers/rig { Rig, at_most }
 
 // Shares and costs are drawn far apart, close together and equal.
 table Scale | unit: Int {
@@ -72,7 +72,7 @@ fn Trial.make(edit self, call: Call) {
     }
     :send(client, cost) => @send(client, cost.value())
     :report(client, units) => if client >= 2 {
-      @rig.report(client, Report { by_share: u32(units.value() * @unit) })
+      @rig.report(client, Report { by_share: units.value() * @unit })
     }
     :withdraw(client, next_cost, count) => {
       if next_cost is some(cost) { @send(client, cost.value()) }

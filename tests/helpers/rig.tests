@@ -1,6 +1,9 @@
 // A queue on a simulated server. Clients are numbered from 0, and so are each one's requests.
 import mclock { Ceiling, Count, Profile, Queue, Rate, Report, Served }
 
+// A client with this share leaves next to nothing for one with a share of 1.
+pub const greedy = Profile { share: 1_000_000 }
+
 pub fn at_most(per_second: Count, burst: Count) -> Ceiling {
   Ceiling { rate: Rate.per_second(per_second), burst }
 }
