@@ -1,69 +1,60 @@
 // A client that moves from the server "east" to "west". Each pulls once a millisecond.
-import mclock { Count, Profile, Rate, Reason, Tracker }
-import ./helpers/rig { Rig, at_most, greedy }
+import mclock { Count, Profile, Rate, Reason }
+import ./helpers/cluster { Cluster, Tenant, east, silent, west }
+import ./helpers/rig { at_most, greedy }
 
 const a = 0
 const b = 1
 
-// A server, and the client A's count of what all servers have given it.
-data Move { west: Rig, tracker: Tracker<Text> }
+// A and B each keep two requests of this cost waiting at west, whenever that runs.
+fn at_west(profile: Profile, cost: Count = 1, other: Profile = greedy) -> Cluster {
+  mover = Tenant { profile, costs: [cost, cost], only_at: west }
+  Cluster.new(servers: 2, [mover, Tenant { ..mover, profile: other, habit: silent }], depth: 2)
+}
+
+// East's queue doesn't matter here, so this only tells A's Tracker.
+fn Cluster.serve_at_east(edit self, count: Int, reason: Reason, cost: Count = 1) {
+  for _ in 0..count { @trackers[a].record(east, reason, cost) }
+}
 
 // A reports to west, and then spends an hour at east, which serves it 100 requests a second.
-fn after_an_hour_at_east(profile: Profile, reason: Reason, cost: Count) -> Move {
-  var move = Move { west: Rig.new([profile, greedy]), tracker: Tracker.new() }
-  move.report()
-  for _ in 0..360_000 { move.tracker.record("east", reason, cost) }
-  move.west.now += 1h
-  move
+fn after_an_hour_at_east(profile: Profile, reason: Reason, cost: Count) -> Cluster {
+  var cluster = at_west(profile, cost)
+  cluster.report(a, west)
+  cluster.serve_at_east(360_000, reason, cost)
+  cluster.servers[west].now += 1h
+  cluster
 }
 
-fn Move.report(edit self) { @west.report(a, @tracker.report_for("west")) }
-
-fn Move.send(edit self, cost: Count) {
-  @report()
-  @west.send(a, 1, cost)
-}
-
-// A and B each keep two waiting at west. Returns how many of A's it serves by floor in `time`.
-fn Move.by_floor_in(edit self, time: Duration, cost: Count) -> Int {
-  var count = 0
-  for _ in 0..time.ms() {
-    while (@west.queue.waiting(a) else 0) < 2 { @send(cost) }
-    while (@west.queue.waiting(b) else 0) < 2 { @west.send(b, 1, cost) }
-    if @west.pull() is some(served) and served.client == a {
-      @tracker.record("west", served.reason, served.cost)
-      count += Int(served.reason == :floor)
-    }
-
-    @west.now += 1ms
-  }
-
-  count
+// Returns how many of A's requests west serves by floor in `time`.
+fn Cluster.by_floor_in(edit self, time: Duration) -> Int {
+  @run(time, stopped: [east])
+  @replies.count(reply => reply.client == a and reply.reason == :floor)
 }
 
 test "a client keeps its ceiling after a move, in kilobytes or in bytes" {
   megabyte = each(1_000, 1_000_000)
   profile = Profile { ceiling: at_most(100 * megabyte, burst: 4 * megabyte) }
-  var move = after_an_hour_at_east(profile, :share, megabyte)
-  for _ in 0..100 { move.send(megabyte) }
-  expect move.west.serve(100, pause: 0s)[a] == 4 * megabyte
-  expect move.west.queue.pull(move.west.now) == :wait(10ms)
+  var cluster = after_an_hour_at_east(profile, :share, megabyte)
+  for _ in 0..100 { cluster.send(a, west) }
+  expect cluster.servers[west].serve(100, pause: 0s)[a] == 4 * megabyte
+  expect cluster.servers[west].queue.pull(cluster.servers[west].now) == :wait(10ms)
 }
 
 test "it keeps its floor too" {
   megabyte = each(1_000, 1_000_000)
   profile = Profile { floor: Rate.per_second(100 * megabyte) }
-  var move = after_an_hour_at_east(profile, :floor, megabyte)
-  expect (move.by_floor_in(60s, megabyte) - 6_000).abs() <= 2
+  var cluster = after_an_hour_at_east(profile, :floor, megabyte)
+  expect (cluster.by_floor_in(60s) - 6_000).abs() <= 2
 }
 
 test "a floor that's taken away and given back isn't charged for the hour before" {
   profile = Profile { floor: Rate.per_second(100) }
-  var move = after_an_hour_at_east(profile, :floor, cost: 1)
-  move.west.change(a, Profile {})
-  move.west.now += 1s
-  move.west.change(a, profile)
-  expect (move.by_floor_in(60s, cost: 1) - 6_000).abs() <= 2
+  var cluster = after_an_hour_at_east(profile, :floor, cost: 1)
+  cluster.servers[west].change(a, Profile {})
+  cluster.servers[west].now += 1s
+  cluster.servers[west].change(a, profile)
+  expect (cluster.by_floor_in(60s) - 6_000).abs() <= 2
 }
 
 type Small = Int where 1 <= it <= 100
@@ -86,15 +77,16 @@ data Round { reason: Reason, count: Small, cost: Small, pause: Millis }
 
 // Returns west's answers, with every amount multiplied by `scale`.
 fn answers(terms: Terms, rounds: [Round], scale: Scale) -> List<Text> {
-  var move = Move { west: Rig.new([terms.profile(scale), Profile {}]), tracker: Tracker.new() }
+  var cluster = at_west(terms.profile(scale), other: Profile {})
   var given = List<Text>()
   for Round { reason, count, cost, pause } in rounds {
-    for _ in 0..count { move.tracker.record("east", reason, cost * scale) }
-    move.west.now += pause * 1ms
-    move.send(cost * scale)
-    move.west.send(b, 1, cost * scale)
+    cluster.serve_at_east(count, reason, cost * scale)
+    cluster.servers[west].now += pause * 1ms
+    cluster.report(a, west)
+    edit rig = cluster.servers[west]
+    for client in [a, b] { rig.send(client, 1, cost * scale) }
     for _ in 0..2 {
-      given.push(match move.west.queue.pull(move.west.now) {
+      given.push(match rig.queue.pull(rig.now) {
         :serve(served) => "{served.client} by {served.reason}"
         :wait(delay) => "wait {delay}"
         :empty => "empty"
@@ -123,29 +115,29 @@ test "whatever came before, a client gets a floor from the moment that it's give
   without: List<Event>,
   floor: Small,
 ) {
-  var move = Move { west: Rig.new([Profile {}, greedy]), tracker: Tracker.new() }
-  move.report()
+  var cluster = at_west(Profile {})
+  cluster.report(a, west)
   for event in history
       + [Event.set_floor(none)]
       + without.filter(each => each is not :set_floor(_)) {
     match event {
-      :east(count) => for _ in 0..count { move.tracker.record("east", :floor) }
-      :report => move.report()
-      :send => move.send(cost: 1)
-      :pull => if move.west.pull() is some(served) { move.tracker.record("west", served.reason) }
-      :pause(ms) => move.west.now += ms * 1ms
+      :east(count) => cluster.serve_at_east(count, :floor)
+      :report => cluster.report(a, west)
+      :send => cluster.send(a, west)
+      :pull => cluster.pull(west)
+      :pause(ms) => cluster.servers[west].now += ms * 1ms
       :set_floor(rate) =>
-        move.west.change(a, Profile { floor: rate.map(each => Rate.per_second(each)) })
+        cluster.servers[west].change(a, Profile { floor: rate.map(each => Rate.per_second(each)) })
     }
   }
 
   profile = Profile { floor: Rate.per_second(floor) }
-  move.west.change(a, profile)
-  expect move.by_floor_in(3s, cost: 1) == 3 * floor
+  cluster.servers[west].change(a, profile)
+  expect cluster.by_floor_in(3s) == 3 * floor
 
   // What east gives it from then on still counts. With a long line, it may not have reported yet.
-  move.report()
-  for _ in 0..floor { move.tracker.record("east", :floor) }
-  move.report()
-  expect move.by_floor_in(4s, cost: 1) <= 3 * floor + 2
+  cluster.report(a, west)
+  cluster.serve_at_east(floor, :floor)
+  cluster.report(a, west)
+  expect cluster.by_floor_in(4s) <= 3 * floor + 2
 }
