@@ -1,6 +1,6 @@
 // A large share beside a crowd of small ones, for a tenant that has few requests out.
 import mclock { Ceiling, Count, Profile }
-import ./helpers/rig { Rig, at_most }
+import ../helpers/rig { Rig, at_most }
 
 // The first `tenants` clients replace each served request `delay` pulls later, and the others at
 // once. Returns what each client got of the last 2,000 pulls.

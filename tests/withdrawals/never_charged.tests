@@ -1,6 +1,6 @@
 // Taking out requests that nobody is waiting for.
 import mclock { Profile, Queue, Rate, Reason, Report, Served }
-import ./helpers/rig { Rig, at_most }
+import ../helpers/rig { Rig, at_most }
 
 const a = 0
 const b = 1

@@ -1,7 +1,7 @@
 // Two clients that stay waiting and under their ceilings are served by share in proportion, to
 // within five turns of the smaller share.
 import mclock { Count, Profile, Rate, Report }
-import ./helpers/rig { Rig, at_most }
+import ../helpers/rig { Rig, at_most }
 
 const tenant = Profile { share: 1_000 }
 const capped = Profile { ..tenant, ceiling: at_most(100, burst: 2) }

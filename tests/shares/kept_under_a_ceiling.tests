@@ -1,8 +1,8 @@
 // The client A has a ceiling that's a little above what its share gives, and the burst that
 // README.md advises. The server takes a millisecond for each unit.
 import mclock { Ceiling, Count, Profile, Rate }
-import ./helpers/crowd { Percent, members_by_group }
-import ./helpers/rig { Rig, at_most, greedy }
+import ../helpers/crowd { Percent, members_by_group }
+import ../helpers/rig { Rig, at_most, greedy }
 
 const a = 0
 const b = 1

@@ -1,6 +1,6 @@
 // What one server does with reports of service elsewhere.
 import mclock { Ceiling, Count, Profile, Rate, Report }
-import ./helpers/rig { Rig, at_most, greedy }
+import ../helpers/rig { Rig, at_most, greedy }
 
 test "service by share elsewhere counts against the share" {
   var rig = Rig.busy([Profile {}, Profile {}])

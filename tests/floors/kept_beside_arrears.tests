@@ -1,9 +1,9 @@
 // Floors beside clients that their ceilings have left behind on their own. The server takes a
 // millisecond for each unit.
 import mclock { Count, Profile, Rate, Report }
-import ./helpers/advice { Advised, Sender, during, hold_up_among }
-import ./helpers/crowd { Member, Percent, members_of }
-import ./helpers/rig { Rig, at_most, greedy }
+import ../helpers/advice { Advised, Sender, during, hold_up_among }
+import ../helpers/crowd { Member, Percent, members_of }
+import ../helpers/rig { Rig, at_most, greedy }
 
 const a = 0
 const b = 1

@@ -1,6 +1,6 @@
 // After a pull that serves nothing or empties the queue, all clients are level by share.
 import mclock { Profile, Report }
-import ./helpers/rig { Rig, at_most }
+import ../helpers/rig { Rig, at_most }
 
 test "a pull that says to wait is a lull" {
   var rig = Rig.new([Profile {}, Profile {}, Profile { ceiling: at_most(1, burst: 1) }])

@@ -1,5 +1,5 @@
 import mclock { Profile, Rate }
-import ./helpers/rig { Rig, at_most, greedy }
+import ../helpers/rig { Rig, at_most, greedy }
 
 test "a client gets its floor, however small its share" {
   var rig = Rig.busy([greedy, Profile { floor: Rate.per_second(100) }])

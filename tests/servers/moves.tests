@@ -1,7 +1,7 @@
 // A client that moves from the server "east" to "west". Each pulls once a millisecond.
 import mclock { Count, Profile, Rate, Reason }
-import ./helpers/cluster { Cluster, Tenant, east, silent, west }
-import ./helpers/rig { at_most, greedy }
+import ../helpers/cluster { Cluster, Tenant, east, silent, west }
+import ../helpers/rig { at_most, greedy }
 
 const a = 0
 const b = 1

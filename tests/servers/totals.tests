@@ -1,7 +1,7 @@
 // Three servers, each of which serves 1,000 requests a second.
 import mclock { Profile, Rate }
-import ./helpers/cluster { Cluster, Habit, Tenant, silent }
-import ./helpers/rig { Rig, at_most, greedy }
+import ../helpers/cluster { Cluster, Habit, Tenant, silent }
+import ../helpers/rig { Rig, at_most, greedy }
 
 // Each tenant keeps `depth` requests waiting at each of its servers. Returns how many requests each
 // one got from all servers in ten seconds, after a second in which to settle.

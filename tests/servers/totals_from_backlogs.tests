@@ -1,8 +1,8 @@
 // Clients that send all their requests at the start, to three servers that each serve 1,000 a
 // second. They have no later requests to send reports with, so they have to send them alone.
 import mclock { Count, Profile, Rate }
-import ./helpers/cluster { Cluster, Habit, Tenant }
-import ./helpers/rig { Rig, at_most, greedy }
+import ../helpers/cluster { Cluster, Habit, Tenant }
+import ../helpers/rig { Rig, at_most, greedy }
 
 const not_again = Habit {}
 const at_each_reply = Habit { at_each_reply: true }

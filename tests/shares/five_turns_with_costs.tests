@@ -1,7 +1,7 @@
 // Drawn histories with costs. These don't look at tags, so they don't depend on the rules that
 // model.tests shares with the code.
 import mclock { Count, Profile, Rate, Report, Served }
-import ./helpers/rig { Rig, at_most }
+import ../helpers/rig { Rig, at_most }
 
 // Shares and costs are drawn far apart, close together and equal.
 table Scale | unit: Int {

@@ -1,6 +1,6 @@
 // How floors, ceilings and shares together divide a busy server.
 import mclock { Count, Profile, Rate, Report }
-import ./helpers/rig { Rig, at_most }
+import ../helpers/rig { Rig, at_most }
 
 // Its share alone would have it take 100 turns in a row, which its burst doesn't allow.
 test "a client whose share is below its ceiling gets all of its share" {

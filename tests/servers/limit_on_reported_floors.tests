@@ -1,9 +1,9 @@
 // The client A has a floor at several servers, each of which pulls once a millisecond. At each, B
 // takes all that it can.
 import mclock { Count, Profile, Rate, Report, Units }
-import ./helpers/cluster { Cluster, Habit, Tenant, east, silent, west }
-import ./helpers/crowd { Percent }
-import ./helpers/rig { greedy }
+import ../helpers/cluster { Cluster, Habit, Tenant, east, silent, west }
+import ../helpers/crowd { Percent }
+import ../helpers/rig { greedy }
 
 const a = 0
 const b = 1

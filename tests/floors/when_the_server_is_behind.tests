@@ -1,6 +1,6 @@
 // Whether the server is behind, which decides whether a ceiling puts off a turn under the floor.
 import mclock { Profile, Rate, Report }
-import ./helpers/rig { Rig, at_most }
+import ../helpers/rig { Rig, at_most }
 
 const a = 0
 const b = 1

@@ -1,5 +1,5 @@
 import mclock { Profile, Queue, Rate, Report, Served }
-import ./helpers/rig { Rig, at_most, greedy }
+import ../helpers/rig { Rig, at_most, greedy }
 
 test "a client's requests come out once each, in order" {
   now = Clock.monotonic()

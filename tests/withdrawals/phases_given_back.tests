@@ -1,6 +1,6 @@
 // In a crowd, a request is put off by a part of its own cost, which is its client's phase.
 import mclock { Profile, Rate, Report, Served }
-import ./helpers/rig { Rig, at_most }
+import ../helpers/rig { Rig, at_most }
 
 const last = 7
 

@@ -1,7 +1,7 @@
 // Floors among many clients whose turns come together, and who send a request for each reply.
 import mclock { Count, Profile, Rate }
-import ./helpers/crowd { Member, Percent, members_of }
-import ./helpers/rig { Rig, at_most, greedy }
+import ../helpers/crowd { Member, Percent, members_of }
+import ../helpers/rig { Rig, at_most, greedy }
 
 // The floors add up to 900 of the server's 1,000 a second.
 test "a crowd of small floors doesn't keep a client from its large one" {

@@ -1,9 +1,9 @@
 // Floors beside costly requests, for clients that do just what README.md asks. The server takes a
 // millisecond for each unit.
 import mclock { Count, Profile, Rate }
-import ./helpers/advice { Advised, Sender, during, hold_up_among }
-import ./helpers/crowd { Member, Percent, members_of }
-import ./helpers/rig { Rig, at_most, greedy }
+import ../helpers/advice { Advised, Sender, during, hold_up_among }
+import ../helpers/crowd { Member, Percent, members_of }
+import ../helpers/rig { Rig, at_most, greedy }
 
 const capacity = 1_000
 const seconds = 20
