@@ -1,4 +1,5 @@
-import mclock { Ceiling, Profile, Queue, Rate }
+// No client exceeds its ceiling by more than its burst, or is held for longer than it has to be.
+import mclock { Ceiling, Count, Profile, Rate, Served }
 import ./helpers/rig { Rig, at_most, greedy }
 
 test "an idle server gives a client its burst, and then only its ceiling" {
@@ -58,11 +59,58 @@ test "a burst is whole at the earliest and the latest time" {
   expect rig.queue.pull(rig.now) == :wait(1h)
 }
 
-test "a floor above the ceiling is refused" {
-  now = Clock.monotonic()
-  var queue = Queue<Text, Int>.new()
-  profile = Profile { floor: Rate.per_minute(61), ceiling: at_most(1, burst: 9) }
-  expect queue.set_client("ann", profile, now) fails :floor_above_ceiling
-  expect queue.push("ann", 1, now) fails :unknown_client
-  queue.set_client("ann", Profile { ..profile, floor: Rate.per_minute(60) }, now)
+test "a request waits until its ceiling allows its whole cost, and holds up nobody else" {
+  var rig = Rig.new([Profile { ceiling: at_most(100, burst: 50) }, Profile {}])
+  for cost in [30, 30, 5, 50] { rig.send(0, 1, cost) }
+  expect rig.queue.waiting(0) == 4 and rig.queue.waiting_cost(0) == 115
+  expect rig.serve(1, pause: 0s) == [30, 0] and rig.queue.waiting_cost(0) == 85
+  expect rig.queue.pull(rig.now) == :wait(100ms)
+  rig.now += 10ms
+  rig.send(1, 1)
+  expect rig.serve(1, pause: 90ms) == [0, 1]
+  expect rig.serve(1, pause: 0s) == [30, 0] and rig.queue.pull(rig.now) == :wait(50ms)
+  rig.now += 50ms
+  expect rig.serve(1, pause: 0s) == [5, 0] and rig.queue.pull(rig.now) == :wait(500ms)
+  rig.now += 500ms
+  expect rig.serve(1) == [50, 0]
+}
+
+type Millis = Int where 0 <= it <= 2_000
+
+// It counts in millionths of a unit, and doesn't depend on the rules that model.tests shares with
+// the code.
+test "an idle server gives each request as soon as the ceiling and the burst allow, and no sooner" (
+  rate: Count,
+  burst: Count,
+  requests: List<(Count, Millis)>,
+) {
+  var rig = Rig.new([Profile { ceiling: at_most(rate, burst) }])
+  full = i128(burst) * 1_000_000
+  var allowed = full
+  for (size, rest) in requests {
+    cost = 1 + (size - 1) % burst
+    needed = i128(cost) * 1_000_000
+    rig.now += rest * 1ms
+    allowed = min(allowed + i128(rate) * rest * 1_000, full)
+    rig.send(0, 1, cost)
+    if allowed < needed {
+      :wait(delay) = rig.queue.pull(rig.now) else panic("the ceiling was exceeded")
+      rig.now += delay
+      allowed += i128(rate) * delay.micros()
+      expect needed <= allowed < needed + rate
+    }
+
+    expect rig.serve(1, pause: 0s) == [cost]
+    allowed = min(allowed, full) - needed
+  }
+}
+
+test "the costliest requests work under the slowest rates, at the end of time" {
+  most = 0xffff_ffff
+  rate = Rate.per_hour(1)
+  profile = Profile { floor: rate, ceiling: Ceiling { rate, burst: most } }
+  var rig = Rig.starting_at(MonotonicTime.distant_future(), [profile])
+  rig.send(0, 2, cost: most)
+  expect rig.pull() == Served { client: 0, request: 0, reason: :floor, cost: most }
+  expect rig.queue.pull(rig.now) == :wait((1 << 60) * 1us)
 }

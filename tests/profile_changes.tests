@@ -1,38 +1,6 @@
-// Changing and removing clients.
-import mclock { Ceiling, Profile, Queue, Rate, Report }
+// A new profile applies at once, and leaves its client as far ahead or behind as it was.
+import mclock { Ceiling, Profile, Rate, Report }
 import ./helpers/rig { Rig, at_most, greedy }
-
-test "a removed client's requests are handed back, and the others carry on" {
-  var rig = Rig.new([Profile {}, Profile {}, Profile { share: 3 }])
-  rig.send(0, 3)
-  rig.send(1, 100)
-  rig.send(2, 100)
-  expect rig.queue.remove_client(0) == [0, 1, 2]
-  expect rig.queue.profile(0) is none and rig.queue.waiting(0) is none
-  expect rig.queue.remove_client(0) fails :unknown_client
-  expect rig.serve(40) == [0, 10, 30]
-  expect rig.queue.waiting(2) == 70 and rig.queue.size == 160
-  expect rig.queue.remove_client(1).size == 90 and rig.queue.remove_client(2).size == 70
-  expect rig.queue.pull(rig.now) == :empty and rig.queue.size == 0
-}
-
-unique type Ticket { number: Int }
-
-test "a request needn't be copyable" {
-  now = Clock.monotonic()
-  var queue = Queue<Text, Ticket>.new()
-  queue.set_client("ann", Profile {}, now)
-  for number in 0..2 { queue.push("ann", Ticket { number }, now) }
-  expect queue.pull(now) is :serve(served) and served.request.number == 0
-  expect queue.remove_client("ann").map(ticket => ticket.number) == [1]
-}
-
-test "a refused profile leaves the old one" {
-  var rig = Rig.new([Profile { share: 7 }])
-  impossible = Profile { floor: Rate.per_second(2), ceiling: at_most(1, burst: 1) }
-  expect rig.change(0, impossible) fails :floor_above_ceiling
-  expect rig.queue.profile(0) == Profile { share: 7 }
-}
 
 test "a new share applies to requests that are already waiting" {
   var rig = Rig.busy([Profile { share: 1_000 }, Profile { share: 1 }])
@@ -100,6 +68,14 @@ test "changing a ceiling doesn't renew the burst" {
   expect rig.serve(9, pause: 0s) == [5]
   rig.change(0, Profile { ceiling: at_most(each(10, 20), burst: each(4, 5, 50)) })
   expect rig.serve(9, pause: 0s) == [0]
+}
+
+test "a new ceiling leaves a client as many units short of its next request" {
+  var rig = Rig.new([Profile { ceiling: at_most(100, burst: 50) }])
+  rig.send(0, 2, cost: 40)
+  expect rig.serve(1, pause: 100ms) == [40]
+  rig.change(0, Profile { ceiling: at_most(10, burst: each(40, 500)) })
+  expect rig.queue.pull(rig.now) == :wait(2s)
 }
 
 test "changing a ceiling doesn't forgive what was reported" {

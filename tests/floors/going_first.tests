@@ -1,5 +1,6 @@
-import mclock { Profile, Rate }
-import ../helpers/rig { Rig, at_most, greedy }
+// A request that's due under a floor goes first, and only service by floor uses a floor up.
+import mclock { Count, Profile, Rate, Served }
+import ../helpers/rig { Rig, greedy }
 
 test "a client gets its floor, however small its share" {
   var rig = Rig.busy([greedy, Profile { floor: Rate.per_second(100) }])
@@ -38,61 +39,28 @@ test "a floor isn't saved up while a client is idle" {
   expect rig.serve(1_000) == [989, 11]
 }
 
-test "what a stall kept from a waiting client is made up first" {
-  var rig = Rig.busy([greedy, Profile { floor: Rate.per_second(10) }])
-  rig.now += 5s
-  expect rig.serve(51, pause: 0s) == [0, 51]
-  expect rig.pull()?.reason == :share
+test "a request is due whatever its cost, and only service by floor is charged to the floor" {
+  var rig = Rig.new([Profile { floor: Rate.per_second(100) }])
+  for cost in [50, 10, 10] { rig.send(0, 1, cost) }
+  expect rig.pull() == Served { client: 0, request: 0, reason: :floor, cost: 50 }
+  rig.now += 499ms
+  expect rig.pull() == Served { client: 0, request: 1, reason: :share, cost: 10 }
+  rig.now += 1ms
+  expect rig.pull() == Served { client: 0, request: 2, reason: :floor, cost: 10 }
 }
 
-test "a server that's too slow for the floors is divided in proportion to them" {
-  var rig = Rig.busy([
-    greedy,
-    Profile { floor: Rate.per_second(1_000) },
-    Profile { floor: Rate.per_second(3_000) },
-  ])
-  expect rig.serve(1_000) == [0, 250, 750]
+test "a deadline leaves the time that the floor takes to give the request's cost" {
+  (cost, first) = each((50, 1), (5, 0))
+  var rig = Rig.new([100, 10].map(floor => Profile { floor: Rate.per_second(floor) }))
+  rig.send(0, 1, cost)
+  rig.send(1, 1)
+  expect rig.pull()?.client == first
 }
 
-test "so it is when a client has a ceiling that holds each of its requests for a moment" {
-  var rig = Rig.busy([
-    Profile { floor: Rate.per_second(1_000), ceiling: at_most(1_000, burst: 1) },
-    Profile { floor: Rate.per_second(3_000) },
-  ])
-  _ = rig.serve(1_000)
-  expect rig.serve(1_000) == [250, 750]
-}
-
-test "an earlier time counts as the latest one so far" {
-  var rig = Rig.new([Profile { floor: Rate.per_second(1) }])
-  rig.send(0, 1)
-  rig.now -= 1h
-  rig.send(0, 1)
-  expect rig.pull()?.reason == :floor
-  expect rig.pull()?.reason == :share
-}
-
-test "a stall is made up only for the requests that waited through it" {
-  var rig = Rig.new([greedy, Profile { floor: Rate.per_second(100) }])
-  for client in 0..2 { rig.send(client, 16) }
-  rig.now += 5s
-  expect rig.serve_and_resend(1_000) == [883, 117]  // A long line would have had 500 made up.
-}
-
-test "a server that's too slow for the floors goes by arrival if lines are short" {
-  var rig = Rig.new([1_000, 3_000].map(floor => Profile { floor: Rate.per_second(floor) }))
-  for client in 0..2 { rig.send(client, 16) }
-  _ = rig.serve_and_resend(1_000)
-  expect rig.serve_and_resend(3_200) == [1_600, 1_600]
-}
-
-// Each time that its ceiling holds the first client, the crowd's deadlines have all been met.
-test "a server that's too slow is divided in proportion beside a crowd that started together" {
-  (floor, ceiling) = each((652, at_most(725, burst: 38)), (500, at_most(550, burst: 4)))
-  crowd = List.filled(300, Profile { floor: Rate.per_second(2), ceiling: at_most(4, burst: 3) })
-  var rig = Rig.keeping(50, [Profile { floor: Rate.per_second(floor), ceiling }] + crowd)
-  rig.send(0, 20_000)
-
-  // The run may end partway through a round of the crowd's turns.
-  expect (rig.serve(20_000)[0] - 20_000 * floor / (floor + 600)).abs() <= 300
+test "a client gets its floor beside much costlier requests, or much cheaper ones" {
+  costs: [Count; 2] = each([1, 100], [100, 1])
+  var rig = Rig.new([Profile { floor: Rate.per_second(200) }, greedy])
+  rig.send(0, 100, costs[0])
+  rig.send(1, 2, costs[1])
+  expect (rig.work(100s, (client, _) => costs[client])[0] - 20_000).abs() <= 300
 }

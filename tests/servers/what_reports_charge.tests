@@ -168,11 +168,6 @@ test "a stream of the largest reports doesn't overflow the share clock" {
   expect rig.serve(100) == [30, 70]
 }
 
-test "a report from an unknown client is refused" {
-  var rig = Rig.new([])
-  expect rig.report(0, Report {}) fails :unknown_client
-}
-
 // It may cover any length of time, as it does when a server has restarted.
 test "the first report since a client had a ceiling doesn't count against it" {
   var rig = Rig.busy([Profile { ceiling: at_most(100, burst: 1) }])

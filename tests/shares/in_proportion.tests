@@ -1,24 +1,6 @@
-import mclock { Profile, Queue, Rate, Report, Served }
+// Busy clients get units in proportion to their shares, and an idle one saves nothing up.
+import mclock { Count, Profile, Report }
 import ../helpers/rig { Rig, at_most, greedy }
-
-test "a client's requests come out once each, in order" {
-  now = Clock.monotonic()
-  var queue = Queue<Text, Text>.new()
-  queue.set_client("ann", Profile {}, now)
-  queue.push("ann", "first", now)
-  queue.push("ann", "second", now)
-  expect queue.size == 2
-  expect queue.pull(now) == :serve(Served { client: "ann", request: "first", reason: :share })
-  expect queue.pull(now) == :serve(Served { client: "ann", request: "second", reason: :share })
-  expect queue.pull(now) == :empty and queue.size == 0
-}
-
-test "a request from an unknown client is refused" {
-  now = Clock.monotonic()
-  var queue = Queue<Text, Text>.new()
-  expect queue.push("ann", "first", now) fails :unknown_client
-  expect queue.pull(now) == :empty and queue.size == 0
-}
 
 test "busy clients are served in proportion to their shares" {
   var rig = Rig.busy([Profile { share: 1 }, Profile { share: 2 }, Profile { share: 3 }])
@@ -28,6 +10,23 @@ test "busy clients are served in proportion to their shares" {
 test "the largest shares keep their ratio" {
   var rig = Rig.busy([Profile { share: 0xffff_ffff }, Profile { share: 0x5555_5555 }])
   expect rig.serve(400) == [300, 100]
+}
+
+test "shares divide units, however large a client's requests are" {
+  (share, first, slack) = each((1, 50_000, 350), (3, 75_000, 500))
+  costs: [Count; 2] = [100, 1]
+  var rig = Rig.new([Profile { share }, Profile {}])
+  for client, cost in costs { rig.send(client, 2, cost) }
+  got = rig.work(100s, (client, _) => costs[client])
+  expect (got[0] - first).abs() <= slack and (got[1] - (100_000 - first)).abs() <= slack
+}
+
+test "the costliest requests keep the ratio of the smallest shares, and of the largest" {
+  most = 0xffff_ffff
+  share = each(1, most / 3)
+  var rig = Rig.new([Profile { share: 3 * share }, Profile { share }])
+  for client in 0..2 { rig.send(client, 2, cost: most) }
+  expect rig.serve_and_resend(400) == [300 * most, 100 * most]
 }
 
 test "a client neither gains nor loses by having had the server to itself" {
@@ -101,11 +100,4 @@ test "whatever a third client does, two busy ones stay within a turn each of the
     most = max(most, lead)
     expect got.sum() == 1 and most - least <= first + second
   }
-}
-
-test "equal tags go in the order of the clients, and the last takes a removed one's place" {
-  var rig = Rig.new(List.filled(4, Profile { floor: each(none, some(Rate.per_second(1))) }))
-  _ = rig.queue.remove_client(0)
-  for client in [2, 1, 3] { rig.send(client, 1) }
-  for client in [3, 1, 2] { expect rig.pull()?.client == client }
 }

@@ -50,6 +50,16 @@ test "a tenant that's waiting at every other pull at best gets at least half of 
   expect got[0] >= 500 and got[1..].all(count => count >= 8)
 }
 
+test "a large share with one request out gets its part beside a crowd, in units of any size" {
+  cost = each(1, 4_096)
+  tenant = Profile { share: 100, ceiling: at_most(600 * cost, burst: 2 * cost) }
+  var rig = Rig.new([tenant] + List.filled(100, Profile {}))
+  rig.send(0, 1, cost)
+  for job in 1..=100 { rig.send(job, 2, cost) }
+  _ = rig.serve_and_resend(1_000)
+  expect (rig.serve_and_resend(2_000)[0] - 1_000 * cost).abs() <= 20 * cost
+}
+
 type Members = Int where 1 <= it <= 60
 type Share = Int where 1 <= it <= 9
 type Gap = Int where 0 <= it <= 3

@@ -20,6 +20,17 @@ test "a client that was long held at its ceiling can't then shut out the others"
   expect rig.serve(100, pause: 10ms) == [52, 48]
 }
 
+test "a costly request that the others have caught up with doesn't let a held client save up" {
+  sender = each(0..3)
+  var rig = Rig.new([Profile { ceiling: at_most(100, burst: 1_000) }, Profile {}, Profile {}])
+  rig.send(sender, 1, cost: 1_000)
+  for client in 0..2 { rig.send(client, 2) }
+  _ = rig.work(30s, (_, _) => 1)
+  _ = rig.queue.remove_client(2)
+  rig.change(0, Profile {})
+  expect rig.work(3s, (_, _) => 1)[..2].all(units => (units - 1_500).abs() <= 5)
+}
+
 test "a client that long lived on its floor still gets its share" {
   var rig = Rig.busy([Profile { floor: Rate.per_second(100) }, Profile {}])
   expect rig.serve(1_000, pause: 10ms) == [1_000, 0]
