@@ -150,9 +150,19 @@ east will hear of 7 units by share
 
 Reports are in units, and `record` counts 1 if it isn't given a cost. Each of the two numbers can be up to 2^63 - 1, so send them in 64 bits, and check one from outside with `Units.of(n)`. When a client stops using a server, `tracker.forget(server)` frees what's kept for it. The others are still told what it served, and if the client goes back, its first report there is empty.
 
-## The fine print
-These sections say exactly what a client has to do to be sure of its rates.
+## Known gaps
+- **Workers that pull together need longer lines.** Eight such workers gave a client with a floor of 600 a second only 374 when it kept two requests waiting, and it took six to get 599.
+- **After a stall, a client that withdraws what has timed out can get nothing until the others have caught up.** A stall is made up only for the requests that waited through it, and those go first.
+- **A burst can be given once for each server,** even to a client that reports with every request and at every reply.
+- **One call with a time in the future stops the clock for everyone.** The queue goes by the latest time that it has been given, so floors and ceilings earn nothing more until then. Take every time from the same clock.
+- **A client with a floor that's added afresh for each request can take every pull,** since a new client is due at once and has its whole burst. Keep clients between their requests and connections.
+- **If the floors don't fit the server, shares get nothing.** Clients with long lines divide it in proportion to their floors. Those that send a request for each reply are served roughly in order of arrival, and get less and less beside a long line.
+- **Withdrawing a costly request can hold up other clients' floors,** unless they allow for it as "Keeping a floor" says.
+- **A failover can charge a client for the past.** Reports can put it back by share without limit. And if a lower ceiling reached one server late, another may hold the client back for the excess much later, so change a profile on all servers at once. For a floor, "Limits on reports" bounds that loss.
+- **Canceling a long line's requests one at a time takes quadratic time,** which is about five seconds for 50,000.
+- **A line keeps the memory of its longest backlog,** until its client is removed.
 
+## The fine print
 ### Keeping a floor
 A request that's due can't interrupt one that's being served, so a client needs enough in hand to make up for the wait. Call the *hold-up* the time that your server takes for the costliest request that anyone sends, plus the costliest of each client that has a floor and either has a ceiling or withdraws requests. That second part is cautious, and is there because such clients' requests can be overdue, and go ahead of others.
 
@@ -187,9 +197,9 @@ A server only knows what it has been told, and takes that on trust. A client tha
 A call takes time that's logarithmic in the number of clients, and a pull takes that again for each client whose ceiling has just let it go or whose request has just fallen due. `set_client` also looks through the client's line if its burst is new or lower, and `withdraw` always does, at about 5 ns a request. In bench/main.stet, a pull and a push together took about 0.2 µs with 10 busy clients, 0.5 µs with 1,000 and 1.5 µs with a million, at about 800 bytes a client.
 
 ## What's proved
-Each client's oldest request has up to three tags: when it's due under the floor, when the ceiling lets it go, and its turn by share. The proofs cover how one queue chooses by those tags, and what it charges. **It isn't proved that a client gets its floor's rate, or how soon any request is served,** and nothing is proved about totals over several servers. The gaps in REVIEWS.md include cases in which a client doesn't get its floor or its ceiling.
+Each client's oldest request has up to three tags: when it's due under the floor, when the ceiling lets it go, and its turn by share. The proofs cover how one queue chooses by those tags, and what it charges. **It isn't proved that a client gets its floor's rate, or how soon any request is served,** and nothing is proved about totals over several servers. "Known gaps" includes cases in which a client doesn't get its floor or its ceiling.
 
-- **Floors go first.** If any request is due and its ceiling lets it go, `pull` serves one of those. Those whose turns under their floors have started go first, by their deadlines, and then arrears, the most overdue first. If none is due, it serves the earliest turn by share among those that their ceilings let go. It only says to wait if ceilings hold them all, and only says `:empty` if nothing is waiting.
+- **Floors go first.** If any request is due and its ceiling lets it go, `pull` serves one of those. Those whose turns under their floors have started go first, by their deadlines, where the paper takes the most overdue. Arrears go next, the most overdue first. If none is due, it serves the earliest turn by share among those that their ceilings let go. It only says to wait if ceilings hold them all, and only says `:empty` if nothing is waiting.
 - **No client exceeds its ceiling.** From any request that the queue serves for a client to any later one, the client gets at most what its ceiling gives in that time, plus its burst. That holds through any calls, until the client is removed or its ceiling is changed. The time is the latest that you've passed to the queue.
 - **Service by share doesn't use up a floor.** A request that's served by floor is charged to the floor in full, and service by share, here or reported, isn't charged to it. Reported service by floor is charged in full, except for what would put the floor more than 2 seconds and 32 requests ahead, and except in the first report after a client that had no floor is given one. Telling which report that is, and the size of those 32 requests, is only tested. Nor do a client's withdrawals, or other clients' calls, put off when its floor next lets a request fall due. A request that's due may still wait for its ceiling, which counts all service, and for others that are due.
 - **Shares are fair to within five turns.** While two clients stay waiting under their ceilings and keep their shares, they get units by share in proportion, to within five turns of the smaller share and the rounding of a share. A turn is the costliest request that either has had at the front of its line since the last lull. That holds whatever happened before, if neither has ever reported service elsewhere. It's proved of the code that makes the share tags, and only tested through `Queue`'s calls.
